@@ -1,0 +1,29 @@
+// Who may do what. Everyone works for one warehouse, so whoever is signed in may read everything.
+// A route that's only for customs specialists takes an `http.Staff`.
+import server/auth
+import server/config
+import server/http
+import server/saved_state { Tx }
+
+pub const clerk_role = 0
+pub const specialist_role = 1
+
+pub type Tokens { specialists: config.Tokens, clerks: config.Tokens }
+
+pub fn tokens_from_env() -> Tokens {
+  Tokens {
+    specialists: config.tokens_from_env("SPECIALIST_TOKENS"),
+    clerks: config.tokens_from_env("CLERK_TOKENS"),
+  }
+}
+
+// Clerks come first, so that a token that's in both lists by mistake gets the lower role.
+pub fn sign_in(tokens: Tokens, request: http.SignInRequest) -> auth.SignIn<Text> {
+  if auth.verify_token(request.bearer(), tokens.clerks) is some(clerk) {
+    return auth.by_proof(clerk, clerk_role)
+  }
+
+  auth.by_proof(auth.verify_token(request.bearer(), tokens.specialists), specialist_role)
+}
+
+pub fn is_by_specialist(tx: Tx) -> Bool { tx.role >= specialist_role }

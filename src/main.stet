@@ -1,0 +1,48 @@
+// A service that rules on the origin of assembled products. state.stet has the data, and
+// access.stet says who may do what.
+//
+// What must never happen, and what stops it:
+// - A clerk changes an agreement. `State.rules` refuses that, whichever route tries.
+
+import cores
+import settings
+import system
+import server/config
+import server/http
+import server/saved_state
+import ./access
+import ./agreements
+import ./state { database }
+
+fn add_routes(edit router: http.Router<Text>) {
+  agreements.add_routes(edit router)
+  router.health("/healthz", () => true)
+}
+
+fn main() {
+  system.private_file_modes()  // so that this machine's other users can't read what it saves
+  host = settings.host("HOST") else "127.0.0.1"
+  port = settings.port("PORT") else 8080
+  tokens = access.tokens_from_env()
+  http_config = http.Config {
+    max_body: 65_536,
+    staff_role: access.specialist_role,
+    logged_params: ["id"],
+  }
+
+  // Check the settings first, since opening the data may upgrade it, and that can't be undone.
+  http_config.validate(host)
+  with saved_state.Store = database.open() {
+    cores.each(config.core_count(port), _ => {
+      http.serve(
+        host,
+        port,
+        http_config,
+        request => access.sign_in(tokens, request),
+        http.coded_errors,
+        add_routes,
+        store: database.upkeep(),
+      )
+    })
+  }
+}

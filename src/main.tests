@@ -1,0 +1,39 @@
+// These tests run the real server on a simulated network, disk and clock.
+import server/scenarios { TestClient, anonymous, as_user }
+
+with scenarios
+
+fn with_server(scene: fn()) {
+  tokens: List<Text> = [
+    "SPECIALIST_TOKENS=sara:sara-0123456789abcdef", "CLERK_TOKENS=carl:carl-0123456789abcdef",
+  ]
+  scenarios.run(main, settings: tokens, scene)
+}
+
+fn signed_in(name: Str) -> TestClient {
+  as_user(name).with_header("authorization", "Bearer {name}-0123456789abcdef")
+}
+
+fn specialist() -> TestClient { signed_in("sara") }
+fn clerk() -> TestClient { signed_in("carl") }
+
+const india = `{"name":"UAE-India CEPA","destinations":["IN"],"cumulates_with":["IN"]}`
+
+test "only a specialist can enter an agreement" {
+  with_server(() => {
+    expect anonymous().put("/agreements/india", india).status() == 401
+    expect signed_in("mallory").put("/agreements/india", india).status() == 401
+    expect clerk().put("/agreements/india", india).status() == 403
+    expect specialist().put("/agreements/india", india).status() == 201
+    expect specialist().put("/agreements/india", india).status() == 200
+  })
+}
+
+test "an agreement needs destinations that are country codes" {
+  with_server(() => {
+    for destinations in [`[]`, `["in"]`, `["IND"]`] {
+      body = `{"name":"India","destinations":LIST}`.replace("LIST", destinations)
+      expect specialist().put("/agreements/india", body).status() == 400
+    }
+  })
+}

@@ -1,0 +1,28 @@
+// These tests break each rule in `State.rules` on purpose. The routes never do, so nothing else
+// would notice if a rule were weakened or removed.
+import ./access { clerk_role, specialist_role }
+
+fn is_allowed(role: Int, make_edit: fn(edit State)) -> Bool {
+  var before = State {}
+  add_agreement(edit before, 0)
+  var after = copy before, tx = saved_state.fake_tx("ann", Moment.epoch(), role)
+  make_edit(edit after)
+  saved_state.run_rules(before, after, edit tx)
+  tx.broken_rule is none
+}
+
+fn add_agreement(edit state: State, number: Int) {
+  state.agreements.put("{number}", Agreement { name: "India", destinations: ["IN"] })
+}
+
+test "only specialists change agreements" {
+  role = each(clerk_role, specialist_role)
+  expected = role == specialist_role
+  expect is_allowed(role, state => add_agreement(edit state, 1)) == expected
+  expect is_allowed(role, state => state.agreements.remove("0")) == expected
+}
+
+test "there are at most 100 agreements" {
+  expect is_allowed(specialist_role, state => for i in 1..100 { add_agreement(edit state, i) })
+  expect not is_allowed(specialist_role, state => for i in 1..101 { add_agreement(edit state, i) })
+}
