@@ -37,3 +37,33 @@ test "an agreement needs destinations that are country codes" {
     }
   })
 }
+
+const forty_percent = `{"min_local_share":40,"rate":0}`
+
+test "only a specialist can enter a rule, and only under an agreement" {
+  with_server(() => {
+    path = "/agreements/india/rules/8414"
+    expect specialist().put(path, forty_percent).status() == 404
+    expect specialist().put("/agreements/india", india).status() == 201
+    expect clerk().put(path, forty_percent).status() == 403
+    expect specialist().put(path, forty_percent).status() == 201
+    expect specialist().put(path, forty_percent).status() == 200
+    expect specialist().put("/agreements/india/rules/84.14", forty_percent).status() == 404
+  })
+}
+
+test "a rule needs a test and a rate, and its threshold is never rounded" {
+  with_server(() => {
+    expect specialist().put("/agreements/india", india).status() == 201
+    for body in [
+      `{"rate":0}`,
+      `{"min_local_share":40}`,
+      `{"min_local_share":40.001,"rate":0}`,
+      `{"min_local_share":100.01,"rate":0}`,
+      `{"min_local_share":40,"rate":-1}`,
+      `{"min_local_share":40,"code_chnage":"heading","rate":0}`,
+    ] {
+      expect specialist().put("/agreements/india/rules/84", body).status() == 400
+    }
+  })
+}

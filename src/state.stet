@@ -2,12 +2,17 @@
 import server/saved_state { Tx }
 import server/store
 import ./access
-import ./trade { Agreement }
+import ./codes
+import ./trade { Agreement, Rule }
 
 // A ruling reports on every agreement, so this bounds its size.
 pub const max_agreements = 100
 
-pub type State { pub agreements: store.Table<Text, Agreement> = store.Table() }
+pub type State {
+  pub agreements: store.Table<Text, Agreement> = store.Table(),
+  pub origin_rules: codes.Schedules<Rule> = store.Table(),  // Each agreement has a schedule.
+}
+
 pub State is store.Tables
 
 pub const database = saved_state.Database<State>.new()
@@ -15,13 +20,25 @@ pub const database = saved_state.Database<State>.new()
 pub State is saved_state.Stored {
   fn rules(before: State, after: State, edit tx: Tx) {
     // A new table won't compile until it's listed here.
-    State { agreements } = after
+    State { agreements, origin_rules } = after
 
     is_law_unchanged = agreements.all_changes(before.agreements, (_, _, _) => false)
+      and origin_rules.all_changes(before.origin_rules, (_, _, _) => false)
     tx.guard_rule(
       "only specialists change agreements, rules and rates",
       is_law_unchanged or access.is_by_specialist(tx),
     )
+
+    // Otherwise a new agreement could inherit the rules of an old one with the same id.
+    has_no_stray_rules = origin_rules.all_changes(
+      before.origin_rules,
+      ((id, _), _, rule) => rule is none or agreements.has(id),
+    )
+      and agreements.all_changes(
+        before.agreements,
+        (id, _, _) => agreements.has(id) or origin_rules.count_under(id) == 0,
+      )
+    tx.guard_rule("every rule belongs to an agreement", has_no_stray_rules)
 
     tx.guard_rule(
       "the number of agreements is limited",

@@ -26,3 +26,20 @@ test "there are at most 100 agreements" {
   expect is_allowed(specialist_role, state => for i in 1..100 { add_agreement(edit state, i) })
   expect not is_allowed(specialist_role, state => for i in 1..101 { add_agreement(edit state, i) })
 }
+
+fn add_rule(edit state: State, agreement: Str) {
+  state.origin_rules.put((agreement, "85"), Rule { code_change: :heading, rate: 0 })
+}
+
+test "only specialists change rules" {
+  role = each(clerk_role, specialist_role)
+  expect is_allowed(role, state => add_rule(edit state, "0")) == (role == specialist_role)
+}
+
+test "every rule belongs to an agreement" {
+  expect not is_allowed(specialist_role, state => add_rule(edit state, "1"))
+  expect not is_allowed(specialist_role, state => {
+    add_rule(edit state, "0")
+    state.agreements.remove("0")
+  })
+}

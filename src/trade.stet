@@ -1,5 +1,6 @@
 // What customs specialists enter: trade agreements and their origin rules.
 import json { Json }
+import ./codes { Level }
 
 pub type Country = Text
   where it.size == 2 and it.bytes.all(c => c is 'A'..='Z'),
@@ -22,3 +23,25 @@ pub data Agreement {
 }
 
 pub Agreement is Json
+
+pub type Percent = Decimal(2)
+pub type Share = Percent where 0 <= it <= 100
+
+// Some duties, as on tobacco and spirits, are many times the value of the goods.
+pub type Rate = Percent where 0 <= it <= 10_000
+
+pub type Needs = both | either
+
+// What an assembly has to meet to originate under an agreement, and the duty rate that it then
+// earns.
+pub data Rule {
+  min_local_share: Share? = none,
+  // Each foreign part's code has to differ from the item's at this level.
+  code_change: Level? = none,
+  needs: Needs = :both,  // This only matters if the rule has both tests.
+  rate: Rate,
+}
+  where min_local_share is not none or code_change is not none,
+    "needs min_local_share or code_change"
+
+pub Rule is Json
