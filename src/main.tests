@@ -67,3 +67,39 @@ test "a rule needs a test and a rate, and its threshold is never rounded" {
     }
   })
 }
+
+test "a clerk reads agreements, and their rules a page at a time" {
+  with_server(() => {
+    _ = specialist().put("/agreements/india", india)
+    for code in ["85", "8414"] {
+      _ = specialist().put("/agreements/india/rules/{code}", forty_percent)
+    }
+
+    expect clerk().get("/agreements/india").body == india
+    expect clerk().get("/agreements").text_at("items.0.id") == "india"
+    first = clerk().get("/agreements/india/rules?limit=1")
+    expect first.json_at("items")
+      == `[{"code":"8414","min_local_share":40.00,"needs":"both","rate":0.00}]`
+    second = clerk().get("/agreements/india/rules?from={first.text_at("next")}")
+    expect second.text_at("items.0.code") == "85" and second.json_at("next") == "null"
+  })
+}
+
+test "an agreement's rules are deleted with it, and no other's are" {
+  with_server(() => {
+    for id in ["india", "india-2"] {
+      _ = specialist().put("/agreements/{id}", india)
+      _ = specialist().put("/agreements/{id}/rules/84", forty_percent)
+    }
+
+    expect clerk().delete("/agreements/india").status() == 403
+    expect specialist().delete("/agreements/india").status() == 204
+    expect clerk().get("/agreements/india/rules").status() == 404
+    _ = specialist().put("/agreements/india", india)
+    expect clerk().get("/agreements/india/rules").int_at("items.size") == 0
+
+    expect clerk().delete("/agreements/india-2/rules/84").status() == 403
+    expect specialist().delete("/agreements/india-2/rules/84").status() == 204
+    expect specialist().delete("/agreements/india-2/rules/84").status() == 404
+  })
+}
