@@ -13,9 +13,11 @@ import server/saved_state
 import ./access
 import ./agreements
 import ./state { database }
+import ./tariffs
 
 fn add_routes(edit router: http.Router<Text>) {
   agreements.add_routes(edit router)
+  tariffs.add_routes(edit router)
   router.health("/healthz", () => true)
 }
 

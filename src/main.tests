@@ -103,3 +103,18 @@ test "an agreement's rules are deleted with it, and no other's are" {
     expect specialist().delete("/agreements/india-2/rules/84").status() == 404
   })
 }
+
+test "specialists keep each country's standard rates" {
+  with_server(() => {
+    expect clerk().put("/tariffs/IN/84", `{"rate":10}`).status() == 403
+    expect specialist().put("/tariffs/IN/84", `{"rate":10}`).status() == 201
+    expect specialist().put("/tariffs/IN/84", `{"rate":7.5}`).status() == 200
+    expect specialist().put("/tariffs/SA/84", `{"rate":5}`).status() == 201
+    expect clerk().get("/tariffs/IN").json_at("items") == `[{"code":"84","rate":7.50}]`
+
+    expect clerk().delete("/tariffs/IN/84").status() == 403
+    expect specialist().delete("/tariffs/IN/84").status() == 204
+    expect specialist().delete("/tariffs/IN/84").status() == 404
+    expect clerk().get("/tariffs/SA").int_at("items.size") == 1
+  })
+}

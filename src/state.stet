@@ -3,7 +3,7 @@ import server/saved_state { Tx }
 import server/store
 import ./access
 import ./codes
-import ./trade { Agreement, Rule }
+import ./trade { Agreement, Rate, Rule }
 
 // A ruling reports on every agreement, so this bounds its size.
 pub const max_agreements = 100
@@ -11,6 +11,7 @@ pub const max_agreements = 100
 pub type State {
   pub agreements: store.Table<Text, Agreement> = store.Table(),
   pub origin_rules: codes.Schedules<Rule> = store.Table(),  // Each agreement has a schedule.
+  pub tariffs: codes.Schedules<Rate> = store.Table(),       // So does each destination.
 }
 
 pub State is store.Tables
@@ -20,10 +21,11 @@ pub const database = saved_state.Database<State>.new()
 pub State is saved_state.Stored {
   fn rules(before: State, after: State, edit tx: Tx) {
     // A new table won't compile until it's listed here.
-    State { agreements, origin_rules } = after
+    State { agreements, origin_rules, tariffs } = after
 
     is_law_unchanged = agreements.all_changes(before.agreements, (_, _, _) => false)
       and origin_rules.all_changes(before.origin_rules, (_, _, _) => false)
+      and tariffs.all_changes(before.tariffs, (_, _, _) => false)
     tx.guard_rule(
       "only specialists change agreements, rules and rates",
       is_law_unchanged or access.is_by_specialist(tx),

@@ -43,3 +43,8 @@ test "every rule belongs to an agreement" {
     state.agreements.remove("0")
   })
 }
+
+test "only specialists change standard rates" {
+  role = each(clerk_role, specialist_role)
+  expect is_allowed(role, state => state.tariffs.put(("IN", "84"), 20)) == (role == specialist_role)
+}
