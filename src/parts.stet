@@ -1,0 +1,82 @@
+// What clerks submit: a nested parts list, with costs and suppliers' declarations.
+import json { Json }
+import time { Date }
+import ./codes { Code }
+import ./trade { Country, Name }
+
+pub const max_items = 1_000
+pub const max_levels = 20
+
+pub type Money = Decimal(2)  // Dirhams.
+
+// Customs values even a part that came free. It also means that every share has a divisor.
+pub type Price = Money where 0 < it <= 1_000_000_000
+pub type WorkCost = Money where 0 <= it <= 1_000_000_000
+
+// The clerk's own name for an item, by which a ruling refers to it.
+pub type ItemId = Text where 1 <= it.size <= 64
+
+pub data Declaration { supplier: Name, origin: Country, valid_from: Date, valid_until: Date }
+  where valid_from <= valid_until, "can't end before it begins"
+
+pub data Part { id: ItemId, code: Code, cost: Price, declaration: Declaration? = none }
+
+pub data Work {
+  id: ItemId,
+  code: Code,
+  work_cost: WorkCost,  // What this step adds to the cost of its parts.
+  parts: List<Item>,
+} where not parts.is_empty(), "needs at least one part"
+
+pub type Item = bought(Part) | assembled(Work) | repacked(Work)
+pub Item is Json { tag = :member("kind") }
+
+pub fn Item.id(self) -> Str {
+  match self {
+    :bought(part) => part.id
+    :assembled(work) | :repacked(work) => work.id
+  }
+}
+
+pub fn Item.code(self) -> Code {
+  match self {
+    :bought(part) => part.code
+    :assembled(work) | :repacked(work) => work.code
+  }
+}
+
+// What duty is charged on: every part and all work, including repacking.
+pub fn Item.customs_value(self) -> Money {
+  claim result >= 0
+
+  match self {
+    :bought(part) => part.cost
+    :assembled(work) | :repacked(work) =>
+      work.work_cost + work.parts.sum(part => part.customs_value())
+  }
+}
+
+pub type Flaw = repeated_id | too_many_items | too_many_levels
+
+// `path` leads to the item in the request, as in product.parts[2].
+pub data InvalidList { flaw: Flaw, path: Text }
+
+// Checks what the types can't, since it's about the list as a whole.
+pub fn validate(product: Item) {
+  var seen = Set<Text>()
+  validate_item(product, "product", 1, edit seen)
+}
+
+fn validate_item(item: Item, path: Str, level: Int, edit seen: Set<Text>) {
+  if level > max_levels { fail InvalidList { flaw: :too_many_levels, path } }
+  if seen.size >= max_items { fail InvalidList { flaw: :too_many_items, path } }
+  if seen.has(item.id()) { fail InvalidList { flaw: :repeated_id, path } }
+
+  seen.add(item.id())
+  match item {
+    :bought(_) => {}
+    :assembled(work) | :repacked(work) => for index, part in work.parts {
+      validate_item(part, "{path}.parts[{index}]", level + 1, edit seen)
+    }
+  }
+}
