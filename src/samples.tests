@@ -1,8 +1,10 @@
-// Short ways for tests to write a parts list.
+// Short ways for tests to write a parts list and an agreement.
 import time { Date }
-import ./codes { Code }
+import server/store
+import ./codes { Code, Schedules }
+import ./origin { Terms }
 import ./parts { Declaration, Item, ItemId, Part, Price, Work, WorkCost }
-import ./trade { Country }
+import ./trade { Agreement, Country, Rule }
 
 pub fn undeclared(id: ItemId, code: Code, cost: Price) -> Item { :bought(Part { id, code, cost }) }
 
@@ -24,4 +26,15 @@ pub fn assembled(id: ItemId, code: Code, work_cost: WorkCost, items: List<Item>)
 
 pub fn repacked(id: ItemId, code: Code, work_cost: WorkCost, items: List<Item>) -> Item {
   :repacked(Work { id, code, work_cost, parts: items })
+}
+
+pub const forty_percent = Rule { min_local_share: 40, rate: 0 }
+pub const new_heading = Rule { code_change: :heading, rate: 0 }
+
+// An agreement with India, whose parts count as local, on 1 March 2027.
+pub fn india(entries: [(Text, Rule)]) -> Terms {
+  var rules: Schedules<Rule> = store.Table()
+  for (prefix, rule) in entries { rules.put(("india", prefix), rule) }
+  agreement = Agreement { name: "India", destinations: ["IN"], cumulates_with: ["IN"] }
+  Terms { id: "india", agreement, rules, today: Date { year: 2027, month: 3, day: 1 } }
 }

@@ -1,0 +1,124 @@
+// Judges where each item of a parts list originates, under one agreement.
+import time { Date }
+import ./codes { Code, Level, Match, Schedules }
+import ./parts { Declaration, Item, Money, Part, Work }
+import ./trade { Agreement, Country, Needs, Rule, Share, home }
+
+// Everything that a judgment depends on, apart from the parts list.
+pub data Terms { id: Text, agreement: Agreement, rules: Schedules<Rule>, today: Date }
+
+pub fn Terms.rule_for(self, code: Code) -> Match<Rule>? { codes.longest_match(@rules, @id, code) }
+
+// A bought part or an assembly that has been judged. There's no such thing as a repacked Material.
+pub data Material {
+  id: Text,
+  code: Code,
+  value: Money,      // This leaves out the cost of repacking.
+  origin: Country?,  // It's none if no origin has been shown.
+  is_local: Bool,
+  basis: Basis,
+}
+
+pub type Basis = declaration(Standing) | assembly(Assembly)
+pub type Standing = current | missing | not_yet_valid | expired
+
+pub data Assembly {
+  materials: List<Material>,
+  local_value: Money,
+  rule: Match<Rule>?,
+
+  // Each of these is none if the rule has no such test.
+  meets_share: Bool?,
+  meets_code_change: Bool?,
+}
+
+// Returns what an item gives to the assembly above it. That's one material, unless the item is
+// repacked. Then it's the contents, each with its own code, value and origin.
+pub fn judge(item: Item, terms: Terms) -> List<Material> {
+  match item {
+    :bought(part) => [judge_part(part, terms)]
+    :assembled(work) => [
+      judge_assembly(work, work.parts.flat_map(part => judge(part, terms)), terms),
+    ]
+    :repacked(work) => work.parts.flat_map(part => judge(part, terms))
+  }
+}
+
+fn judge_part(part: Part, terms: Terms) -> Material {
+  // A part is local only with a current declaration, from a country that the agreement accepts.
+  claim result.is_local
+    == (part.declaration is some(declared)
+      and declared.valid_from <= terms.today <= declared.valid_until
+      and (declared.origin == "AE" or terms.agreement.cumulates_with.has(declared.origin)))
+  claim if result.origin is some(country) {
+    part.declaration is some(declared)
+      and declared.origin == country
+      and declared.valid_from <= terms.today <= declared.valid_until
+  }
+
+  claim result.value == part.cost and result.code == part.code
+
+  standing = standing_on(terms.today, part.declaration)
+  origin = if standing is :current { part.declaration?.origin } else { none }
+  is_local =
+    origin is some(country) and (country == home or terms.agreement.cumulates_with.has(country))
+  Material {
+    id: part.id,
+    code: part.code,
+    value: part.cost,
+    origin,
+    is_local,
+    basis: :declaration(standing),
+  }
+}
+
+fn standing_on(today: Date, declaration: Declaration?) -> Standing {
+  match declaration {
+    none => :missing
+    some(declared) if today < declared.valid_from => :not_yet_valid
+    some(declared) if today > declared.valid_until => :expired
+    some(_) => :current
+  }
+}
+
+fn judge_assembly(work: Work, take materials: List<Material>, terms: Terms) -> Material {
+  value = work.work_cost + materials.sum(material => material.value)
+  local_value = work.work_cost + materials.sum(material => material.local_value())
+  rule = terms.rule_for(work.code)
+  meets_share = (rule?.entry.min_local_share).map(share => reaches(share, local_value, value))
+  meets_code_change = (rule?.entry.code_change).map(level => {
+    not materials.any(material => material.prevents_change(level, work.code))
+  })
+
+  originates = rule is some(found) and is_met(found.entry.needs, meets_share, meets_code_change)
+  Material {
+    id: work.id,
+    code: work.code,
+    value,
+    origin: if originates { home } else { none },
+    is_local: originates,
+    basis: :assembly(Assembly { materials, local_value, rule, meets_share, meets_code_change }),
+  }
+}
+
+// A material counts as a whole, one way or the other.
+fn Material.local_value(self) -> Money {
+  if @is_local { @value } else { 0 }
+}
+
+pub fn Material.prevents_change(self, level: Level, finished: Code) -> Bool {
+  not @is_local and not codes.differ_at(level, @code, finished)
+}
+
+// This multiplies out, so that nothing is divided or rounded. A Share counts in ten-thousandths.
+fn reaches(share: Share, local_value: Money, value: Money) -> Bool {
+  i128(local_value.units) * 10_000 >= i128(value.units) * share.units
+}
+
+table is_met(needs: Needs, share: Bool?, code_change: Bool?) -> Bool {
+  :both | some(false) | _           => false
+  :both | _           | some(false) => false
+  _     | some(true)  | _           => true
+  _     | _           | some(true)  => true
+  _     | _           | _           => false
+}
