@@ -1,6 +1,7 @@
 // Judges where each item of a parts list originates, under one agreement.
 import time { Date }
 import ./codes { Code, Level, Match, Schedules }
+import ./law
 import ./parts { Declaration, Item, Money, Part, Work }
 import ./trade { Agreement, Country, Needs, Rule, Share, home }
 
@@ -35,28 +36,45 @@ pub data Assembly {
 // Returns what an item gives to the assembly above it. That's one material, unless the item is
 // repacked. Then it's the contents, each with its own code, value and origin.
 pub fn judge(item: Item, terms: Terms) -> List<Material> {
+  claim result.map(facts_of) == law.judge(item, terms)
+
   match item {
     :bought(part) => [judge_part(part, terms)]
-    :assembled(work) => [
-      judge_assembly(work, work.parts.flat_map(part => judge(part, terms)), terms),
-    ]
-    :repacked(work) => work.parts.flat_map(part => judge(part, terms))
+    :assembled(work) => [judge_assembly(work, judge_each(work.parts, terms), terms)]
+    :repacked(work) => judge_each(work.parts, terms)
+  }
+}
+
+fn judge_each(items: [Item], terms: Terms) -> List<Material> {
+  claim result.map(facts_of) == items.flat_map(item => law.judge(item, terms))
+
+  var materials = List<Material>()
+  for at, item in items {
+    invariant materials.map(facts_of) == items[..at].flat_map(done => law.judge(done, terms))
+
+    materials.append(judge(item, terms))
+  }
+
+  materials
+}
+
+spec fn facts_of(material: Material) -> law.Facts {
+  law.Facts {
+    code: material.code,
+    fils: material.value.units,
+    origin: material.origin,
+    is_local: material.is_local,
   }
 }
 
 fn judge_part(part: Part, terms: Terms) -> Material {
-  // A part is local only with a current declaration, from a country that the agreement accepts.
-  claim result.is_local
-    == (part.declaration is some(declared)
-      and declared.valid_from <= terms.today <= declared.valid_until
-      and (declared.origin == "AE" or terms.agreement.cumulates_with.has(declared.origin)))
-  claim if result.origin is some(country) {
+  claim facts_of(result) == law.judge_part(part, terms)
+
+  // A declaration that's missing, has run out or hasn't begun never counts.
+  claim if result.is_local or result.origin is not none {
     part.declaration is some(declared)
-      and declared.origin == country
       and declared.valid_from <= terms.today <= declared.valid_until
   }
-
-  claim result.value == part.cost and result.code == part.code
 
   standing = standing_on(terms.today, part.declaration)
   origin = if standing is :current { part.declaration?.origin } else { none }
@@ -82,6 +100,19 @@ fn standing_on(today: Date, declaration: Declaration?) -> Standing {
 }
 
 fn judge_assembly(work: Work, take materials: List<Material>, terms: Terms) -> Material {
+  claim facts_of(result) == law.judge_assembly(work, materials.map(facts_of), terms)
+
+  // With no work and no local parts, a share can't be reached, however small it is.
+  claim if work.work_cost == 0
+      and result.value > 0
+      and materials.all(material => not material.is_local)
+      and terms.rule_for(work.code) is some(found)
+      and found.entry.needs is :both
+      and found.entry.min_local_share is some(share)
+      and share > 0 {
+    not result.is_local
+  }
+
   value = work.work_cost + materials.sum(material => material.value)
   local_value = work.work_cost + materials.sum(material => material.local_value())
   rule = terms.rule_for(work.code)
