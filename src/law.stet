@@ -18,6 +18,11 @@ pub spec fn judge(item: Item, terms: Terms) -> [Facts] {
   }
 }
 
+pub spec fn has_origin(product: Item, terms: Terms, country: Country) -> Bool {
+  contents = judge(product, terms)
+  contents.size > 0 and every facts in contents { facts.origin == country }
+}
+
 pub spec fn judge_part(part: Part, terms: Terms) -> Facts {
   if part.declaration is some(declared)
       and declared.valid_from <= terms.today <= declared.valid_until {

@@ -45,6 +45,12 @@ pub fn judge(item: Item, terms: Terms) -> List<Material> {
   }
 }
 
+// The origin of a whole product. A repacked one has that of its contents, if they all agree.
+pub fn common_origin(materials: [Material]) -> Country? {
+  first = try materials.first()
+  if materials.all(material => material.origin == first.origin) { first.origin } else { none }
+}
+
 fn judge_each(items: [Item], terms: Terms) -> List<Material> {
   claim result.map(facts_of) == items.flat_map(item => law.judge(item, terms))
 
