@@ -10,14 +10,17 @@ import system
 import server/config
 import server/http
 import server/saved_state
+import server/saved_state_disk
 import ./access
 import ./agreements
+import ./rulings
 import ./state { database }
 import ./tariffs
 
 fn add_routes(edit router: http.Router<Text>) {
   agreements.add_routes(edit router)
   tariffs.add_routes(edit router)
+  rulings.add_routes(edit router)
   router.health("/healthz", () => true)
 }
 
@@ -34,7 +37,7 @@ fn main() {
 
   // Check the settings first, since opening the data may upgrade it, and that can't be undone.
   http_config.validate(host)
-  with saved_state.Store = database.open() {
+  with saved_state.Store = saved_state_disk.open(database) {
     cores.each(config.core_count(port), _ => {
       http.serve(
         host,

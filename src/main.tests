@@ -1,5 +1,9 @@
 // These tests run the real server on a simulated network, disk and clock.
-import server/scenarios { TestClient, anonymous, as_user }
+import json
+import server/scenarios { Reply, TestClient, anonymous, as_user, kill, start, wait }
+import ./parts { Item }
+import ./samples { assembled, declared, repacked, undeclared }
+import ./trade
 
 with scenarios
 
@@ -116,5 +120,98 @@ test "specialists keep each country's standard rates" {
     expect specialist().delete("/tariffs/IN/84").status() == 204
     expect specialist().delete("/tariffs/IN/84").status() == 404
     expect clerk().get("/tariffs/SA").int_at("items.size") == 1
+  })
+}
+
+// Two agreements cover India. The Gulf's has the higher rate, and doesn't count Indian parts.
+fn enter_law() {
+  for (path, body) in [
+    ("/tariffs/IN/84", `{"rate":10}`),
+    ("/tariffs/IN/8414", `{"rate":20}`),
+    ("/agreements/india", india),
+    ("/agreements/india/rules/84", forty_percent),
+    ("/agreements/gulf", `{"name":"Gulf","destinations":["IN","SA"]}`),
+    ("/agreements/gulf/rules/84", `{"min_local_share":40,"rate":5}`),
+  ] {
+    expect specialist().put(path, body).status() == 201
+  }
+}
+
+fn to_india(product: Item) -> Text {
+  `{"destination":"IN","product":` + json.encode_deep(product) + `}`
+}
+
+fn fan(blades_from: trade.Country) -> Text {
+  to_india(assembled("fan", "841451", 15, [
+    undeclared("motor", "850110", 60),
+    declared("blades", "841490", 25, blades_from),
+  ]))
+}
+
+test "a ruling has a verdict under each agreement, and the lowest duty that was earned" {
+  with_server(() => {
+    enter_law()
+    ruling = clerk().post("/rulings", fan("IN"))
+    expect ruling.status() == 201 and ruling.text_at("submitted_by") == "carl"
+    expect ruling.json_at("standard_duty") == `{"rate":20.00,"amount":20.00}`
+    expect ruling.json_at("duty") == `{"rate":0.00,"amount":0.00}`
+    expect ruling.text_at("agreement") == "india" and ruling.int_at("verdicts.size") == 2
+    expect ruling.text_at("verdicts.1.origin") == "AE"
+    expect ruling.text_at("verdicts.0.outcome") == "not_originating"
+    expect ruling.json_at("verdicts.0.assemblies.0.shortfall") == "25.00"
+    expect ruling.json_at("verdicts.0.blockers.2")
+      == `{"id":"blades","reason":"declared_elsewhere","assembly":"fan","prevents":["local_share"]}`
+
+    expect clerk().post("/rulings", fan("AE")).text_at("agreement") == "india"
+    failed = clerk().post("/rulings", fan("CN"))
+    expect failed.json_at("agreement") == "null" and failed.json_at("duty.amount") == "20.00"
+
+    listed = specialist().get("/rulings")
+    expect listed.int_at("items.size") == 3 and listed.text_at("items.0.id") == failed.text_at("id")
+  })
+}
+
+test "a ruling stays as it was given, through new rules and a crash" {
+  with_server(() => {
+    enter_law()
+    ruling = clerk().post("/rulings", fan("IN"))
+    expect specialist().delete("/agreements/india").status() == 204
+    kill()
+    start([])
+    expect clerk().get("/rulings/{ruling.text_at("id")}").body == ruling.body
+    expect clerk().post("/rulings", fan("IN")).json_at("agreement") == "null"
+    expect clerk().get("/rulings/unknown").status() == 404
+    expect clerk().get("/rulings/{"x".repeat(4_000)}").status() == 404
+    expect clerk().get("/rulings/{"x".repeat(9_000)}").status() == 414
+  })
+}
+
+test "a declaration runs out at midnight in Dubai" {
+  with_server(() => {
+    enter_law()
+    body = fan("IN").replace("2027-12-31", "2027-03-01")
+    wait(10h + 58m)  // A scene starts just after 13:00 on that day.
+    expect clerk().post("/rulings", body).text_at("agreement") == "india"
+    wait(2m)
+    late = clerk().post("/rulings", body)
+    expect late.text_at("judged_on") == "2027-03-02" and late.json_at("agreement") == "null"
+    expect late.text_at("verdicts.1.blockers.2.reason") == "declaration_expired"
+  })
+}
+
+test "a list that can't be ruled on is refused with the reason, and isn't saved" {
+  with_server(() => {
+    unpriced = clerk().post("/rulings", fan("AE"))
+    expect unpriced.status() == 422 and unpriced.text_at("error") == "no_tariff"
+
+    enter_law()
+    repeated = clerk().post("/rulings", fan("AE").replace("blades", "motor"))
+    expect repeated.status() == 400 and repeated.text_at("error") == "repeated_id"
+    expect repeated.text_at("field") == "product.parts[1]"
+
+    var item = undeclared("fan", "841451", 1)
+    for level in 2..=21 { item = repacked("box {level}", "841451", 0, [item]) }
+    expect clerk().post("/rulings", to_india(item)).text_at("error") == "too_many_levels"
+    expect clerk().get("/rulings").int_at("items.size") == 0
   })
 }

@@ -3,6 +3,7 @@ import server/saved_state { Tx }
 import server/store
 import ./access
 import ./codes
+import ./ruling { Details, Summary }
 import ./trade { Agreement, Rate, Rule }
 
 // A ruling reports on every agreement, so this bounds its size.
@@ -12,6 +13,10 @@ pub type State {
   pub agreements: store.Table<Text, Agreement> = store.Table(),
   pub origin_rules: codes.Schedules<Rule> = store.Table(),  // Each agreement has a schedule.
   pub tariffs: codes.Schedules<Rate> = store.Table(),       // So does each destination.
+
+  // Rulings are kept for good, so they would outgrow memory.
+  pub summaries: store.Table<Text, Summary, store.OnDisk> = store.Table(),
+  pub details: store.Table<Text, Details, store.OnDisk> = store.Table(),
 }
 
 pub State is store.Tables
@@ -21,7 +26,13 @@ pub const database = saved_state.Database<State>.new()
 pub State is saved_state.Stored {
   fn rules(before: State, after: State, edit tx: Tx) {
     // A new table won't compile until it's listed here.
-    State { agreements, origin_rules, tariffs } = after
+    State { agreements, origin_rules, tariffs, summaries, details } = after
+
+    tx.guard_rule(
+      "a ruling is never changed or removed",
+      summaries.all_old_rows(before.summaries, _ => false)
+        and details.all_old_rows(before.details, _ => false),
+    )
 
     is_law_unchanged = agreements.all_changes(before.agreements, (_, _, _) => false)
       and origin_rules.all_changes(before.origin_rules, (_, _, _) => false)

@@ -1,10 +1,13 @@
 // These tests break each rule in `State.rules` on purpose. The routes never do, so nothing else
 // would notice if a rule were weakened or removed.
 import ./access { clerk_role, specialist_role }
+import ./duty { Duty }
+import ./samples
 
 fn is_allowed(role: Int, make_edit: fn(edit State)) -> Bool {
   var before = State {}
   add_agreement(edit before, 0)
+  add_ruling(edit before, "first")
   var after = copy before, tx = saved_state.fake_tx("ann", Moment.epoch(), role)
   make_edit(edit after)
   saved_state.run_rules(before, after, edit tx)
@@ -47,4 +50,36 @@ test "every rule belongs to an agreement" {
 test "only specialists change standard rates" {
   role = each(clerk_role, specialist_role)
   expect is_allowed(role, state => state.tariffs.put(("IN", "84"), 20)) == (role == specialist_role)
+}
+
+fn add_ruling(edit state: State, id: Str) {
+  free = Duty { rate: 0, amount: 0 }
+  summary = Summary {
+    submitted_by: "carl",
+    submitted_at: Moment.epoch(),
+    judged_on: ruling.date_in_dubai(Moment.epoch()),
+    product_id: "saw",
+    product_code: "820210",
+    destination: "IN",
+    customs_value: 1,
+    standard_duty: free,
+    duty: free,
+    agreement: none,
+  }
+
+  state.summaries.insert(id, summary)
+  state.details.insert(id, Details {
+    verdicts: [],
+    product: samples.undeclared("saw", "820210", 1),
+  })
+}
+
+test "nobody can change or remove a ruling" {
+  role = each(clerk_role, specialist_role)
+  expect is_allowed(role, state => add_ruling(edit state, "second"))
+  expect not is_allowed(role, state => state.summaries.remove("first"))
+  expect not is_allowed(role, state => state.details.remove("first"))
+  expect not is_allowed(role, state => {
+    _ = state.summaries.update("first", summary => { summary.agreement = "0" })
+  })
 }

@@ -1,0 +1,28 @@
+// A stored ruling. It has two halves, so that a list of rulings needn't read their details.
+import json { Json }
+import time { Date }
+import ./codes { Code }
+import ./duty { Duty, Verdict }
+import ./parts { Item, Money }
+import ./trade { Country }
+
+pub data Summary {
+  submitted_by: Text,
+  submitted_at: Moment,
+  judged_on: Date,
+  product_id: Text,
+  product_code: Code,
+  destination: Country,
+  customs_value: Money,
+  standard_duty: Duty,
+  duty: Duty,        // The lowest that the product has earned.
+  agreement: Text?,  // The agreement that gives it, or none if it's the standard duty.
+}
+
+pub Summary is Json { writes_null = true }
+
+pub data Details { verdicts: List<Verdict>, product: Item }
+pub Details is Json
+
+// The UAE is four hours ahead of UTC all year.
+pub fn date_in_dubai(now: Moment) -> Date { time.date(now + 4h) }
