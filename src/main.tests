@@ -1,5 +1,8 @@
 // These tests run the real server on a simulated network, disk and clock.
 import json
+import tasks
+import server/access_test { Customer }
+import server/request_search
 import server/scenarios { Reply, TestClient, anonymous, as_user, kill, start, wait }
 import ./parts { Item }
 import ./samples { assembled, declared, repacked, undeclared }
@@ -138,7 +141,8 @@ fn enter_law() {
 }
 
 fn to_india(product: Item) -> Text {
-  `{"destination":"IN","product":` + json.encode_deep(product) + `}`
+  encoded = json.encode_deep(product) catch _ { panic("no test's list is that deep") }
+  `{"destination":"IN","product":` + encoded + `}`
 }
 
 fn fan(blades_from: trade.Country) -> Text {
@@ -214,4 +218,62 @@ test "a list that can't be ruled on is refused with the reason, and isn't saved"
     expect clerk().post("/rulings", to_india(item)).text_at("error") == "too_many_levels"
     expect clerk().get("/rulings").int_at("items.size") == 0
   })
+}
+
+fn submit_with_key(number: Int) -> Reply {
+  clerk().with_header("idempotency-key", "key-{number}").post("/rulings", fan("IN"))
+}
+
+test "whatever fails, a ruling that was given is kept, and a retry doesn't make another" {
+  set_time_limit(5m)
+  with_server(() => {
+    enter_law()
+    replies = simulate(() => tasks.map_index(2, number => submit_with_key(number)))
+    for reply in replies {
+      if reply.end is :status(201) {
+        expect clerk().get("/rulings/{reply.text_at("id")}").body == reply.body
+      }
+    }
+
+    for number in 0..2 { expect submit_with_key(number).status() == 201 }
+    expect clerk().get("/rulings").int_at("items.size") == 2
+  })
+}
+
+test "a ruling that races with a deletion sees an agreement with its rules, or not at all" {
+  with_server(() => {
+    enter_law()
+    replies = simulate(only: [], () => tasks.map_index(3, number => {
+      if number == 1 { specialist().delete("/agreements/india") } else { submit_with_key(number) }
+    }))
+
+    expect replies[1].status() == 204
+    for ruling in [replies[0], replies[2]] {
+      expected = if ruling.int_at("verdicts.size") == 2 { `"india"` } else { "null" }
+      expect ruling.json_at("agreement") == expected
+    }
+
+    expect clerk().get("/rulings").int_at("items.size") == 2
+  })
+}
+
+// There's one warehouse, so each "customer" is the same people with an agreement of that name.
+fn set_up(name: Str) -> Customer {
+  _ = specialist().put("/tariffs/IN/84", `{"rate":10}`)
+  _ = specialist().put("/agreements/{name}", india.replace("CEPA", name))
+  _ = specialist().put("/agreements/{name}/rules/84", forty_percent)
+  _ = clerk().post("/rulings", fan("IN").replace("fan", name))
+  Customer {
+    people: [specialist(), clerk()],
+    refused: [(clerk(), "PUT DELETE /agreements/*"), (clerk(), "PUT DELETE /tariffs/*")],
+  }
+}
+
+test "strangers see nothing, and clerks change no agreement or rate" {
+  set_time_limit(5m)
+  access_test.run(with_server, set_up, [:shared("/*")])
+}
+
+test "no sequence of requests breaks a rule or gets a 500" (seed: request_search.Seed) {
+  request_search.run(with_server, seed, set_up)
 }
