@@ -1,4 +1,7 @@
 import time { Date }
+import ./codes { Code, Level }
+import ./parts { Item }
+import ./trade { Needs }
 import ./samples { assembled, declared, forty_percent, india, new_heading, repacked, undeclared }
 
 test "a share just under its threshold is shown under it, with what's missing" {
@@ -49,4 +52,79 @@ test "a blocker says what's wrong with its declaration" {
   ])
   expect blockers(origin.judge(kit, terms)).map(blocker => blocker.reason)
     == [expected, :no_declaration]
+}
+
+// Generated lists draw on few codes and small costs, so that they often meet or just miss a rule.
+const few_codes: List<Code> = ["841451", "841490", "848310", "850110"]
+const few_prefixes: List<Text> = ["8", "84", "8414", "841451"]
+type Pick = Int where 0 <= it < 4
+data RuleSketch { prefix: Pick, quarters: Pick?, level: Level?, needs: Needs }
+type Sketch = part(Pick, Pick, Pick) | work(Bool, Pick, Pick, Sketch, List<Sketch>)
+
+fn terms_from(sketches: [RuleSketch]) -> origin.Terms {
+  var entries: List<(Text, Rule)> = [("84", forty_percent)]
+  for sketch in sketches {
+    if sketch.quarters is none and sketch.level is none { continue }
+    share: Share? = if sketch.quarters is some(quarters) {
+      Percent(25 * (quarters + 1))
+    } else {
+      none
+    }
+
+    rule = Rule { min_local_share: share, code_change: sketch.level, needs: sketch.needs, rate: 0 }
+    entries.push((few_prefixes[sketch.prefix], rule))
+  }
+
+  india(entries)
+}
+
+// The bought parts that are named in `replaced` come from home, whatever the sketch says.
+fn item_from(sketch: Sketch, replaced: [Text], edit count: Int) -> Item {
+  count += 1
+  id = "{count}"
+  match sketch {
+    :part(code, cost, source) => match if replaced.has(id) { 0 } else { source } {
+      0 => declared(id, few_codes[code], Money(cost + 1), "AE")
+      1 => declared(id, few_codes[code], Money(cost + 1), "IN")
+      2 => declared(id, few_codes[code], Money(cost + 1), "CN")
+      else => undeclared(id, few_codes[code], Money(cost + 1))
+    }
+    :work(is_repacking, code, cost, first, rest) => {
+      var items: List<Item> = [item_from(first, replaced, edit count)]
+      for other in rest { items.push(item_from(other, replaced, edit count)) }
+      work = parts.Work { id, code: few_codes[code], work_cost: Money(cost), parts: items }
+      if is_repacking { :repacked(work) } else { :assembled(work) }
+    }
+  }
+}
+
+fn judge_sketch(sketch: Sketch, replaced: [Text], terms: origin.Terms) -> List<Material> {
+  var count = 0
+  origin.judge(item_from(sketch, replaced, edit count), terms)
+}
+
+test "buying the blocking parts at home earns origin, unless a rule is missing" (
+  sketch: Sketch,
+  rules: List<RuleSketch>,
+) {
+  terms = terms_from(rules)
+  product = judge_sketch(sketch, [], terms)
+  found = blockers(product)
+  expect found.is_empty() == (origin.common_origin(product) == "AE")
+
+  mended = judge_sketch(sketch, found.map(blocker => blocker.id), terms)
+  expect origin.common_origin(mended) == "AE" or found.any(blocker => blocker.reason is :no_rule)
+}
+
+test "buying a part at home never costs any assembly its origin" (
+  sketch: Sketch,
+  rules: List<RuleSketch>,
+  which: Pick,
+) {
+  terms = terms_from(rules)
+  after = findings(judge_sketch(sketch, ["{which + 2}"], terms))
+  for at, before in findings(judge_sketch(sketch, [], terms)) {
+    expect after[at].local_value >= before.local_value
+    expect before.origin is none or after[at].origin == "AE"
+  }
 }
