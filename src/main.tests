@@ -240,6 +240,19 @@ test "whatever fails, a ruling that was given is kept, and a retry doesn't make 
   })
 }
 
+test "a retry gets its first ruling, even once the standard rates are gone" {
+  with_server(() => {
+    enter_law()
+    first = submit_with_key(0)
+    for code in ["84", "8414"] {
+      expect specialist().delete("/tariffs/IN/{code}").status() == 204
+    }
+
+    expect submit_with_key(0).body == first.body
+    expect submit_with_key(1).status() == 422
+  })
+}
+
 test "a ruling that races with a deletion sees an agreement with its rules, or not at all" {
   with_server(() => {
     enter_law()

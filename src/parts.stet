@@ -29,7 +29,11 @@ pub data Work {
 } where not parts.is_empty(), "needs at least one part"
 
 pub type Item = bought(Part) | assembled(Work) | repacked(Work)
+
+// A clerk sets every field of these, and a ruling shows them as they were submitted.
 pub Item is Json { tag = :member("kind") }
+pub Part is Json
+pub Work is Json
 
 pub fn Item.id(self) -> Str {
   match self {

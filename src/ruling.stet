@@ -1,4 +1,4 @@
-// A stored ruling. It has two halves, so that a list of rulings needn't read their details.
+// A ruling's summary. Its verdicts and its parts list are stored apart, since they can be large.
 import json { Json }
 import time { Date }
 import ./codes { Code }
@@ -20,9 +20,6 @@ pub data Summary {
 }
 
 pub Summary is Json { writes_null = true }
-
-pub data Details { verdicts: List<Verdict>, product: Item }
-pub Details is Json
 
 // The UAE is four hours ahead of UTC all year.
 pub fn date_in_dubai(now: Moment) -> Date { time.date(now + 4h) }

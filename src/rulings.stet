@@ -5,31 +5,49 @@ import json { Json }
 import server/http { Request, Response, SignedIn }
 import server/verbs { Verbs }
 import ./codes
-import ./duty { Shipment }
+import ./duty { Shipment, Verdict }
 import ./origin { Terms }
 import ./paging { Page, Wanted }
 import ./parts { Item, max_items, max_levels }
-import ./ruling { Details, Summary }
+import ./ruling { Summary }
 import ./state { State, database }
 import ./trade { Country }
 
 pub fn add_routes(edit router: http.Router<Text>) {
   router.read("GET /rulings", list)
-  router.read("GET /rulings/:id", show)
-  router.with(http.Options { max_body: 2_000_000 }, group => group.write("POST /rulings", submit))
+
+  // The largest list, under the most agreements, makes a ruling of over 50 MB.
+  large = http.Options { max_body: 2_000_000, cpu: 5s }
+  router.with(large, group => {
+    group.read("GET /rulings/:id", show)
+
+    // allow(mass-assignment): A clerk sets every field of a parts list.
+    group.write("POST /rulings", submit)
+  })
 }
 
 data Submission is Json { destination: Country, product: Item }
-data Ruling is Json { id: Text, summary: Flat<Summary>, details: Flat<Details> }
+data Ruling is Json { id: Text, summary: Flat<Summary>, verdicts: List<Verdict>, product: Item }
 
 fn submit(caller: SignedIn<Text>, request: Request, submission: Submission) -> Response {
   parts.validate(submission.product) catch invalid { fail refusal_of(invalid) }
+
+  // The list is judged by the rules as they stand now, outside the write so that nobody waits.
+  now = Clock.now()
+  decision = database.read(request, state => decide(state, submission, caller.id, now))
   database.write(request, caller, (state, tx) => {
-    (summary, details) = decide(state, submission, tx.user_id, tx.now)
+    // This is refused in here, so that a retry still gets its ruling after a rate is deleted.
+    (summary, verdicts) = decision else fail error.new(
+      422,
+      "The destination has no standard rate for this product.",
+      code: "no_tariff",
+    )
+
     id = tx.new_id()
     state.summaries.insert(id, summary)
-    state.details.insert(id, details)
-    respond(201, id, summary, details)
+    state.products.insert(id, submission.product)
+    for verdict in verdicts { state.verdicts.insert((id, verdict.agreement), verdict) }
+    respond(201, Ruling { id, summary: Flat(summary), verdicts, product: submission.product })
   })
 }
 
@@ -45,17 +63,18 @@ fn refusal_of(invalid: parts.InvalidList) -> error.Error {
   error.with_field(refusal, invalid.path)
 }
 
-fn decide(state: State, submission: Submission, clerk: Str, now: Moment) -> (Summary, Details) {
+// Returns none if the destination has no standard rate for the product.
+fn decide(
+  state: State,
+  submission: Submission,
+  clerk: Str,
+  now: Moment,
+) -> (Summary, List<Verdict>)? {
   Submission { destination, product } = submission
-  tariff = codes.longest_match(state.tariffs, destination, product.code()) else fail error.new(
-    422,
-    "The destination has no standard rate for this product.",
-    code: "no_tariff",
-  )
-
+  tariff = try codes.longest_match(state.tariffs, destination, product.code())
   today = ruling.date_in_dubai(now)
   shipment = Shipment { product, destination, standard_rate: tariff.entry }
-  var verdicts = List<duty.Verdict>()
+  var verdicts = List<Verdict>()
   for row in state.agreements.all() {
     terms = Terms { id: row.key(), agreement: row.value(), rules: copy state.origin_rules, today }
     verdicts.push(duty.verdict(shipment, terms))
@@ -77,22 +96,20 @@ fn decide(state: State, submission: Submission, clerk: Str, now: Moment) -> (Sum
     agreement: best?.agreement,
   }
 
-  (summary, Details { verdicts, product })
+  (summary, verdicts)
 }
 
 fn show(_: SignedIn<Text>, request: Request, id: Str) -> Response {
   database.read(request, state => {
     summary = error.found(state.summaries.get(id))
-    details = state.details.get(id) else panic("both halves of a ruling are saved together")
-    respond(200, id, summary, details)
+    product = state.products.get(id) else panic("a ruling is saved in one change")
+    verdicts = state.verdicts.all().under(id).values()
+    respond(200, Ruling { id, summary: Flat(summary), verdicts, product })
   })
 }
 
-fn respond(status: u16, id: Str, take summary: Summary, take details: Details) -> Response {
-  body = json.encode_deep(Ruling { id, summary: Flat(summary), details: Flat(details) }) catch _ {
-    panic("a valid parts list isn't too deep to write")
-  }
-
+fn respond(status: u16, given: Ruling) -> Response {
+  body = json.encode_deep(given) catch _ { panic("a valid parts list isn't too deep to write") }
   http.json(status, body)
 }
 

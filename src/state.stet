@@ -3,7 +3,9 @@ import server/saved_state { Tx }
 import server/store
 import ./access
 import ./codes
-import ./ruling { Details, Summary }
+import ./duty { Verdict }
+import ./parts { Item }
+import ./ruling { Summary }
 import ./trade { Agreement, Rate, Rule }
 
 // A ruling reports on every agreement, so this bounds its size.
@@ -14,9 +16,11 @@ pub type State {
   pub origin_rules: codes.Schedules<Rule> = store.Table(),  // Each agreement has a schedule.
   pub tariffs: codes.Schedules<Rate> = store.Table(),       // So does each destination.
 
-  // Rulings are kept for good, so they would outgrow memory.
+  // Rulings are kept for good, so they would outgrow memory. Each key is a ruling's id, and a
+  // verdict's has its agreement's too.
   pub summaries: store.Table<Text, Summary, store.OnDisk> = store.Table(),
-  pub details: store.Table<Text, Details, store.OnDisk> = store.Table(),
+  pub products: store.Table<Text, Item, store.OnDisk> = store.Table(),
+  pub verdicts: store.Table<(Text, Text), Verdict, store.OnDisk> = store.Table(),
 }
 
 pub State is store.Tables
@@ -26,12 +30,13 @@ pub const database = saved_state.Database<State>.new()
 pub State is saved_state.Stored {
   fn rules(before: State, after: State, edit tx: Tx) {
     // A new table won't compile until it's listed here.
-    State { agreements, origin_rules, tariffs, summaries, details } = after
+    State { agreements, origin_rules, tariffs, summaries, products, verdicts } = after
 
     tx.guard_rule(
       "a ruling is never changed or removed",
       summaries.all_old_rows(before.summaries, _ => false)
-        and details.all_old_rows(before.details, _ => false),
+        and products.all_old_rows(before.products, _ => false)
+        and verdicts.all_changes(before.verdicts, ((id, _), _, _) => not before.summaries.has(id)),
     )
 
     is_law_unchanged = agreements.all_changes(before.agreements, (_, _, _) => false)

@@ -68,17 +68,22 @@ fn add_ruling(edit state: State, id: Str) {
   }
 
   state.summaries.insert(id, summary)
-  state.details.insert(id, Details {
-    verdicts: [],
-    product: samples.undeclared("saw", "820210", 1),
-  })
+  product = samples.undeclared("saw", "820210", 1)
+  state.products.insert(id, product)
+  shipment = duty.Shipment { product, destination: "IN", standard_rate: 0 }
+  state.verdicts.insert((id, "india"), duty.verdict(shipment, samples.india([])))
 }
 
 test "nobody can change or remove a ruling" {
   role = each(clerk_role, specialist_role)
   expect is_allowed(role, state => add_ruling(edit state, "second"))
   expect not is_allowed(role, state => state.summaries.remove("first"))
-  expect not is_allowed(role, state => state.details.remove("first"))
+  expect not is_allowed(role, state => state.products.remove("first"))
+  expect not is_allowed(role, state => state.verdicts.remove(("first", "india")))
+  expect not is_allowed(role, state => {
+    state.verdicts.insert(("first", "gulf"), state.verdicts.all().values()[0])
+  })
+
   expect not is_allowed(role, state => {
     _ = state.summaries.update("first", summary => { summary.agreement = "0" })
   })

@@ -1,0 +1,93 @@
+#!/usr/bin/env python3
+"""Sends the built server the largest parts lists that it allows, under the most agreements."""
+import json
+import os
+import subprocess
+import time
+import urllib.error
+import urllib.request
+
+TOKEN = "sara-0123456789abcdef"
+AGREEMENTS, ITEMS, LEVELS, COST = 100, 1000, 20, 1_000_000_000
+COUNTRIES = [a + b for a in "BDEFGHIJKLMN" for b in "ABCDEFGHIJKLMNOPQRSTUVWXY"]
+
+
+def start():
+    tokens = {"SPECIALIST_TOKENS": f"sara:{TOKEN}", "CLERK_TOKENS": "carl:carl-0123456789abcdef"}
+    server = subprocess.Popen([os.environ["PROGRAM"]], env=os.environ | tokens, stdout=subprocess.PIPE)
+    assert server.stdout.readline(), "the server didn't start"
+    return server
+
+
+def call(method, path, body=None):
+    data = None if body is None else json.dumps(body).encode()
+    headers = {"Authorization": f"Bearer {TOKEN}", "Content-Type": "application/json"}
+    request = urllib.request.Request(os.environ["URL"] + path, data, headers, method=method)
+    try:
+        with urllib.request.urlopen(request, timeout=60) as reply:
+            return reply.read()
+    except urllib.error.HTTPError as refusal:
+        raise AssertionError(f"{method} {path}: {refusal.code} {refusal.read()}") from None
+
+
+def count(path, cursor=""):
+    page = json.loads(call("GET", f"{path}?limit=200&from={cursor}"))
+    return len(page["items"]) + (count(path, page["next"]) if page["next"] else 0)
+
+
+def item(number, **fields):
+    return {"id": f"{number:064}", "code": f"841451{number:06}", **fields}
+
+
+def part(number):
+    declaration = {
+        "supplier": "s" * 200, "origin": "CN", "valid_from": "2000-01-01", "valid_until": "9999-12-31",
+    }
+    return item(number, kind="bought", cost=COST, declaration=declaration)
+
+
+def assembly(number, parts):
+    return item(number, kind="assembled", work_cost=COST, parts=parts)
+
+
+def chain(numbers):
+    return assembly(numbers[0], [chain(numbers[1:])]) if len(numbers) > 1 else part(numbers[0])
+
+
+numbers = range(1, ITEMS)
+wide = assembly(0, [part(number) for number in numbers])
+deep = assembly(0, [chain(numbers[at:at + LEVELS - 1]) for at in range(0, len(numbers), LEVELS - 1)])
+
+server = start()
+try:
+    call("PUT", "/tariffs/IN/8", {"rate": 10_000})
+    for number in range(AGREEMENTS):
+        path = f"/agreements/{number:064}"
+        call("PUT", path, {"name": "n" * 200, "destinations": COUNTRIES, "cumulates_with": COUNTRIES})
+        call("PUT", f"{path}/rules/8", {"min_local_share": 99.99, "code_change": "subheading", "rate": 9_999})
+
+    given = {}
+    for product in [wide, deep]:
+        began = time.monotonic()
+        body = call("POST", "/rulings", {"destination": "IN", "product": product})
+        print(f"{len(body):,} bytes in {time.monotonic() - began:.2f} s")
+
+        # Every item fails both tests, which makes the ruling as long as it can be.
+        ruling = json.loads(body)
+        assert ruling["duty"]["amount"] == ITEMS * COST * 100
+        assert [len(verdict["blockers"]) for verdict in ruling["verdicts"]] == [ITEMS] * AGREEMENTS
+        assert ruling["product"] == product
+        given[ruling["id"]] = body
+
+    server.kill()
+    server.wait()
+    server = start()
+    for ruling_id, body in given.items():
+        assert call("GET", f"/rulings/{ruling_id}") == body, "a ruling has changed"
+    assert count("/rulings") == len(given)
+    assert count("/agreements") == AGREEMENTS
+
+    server.terminate()
+    assert server.wait(30) == 0, "the server didn't stop cleanly"
+finally:
+    server.kill()
