@@ -290,3 +290,15 @@ test "strangers see nothing, and clerks change no agreement or rate" {
 test "no sequence of requests breaks a rule or gets a 500" (seed: request_search.Seed) {
   request_search.run(with_server, seed, set_up)
 }
+
+test "a list that's nested absurdly deep is refused" {
+  with_server(() => {
+    box = `{"kind":"repacked","id":"box","code":"841451","work_cost":0,"parts":[`
+    part = `{"kind":"bought","id":"fan","code":"841451","cost":1}`
+    for depth in [120, 10_000] {
+      product = box.repeat(depth) + part + "]}".repeat(depth)
+      expect clerk().post("/rulings", `{"destination":"IN","product":` + product + "}").status()
+        == 400
+    }
+  })
+}

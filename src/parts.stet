@@ -13,8 +13,11 @@ pub type Money = Decimal(2)  // Dirhams.
 pub type Price = Money where 0 < it <= 1_000_000_000
 pub type WorkCost = Money where 0 <= it <= 1_000_000_000
 
-// The clerk's own name for an item, by which a ruling refers to it.
-pub type ItemId = Text where 1 <= it.size <= 64
+// The clerk's own name for an item, by which a ruling refers to it. A ruling repeats it many times,
+// and JSON would make each control character six times as long.
+pub type ItemId = Text
+  where 1 <= it.size <= 64 and it.bytes.all(c => c >= ' '),
+    "must be 1 to 64 bytes, with no control characters"
 
 pub data Declaration { supplier: Name, origin: Country, valid_from: Date, valid_until: Date }
   where valid_from <= valid_until, "can't end before it begins"

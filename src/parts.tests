@@ -38,6 +38,7 @@ test "an item that makes no sense can't be read" {
   for text in [
     part.replace(`"cost":1`, `"cost":0`),
     part.replace(`"cost":1`, `"cost":1.005`),
+    part.replace(`"id":"a"`, `"id":"\u0001"`),
     part.replace("731815", "7318"),
     part.replace("2027-12-31", "2026-12-31"),
     part.replace(`"kind":"bought",`, ""),

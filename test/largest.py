@@ -36,7 +36,8 @@ def count(path, cursor=""):
 
 
 def item(number, **fields):
-    return {"id": f"{number:064}", "code": f"841451{number:06}", **fields}
+    # A quote takes two bytes in JSON.
+    return {"id": str(number).rjust(64, '"'), "code": f"841451{number:06}", **fields}
 
 
 def part(number):
