@@ -1,3 +1,74 @@
 # Country of Origin Rulings
 
-An HTTP service that follows an assembled product's parts to decide whether it qualifies for lower import duty under each stored trade agreement.
+An HTTP service that follows an assembled product's parts to decide whether it qualifies for lower import duty under each stored trade agreement. Customs specialists enter agreements, origin rules and standard rates. Clerks submit a nested parts list, and get a ruling with the origin, the duty and the parts that prevent a better rate. NOTES.md has the choices that were made where SPEC.md is silent.
+
+## Running it
+
+    stet build
+    SPECIALIST_TOKENS=sara:[REDACTED] CLERK_TOKENS=carl:[REDACTED] tmp/main
+
+Each setting is a list of `name:token` pairs, with commas between. Use random tokens of your own. The service listens on `HOST` and `PORT` (127.0.0.1:8080), and keeps its data in `DATA` (data/).
+
+```sh
+sara='Authorization: Bearer [REDACTED]'
+carl='Authorization: Bearer [REDACTED]'
+curl -H "$sara" -X PUT 127.0.0.1:8080/tariffs/IN/8414 --json '{"rate": 20}'
+curl -H "$sara" -X PUT 127.0.0.1:8080/agreements/india \
+  --json '{"name": "UAE-India CEPA", "destinations": ["IN"], "cumulates_with": ["IN"]}'
+curl -H "$sara" -X PUT 127.0.0.1:8080/agreements/india/rules/84 \
+  --json '{"min_local_share": 40, "code_change": "heading", "rate": 0}'
+
+curl -H "$carl" 127.0.0.1:8080/rulings --json '{"destination": "IN", "product":
+  {"kind": "assembled", "id": "fan", "code": "841451", "work_cost": 14.99, "parts": [
+    {"kind": "bought", "id": "motor", "code": "850110", "cost": 60.01},
+    {"kind": "bought", "id": "blades", "code": "841490", "cost": 25, "declaration":
+      {"supplier": "Pune Plastics", "origin": "IN", "valid_from": "2026-01-01", "valid_until": "2035-12-31"}}]}}'
+```
+
+That fan is 39.99% local, so it pays the standard 20.00. Its ruling shows a `shortfall` of 0.01, and names the motor, which has no declaration.
+
+## Routes
+
+Anyone with a token may read everything and submit a list. Only specialists may PUT or DELETE.
+
+| Path | Methods | |
+|-|-|-|
+| `/agreements` | GET | |
+| `/agreements/:id` | GET, PUT, DELETE | `destinations` grant its rates. Parts from AE and from `cumulates_with` count as local. |
+| `/agreements/:id/rules` | GET | |
+| `/agreements/:id/rules/:code` | PUT, DELETE | The `rate` that's earned by a `min_local_share`, a `code_change` (`chapter`, `heading` or `subheading`), or both. With `"needs": "either"`, one of the two is enough. |
+| `/tariffs/:country` | GET | |
+| `/tariffs/:country/:code` | PUT, DELETE | The standard `rate`. |
+| `/rulings` | GET, POST | The newest is listed first. Send an `Idempotency-Key` header to make a retry safe. |
+| `/rulings/:id` | GET | |
+| `/healthz` | GET | It needs no token. |
+
+A `:code` is the first 1 to 12 digits of a product code. Rates and shares are percentages, and money is in dirhams, all to two decimal places. A list takes `?limit=` and `?from=`, and returns `items` and `next`. Pass `next` as `from` until it's null.
+
+An item's `kind` is `bought`, `assembled` or `repacked`, and the last two have the same fields. A `cost` is for the whole quantity that's used. A `work_cost` is what that step adds: labour, overhead and profit. A repacked item's `parts` are its contents, and its packaging goes in its `work_cost`.
+
+A ruling has the `standard_duty`, the lowest `duty` that was earned, the `agreement` that gives it, and one of these `verdicts` for each agreement:
+
+| Field | |
+|-|-|
+| `outcome` | `qualifies`, or else the first that applies of `destination_not_covered`, `no_rule`, `no_lower_rate` and `not_originating`. |
+| `origin` | The country, or null if none has been shown. |
+| `duty` | The rate and the amount under this agreement. |
+| `assemblies` | Each assembly's origin, the rule that governed it, its local share, and which tests it met. |
+| `missed_duty` | If it's `not_originating`, the duty that it could have had. |
+| `blockers` | If it's `not_originating`, the items in the way, from the product down. Each says which `assembly` it's in, which tests it `prevents`, and the `reason`: `no_declaration`, `declaration_expired`, `declaration_not_yet_valid`, `declared_elsewhere`, `no_rule` or `rule_not_met`. |
+
+## What's proved, and what isn't
+
+These are proved of every judgment that finishes, at every level of a parts list. They assume that the store's tables work.
+
+- A part without a current declaration counts as foreign.
+- The rule with the longest matching code governs, and an assembly originates exactly when it meets that rule.
+- Shares are compared exactly, with no rounding.
+- Repacked goods keep their contents' origin, and putting an assembly's parts in a box doesn't change its origin.
+- A verdict has an agreement's rate exactly when the product is of UAE origin, the destination is covered and that rate is lower. Otherwise it has the standard rate.
+- An amount of duty is its rate times the value that it's given, to the nearest fils. The best of some verdicts has the lowest rate that qualifies.
+
+These are checked at run time, on every change: only specialists change agreements, rules and rates, and no ruling is changed or removed.
+
+The rest is only tested. That includes handing the judge the right date, agreements and standard rate, how many digits make a chapter, a heading and a subheading, adding up the customs value, the `assemblies` and `blockers` that are reported, the JSON, signing in, that rulings survive crashes, and that the largest list doesn't overflow.

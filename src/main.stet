@@ -1,8 +1,14 @@
-// A service that rules on the origin of assembled products. state.stet has the data, and
-// access.stet says who may do what.
+// A service that rules on the origin of assembled products. origin.stet judges a parts list,
+// explain.stet says why, and duty.stet prices it. agreements.stet, tariffs.stet and rulings.stet
+// have the routes, state.stet has the data, and access.stet says who may do what.
 //
 // What must never happen, and what stops it:
-// - A clerk changes an agreement. `State.rules` refuses that, whichever route tries.
+// - A part counts as local without a current declaration, repacking changes an origin, or a share
+//   is rounded up to its threshold. `origin.judge` is proved to agree with law.stet.
+// - A rule governs though a longer one matches. `codes.longest_match` has claims against that.
+// - A lower duty is quoted that wasn't earned. `duty.verdict` has claims against that.
+// - A clerk changes an agreement, a rule or a rate, or anyone changes a ruling. `State.rules`
+//   refuses that, whichever route tries.
 
 import cores
 import settings
