@@ -8,7 +8,12 @@ import ./trade { Agreement, Country, Needs, Rule, Share, home }
 // Everything that a judgment depends on, apart from the parts list.
 pub data Terms { id: Text, agreement: Agreement, rules: Schedules<Rule>, today: Date }
 
-pub fn Terms.rule_for(self, code: Code) -> Match<Rule>? { codes.longest_match(@rules, @id, code) }
+pub fn Terms.rule_for(self, code: Code) -> Match<Rule>? {
+  // law.stet calls this too, so it needs a claim of its own.
+  claim result == codes.longest_match(@rules, @id, code)
+
+  codes.longest_match(@rules, @id, code)
+}
 
 // A bought part or an assembly that has been judged. There's no such thing as a repacked Material.
 pub data Material {

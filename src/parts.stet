@@ -46,6 +46,10 @@ pub fn Item.id(self) -> Str {
 }
 
 pub fn Item.code(self) -> Code {
+  // The claims about duty call this too.
+  claim if self is :bought(part) { result == part.code }
+  claim if self is :assembled(work) | :repacked(work) { result == work.code }
+
   match self {
     :bought(part) => part.code
     :assembled(work) | :repacked(work) => work.code
