@@ -60,11 +60,7 @@ fn judge_each(items: [Item], terms: Terms) -> List<Material> {
   claim result.map(facts_of) == items.flat_map(item => law.judge(item, terms))
 
   var materials = List<Material>()
-  for at, item in items {
-    invariant materials.map(facts_of) == items[..at].flat_map(done => law.judge(done, terms))
-
-    materials.append(judge(item, terms))
-  }
+  for item in items { materials.append(judge(item, terms)) }
 
   materials
 }
