@@ -9,8 +9,15 @@ import ./trade { Agreement, Country, Needs, Rule, Share, home }
 pub data Terms { id: Text, agreement: Agreement, rules: Schedules<Rule>, today: Date }
 
 pub fn Terms.rule_for(self, code: Code) -> Match<Rule>? {
-  // law.stet calls this too, so it needs a claim of its own.
-  claim result == codes.longest_match(@rules, @id, code)
+  // law.stet calls this too, so it needs claims of its own. The rule is this agreement's, and none
+  // of its rules matches more of the code.
+  claim if result is some(found) {
+    code.starts_with(found.prefix) and @rules.get((@id, found.prefix)) == found.entry
+  }
+
+  claim every size in 1..=code.size {
+    if @rules.has((@id, code[..size])) { result is some(found) and found.prefix.size >= size }
+  }
 
   codes.longest_match(@rules, @id, code)
 }
