@@ -19,6 +19,12 @@ pub fn tokens_from_env() -> Tokens {
 
 // Clerks come first, so that a token that's in both lists by mistake gets the lower role.
 pub fn sign_in(tokens: Tokens, request: http.SignInRequest) -> auth.SignIn<Text> {
+  // Nobody is more than a clerk unless their token is among the specialists', and not the clerks'.
+  claim if result is :known(caller) and caller.role != clerk_role {
+    auth.verify_token(request.bearer(), tokens.clerks) returned none
+      and auth.verify_token(request.bearer(), tokens.specialists) returned some(_)
+  }
+
   if auth.verify_token(request.bearer(), tokens.clerks) is some(clerk) {
     return auth.by_proof(clerk, clerk_role)
   }

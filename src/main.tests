@@ -302,3 +302,27 @@ test "a list that's nested absurdly deep is refused" {
     }
   })
 }
+
+test "a token that's in both settings has only a clerk's rights" {
+  // The clerks' setting may have it under the same name or another.
+  name = each("sara", "carl")
+  tokens: List<Text> = [
+    "SPECIALIST_TOKENS=sara:sara-0123456789abcdef,sam:sam-0123456789abcdef",
+    "CLERK_TOKENS={name}:sara-0123456789abcdef",
+  ]
+  scenarios.run(main, settings: tokens, () => {
+    (in_both, sam) = (signed_in("sara"), signed_in("sam"))
+    for (path, body) in [
+      ("/tariffs/IN/84", `{"rate":10}`),
+      ("/agreements/india", india),
+      ("/agreements/india/rules/84", forty_percent),
+    ] {
+      expect in_both.put(path, body).status() == 403
+      expect sam.put(path, body).status() == 201
+      expect in_both.delete(path).status() == 403
+    }
+
+    ruling = in_both.post("/rulings", fan("IN"))
+    expect ruling.text_at("agreement") == "india" and ruling.text_at("submitted_by") == name
+  })
+}
