@@ -32,20 +32,29 @@ pub State is saved_state.Stored {
     // A new table won't compile until it's listed here.
     State { agreements, origin_rules, tariffs, summaries, products, verdicts } = after
 
-    tx.guard_rule(
+    kept_rulings = tx.keeps_rule(
       "a ruling is never changed or removed",
       summaries.all_old_rows(before.summaries, _ => false)
         and products.all_old_rows(before.products, _ => false)
         and verdicts.all_changes(before.verdicts, ((id, _), _, _) => not before.summaries.has(id)),
     )
+    proved require kept_rulings
+
+    // Otherwise it would be listed, but couldn't be read.
+    kept_products = tx.keeps_rule(
+      "a ruling is saved with its parts list",
+      summaries.all_changes(before.summaries, (id, _, _) => products.has(id)),
+    )
+    proved require kept_products
 
     is_law_unchanged = agreements.all_changes(before.agreements, (_, _, _) => false)
       and origin_rules.all_changes(before.origin_rules, (_, _, _) => false)
       and tariffs.all_changes(before.tariffs, (_, _, _) => false)
-    tx.guard_rule(
+    kept_law = tx.keeps_rule(
       "only specialists change agreements, rules and rates",
       is_law_unchanged or access.is_by_specialist(tx),
     )
+    proved require kept_law
 
     // Otherwise a new agreement could inherit the rules of an old one with the same id.
     has_no_stray_rules = origin_rules.all_changes(
@@ -56,7 +65,8 @@ pub State is saved_state.Stored {
         before.agreements,
         (id, _, _) => agreements.has(id) or origin_rules.count_under(id) == 0,
       )
-    tx.guard_rule("every rule belongs to an agreement", has_no_stray_rules)
+    kept_rules_attached = tx.keeps_rule("every rule belongs to an agreement", has_no_stray_rules)
+    proved require kept_rules_attached
 
     tx.guard_rule(
       "the number of agreements is limited",

@@ -88,3 +88,10 @@ test "nobody can change or remove a ruling" {
     _ = state.summaries.update("first", summary => { summary.agreement = "0" })
   })
 }
+
+test "a ruling can't be saved without its parts list" {
+  expect not is_allowed(clerk_role, state => {
+    add_ruling(edit state, "second")
+    state.products.remove("second")
+  })
+}
