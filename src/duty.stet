@@ -1,5 +1,6 @@
 // Works out the duty on a shipment under each agreement, and which is lowest.
 import json { Json }
+import ./duty_law
 import ./explain { Blocker, Finding }
 import ./law
 import ./origin { Material, Terms }
@@ -52,8 +53,13 @@ pub fn verdict(shipment: Shipment, terms: Terms) -> Verdict {
     result.duty.rate == shipment.standard_rate
   }
 
+  claim duty_law.is_priced_right(result, shipment, terms)
+
   // An agreement never makes things worse, even if its rate was entered too high.
   claim result.duty.rate <= shipment.standard_rate
+
+  // What we're told that we missed would never have cost us more.
+  claim if result.missed_duty is some(missed) { 0 <= missed.amount <= result.duty.amount }
 
   materials = origin.judge(shipment.product, terms)
   country = origin.common_origin(materials)

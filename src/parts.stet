@@ -2,6 +2,7 @@
 import json { Json }
 import time { Date }
 import ./codes { Code }
+import ./duty_law
 import ./trade { Country, Name }
 
 pub const max_items = 1_000
@@ -59,6 +60,7 @@ pub fn Item.code(self) -> Code {
 // What duty is charged on: every part and all work, including repacking.
 pub fn Item.customs_value(self) -> Money {
   claim result >= 0
+  claim result.units == duty_law.value_in_fils(self)
 
   match self {
     :bought(part) => part.cost
