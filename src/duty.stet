@@ -101,5 +101,15 @@ pub fn best(verdicts: [Verdict]) -> Verdict? {
     }
   }
 
+  claim if result is some(chosen) {
+    any at in 0..verdicts.size {
+      verdicts[at] == chosen and every earlier in 0..at {
+        if verdicts[earlier].outcome is :qualifies {
+          chosen.duty.rate < verdicts[earlier].duty.rate
+        }
+      }
+    }
+  }
+
   verdicts.filter(each => each.outcome is :qualifies).min_by(each => each.duty.rate)
 }

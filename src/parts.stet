@@ -40,6 +40,10 @@ pub Part is Json
 pub Work is Json
 
 pub fn Item.id(self) -> Str {
+  // The claims about rulings call this too.
+  claim if self is :bought(part) { result == part.id }
+  claim if self is :assembled(work) | :repacked(work) { result == work.id }
+
   match self {
     :bought(part) => part.id
     :assembled(work) | :repacked(work) => work.id

@@ -22,4 +22,11 @@ pub data Summary {
 pub Summary is Json { writes_null = true }
 
 // The UAE is four hours ahead of UTC all year.
-pub fn date_in_dubai(now: Moment) -> Date { time.date(now + 4h) }
+pub fn date_in_dubai(now: Moment) -> Date {
+  // A day there begins at 20:00 UTC. The claims about rulings call this too.
+  claim if 0 <= now.ms() < 250_000_000_000_000 {
+    -4 * 3_600_000 <= now.ms() - result.day_number() * 86_400_000 < 20 * 3_600_000
+  }
+
+  time.date(now + 4h)
+}

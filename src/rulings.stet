@@ -2,14 +2,17 @@
 import error
 import format { Flat }
 import json { Json }
+import time { Date }
 import server/http { Request, Response, SignedIn }
 import server/verbs { Verbs }
 import ./codes
 import ./duty { Shipment, Verdict }
+import ./duty_law
 import ./origin { Terms }
 import ./paging { Page, Wanted }
 import ./parts { Item, max_items, max_levels }
 import ./ruling { Summary }
+import ./ruling_law
 import ./state { State, database }
 import ./trade { Country }
 
@@ -70,16 +73,49 @@ fn decide(
   clerk: Str,
   now: Moment,
 ) -> (Summary, List<Verdict>)? {
+  claim (result is not none)
+    == ruling_law.has_standard_rate(state, submission.destination, submission.product.code())
+  claim if result is some((given, _)) {
+    given.submitted_by == clerk
+      and given.submitted_at == now
+      and given.judged_on == ruling.date_in_dubai(now)
+      and given.product_id == submission.product.id()
+      and given.product_code == submission.product.code()
+      and given.destination == submission.destination
+      and given.customs_value.units == duty_law.value_in_fils(submission.product)
+  }
+
+  claim if result is some((given, _)) {
+    rate = given.standard_duty.rate
+    ruling_law.is_standard_rate(rate, state, submission.destination, submission.product.code())
+      and duty_law.charges(given.standard_duty, rate, submission.product)
+  }
+
+  claim if result is some((given, its_verdicts)) {
+    ruling_law.are_the_verdicts(
+      its_verdicts,
+      shipment_of(submission, given),
+      state,
+      given.judged_on,
+    )
+  }
+
+  claim if result is some((given, _)) {
+    ruling_law.quote_is_earned(given, shipment_of(submission, given), state)
+  }
+
+  claim if result is some((given, _)) {
+    ruling_law.quote_is_lowest(given, shipment_of(submission, given), state)
+  }
+
+  // Whatever specialists have entered, we never pay more than the standard duty, or less than none.
+  claim if result is some((given, _)) { 0 <= given.duty.amount <= given.standard_duty.amount }
+
   Submission { destination, product } = submission
   tariff = try codes.longest_match(state.tariffs, destination, product.code())
   today = ruling.date_in_dubai(now)
   shipment = Shipment { product, destination, standard_rate: tariff.entry }
-  var verdicts = List<Verdict>()
-  for row in state.agreements.all() {
-    terms = Terms { id: row.key(), agreement: row.value(), rules: copy state.origin_rules, today }
-    verdicts.push(duty.verdict(shipment, terms))
-  }
-
+  verdicts = verdicts_on(shipment, state, today)
   customs_value = product.customs_value()
   standard_duty = duty.at_rate(tariff.entry, customs_value)
   best = duty.best(verdicts)
@@ -97,6 +133,22 @@ fn decide(
   }
 
   (summary, verdicts)
+}
+
+fn verdicts_on(shipment: Shipment, state: State, today: Date) -> List<Verdict> {
+  claim ruling_law.are_the_verdicts(result, shipment, state, today)
+
+  state.agreements.all().to_list().map(((id, agreement)) => {
+    duty.verdict(shipment, Terms { id, agreement, rules: copy state.origin_rules, today })
+  })
+}
+
+spec fn shipment_of(submission: Submission, given: Summary) -> Shipment {
+  Shipment {
+    product: submission.product,
+    destination: submission.destination,
+    standard_rate: given.standard_duty.rate,
+  }
 }
 
 fn show(_: SignedIn<Text>, request: Request, id: Str) -> Response {

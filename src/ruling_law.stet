@@ -1,0 +1,67 @@
+// What a ruling has to say, given what's stored. It's never run: `rulings.decide` is proved to
+// agree with it. Keep the two apart, so that one slip can't change both.
+import time { Date }
+import ./codes { Code }
+import ./duty { Shipment, Verdict }
+import ./duty_law
+import ./origin { Terms }
+import ./ruling { Summary }
+import ./state { State }
+import ./trade { Agreement, Country, Rate }
+
+pub spec fn has_standard_rate(state: State, destination: Country, code: Code) -> Bool {
+  any size in 1..=code.size { state.tariffs.row((destination, code[..size])) is not none }
+}
+
+// It's stored for this destination, and no rate there matches more of the code.
+pub spec fn is_standard_rate(rate: Rate, state: State, destination: Country, code: Code) -> Bool {
+  any size in 1..=code.size {
+    state.tariffs.row((destination, code[..size])) == rate
+      and every longer in size + 1..=code.size {
+        state.tariffs.row((destination, code[..longer])) is none
+      }
+  }
+}
+
+pub spec fn terms_of(state: State, id: Text, agreement: Agreement, today: Date) -> Terms {
+  Terms { id, agreement, rules: state.origin_rules, today }
+}
+
+// There's one for each stored agreement, in order of their ids.
+pub spec fn are_the_verdicts(
+  verdicts: [Verdict],
+  shipment: Shipment,
+  state: State,
+  today: Date,
+) -> Bool {
+  stored = state.agreements.entries()
+  verdicts.size == stored.size and every at, (id, agreement) in stored {
+    duty_law.is_priced_right(verdicts[at], shipment, terms_of(state, id, agreement, today))
+  }
+}
+
+// This is none if no such agreement is stored.
+spec fn rate_earned_under(id: Text, shipment: Shipment, state: State, today: Date) -> Rate? {
+  agreement = state.agreements.row(id) else return none
+  duty_law.earned_rate(shipment, terms_of(state, id, agreement, today))
+}
+
+// The duty is the standard one, unless the ruling names an agreement under which it was earned.
+pub spec fn quote_is_earned(summary: Summary, shipment: Shipment, state: State) -> Bool {
+  if summary.agreement is some(named) {
+    rate_earned_under(named, shipment, state, summary.judged_on) is some(rate)
+      and duty_law.charges(summary.duty, rate, shipment.product)
+  } else {
+    summary.duty == summary.standard_duty
+  }
+}
+
+// No agreement gives less, and of those that give the same, the one named sorts first.
+pub spec fn quote_is_lowest(summary: Summary, shipment: Shipment, state: State) -> Bool {
+  every id: Text {
+    if rate_earned_under(id, shipment, state, summary.judged_on) is some(rate) {
+      summary.agreement is some(named)
+        and (summary.duty.rate < rate or (summary.duty.rate == rate and named <= id))
+    }
+  }
+}
