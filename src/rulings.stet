@@ -33,6 +33,17 @@ data Submission is Json { destination: Country, product: Item }
 data Ruling is Json { id: Text, summary: Flat<Summary>, verdicts: List<Verdict>, product: Item }
 
 fn submit(caller: SignedIn<Text>, request: Request, submission: Submission) -> Response {
+  claim before decide(_, judged, clerk, _) { judged == submission and clerk == caller.id }
+
+  // What's saved and sent is what was decided.
+  claim before save(_, _, summary, verdicts, product) {
+    decide returned some((summary, verdicts)) and product == submission.product
+  }
+
+  claim before respond(_, given) {
+    save(_, given.id, given.summary.value, given.verdicts, given.product) returned _
+  }
+
   parts.validate(submission.product) catch invalid { fail refusal_of(invalid) }
 
   // The list is judged by the rules as they stand now, outside the write so that nobody waits.
@@ -47,11 +58,18 @@ fn submit(caller: SignedIn<Text>, request: Request, submission: Submission) -> R
     )
 
     id = tx.new_id()
-    state.summaries.insert(id, summary)
-    state.products.insert(id, submission.product)
-    for verdict in verdicts { state.verdicts.insert((id, verdict.agreement), verdict) }
+    save(edit state, id, summary, verdicts, submission.product)
     respond(201, Ruling { id, summary: Flat(summary), verdicts, product: submission.product })
   })
+}
+
+fn save(edit state: State, id: Str, summary: Summary, verdicts: [Verdict], product: Item) {
+  claim state.summaries.row(id) == summary and state.products.row(id) == product
+  claim every verdict in verdicts { state.verdicts.row((id, verdict.agreement)) == verdict }
+
+  state.summaries.insert(id, summary)
+  state.products.insert(id, product)
+  for verdict in verdicts { state.verdicts.insert((id, verdict.agreement), verdict) }
 }
 
 fn refusal_of(invalid: parts.InvalidList) -> error.Error {
