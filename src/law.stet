@@ -1,11 +1,29 @@
 // The law of origin, in exact arithmetic. It's never run: origin.stet is proved to agree with it.
 // Keep the two apart, so that one slip can't change both.
-import ./codes { Code }
-import ./origin { Terms }
+import ./codes { Code, Level, Match }
+import ./origin { Standing, Terms }
 import ./parts { Item, Part, Work }
 import ./trade { Country, Rule }
 
-pub spec data Facts { code: Code, fils: Int, origin: Country?, is_local: Bool }
+pub spec data Facts {
+  id: Text,
+  code: Code,
+  fils: Int,
+  origin: Country?,
+  is_local: Bool,
+  grounds: Grounds,
+}
+
+pub spec type Grounds = bought(Standing) | assembled(Trial)
+
+// How an assembly fared under its rule. A test that the rule doesn't have is none.
+pub spec data Trial {
+  inputs: [Facts],
+  local_fils: Int,
+  rule: Match<Rule>?,
+  has_share: Bool?,
+  has_change: Bool?,
+}
 
 // Nothing here reads the code or the cost of a repacked item.
 pub spec fn judge(item: Item, terms: Terms) -> [Facts] {
@@ -24,32 +42,64 @@ pub spec fn has_origin(product: Item, terms: Terms, country: Country) -> Bool {
 }
 
 pub spec fn judge_part(part: Part, terms: Terms) -> Facts {
-  if part.declaration is some(declared)
-      and declared.valid_from <= terms.today <= declared.valid_until {
+  foreign = Facts {
+    id: part.id,
+    code: part.code,
+    fils: part.cost.units,
+    origin: none,
+    is_local: false,
+    grounds: :bought(:missing),
+  }
+
+  declared = part.declaration else return foreign
+  if declared.valid_from <= terms.today <= declared.valid_until {
     is_local = declared.origin == "AE" or terms.agreement.cumulates_with.has(declared.origin)
-    Facts { code: part.code, fils: part.cost.units, origin: declared.origin, is_local }
+    Facts { ..foreign, origin: declared.origin, is_local, grounds: :bought(:current) }
+  } else if declared.valid_until < terms.today {
+    Facts { ..foreign, grounds: :bought(:expired) }
   } else {
-    Facts { code: part.code, fils: part.cost.units, origin: none, is_local: false }
+    Facts { ..foreign, grounds: :bought(:not_yet_valid) }
   }
 }
 
 pub spec fn judge_assembly(work: Work, inputs: [Facts], terms: Terms) -> Facts {
   fils = work.work_cost.units + inputs.sum(input => input.fils)
-  if terms.rule_for(work.code) is some(found) and satisfies(found.entry, work, inputs) {
-    Facts { code: work.code, fils, origin: "AE", is_local: true }
+  local_fils =
+    work.work_cost.units + inputs.sum(input => if input.is_local { input.fils } else { 0 })
+  rule = terms.rule_for(work.code)
+  has_share: Bool? = if rule?.entry.min_local_share is some(share) {
+    local_fils * 10_000 >= fils * share.units
   } else {
-    Facts { code: work.code, fils, origin: none, is_local: false }
+    none
+  }
+
+  has_change: Bool? = if rule?.entry.code_change is some(level) {
+    every input in inputs { input.is_local or not agree_at(level, input.code, work.code) }
+  } else {
+    none
+  }
+
+  originates = rule is some(found) and satisfies(found.entry, has_share == true, has_change == true)
+  Facts {
+    id: work.id,
+    code: work.code,
+    fils,
+    origin: if originates { "AE" } else { none },
+    is_local: originates,
+    grounds: :assembled(Trial { inputs, local_fils, rule, has_share, has_change }),
   }
 }
 
-spec fn satisfies(rule: Rule, work: Work, inputs: [Facts]) -> Bool {
-  total = work.work_cost.units + inputs.sum(input => input.fils)
-  local = work.work_cost.units + inputs.sum(input => if input.is_local { input.fils } else { 0 })
-  has_share = rule.min_local_share is some(share) and local * 10_000 >= total * share.units
-  has_change = rule.code_change is some(level) and every input in inputs {
-    input.is_local or input.code.bytes[..level.digits] != work.code.bytes[..level.digits]
+// This has its own numbers of digits, so that a slip in Level's is caught.
+pub spec fn agree_at(level: Level, a: Code, b: Code) -> Bool {
+  match level {
+    :chapter => a.bytes[..2] == b.bytes[..2]
+    :heading => a.bytes[..4] == b.bytes[..4]
+    :subheading => a.bytes[..6] == b.bytes[..6]
   }
+}
 
+spec fn satisfies(rule: Rule, has_share: Bool, has_change: Bool) -> Bool {
   has_two_tests = rule.min_local_share is not none and rule.code_change is not none
   if has_two_tests and rule.needs is :both {
     has_share and has_change
@@ -71,5 +121,6 @@ pub proof fn a_box_changes_nothing(
   require loose.parts == before + box.parts + after
   require boxed.parts == before + [Item.repacked(box)] + after
 
-  claim judge(:assembled(boxed), terms) == judge(:assembled(loose), terms)
+  claim judge(:assembled(boxed), terms)
+    == judge(:assembled(loose), terms).map(facts => Facts { ..facts, id: boxed.id })
 }

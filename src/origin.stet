@@ -72,12 +72,23 @@ fn judge_each(items: [Item], terms: Terms) -> List<Material> {
   materials
 }
 
-spec fn facts_of(material: Material) -> law.Facts {
+pub spec fn facts_of(material: Material) -> law.Facts {
   law.Facts {
+    id: material.id,
     code: material.code,
     fils: material.value.units,
     origin: material.origin,
     is_local: material.is_local,
+    grounds: match material.basis {
+      :declaration(standing) => :bought(standing)
+      :assembly(assembly) => :assembled(law.Trial {
+        inputs: assembly.materials.map(input => facts_of(input)),
+        local_fils: assembly.local_value.units,
+        rule: assembly.rule,
+        has_share: assembly.meets_share,
+        has_change: assembly.meets_code_change,
+      })
+    },
   }
 }
 
