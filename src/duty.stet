@@ -2,6 +2,7 @@
 import json { Json }
 import ./duty_law
 import ./explain { Blocker, Finding }
+import ./explain_law
 import ./law
 import ./origin { Material, Terms }
 import ./parts { Item, Money }
@@ -54,6 +55,7 @@ pub fn verdict(shipment: Shipment, terms: Terms) -> Verdict {
   }
 
   claim duty_law.is_priced_right(result, shipment, terms)
+  claim explain_law.is_explained_right(result, shipment.product, terms)
 
   // An agreement never makes things worse, even if its rate was entered too high.
   claim result.duty.rate <= shipment.standard_rate

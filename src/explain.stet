@@ -1,6 +1,7 @@
 // Turns a judgment into what a clerk reads: a finding on each assembly, and the parts in the way.
 import json { Json }
-import ./origin { Assembly, Material }
+import ./explain_law
+import ./origin { Assembly, Material, facts_of }
 import ./parts { Money }
 import ./trade { Country, Percent, Rule, Share, home }
 
@@ -21,6 +22,8 @@ pub Finding is Json { writes_null = true }
 
 // Each assembly comes before its subassemblies.
 pub fn findings(materials: [Material]) -> List<Finding> {
+  claim explain_law.are_the_findings(result, materials.map(facts_of))
+
   var all = List<Finding>()
   for material in materials {
     :assembly(assembly) = material.basis else continue
@@ -32,6 +35,10 @@ pub fn findings(materials: [Material]) -> List<Finding> {
 }
 
 fn finding_on(material: Material, assembly: Assembly) -> Finding {
+  claim if material.basis == :assembly(assembly) {
+    explain_law.is_finding_on(result, facts_of(material))
+  }
+
   Finding {
     id: material.id,
     origin: material.origin,

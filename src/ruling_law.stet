@@ -4,6 +4,7 @@ import time { Date }
 import ./codes { Code }
 import ./duty { Shipment, Verdict }
 import ./duty_law
+import ./explain_law
 import ./origin { Terms }
 import ./ruling { Summary }
 import ./state { State }
@@ -36,7 +37,9 @@ pub spec fn are_the_verdicts(
 ) -> Bool {
   stored = state.agreements.entries()
   verdicts.size == stored.size and every at, (id, agreement) in stored {
-    duty_law.is_priced_right(verdicts[at], shipment, terms_of(state, id, agreement, today))
+    terms = terms_of(state, id, agreement, today)
+    duty_law.is_priced_right(verdicts[at], shipment, terms)
+      and explain_law.is_explained_right(verdicts[at], shipment.product, terms)
   }
 }
 
