@@ -1,6 +1,6 @@
 // Turns a judgment into what a clerk reads: a finding on each assembly, and the parts in the way.
 import json { Json }
-import ./explain_law
+import ./explain_law { blame_of }
 import ./origin { Assembly, Material, facts_of }
 import ./parts { Money }
 import ./trade { Country, Percent, Rule, Share, home }
@@ -94,6 +94,8 @@ pub Blocker is Json { writes_null = true }
 // Lists what keeps a product from having home origin. A subassembly that's in the way is followed
 // by whatever is in its way.
 pub fn blockers(product: [Material]) -> List<Blocker> {
+  claim result.map(blame_of) == explain_law.blockers(product.map(facts_of))
+
   var all = List<Blocker>()
   for material in product {
     if material.origin == home { continue }
@@ -111,8 +113,16 @@ pub fn blockers(product: [Material]) -> List<Blocker> {
 }
 
 fn add_blockers_inside(failed: Material, edit all: List<Blocker>) {
+  claim all.map(blame_of) == (old all).map(blame_of) + explain_law.blockers_inside(facts_of(failed))
+
   :assembly(assembly) = failed.basis else return
-  for material in assembly.materials {
+  spec facts = facts_of(failed)
+  spec trial = origin.trial_of(assembly)
+  for at, material in assembly.materials {
+    invariant all.map(blame_of)
+      == (old all).map(blame_of)
+        + trial.inputs[..at].flat_map(input => explain_law.blame_input(input, facts, trial))
+
     var prevents = List<Test>()
     if assembly.meets_share == false and not material.is_local { prevents.push(:local_share) }
     if assembly.rule?.entry.code_change is some(level)
@@ -120,6 +130,8 @@ fn add_blockers_inside(failed: Material, edit all: List<Blocker>) {
       prevents.push(:code_change)
     }
 
+    prove trial.inputs[at] == facts_of(material)
+    prove prevents == explain_law.tests_prevented(facts_of(material), facts, trial)
     if prevents.is_empty() { continue }
     all.push(Blocker {
       id: material.id,

@@ -81,14 +81,18 @@ pub spec fn facts_of(material: Material) -> law.Facts {
     is_local: material.is_local,
     grounds: match material.basis {
       :declaration(standing) => :bought(standing)
-      :assembly(assembly) => :assembled(law.Trial {
-        inputs: assembly.materials.map(input => facts_of(input)),
-        local_fils: assembly.local_value.units,
-        rule: assembly.rule,
-        has_share: assembly.meets_share,
-        has_change: assembly.meets_code_change,
-      })
+      :assembly(assembly) => :assembled(trial_of(assembly))
     },
+  }
+}
+
+pub spec fn trial_of(assembly: Assembly) -> law.Trial {
+  law.Trial {
+    inputs: assembly.materials.map(input => facts_of(input)),
+    local_fils: assembly.local_value.units,
+    rule: assembly.rule,
+    has_share: assembly.meets_share,
+    has_change: assembly.meets_code_change,
   }
 }
 
