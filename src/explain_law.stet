@@ -1,10 +1,12 @@
 // What a verdict has to report about a judgment. It's never run: explain.stet is proved to agree
 // with it. Keep the two apart, so that one slip can't change both.
+part fair_blame
+
 import ./duty { Verdict }
 import ./explain { Blocker, Finding, Reason, Test }
 import ./law { Facts, Trial }
 import ./origin { Terms }
-import ./parts { Item, Money }
+import ./parts { Item, Money, Work }
 import ./trade { Country }
 
 pub spec fn is_explained_right(given: Verdict, product: Item, terms: Terms) -> Bool {
