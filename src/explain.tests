@@ -59,7 +59,8 @@ const few_codes: List<Code> = ["841451", "841490", "848310", "850110"]
 const few_prefixes: List<Text> = ["8", "84", "8414", "841451"]
 type Pick = Int where 0 <= it < 4
 data RuleSketch { prefix: Pick, quarters: Pick?, level: Level?, needs: Needs }
-type Sketch = part(Pick, Pick, Pick) | work(Bool, Pick, Pick, Sketch, List<Sketch>)
+type Source = home | partner | elsewhere | unknown | last_year | next_year
+type Sketch = part(Pick, Pick, Source) | work(Bool, Pick, Pick, Sketch, List<Sketch>)
 
 fn terms_from(sketches: [RuleSketch]) -> origin.Terms {
   var entries: List<(Text, Rule)> = [("84", forty_percent)]
@@ -83,11 +84,13 @@ fn item_from(sketch: Sketch, replaced: [Text], edit count: Int) -> Item {
   count += 1
   id = "{count}"
   match sketch {
-    :part(code, cost, source) => match if replaced.has(id) { 0 } else { source } {
-      0 => declared(id, few_codes[code], Money(cost + 1), "AE")
-      1 => declared(id, few_codes[code], Money(cost + 1), "IN")
-      2 => declared(id, few_codes[code], Money(cost + 1), "CN")
-      else => undeclared(id, few_codes[code], Money(cost + 1))
+    :part(code, cost, source) => match if replaced.has(id) { Source.home } else { source } {
+      :home => declared(id, few_codes[code], Money(cost + 1), "AE")
+      :partner => declared(id, few_codes[code], Money(cost + 1), "IN")
+      :elsewhere => declared(id, few_codes[code], Money(cost + 1), "CN")
+      :unknown => undeclared(id, few_codes[code], Money(cost + 1))
+      :last_year => declared(id, few_codes[code], Money(cost + 1), "AE", 2026)
+      :next_year => declared(id, few_codes[code], Money(cost + 1), "AE", 2028)
     }
     :work(is_repacking, code, cost, first, rest) => {
       var items: List<Item> = [item_from(first, replaced, edit count)]
@@ -127,4 +130,72 @@ test "buying a part at home never costs any assembly its origin" (
     expect after[at].local_value >= before.local_value
     expect before.origin is none or after[at].origin == "AE"
   }
+}
+
+// An item as it was submitted, and the nearest assembly that it's in.
+data Placed { item: Item, assembly: Text? }
+
+fn placed_in(item: Item, assembly: Text?) -> List<Placed> {
+  inside = match item {
+    :bought(_) => List<Placed>()
+    :assembled(work) => work.parts.flat_map(part => placed_in(part, work.id))
+    :repacked(work) => work.parts.flat_map(part => placed_in(part, assembly))
+  }
+
+  [Placed { item, assembly }] + inside
+}
+
+fn true_reason(item: Item, terms: origin.Terms) -> Reason {
+  match item {
+    :bought(part) => match part.declaration?.valid_from.year {
+      none => :no_declaration
+      some(2026) => :declaration_expired
+      some(2028) => :declaration_not_yet_valid
+      some(_) => :declared_elsewhere
+    }
+    :assembled(work) => {
+      has_rule = few_prefixes.any(
+        prefix => work.code.starts_with(prefix) and terms.rules.has(("india", prefix))
+      )
+      if has_rule { :rule_not_met } else { :no_rule }
+    }
+    :repacked(_) => panic("a box is never to blame")
+  }
+}
+
+// Changes the list and judges it again, so that it doesn't rest on how blockers are chosen.
+test "each blocker is really in the way, for the reason that's given" (
+  sketch: Sketch,
+  rules: List<RuleSketch>,
+) {
+  terms = terms_from(rules)
+  var count = 0
+  product = item_from(sketch, [], edit count)
+  items = placed_in(product, none)
+  for blocker in blockers(origin.judge(product, terms)) {
+    placed = items.first_where(each => each.item.id() == blocker.id) else panic("it's in the list")
+    expect blocker.assembly == placed.assembly and blocker.reason == true_reason(placed.item, terms)
+
+    // Everything is bought at home, apart from the blocker and what's inside it.
+    own = placed_in(placed.item, none).map(each => Text(each.item.id()))
+    others = items.map(each => Text(each.item.id())).filter(id => not own.has(id))
+    alone = judge_sketch(sketch, others, terms)
+    assembly = blocker.assembly else {
+      expect blocker.prevents == [:origin] and origin.common_origin(alone) != "AE"
+      continue
+    }
+
+    given = finding_for(assembly, origin.judge(product, terms))
+    with_it_alone = finding_for(assembly, alone)
+    expect given.origin is none and with_it_alone.local_value < with_it_alone.value
+
+    var prevented = List<Test>()
+    if given.meets_share == false { prevented.push(:local_share) }
+    if with_it_alone.meets_code_change == false { prevented.push(:code_change) }
+    expect blocker.prevents == prevented and not prevented.is_empty()
+  }
+}
+
+fn finding_for(id: Str, product: [Material]) -> Finding {
+  findings(product).first_where(finding => finding.id == id) else panic("it's an assembly")
 }

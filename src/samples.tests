@@ -8,13 +8,13 @@ import ./trade { Agreement, Country, Rule }
 
 pub fn undeclared(id: ItemId, code: Code, cost: Price) -> Item { :bought(Part { id, code, cost }) }
 
-// The declaration is good for all of 2027.
-pub fn declared(id: ItemId, code: Code, cost: Price, origin: Country) -> Item {
+// The declaration is good for all of one year.
+pub fn declared(id: ItemId, code: Code, cost: Price, origin: Country, year: Int = 2027) -> Item {
   declaration = Declaration {
     supplier: "Acme",
     origin,
-    valid_from: Date { year: 2027, month: 1, day: 1 },
-    valid_until: Date { year: 2027, month: 12, day: 31 },
+    valid_from: Date { year, month: 1, day: 1 },
+    valid_until: Date { year, month: 12, day: 31 },
   }
 
   :bought(Part { id, code, cost, declaration })
