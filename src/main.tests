@@ -216,6 +216,9 @@ test "a list that can't be ruled on is refused with the reason, and isn't saved"
     var item = undeclared("fan", "841451", 1)
     for level in 2..=21 { item = repacked("box {level}", "841451", 0, [item]) }
     expect clerk().post("/rulings", to_india(item)).text_at("error") == "too_many_levels"
+    screws = List.filled_by(1_000, number => undeclared("screw {number}", "731815", 1))
+    crowded = clerk().post("/rulings", to_india(assembled("fan", "841451", 0, screws)))
+    expect crowded.status() == 400 and crowded.text_at("error") == "too_many_items"
     expect clerk().get("/rulings").int_at("items.size") == 0
   })
 }

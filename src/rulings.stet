@@ -33,7 +33,9 @@ data Submission is Json { destination: Country, product: Item }
 data Ruling is Json { id: Text, summary: Flat<Summary>, verdicts: List<Verdict>, product: Item }
 
 fn submit(caller: SignedIn<Text>, request: Request, submission: Submission) -> Response {
-  claim before decide(_, judged, clerk, _) { judged == submission and clerk == caller.id }
+  claim before decide(_, judged, clerk, _) {
+    judged == submission and clerk == caller.id and parts.validate(judged.product) returned _
+  }
 
   // What's saved and sent is what was decided.
   claim before save(_, _, summary, verdicts, product) {
