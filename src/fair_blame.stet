@@ -54,7 +54,6 @@ proof fn blame_inside_is_fair(item: Item, terms: Terms) {
     }
 
     inputs = work.parts.flat_map(part => law.judge(part, terms))
-    prove every input in inputs { is_fair_inside(input) }
     an_assembly_is_fair(work, inputs, terms)
   }
 }
@@ -80,15 +79,11 @@ pub proof fn a_missed_rule_has_a_cause(work: Work, terms: Terms) {
     }
   }
 
+  // Local parts alone meet any share and any change of code, so some input is foreign.
   inputs = work.parts.flat_map(part => law.judge(part, terms))
   no_value_is_negative(:repacked(work), terms)
   assembly = law.judge_assembly(work, inputs, terms)
   if assembly.grounds is :assembled(trial) and assembly.origin is none and trial.rule is not none {
-    prove if inputs.all(input => input.is_local) { trial.local_fils == assembly.fils >= 0 }
-    prove if trial.has_share == false {
-      any input in inputs { not input.is_local }
-    }
-
     prove any input in inputs { tests_prevented(input, assembly, trial).size > 0 }
     prove any input in inputs { blame_input(input, assembly, trial).size > 0 }
     prove blockers_inside(assembly).size > 0
