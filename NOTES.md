@@ -23,6 +23,7 @@ SPEC.md is silent on these. Each has the answer that the service gives today.
 - An assembly with no matching rule is foreign, even if all of its parts are local.
 - A local share is an assembly's work and local parts, over its work and all of its parts.
 - Every foreign part has to pass a change of code, however cheap it is. A repacked part is tested by its contents' codes.
+- If an assembly misses its share, all of its foreign parts are named as blockers, though replacing some of them may be enough.
 - A declaration is current on its first and last days. Declarations are taken as the clerk enters them.
 - A repacked product whose contents have different origins has none.
 - A bought product that's declared to be from AE can qualify as it is, if a rule gives it a rate.
@@ -35,3 +36,4 @@ SPEC.md is silent on these. Each has the answer that the service gives today.
 - The limits are 100 agreements, 1,000 items, 20 levels and 2 MB in a list, and 1,000,000,000 dirhams in one cost.
 - If a ruling's reply is over 1 MiB, a retry under the same key gets 409 `already_done`. The ruling is in `GET /rulings`.
 - A token is revoked by taking it out of its setting and restarting.
+- A token that's in both settings has only a clerk's rights, under its name in `CLERK_TOKENS`.

@@ -60,15 +60,42 @@ A ruling has the `standard_duty`, the lowest `duty` that was earned, the `agreem
 
 ## What's proved, and what isn't
 
-These are proved of every judgment that finishes, at every level of a parts list. They assume that the store's tables work.
+The proofs cover calls that finish, and assume that the libraries work, such as the store's tables and the check of a token. What they compare the code with is in src/law.stet and the three src/*_law.stet files, which never run.
+
+**Origin,** at every level of a parts list:
 
 - A part without a current declaration counts as foreign.
 - The rule with the longest matching code governs, and an assembly originates exactly when it meets that rule.
-- Shares are compared exactly, with no rounding.
+- Shares are compared exactly, with no rounding. A change of code compares 2, 4 or 6 digits.
 - Repacked goods keep their contents' origin, and putting an assembly's parts in a box doesn't change its origin.
-- A verdict has an agreement's rate exactly when the product is of UAE origin, the destination is covered and that rate is lower. Otherwise it has the standard rate.
-- An amount of duty is its rate times the value that it's given, to the nearest fils. The best of some verdicts has the lowest rate that qualifies.
 
-These are checked at run time, on every change: only specialists change agreements, rules and rates, and no ruling is changed or removed.
+**The duty that's quoted,** given what's stored and the time:
 
-The rest is only tested. That includes handing the judge the right date, agreements and standard rate, how many digits make a chapter, a heading and a subheading, adding up the customs value, the `assemblies` and `blockers` that are reported, the JSON, signing in, that rulings survive crashes, and that the largest list doesn't overflow.
+- A list that has been read passes its check exactly when its ids differ and it's within 1,000 items and 20 levels, and no other is judged. Judging it gives a ruling exactly when the destination has a matching standard rate.
+- The `customs_value` is the sum of all its costs, and every amount of duty is its rate times that, to the nearest fils.
+- The `standard_duty` has the destination's longest matching rate.
+- There's one verdict for each stored agreement, judged on the day in Dubai (for any time from 1970 to the year 9000). It has the agreement's rate exactly when the product is of UAE origin, the destination is covered and that rate is lower. Otherwise it has the standard rate. Its `outcome`, `origin` and `missed_duty` are as the table above says.
+- The ruling's `duty` is the lowest that was earned under any stored agreement, and `agreement` names the first that gives it. If none was earned, it's the standard duty. It's never more than that.
+- The ruling that `POST /rulings` saves, and hands over to be written as JSON, is the one that was decided for the submitted list.
+
+**What's reported:**
+
+- `assemblies` has every assembly, with its true origin, rule, values and tests. Its share is rounded down, and its `shortfall` is the least that would do.
+- If a verdict is `not_originating`, its `blockers` are exactly the product's contents that aren't from the UAE and, inside each blocker, the foreign parts that count against a test that it failed. Each has its true `reason`, `assembly` and `prevents`. Other verdicts have none.
+- No part is blamed in an assembly that counts it as local or that has earned its origin, or for a test that was met. A blocker that misses its rule always has a blocker inside it.
+
+**Stored data and roles,** for every route, including any that's added later. The first two are also checked on every change.
+
+- Only a caller with a specialist's role changes agreements, rules and rates. No rule is left without its agreement.
+- No route changes or removes a ruling, or saves one without its parts list.
+- A token gets a specialist's role only if it's in the specialists' list and not in the clerks'.
+
+The limit of 100 agreements is only checked at run time, on every change.
+
+The rest is only tested:
+
+- That a ruling is given the present time and the data as it stands, and that the PUT and DELETE routes store what they were sent. Generated edits are compared with a plain model.
+- Reading and writing JSON, that a valid request gets its reply, reading a ruling back, and paging.
+- That buying the blocking parts in the UAE is enough to earn origin, unless a rule is missing.
+- Reading the two settings of tokens, that a valid token is let in, and that a stranger isn't.
+- That rulings survive crashes, that retries and races are safe, and that the largest list doesn't overflow.

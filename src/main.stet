@@ -6,9 +6,13 @@
 // - A part counts as local without a current declaration, repacking changes an origin, or a share
 //   is rounded up to its threshold. `origin.judge` is proved to agree with law.stet.
 // - A rule governs though a longer one matches. `codes.longest_match` has claims against that.
-// - A lower duty is quoted that wasn't earned. `duty.verdict` has claims against that.
+// - A lower duty is quoted that wasn't earned, or an amount is wrong. `duty.verdict` is proved to
+//   agree with duty_law.stet, and `rulings.decide` with ruling_law.stet.
+// - A part is blamed that isn't in the way, or for the wrong reason. explain.stet is proved to
+//   agree with explain_law.stet, and fair_blame.stet proves that law fair.
+// - A clerk's token gets a specialist's rights. `access.sign_in` has a claim against that.
 // - A clerk changes an agreement, a rule or a rate, or anyone changes a ruling. `State.rules`
-//   refuses that, whichever route tries.
+//   refuses that, and it's proved that no route tries.
 
 import cores
 import settings
