@@ -163,23 +163,54 @@ fn true_reason(item: Item, terms: origin.Terms) -> Reason {
   }
 }
 
-// Changes the list and judges it again, so that it doesn't rest on how blockers are chosen.
+// Everything is bought at home, apart from one item, what's inside it and what it's inside. Another
+// assembly is bought whole, since one that has no rule is foreign wherever its parts come from.
+fn with_the_rest_from_home(item: Item, kept: Str) -> Item {
+  if item.id() == kept { return item }
+  if placed_in(item, none).all(each => each.item.id() != kept) {
+    return declared(item.id(), item.code(), item.customs_value(), "AE")
+  }
+
+  (:assembled(work) | :repacked(work)) = item else panic("something is inside it")
+  changed = parts.Work {
+    ..work,
+    parts: work.parts.map(part => with_the_rest_from_home(part, kept)),
+  }
+
+  if item is :repacked(_) { :repacked(changed) } else { :assembled(changed) }
+}
+
 test "each blocker is really in the way, for the reason that's given" (
   sketch: Sketch,
   rules: List<RuleSketch>,
 ) {
-  terms = terms_from(rules)
   var count = 0
-  product = item_from(sketch, [], edit count)
+  check_blockers(item_from(sketch, [], edit count), terms_from(rules))
+}
+
+test "a blocker isn't blamed for a change of code that its neighbour prevents" {
+  terms = india([("84", Rule { min_local_share: 75, code_change: :subheading, rate: 0 })])
+  fan = assembled("fan", "841451", 0, [
+    assembled("guard", "841490", 0, [declared("mesh", "841451", 1, "CN")]),
+    assembled("body", "841451", 0, [
+      declared("stand", "841451", 1, "IN"),
+      assembled("motor", "850110", 0, [declared("wire", "841451", 1, "CN")]),
+    ]),
+  ])
+
+  check_blockers(fan, terms)
+  guard = blockers(origin.judge(fan, terms))[1]
+  expect guard.id == "guard" and guard.prevents == [:local_share]
+}
+
+// Changes the list and judges it again, so that it doesn't rest on how blockers are chosen.
+fn check_blockers(product: Item, terms: origin.Terms) {
   items = placed_in(product, none)
   for blocker in blockers(origin.judge(product, terms)) {
     placed = items.first_where(each => each.item.id() == blocker.id) else panic("it's in the list")
     expect blocker.assembly == placed.assembly and blocker.reason == true_reason(placed.item, terms)
 
-    // Everything is bought at home, apart from the blocker and what's inside it.
-    own = placed_in(placed.item, none).map(each => Text(each.item.id()))
-    others = items.map(each => Text(each.item.id())).filter(id => not own.has(id))
-    alone = judge_sketch(sketch, others, terms)
+    alone = origin.judge(with_the_rest_from_home(product, blocker.id), terms)
     assembly = blocker.assembly else {
       expect blocker.prevents == [:origin] and origin.common_origin(alone) != "AE"
       continue
