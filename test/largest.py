@@ -10,6 +10,8 @@ import urllib.request
 TOKEN = "sara-0123456789abcdef"
 AGREEMENTS, ITEMS, LEVELS, COST = 100, 1000, 20, 1_000_000_000
 COUNTRIES = [a + b for a in "BDEFGHIJKLMN" for b in "ABCDEFGHIJKLMNOPQRSTUVWXY"]
+RULE = {"min_local_share": 99.99, "code_change": "subheading", "rate": 9_999}
+WHOLE_CODE = "841451999999"
 
 
 def start():
@@ -55,6 +57,14 @@ def chain(numbers):
     return assembly(numbers[0], [chain(numbers[1:])]) if len(numbers) > 1 else part(numbers[0])
 
 
+def with_whole_codes_and_short_names(product):
+    if "parts" in product:
+        changes = {"parts": [with_whole_codes_and_short_names(each) for each in product["parts"]]}
+    else:
+        changes = {"declaration": product["declaration"] | {"supplier": "s"}}
+    return product | {"code": WHOLE_CODE} | changes
+
+
 numbers = range(1, ITEMS)
 wide = assembly(0, [part(number) for number in numbers])
 deep = assembly(0, [chain(numbers[at:at + LEVELS - 1]) for at in range(0, len(numbers), LEVELS - 1)])
@@ -65,10 +75,11 @@ try:
     for number in range(AGREEMENTS):
         path = f"/agreements/{number:064}"
         call("PUT", path, {"name": "n" * 200, "destinations": COUNTRIES, "cumulates_with": COUNTRIES})
-        call("PUT", f"{path}/rules/8", {"min_local_share": 99.99, "code_change": "subheading", "rate": 9_999})
+        for code in ["8", WHOLE_CODE]:
+            call("PUT", f"{path}/rules/{code}", RULE)
 
     given = {}
-    for product in [wide, deep]:
+    for product in [wide, deep, with_whole_codes_and_short_names(deep)]:
         began = time.monotonic()
         body = call("POST", "/rulings", {"destination": "IN", "product": product})
         print(f"{len(body):,} bytes in {time.monotonic() - began:.2f} s")
