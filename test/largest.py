@@ -1,5 +1,7 @@
 #!/usr/bin/env python3
 """Sends the built server the largest parts lists that it allows, under the most agreements."""
+import hashlib
+import itertools
 import json
 import os
 import subprocess
@@ -37,37 +39,37 @@ def count(path, cursor=""):
     return len(page["items"]) + (count(path, page["next"]) if page["next"] else 0)
 
 
-def item(number, **fields):
-    # A quote takes two bytes in JSON.
-    return {"id": str(number).rjust(64, '"'), "code": f"841451{number:06}", **fields}
+def largest_list(levels, has_whole_code, supplier):
+    """Has as many items as are allowed, in chains that reach down this many levels."""
+
+    def item(number, **fields):
+        code = WHOLE_CODE if has_whole_code else f"841451{number:06}"
+        # A quote takes two bytes in JSON, and no character that an id may have takes more.
+        return {"id": str(number).rjust(64, '"'), "code": code, **fields}
+
+    def part(number):
+        declaration = {
+            "supplier": supplier, "origin": "CN", "valid_from": "2000-01-01", "valid_until": "9999-12-31",
+        }
+        return item(number, kind="bought", cost=COST, declaration=declaration)
+
+    def assembly(number, parts):
+        return item(number, kind="assembled", work_cost=COST, parts=parts)
+
+    def chain(numbers):
+        return assembly(numbers[0], [chain(numbers[1:])]) if len(numbers) > 1 else part(numbers[0])
+
+    numbers = range(1, ITEMS)
+    return assembly(0, [chain(numbers[at:at + levels - 1]) for at in range(0, len(numbers), levels - 1)])
 
 
-def part(number):
-    declaration = {
-        "supplier": "s" * 200, "origin": "CN", "valid_from": "2000-01-01", "valid_until": "9999-12-31",
-    }
-    return item(number, kind="bought", cost=COST, declaration=declaration)
+def digest(body):
+    return hashlib.sha256(body).digest()
 
 
-def assembly(number, parts):
-    return item(number, kind="assembled", work_cost=COST, parts=parts)
-
-
-def chain(numbers):
-    return assembly(numbers[0], [chain(numbers[1:])]) if len(numbers) > 1 else part(numbers[0])
-
-
-def with_whole_codes_and_short_names(product):
-    if "parts" in product:
-        changes = {"parts": [with_whole_codes_and_short_names(each) for each in product["parts"]]}
-    else:
-        changes = {"declaration": product["declaration"] | {"supplier": "s"}}
-    return product | {"code": WHOLE_CODE} | changes
-
-
-numbers = range(1, ITEMS)
-wide = assembly(0, [part(number) for number in numbers])
-deep = assembly(0, [chain(numbers[at:at + LEVELS - 1]) for at in range(0, len(numbers), LEVELS - 1)])
+# Buffers grow in jumps, so the longest ruling needn't take the most memory. So this tries every
+# combination of the extremes of a list's shape, its governing rule and its suppliers' names.
+EXTREMES = itertools.product([2, LEVELS], [False, True], ["s", "s" * 200, "\x01" * 200])
 
 server = start()
 try:
@@ -79,7 +81,8 @@ try:
             call("PUT", f"{path}/rules/{code}", RULE)
 
     given = {}
-    for product in [wide, deep, with_whole_codes_and_short_names(deep)]:
+    for extreme in EXTREMES:
+        product = largest_list(*extreme)
         began = time.monotonic()
         body = call("POST", "/rulings", {"destination": "IN", "product": product})
         print(f"{len(body):,} bytes in {time.monotonic() - began:.2f} s")
@@ -89,13 +92,13 @@ try:
         assert ruling["duty"]["amount"] == ITEMS * COST * 100
         assert [len(verdict["blockers"]) for verdict in ruling["verdicts"]] == [ITEMS] * AGREEMENTS
         assert ruling["product"] == product
-        given[ruling["id"]] = body
+        given[ruling["id"]] = digest(body)
 
     server.kill()
     server.wait()
     server = start()
-    for ruling_id, body in given.items():
-        assert call("GET", f"/rulings/{ruling_id}") == body, "a ruling has changed"
+    for ruling_id, sent in given.items():
+        assert digest(call("GET", f"/rulings/{ruling_id}")) == sent, "a ruling has changed"
     assert count("/rulings") == len(given)
     assert count("/agreements") == AGREEMENTS
 
