@@ -7,7 +7,7 @@ An HTTP service that follows an assembled product's parts to decide whether it q
     stet build
     SPECIALIST_TOKENS=sara:[REDACTED] CLERK_TOKENS=carl:[REDACTED] tmp/main
 
-Each setting is a list of `name:token` pairs, with commas between. Use random tokens of your own. The service listens on `HOST` and `PORT` (127.0.0.1:8080), and keeps its data in `DATA` (data/).
+Each setting is a list of `name:token` pairs, with commas between. Use random tokens of your own. The service listens on `HOST` and `PORT` (127.0.0.1:8080), and keeps its data in `DATA` (data/). Give it at least 1 GB of memory, so that it can rule on the largest lists.
 
 ```sh
 sara='Authorization: Bearer [REDACTED]'

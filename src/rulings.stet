@@ -19,8 +19,9 @@ import ./trade { Country }
 pub fn add_routes(edit router: http.Router<Text>) {
   router.read("GET /rulings", list)
 
-  // The largest list, under the most agreements, makes a ruling of over 50 MB.
-  large = http.Options { max_body: 2_000_000, cpu: 5s }
+  // The largest list, under the most agreements, makes a ruling of over 70 MB. Saving and sending
+  // that takes about 350 MB.
+  large = http.Options { max_body: 2_000_000, cpu: 5s, memory: 512 << 20 }
   router.with(large, group => {
     group.read("GET /rulings/:id", show)
 
