@@ -512,3 +512,13 @@ test "after any edits, a clerk is quoted what a plain model quotes, and old ruli
     }
   })
 }
+
+test "the audit log says which country's rate was changed" {
+  with_server(() => {
+    since = scenarios.checkpoint()
+    expect specialist().put("/tariffs/SA/84", `{"rate":5}`).status() == 201
+    expect specialist().delete("/tariffs/SA/84").status() == 204
+    expect since.was_logged("PUT /tariffs/:country/:code caller sara on SA 84")
+    expect since.was_logged("DELETE /tariffs/:country/:code caller sara on SA 84")
+  })
+}
