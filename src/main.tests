@@ -522,3 +522,20 @@ test "the audit log says which country's rate was changed" {
     expect since.was_logged("DELETE /tariffs/:country/:code caller sara on SA 84")
   })
 }
+
+// An audit line has a dash for each part of its path that isn't in `logged_params`.
+fn with_audited_server(scene: fn()) {
+  with_server(() => {
+    since = scenarios.checkpoint()
+    scene()
+    writes = since.log_lines().filter(line => line.contains("audit: attempt"))
+    expect not writes.is_empty()
+    for line in writes { expect not line.words().has("-") }
+  })
+}
+
+// The access test calls every route, including any that's added later.
+test "the audit log names all that a write's path does" {
+  set_time_limit(5m)
+  access_test.run(with_audited_server, set_up, [:shared("/*")])
+}
