@@ -42,7 +42,7 @@ fn main() {
   http_config = http.Config {
     max_body: 65_536,
     staff_role: access.specialist_role,
-    logged_params: ["id", "code"],
+    logged_params: ["id", "country", "code"],
   }
 
   // Check the settings first, since opening the data may upgrade it, and that can't be undone.
