@@ -8,6 +8,9 @@ import server/saved_state { Tx }
 pub const clerk_role = 0
 pub const specialist_role = 1
 
+// A role has the rights of every lower one.
+claim clerk_role < specialist_role
+
 pub type Tokens { specialists: config.Tokens, clerks: config.Tokens }
 
 pub fn tokens_from_env() -> Tokens {
