@@ -5,10 +5,14 @@ SPEC.md is silent on these. Each has the answer that the service gives today.
 
 - **Does a subassembly count as a whole?** Yes. One that meets its own rule is wholly local in the item above it, and one that doesn't is wholly foreign, even its local parts and work.
 - **Does a partner country's product get the lower rate if it's only repacked here?** No. A partner's parts can count as local in an assembly, but only a product of UAE origin gets an agreement's rate.
-- **Is the cost of repacking local value?** It's neither local nor foreign, so it can't tip a share either way. Duty is still charged on it.
-- **Who says that work is only repacking?** The clerk does. The service can't tell if repacking is submitted as assembly.
+- **Is the cost of repacking local value?** It's neither local nor foreign, so it can't tip a share either way. Duty is still charged on it. That includes imported packaging: a fan with 40 of work and a foreign motor of 60 is 40% local, even if the motor's box cost 900. With that box listed as a part, it's 4%.
+- **Who says that work is only repacking?** The clerk does. The service can't tell if repacking is submitted as assembly. So an undeclared fan of 60, "assembled" for 40 into a fan with the same code, meets a 40% rule. An assembly of one part with its own code could be refused instead.
 - **On which day must a declaration be current?** The day of the ruling, in Dubai. A clerk can't choose another.
 - **Is a declaration for one agreement?** No. It names a country of origin, which every agreement accepts.
+- **May a clerk give a shorter code than the rules use?** Yes, and the longer rules and rates are then passed over with no warning. If 84145190 needs 90% and 84 needs 40%, a fan that's entered as 841451 needs 40%. Such a list could be refused instead.
+- **Which code sets a repacked product's rates?** Its own, and not its contents'. So a UAE fan that earns 5% gets 0% in a kit whose code has that rate.
+- **Must a retry return a large ruling?** No. If the reply was over 1 MiB, as for 350 items under 30 agreements, a retry under the same key gets 409 `already_done` with no id. The clerk has to find it in `GET /rulings`. The retry could read it back instead.
+- **How much may one clerk store?** There's no quota. The largest ruling takes about 30 MB of disk for good, and other writes wait up to a second for each.
 
 ## Rules that must always hold
 1. A part without a current declaration always counts as foreign.
@@ -24,7 +28,7 @@ SPEC.md is silent on these. Each has the answer that the service gives today.
 - A local share is an assembly's work and local parts, over its work and all of its parts.
 - Every foreign part has to pass a change of code, however cheap it is. A repacked part is tested by its contents' codes.
 - If an assembly misses its share, all of its foreign parts are named as blockers, though replacing some of them may be enough.
-- A declaration is current on its first and last days. Declarations are taken as the clerk enters them.
+- A declaration is current on its first and last days. Declarations are taken as the clerk enters them, even if the supplier's name is only a space.
 - A repacked product whose contents have different origins has none.
 - A bought product that's declared to be from AE can qualify as it is, if a rule gives it a rate.
 - Duty is charged on all costs in the list, with no freight or insurance. Half a fils rounds up.
@@ -34,6 +38,8 @@ SPEC.md is silent on these. Each has the answer that the service gives today.
 - A number with more than two decimal places is refused, and never rounded. A bought part has to cost something.
 - An item's code is 6 to 12 digits, with no dots, and its id is unique in its list. A country is any two capital letters. An agreement's id is up to 64 lower-case letters, digits and hyphens. A path that doesn't fit gets 404.
 - The limits are 100 agreements, 1,000 items, 20 levels and 2 MB in a list, and 1,000,000,000 dirhams in one cost.
-- If a ruling's reply is over 1 MiB, a retry under the same key gets 409 `already_done`. The ruling is in `GET /rulings`.
-- A token is revoked by taking it out of its setting and restarting.
+- An item's id may take 64 bytes, and a supplier's or an agreement's name 200. A 101st agreement gets 409.
+- An `Idempotency-Key` lasts a day. After that, a retry makes a new ruling.
+- The log has an audit line for each write, with who tried it and which agreement, country and code it was for.
+- A token is revoked by taking it out of both settings and restarting. A setting with no tokens is written `{}`.
 - A token that's in both settings has only a clerk's rights, under its name in `CLERK_TOKENS`.

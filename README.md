@@ -39,7 +39,7 @@ Anyone with a token may read everything and submit a list. Only specialists may 
 | `/agreements/:id/rules/:code` | PUT, DELETE | The `rate` that's earned by a `min_local_share`, a `code_change` (`chapter`, `heading` or `subheading`), or both. With `"needs": "either"`, one of the two is enough. |
 | `/tariffs/:country` | GET | |
 | `/tariffs/:country/:code` | PUT, DELETE | The standard `rate`. |
-| `/rulings` | GET, POST | The newest is listed first. Send an `Idempotency-Key` header to make a retry safe. |
+| `/rulings` | GET, POST | The newest is listed first. Send an `Idempotency-Key` header to make a retry safe for a day. |
 | `/rulings/:id` | GET | |
 | `/healthz` | GET | It needs no token. |
 
@@ -67,7 +67,7 @@ The proofs cover calls that finish, and assume that the libraries work, such as 
 - A part without a current declaration counts as foreign.
 - The rule with the longest matching code governs, and an assembly originates exactly when it meets that rule.
 - Shares are compared exactly, with no rounding. A change of code compares 2, 4 or 6 digits.
-- Repacked goods keep their contents' origin, and putting an assembly's parts in a box doesn't change its origin.
+- Repacked goods keep their contents' origin, and putting an assembly's parts in a box doesn't change its origin. That's for work that the clerk enters as `repacked`.
 
 **The duty that's quoted,** given what's stored and the time:
 
@@ -88,7 +88,7 @@ The proofs cover calls that finish, and assume that the libraries work, such as 
 
 - Only a caller with a specialist's role changes agreements, rules and rates. No rule is left without its agreement.
 - No route changes or removes a ruling, or saves one without its parts list.
-- A token gets a specialist's role only if it's in the specialists' list and not in the clerks'.
+- A token gets a specialist's role only if it's in the specialists' list and not in the clerks'. A clerk's role is lower.
 
 The limit of 100 agreements is only checked at run time, on every change.
 
@@ -98,4 +98,5 @@ The rest is only tested:
 - Reading and writing JSON, that a valid request gets its reply, reading a ruling back, and paging.
 - That buying the blocking parts in the UAE is enough to earn origin, unless a rule is missing.
 - Reading the two settings of tokens, that a valid token is let in, and that a stranger isn't.
-- That rulings survive crashes, that retries and races are safe, and that the largest list doesn't overflow.
+- That rulings survive crashes, that retries and races are safe, and that the largest lists are ruled on, without overflowing or running out of memory.
+- That the audit log names what each write was for.
