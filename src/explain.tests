@@ -165,19 +165,20 @@ fn true_reason(item: Item, terms: origin.Terms) -> Reason {
 
 // Everything is bought at home, apart from one item, what's inside it and what it's inside. Another
 // assembly is bought whole, since one that has no rule is foreign wherever its parts come from.
-fn with_the_rest_from_home(item: Item, kept: Str) -> Item {
+// It returns none if the kept item isn't in this one.
+fn with_the_rest_from_home(item: Item, kept: Str) -> Item? {
   if item.id() == kept { return item }
-  if placed_in(item, none).all(each => each.item.id() != kept) {
-    return declared(item.id(), item.code(), item.customs_value(), "AE")
+  (:assembled(work) | :repacked(work)) = item else return none
+  found = work.parts.map(part => with_the_rest_from_home(part, kept))
+  if found.all(each => each is none) { return none }
+
+  var items = List<Item>()
+  for at, part in work.parts {
+    items.push(found[at] else declared(part.id(), part.code(), part.customs_value(), "AE"))
   }
 
-  (:assembled(work) | :repacked(work)) = item else panic("something is inside it")
-  changed = parts.Work {
-    ..work,
-    parts: work.parts.map(part => with_the_rest_from_home(part, kept)),
-  }
-
-  if item is :repacked(_) { :repacked(changed) } else { :assembled(changed) }
+  changed = parts.Work { id: work.id, code: work.code, work_cost: work.work_cost, parts: items }
+  if item is :repacked(_) { Item.repacked(changed) } else { Item.assembled(changed) }
 }
 
 test "each blocker is really in the way, for the reason that's given" (
@@ -210,7 +211,8 @@ fn check_blockers(product: Item, terms: origin.Terms) {
     placed = items.first_where(each => each.item.id() == blocker.id) else panic("it's in the list")
     expect blocker.assembly == placed.assembly and blocker.reason == true_reason(placed.item, terms)
 
-    alone = origin.judge(with_the_rest_from_home(product, blocker.id), terms)
+    isolated = with_the_rest_from_home(product, blocker.id) else panic("it's in the list")
+    alone = origin.judge(isolated, terms)
     assembly = blocker.assembly else {
       expect blocker.prevents == [:origin] and origin.common_origin(alone) != "AE"
       continue
