@@ -539,3 +539,64 @@ test "the audit log names all that a write's path does" {
   set_time_limit(5m)
   access_test.run(with_audited_server, set_up, [:shared("/*")])
 }
+
+// India's standard rate is 20, and its one agreement gives 0 for a 40% share.
+fn enter_india() {
+  expect specialist().put("/tariffs/IN/84", `{"rate":20}`).status() == 201
+  expect specialist().put("/agreements/india", india).status() == 201
+  expect specialist().put("/agreements/india/rules/84", forty_percent).status() == 201
+}
+
+fn submit(product: Item) -> Reply { clerk().post("/rulings", to_india(product)) }
+
+fn expect_refusal(reply: Reply, status: Int, code: Str, field: Str) {
+  expect reply.status() == status
+  expect reply.text_at("error") == code and reply.text_at("field") == field
+}
+
+fn expect_quote(reply: Reply, outcome: Str, duty: Str) {
+  expect reply.status() == 201
+  expect reply.text_at("verdicts.0.outcome") == outcome and reply.json_at("duty.amount") == duty
+}
+
+fn fan_from(part: Item) -> Item { assembled("fan", "841451", 40, [part]) }
+
+test "repacking that's entered as assembly is refused" {
+  with_server(() => {
+    enter_india()
+    bought = undeclared("bought fan", "841451", 60)
+    box = repacked("box", "481910", 0, [bought])
+    for part in [
+      bought,
+      undeclared("bought fan", "84145190", 60),
+      box,
+      repacked("crate", "441510", 0, [box]),
+      assembled("inner fan", "841451", 1, [undeclared("motor", "850110", 59)]),
+    ] {
+      refused = submit(fan_from(part))
+      expect_refusal(refused, 400, "only_repacking", "product")
+      expect refused.text_at("message").contains("enter it as repacked")
+      expect refused.text_at("message").contains("add the work to the assembly inside it")
+    }
+
+    cooler = assembled("cooler", "841510", 1, [undeclared("coil", "741110", 1), fan_from(bought)])
+    expect_refusal(submit(cooler), 400, "only_repacking", "product.parts[1]")
+    expect clerk().get("/rulings").int_at("items.size") == 0
+    expect_quote(submit(repacked("fan", "841451", 40, [bought])), "not_originating", "20.00")
+  })
+}
+
+test "an assembly of two parts, or of one in another subheading, is ruled on" {
+  with_server(() => {
+    enter_india()
+    halves: List<Item> = [undeclared("hub", "841490", 30), undeclared("vanes", "841490", 30)]
+    for product in [
+      assembled("impeller", "841490", 40, halves),
+      assembled("impeller", "841490", 40, [repacked("box", "841490", 0, halves)]),
+      fan_from(undeclared("blower", "841459", 60)),
+      fan_from(repacked("box", "841451", 0, [undeclared("motor", "850110", 60)])),
+    ] {
+      expect_quote(submit(product), "qualifies", "0.00")
+    }
+  })
+}
