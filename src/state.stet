@@ -4,6 +4,7 @@ import server/store
 import ./access
 import ./codes
 import ./duty { Verdict }
+import ./list_law
 import ./parts { Item }
 import ./ruling { Summary }
 import ./trade { Agreement, Rate, Rule }
@@ -46,6 +47,15 @@ pub State is saved_state.Stored {
       summaries.all_changes(before.summaries, (id, _, _) => products.has(id)),
     )
     proved require kept_products
+
+    // This is only about new rulings, since older ones stand whatever their lists have.
+    if not tx.skips_proof {
+      proved require every id: Text {
+        if before.summaries.row(id) is none and summaries.row(id) is not none {
+          products.row(id) is some(product) and list_law.may_be_ruled_on(product)
+        }
+      }
+    }
 
     is_law_unchanged = agreements.all_changes(before.agreements, (_, _, _) => false)
       and origin_rules.all_changes(before.origin_rules, (_, _, _) => false)
