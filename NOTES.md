@@ -6,7 +6,6 @@ SPEC.md is silent on these. Each has the answer that the service gives today.
 - **Does a subassembly count as a whole?** Yes. One that meets its own rule is wholly local in the item above it, and one that doesn't is wholly foreign, even its local parts and work.
 - **Does a partner country's product get the lower rate if it's only repacked here?** No. A partner's parts can count as local in an assembly, but only a product of UAE origin gets an agreement's rate.
 - **Is the cost of repacking local value?** It's neither local nor foreign, so it can't tip a share either way. Duty is still charged on it. That includes imported packaging: a fan with 40 of work and a foreign motor of 60 is 40% local, even if the motor's box cost 900. With that box listed as a part, it's 4%.
-- **Who says that work is only repacking?** The clerk does. The service can't tell if repacking is submitted as assembly. So an undeclared fan of 60, "assembled" for 40 into a fan with the same code, meets a 40% rule. An assembly of one part with its own code could be refused instead.
 - **On which day must a declaration be current?** The day of the ruling, in Dubai. A clerk can't choose another.
 - **Is a declaration for one agreement?** No. It names a country of origin, which every agreement accepts.
 - **May a clerk give a shorter code than the rules use?** Yes, and the longer rules and rates are then passed over with no warning. If 84145190 needs 90% and 84 needs 40%, a fan that's entered as 841451 needs 40%. Such a list could be refused instead.
@@ -29,6 +28,7 @@ SPEC.md is silent on these. Each has the answer that the service gives today.
 - Every foreign part has to pass a change of code, however cheap it is. A repacked part is tested by its contents' codes.
 - If an assembly misses its share, all of its foreign parts are named as blockers, though replacing some of them may be enough.
 - A declaration is current on its first and last days. Declarations are taken as the clerk enters them, even if the supplier's name is only a space.
+- Apart from the lists that get `only_repacking`, the clerk says what's repacking.
 - A repacked product whose contents have different origins has none.
 - A bought product that's declared to be from AE can qualify as it is, if a rule gives it a rate.
 - Duty is charged on all costs in the list, with no freight or insurance. Half a fils rounds up.

@@ -47,6 +47,8 @@ A `:code` is the first 1 to 12 digits of a product code. Rates and shares are pe
 
 An item's `kind` is `bought`, `assembled` or `repacked`, and the last two have the same fields. A `cost` is for the whole quantity that's used. A `work_cost` is what that step adds: labour, overhead and profit. A repacked item's `parts` are its contents, and its packaging goes in its `work_cost`.
 
+A list is refused with 400 `only_repacking` if an `assembled` item, at any level, has exactly one part, and their codes have the same first six digits. For this, a repacked part counts as its contents, however deep the boxes go. Enter such an item as `repacked`, or add its work to the assembly inside it. Two or more parts are accepted whatever their codes, since real parts share codes, so the service won't notice repacking that's entered with a second part.
+
 A ruling has the `standard_duty`, the lowest `duty` that was earned, the `agreement` that gives it, and one of these `verdicts` for each agreement:
 
 | Field | |

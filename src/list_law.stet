@@ -13,6 +13,8 @@ pub spec fn items_in(item: Item) -> [Item] {
 
 // What's left once every box has been opened.
 pub spec fn contents(item: Item) -> [Item] {
+  claim result.size >= 1
+
   match item {
     :bought(_) | :assembled(_) => [item]
     :repacked(work) => work.parts.flat_map(part => contents(part))

@@ -15,6 +15,7 @@ import ./ruling { Summary }
 import ./ruling_law
 import ./state { State, database }
 import ./trade { Country }
+import ./vetting
 
 pub fn add_routes(edit router: http.Router<Text>) {
   router.read("GET /rulings", list)
@@ -53,7 +54,8 @@ fn submit(caller: SignedIn<Text>, request: Request, submission: Submission) -> R
   now = Clock.now()
   decision = database.read(request, state => decide(state, submission, caller.id, now))
   database.write(request, caller, (state, tx) => {
-    // This is refused in here, so that a retry still gets its ruling after a rate is deleted.
+    // These are refused in here, so that a retry still gets a ruling that wouldn't be given now.
+    vetting.check_items(submission.product) catch invalid { fail refusal_of(invalid) }
     (summary, verdicts) = decision else fail error.new(
       422,
       "The destination has no standard rate for this product.",
@@ -82,6 +84,10 @@ fn refusal_of(invalid: parts.InvalidList) -> error.Error {
       error.bad_request("is past the limit of {max_items} items", code: "too_many_items")
     :too_many_levels =>
       error.bad_request("is past the limit of {max_levels} levels", code: "too_many_levels")
+    :only_repacking => error.bad_request(
+      "only repacks its one part, so enter it as repacked, or add the work to the assembly inside it",
+      code: "only_repacking",
+    )
   }
 
   error.with_field(refusal, invalid.path)

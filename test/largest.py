@@ -12,8 +12,9 @@ import urllib.request
 TOKEN = "sara-0123456789abcdef"
 AGREEMENTS, ITEMS, LEVELS, COST = 100, 1000, 20, 1_000_000_000
 COUNTRIES = [a + b for a in "BDEFGHIJKLMN" for b in "ABCDEFGHIJKLMNOPQRSTUVWXY"]
-RULE = {"min_local_share": 99.99, "code_change": "subheading", "rate": 9_999}
-WHOLE_CODE = "841451999999"
+RULE = {"min_local_share": 99.99, "code_change": "heading", "rate": 9_999}
+# Items take turns at these, since an assembly of one part has to change its subheading.
+WHOLE_CODES = ["841451999999", "841459999999"]
 
 
 def start():
@@ -43,7 +44,8 @@ def largest_list(levels, has_whole_code, supplier):
     """Has as many items as are allowed, in chains that reach down this many levels."""
 
     def item(number, **fields):
-        code = WHOLE_CODE if has_whole_code else f"841451{number:06}"
+        whole_code = WHOLE_CODES[number % 2]
+        code = whole_code if has_whole_code else f"{whole_code[:6]}{number:06}"
         # A quote takes two bytes in JSON, and no character that an id may have takes more.
         return {"id": str(number).rjust(64, '"'), "code": code, **fields}
 
@@ -77,7 +79,7 @@ try:
     for number in range(AGREEMENTS):
         path = f"/agreements/{number:064}"
         call("PUT", path, {"name": "n" * 200, "destinations": COUNTRIES, "cumulates_with": COUNTRIES})
-        for code in ["8", WHOLE_CODE]:
+        for code in ["8", *WHOLE_CODES]:
             call("PUT", f"{path}/rules/{code}", RULE)
 
     given = {}

@@ -1,0 +1,46 @@
+// Finds why a valid parts list can't be given a new ruling. Stored rulings may have such lists, so
+// these rules can't go in the types that read them.
+import ./codes { Code }
+import ./list_law
+import ./parts { InvalidList, Item }
+
+// Fails with the first item that's at fault.
+pub fn check_items(product: Item) {
+  claim succeeds == list_law.may_be_ruled_on(product)
+
+  if placed_in(product, "product").first_where(each => is_only_repacking(each.item))
+      is some(found) {
+    fail InvalidList { flaw: :only_repacking, path: found.path }
+  }
+}
+
+// `path` leads to the item in the request, as in product.parts[2].
+data Placed { path: Text, item: Item }
+
+fn placed_in(item: Item, path: Str) -> List<Placed> {
+  claim result.map(each => each.item) == list_law.items_in(item)
+
+  var placed: List<Placed> = [Placed { path, item }]
+  if item is :assembled(work) | :repacked(work) {
+    for index, part in work.parts { placed.append(placed_in(part, "{path}.parts[{index}]")) }
+  }
+
+  placed
+}
+
+fn is_only_repacking(item: Item) -> Bool {
+  claim result == list_law.is_only_repacking(item)
+
+  item is :assembled(work)
+    and sole_content(work.parts) is some(code)
+    and not codes.differ_at(:subheading, code, work.code)
+}
+
+// Returns the code of the one thing that these items hold, or none if they hold more.
+fn sole_content(items: [Item]) -> Code? {
+  spec inputs = items.flat_map(item => list_law.contents(item))
+  claim result == if inputs.size == 1 { some(inputs[0].code()) } else { none }
+
+  [only] = items else return none
+  if only is :repacked(box) { sole_content(box.parts) } else { only.code() }
+}
