@@ -4,6 +4,7 @@ import tasks
 import server/access_test { Customer }
 import server/request_search
 import server/scenarios { Reply, TestClient, anonymous, as_user, kill, start, wait }
+import ./codes { Code }
 import ./parts { Item }
 import ./samples { assembled, declared, repacked, undeclared }
 import ./trade
@@ -598,5 +599,85 @@ test "an assembly of two parts, or of one in another subheading, is ruled on" {
     ] {
       expect_quote(submit(product), "qualifies", "0.00")
     }
+  })
+}
+
+const ninety_percent = `{"min_local_share":90,"rate":0}`
+
+fn motor_fan(code: Code) -> Item {
+  assembled("fan", code, 40, [undeclared("motor", "850110", 60)])
+}
+
+fn expect_too_short(reply: Reply, field: Str, longer: Str) {
+  expect_refusal(reply, 422, "code_too_short", field)
+  expect reply.text_at("message").contains(longer)
+}
+
+test "a product's or an assembly's code can't stop short of a rule" {
+  with_server(() => {
+    enter_india()
+    expect specialist().put("/agreements/india/rules/84145190", ninety_percent).status() == 201
+    bought = undeclared("fan", "841451", 100)
+    for product in [motor_fan("841451"), bought, repacked("box", "8414519", 0, [bought])] {
+      expect_too_short(submit(product), "product", "84145190")
+    }
+
+    cooler = assembled("cooler", "841510", 100, [motor_fan("841451")])
+    expect_too_short(submit(cooler), "product.parts[0]", "84145190")
+    expect clerk().get("/rulings").int_at("items.size") == 0
+
+    expect_quote(submit(motor_fan("84145190")), "not_originating", "20.00")
+    expect_quote(submit(motor_fan("84145110")), "qualifies", "0.00")
+
+    // No rule is looked up for a bought part or a box.
+    for part in [bought, repacked("box", "841451", 0, [bought])] {
+      ruling = submit(assembled("cooler", "841510", 100, [part]))
+      expect_quote(ruling, "qualifies", "0.00")
+      expect ruling.json_at("verdicts.0.assemblies.0.local_share") == "50.00"
+    }
+  })
+}
+
+test "no code is too short for an agreement that doesn't cover the destination" {
+  with_server(() => {
+    enter_india()
+    korea = `{"name":"Korea","destinations":["KR"]}`
+    expect specialist().put("/agreements/korea", korea).status() == 201
+    expect specialist().put("/agreements/korea/rules/84145190", ninety_percent).status() == 201
+    ruling = submit(motor_fan("841451"))
+    expect_quote(ruling, "qualifies", "0.00")
+    expect ruling.text_at("agreement") == "india"
+  })
+}
+
+fn submit_to_korea(product: Item) -> Reply {
+  clerk().post("/rulings", to_india(product).replace(`"destination":"IN"`, `"destination":"KR"`))
+}
+
+test "a product's code can't stop short of its destination's standard rates" {
+  with_server(() => {
+    enter_india()
+    for code in ["84145910", "01012100"] {
+      expect specialist().put("/tariffs/KR/{code}", `{"rate":35}`).status() == 201
+      expect_too_short(submit_to_korea(undeclared("goods", code[..6], 100)), "product", code)
+      expect submit_to_korea(undeclared("goods", code, 100)).json_at("duty.amount") == "35.00"
+    }
+
+    unpriced = submit_to_korea(undeclared("fan", "84145990", 100))
+    expect unpriced.status() == 422 and unpriced.text_at("error") == "no_tariff"
+
+    // Neither a part's code nor another country's rates matter.
+    expect submit_to_korea(assembled("fan", "84145910", 1, [motor_fan("010121")])).status() == 201
+    expect submit(undeclared("fan", "841459", 100)).status() == 201
+  })
+}
+
+test "any 400 comes before a code that's too short" {
+  with_server(() => {
+    expect specialist().put("/tariffs/IN/84151010", `{"rate":35}`).status() == 201
+    cooler = assembled("cooler", "841510", 1, [fan_from(undeclared("bought fan", "841451", 60))])
+    expect_refusal(submit(cooler), 400, "only_repacking", "product.parts[0]")
+    twins = assembled("fan", "841510", 1, [motor_fan("841451")])
+    expect_refusal(submit(twins), 400, "repeated_id", "product.parts[0]")
   })
 }
