@@ -1,7 +1,10 @@
 // Which parts lists may be given a new ruling. It's never run: `State.rules` has every route prove
 // that it agrees. Keep it apart from the checks, so that one slip can't change both.
+import ./codes { Code, Schedules }
 import ./law
 import ./parts { Item }
+import ./state { State }
+import ./trade { Country }
 
 // An item comes before its parts.
 pub spec fn items_in(item: Item) -> [Item] {
@@ -28,6 +31,30 @@ pub spec fn is_only_repacking(item: Item) -> Bool {
   inputs.size == 1 and law.agree_at(:subheading, inputs[0].code(), work.code)
 }
 
-pub spec fn may_be_ruled_on(product: Item) -> Bool {
+pub spec fn has_sound_items(product: Item) -> Bool {
   every item in items_in(product) { not is_only_repacking(item) }
+}
+
+pub spec fn is_too_short<T: Copy + Owned>(schedules: Schedules<T>, name: Str, code: Code) -> Bool {
+  any stored: Text {
+    schedules.row((name, stored)) is not none
+      and stored.size > code.size
+      and stored.starts_with(code)
+  }
+}
+
+pub spec fn escapes_a_rule(state: State, destination: Country, code: Code) -> Bool {
+  any id: Text {
+    state.agreements.row(id) is some(agreement)
+      and agreement.destinations.has(destination)
+      and is_too_short(state.origin_rules, id, code)
+  }
+}
+
+pub spec fn has_short_code(state: State, destination: Country, product: Item) -> Bool {
+  is_too_short(state.tariffs, destination, product.code())
+    or escapes_a_rule(state, destination, product.code())
+    or any item in items_in(product) {
+      item is :assembled(work) and escapes_a_rule(state, destination, work.code)
+    }
 }

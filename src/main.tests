@@ -371,6 +371,7 @@ table Start | code: Str {
   heading   | "8414"
   whole     | "841451"
   other     | "8415"
+  longer    | "84145190"
 }
 
 table Threshold | share: Int {
@@ -456,6 +457,12 @@ fn Model.apply(edit self, step: Edit) {
 
 data Quote { standard: Int, rate: Int, agreement: Text? }
 
+// The fan's code is 841451.
+fn Model.finds_code_too_short(self, market: Market) -> Bool {
+  @rates.has((market, :longer))
+    or @deals.any((pact, deal) => deal.market == market and @rules.has((pact, :longer)))
+}
+
 // This is for `fan("IN")`, with a declaration that runs out after the first day. It's worth 100, of
 // which 15 is work and 25 is from India.
 fn Model.quote(self, market: Market) -> Quote? {
@@ -494,8 +501,13 @@ test "after any edits, a clerk is quoted what a plain model quotes, and old ruli
           .replace("2027-12-31", "2027-03-01")
           .replace(`"destination":"IN"`, "\"destination\":\"{market.country}\"")
         ruling = clerk().post("/rulings", body)
+        if model.finds_code_too_short(market) {
+          expect_too_short(ruling, "product", "84145190")
+          continue
+        }
+
         quote = model.quote(market) else {
-          expect ruling.status() == 422
+          expect ruling.status() == 422 and ruling.text_at("error") == "no_tariff"
           continue
         }
 

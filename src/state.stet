@@ -51,8 +51,10 @@ pub State is saved_state.Stored {
     // This is only about new rulings, since older ones stand whatever their lists have.
     if not tx.skips_proof {
       proved require every id: Text {
-        if before.summaries.row(id) is none and summaries.row(id) is not none {
-          products.row(id) is some(product) and list_law.may_be_ruled_on(product)
+        if before.summaries.row(id) is none and summaries.row(id) is some(summary) {
+          products.row(id) is some(product)
+            and list_law.has_sound_items(product)
+            and not list_law.has_short_code(after, summary.destination, product)
         }
       }
     }

@@ -6,7 +6,7 @@ import ./parts { InvalidList, Item }
 
 // Fails with the first item that's at fault.
 pub fn check_items(product: Item) {
-  claim succeeds == list_law.may_be_ruled_on(product)
+  claim succeeds == list_law.has_sound_items(product)
 
   if placed_in(product, "product").first_where(each => is_only_repacking(each.item))
       is some(found) {
