@@ -8,7 +8,6 @@ SPEC.md is silent on these. Each has the answer that the service gives today.
 - **Is the cost of repacking local value?** It's neither local nor foreign, so it can't tip a share either way. Duty is still charged on it. That includes imported packaging: a fan with 40 of work and a foreign motor of 60 is 40% local, even if the motor's box cost 900. With that box listed as a part, it's 4%.
 - **On which day must a declaration be current?** The day of the ruling, in Dubai. A clerk can't choose another.
 - **Is a declaration for one agreement?** No. It names a country of origin, which every agreement accepts.
-- **May a clerk give a shorter code than the rules use?** Yes, and the longer rules and rates are then passed over with no warning. If 84145190 needs 90% and 84 needs 40%, a fan that's entered as 841451 needs 40%. Such a list could be refused instead.
 - **Which code sets a repacked product's rates?** Its own, and not its contents'. So a UAE fan that earns 5% gets 0% in a kit whose code has that rate.
 - **Must a retry return a large ruling?** No. If the reply was over 1 MiB, as for 350 items under 30 agreements, a retry under the same key gets 409 `already_done` with no id. The clerk has to find it in `GET /rulings`. The retry could read it back instead.
 - **How much may one clerk store?** There's no quota. The largest ruling takes about 30 MB of disk for good, and other writes wait up to a second for each.
@@ -21,6 +20,7 @@ SPEC.md is silent on these. Each has the answer that the service gives today.
 5. We're only quoted a lower duty if the product has earned it under an agreement that covers the destination, and we're never quoted more than the standard duty.
 6. Only customs specialists change agreements, rules and rates.
 7. A ruling that we've been given is never lost or changed, even when the rules change later.
+8. We're never given a new ruling where the product's code, or an assembly's, is too short, as README.md defines that.
 
 ## Other rules
 - An assembly with no matching rule is foreign, even if all of its parts are local.

@@ -49,6 +49,13 @@ An item's `kind` is `bought`, `assembled` or `repacked`, and the last two have t
 
 A list is refused with 400 `only_repacking` if an `assembled` item, at any level, has exactly one part, and their codes have the same first six digits. For this, a repacked part counts as its contents, however deep the boxes go. Enter such an item as `repacked`, or add its work to the assembly inside it. Two or more parts are accepted whatever their codes, since real parts share codes, so the service won't notice repacking that's entered with a second part.
 
+A code is too short if a stored code is longer and begins with it, as 841451 is beside 84145190. A list is refused with 422 `code_too_short`, and one such longer code in the `message`, in these cases alone:
+
+- The product's own code, whatever its kind, is too short for the destination's standard rates.
+- The code of the product, or of any `assembled` item in it, is too short for the rules of an agreement that covers the destination.
+
+That comes after any 400, and before `no_tariff`. Both refusals store nothing, and put the path of the first such item in `field`, as in `product.parts[1]`. An item comes before its parts.
+
 A ruling has the `standard_duty`, the lowest `duty` that was earned, the `agreement` that gives it, and one of these `verdicts` for each agreement:
 
 | Field | |

@@ -1,5 +1,6 @@
 // Product codes of the Harmonized System, and looking things up by them.
 import server/store
+import ./list_law
 
 // Six digits are the same everywhere, and countries add up to six of their own.
 pub type Code = Text where 6 <= it.size <= 12 and is_digits(it), "must be 6 to 12 digits"
@@ -45,4 +46,44 @@ pub fn longest_match<T: Copy + Owned + Equal>(
   }
 
   none
+}
+
+// Finds a code in one schedule that's longer than this one and begins with it.
+pub fn longer_code<T: Copy + Owned + Equal>(
+  schedules: Schedules<T>,
+  name: Str,
+  code: Code,
+) -> Text? {
+  claim (result is not none) == list_law.is_too_short(schedules, name, code)
+  claim if result is some(longer) {
+    schedules.row((name, longer)) is not none
+      and longer.size > code.size
+      and longer.starts_with(code)
+  }
+
+  // Any such codes sort right after this one.
+  next = try next_code(schedules, name, code)
+  prove every stored: Text {
+    if stored.starts_with(code) and code < next <= stored { next.starts_with(code) }
+  }
+
+  prove every stored: Text {
+    if stored.starts_with(code) { (stored > code) == (stored.size > code.size) }
+  }
+
+  if next.starts_with(code) { next } else { none }
+}
+
+fn next_code<T: Copy + Owned + Equal>(schedules: Schedules<T>, name: Str, code: Code) -> Text? {
+  claim if result is some(next) { schedules.row((name, next)) is not none and next > code }
+  claim every stored: Text {
+    if schedules.row((name, stored)) is not none and stored > code {
+      result is some(next) and next <= stored
+    }
+  }
+
+  (found_in, next) = try schedules.all().under(name).after((name, code)).limit(1).keys().first()
+  prove found_in == name
+  prove schedules.row((found_in, next)) is not none
+  next
 }

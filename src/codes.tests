@@ -14,6 +14,15 @@ test "the longest matching prefix of the named schedule governs" {
   expect longest_match(schedules, "b", "841451") is none
 }
 
+test "a longer code is found past the code itself, and only in the named schedule" {
+  var schedules: Schedules<Int> = store.Table()
+  for prefix in ["84", "841451", "84145190", "841452"] { schedules.put(("a", prefix), 0) }
+  schedules.put(("a-2", "84145210"), 0)
+
+  expect longer_code(schedules, "a", each("841451", "8414519")) == "84145190"
+  expect longer_code(schedules, "a", each("841450", "84145110", "84145190", "841452")) is none
+}
+
 expect differ_at(:chapter, "841451", "851451") and not differ_at(:chapter, "841451", "842451")
 expect differ_at(:heading, "841451", "841551") and not differ_at(:heading, "841451", "841461")
 

@@ -679,7 +679,7 @@ test "a product's code can't stop short of its destination's standard rates" {
     expect unpriced.status() == 422 and unpriced.text_at("error") == "no_tariff"
 
     // Neither a part's code nor another country's rates matter.
-    expect submit_to_korea(assembled("fan", "84145910", 1, [motor_fan("010121")])).status() == 201
+    expect submit_to_korea(assembled("unit", "84145910", 1, [motor_fan("010121")])).status() == 201
     expect submit(undeclared("fan", "841459", 100)).status() == 201
   })
 }
@@ -691,5 +691,21 @@ test "any 400 comes before a code that's too short" {
     expect_refusal(submit(cooler), 400, "only_repacking", "product.parts[0]")
     twins = assembled("fan", "841510", 1, [motor_fan("841451")])
     expect_refusal(submit(twins), 400, "repeated_id", "product.parts[0]")
+  })
+}
+
+test "no ruling on a short code is saved after a longer rule, even if they race" {
+  with_server(() => {
+    enter_india()
+    outcomes = simulate(only: [], () => tasks.map_index(3, number => {
+      if number != 1 { return submit(motor_fan("841451")) }
+      expect specialist().put("/agreements/india/rules/84145190", ninety_percent).status() == 201
+      clerk().get("/rulings")
+    }))
+
+    expect clerk().get("/rulings").body == outcomes[1].body
+    for reply in [outcomes[0], outcomes[2]] {
+      if reply.status() != 201 { expect_too_short(reply, "product", "84145190") }
+    }
   })
 }

@@ -8,6 +8,7 @@ import server/verbs { Verbs }
 import ./codes
 import ./duty { Shipment, Verdict }
 import ./duty_law
+import ./list_law
 import ./origin { Terms }
 import ./paging { Page, Wanted }
 import ./parts { Item, max_items, max_levels }
@@ -15,7 +16,7 @@ import ./ruling { Summary }
 import ./ruling_law
 import ./state { State, database }
 import ./trade { Country }
-import ./vetting
+import ./vetting { ShortCode }
 
 pub fn add_routes(edit router: http.Router<Text>) {
   router.read("GET /rulings", list)
@@ -40,31 +41,36 @@ fn submit(caller: SignedIn<Text>, request: Request, submission: Submission) -> R
   }
 
   // What's saved and sent is what was decided.
-  claim before save(_, _, summary, verdicts, product) {
-    decide returned some((summary, verdicts)) and product == submission.product
+  claim before save(_, _, summary, verdicts, saved) {
+    decide returned some((summary, verdicts)) and saved == submission.product
   }
 
   claim before respond(_, given) {
     save(_, given.id, given.summary.value, given.verdicts, given.product) returned _
   }
 
-  parts.validate(submission.product) catch invalid { fail refusal_of(invalid) }
+  product = submission.product
+  parts.validate(product) catch invalid { fail refusal_of(invalid) }
 
   // The list is judged by the rules as they stand now, outside the write so that nobody waits.
   now = Clock.now()
-  decision = database.read(request, state => decide(state, submission, caller.id, now))
+  decision = database.read(request, state => consider(state, submission, caller.id, now))
   database.write(request, caller, (state, tx) => {
     // These are refused in here, so that a retry still gets a ruling that wouldn't be given now.
-    vetting.check_items(submission.product) catch invalid { fail refusal_of(invalid) }
-    (summary, verdicts) = decision else fail error.new(
-      422,
-      "The destination has no standard rate for this product.",
-      code: "no_tariff",
-    )
+    vetting.check_items(product) catch invalid { fail refusal_of(invalid) }
+    match decision {
+      :refused(refusal) => fail refusal
+      :ruled(summary, verdicts) => {
+        // A longer code may have been stored while the list was being judged.
+        if vetting.find_short_code(state, summary.destination, product) is some(found) {
+          fail too_short(found)
+        }
 
-    id = tx.new_id()
-    save(edit state, id, summary, verdicts, submission.product)
-    respond(201, Ruling { id, summary: Flat(summary), verdicts, product: submission.product })
+        id = tx.new_id()
+        save(edit state, id, summary, verdicts, product)
+        respond(201, Ruling { id, summary: Flat(summary), verdicts, product })
+      }
+    }
   })
 }
 
@@ -91,6 +97,30 @@ fn refusal_of(invalid: parts.InvalidList) -> error.Error {
   }
 
   error.with_field(refusal, invalid.path)
+}
+
+fn too_short(found: ShortCode) -> error.Error {
+  // A stored code has only digits, so it's safe in a reply or a log.
+  reason = error.any_text("needs a longer code, since there's a rule or a rate for {found.longer}")
+  error.with_field(error.new(422, reason, code: "code_too_short"), found.path)
+}
+
+type Decision = ruled(Summary, List<Verdict>) | refused(error.Error)
+
+fn consider(state: State, submission: Submission, clerk: Str, now: Moment) -> Decision {
+  claim (result is :ruled(_, _))
+    == (not list_law.has_short_code(state, submission.destination, submission.product)
+      and ruling_law.has_standard_rate(state, submission.destination, submission.product.code()))
+
+  if vetting.find_short_code(state, submission.destination, submission.product) is some(found) {
+    return :refused(too_short(found))
+  }
+
+  (summary, verdicts) = decide(state, submission, clerk, now) else return :refused(
+    error.new(422, "The destination has no standard rate for this product.", code: "no_tariff")
+  )
+
+  :ruled(summary, verdicts)
 }
 
 // Returns none if the destination has no standard rate for the product.

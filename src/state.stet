@@ -54,7 +54,7 @@ pub State is saved_state.Stored {
         if before.summaries.row(id) is none and summaries.row(id) is some(summary) {
           products.row(id) is some(product)
             and list_law.has_sound_items(product)
-            and not list_law.has_short_code(after, summary.destination, product)
+            and not list_law.has_short_code(before, summary.destination, product)
         }
       }
     }

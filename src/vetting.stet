@@ -3,6 +3,8 @@
 import ./codes { Code }
 import ./list_law
 import ./parts { InvalidList, Item }
+import ./state { State }
+import ./trade { Country }
 
 // Fails with the first item that's at fault.
 pub fn check_items(product: Item) {
@@ -12,6 +14,41 @@ pub fn check_items(product: Item) {
       is some(found) {
     fail InvalidList { flaw: :only_repacking, path: found.path }
   }
+}
+
+// The code of the item at `path` stops short of `longer`, which has a rule or a rate.
+pub data ShortCode { path: Text, longer: Text }
+
+// Finds the first item whose code could escape a rule or a rate.
+pub fn find_short_code(state: State, destination: Country, product: Item) -> ShortCode? {
+  claim (result is not none) == list_law.has_short_code(state, destination, product)
+
+  covering = state.agreements.all().to_list().filter_map(((id, agreement)) => {
+    if agreement.destinations.has(destination) { some(id) } else { none }
+  })
+
+  for_product = codes.longer_code(state.tariffs, destination, product.code())
+    else longer_rule_code(state, covering, product.code())
+  if for_product is some(longer) { return ShortCode { path: "product", longer } }
+
+  for placed in placed_in(product, "product") {
+    :assembled(work) = placed.item else continue
+    longer = longer_rule_code(state, covering, work.code) else continue
+    return ShortCode { path: placed.path, longer }
+  }
+
+  none
+}
+
+fn longer_rule_code(state: State, agreements: [Text], code: Code) -> Text? {
+  claim (result is not none)
+    == any id in agreements { list_law.is_too_short(state.origin_rules, id, code) }
+
+  for id in agreements {
+    if codes.longer_code(state.origin_rules, id, code) is some(longer) { return longer }
+  }
+
+  none
 }
 
 // `path` leads to the item in the request, as in product.parts[2].

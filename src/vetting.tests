@@ -15,3 +15,26 @@ test "the first item at fault is named, taking an item before its parts" {
     path: "product.parts[0].parts[1].parts[0]",
   }
 }
+
+test "the first short code is named, with a longer one that an agreement or a rate has" {
+  var state = State {}
+  for (id, code) in [("gulf", "85011010"), ("india", "84145190")] {
+    state.agreements.put(id, trade.Agreement { name: id, destinations: ["SA", "IN"] })
+    state.origin_rules.put((id, code), samples.forty_percent)
+  }
+
+  motor = assembled("motor", "850110", 1, [undeclared("wire", "740811", 1)])
+  kit = repacked("kit", "841510", 0, [
+    undeclared("spare", "841451", 1),
+    repacked("box", "841451", 0, [assembled("fan", "841451", 1, [motor])]),
+    motor,
+  ])
+
+  expect find_short_code(state, "IN", motor) == ShortCode { path: "product", longer: "85011010" }
+  expect find_short_code(state, "IN", kit)
+    == ShortCode { path: "product.parts[1].parts[0]", longer: "84145190" }
+
+  state.tariffs.put(("IN", "8415101"), 35)
+  expect find_short_code(state, "IN", kit) == ShortCode { path: "product", longer: "8415101" }
+  expect find_short_code(state, "KR", kit) is none
+}
