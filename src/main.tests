@@ -709,3 +709,43 @@ test "no ruling on a short code is saved after a longer rule, even if they race"
     }
   })
 }
+
+// A ruling's size grows with its parts times its agreements.
+fn enter_thirty_agreements() {
+  enter_india()
+  for number in 1..30 {
+    expect specialist().put("/agreements/india-{number}", india).status() == 201
+    expect specialist().put("/agreements/india-{number}/rules/84", forty_percent).status() == 201
+  }
+}
+
+fn submit_pump(key: Str, motor_count: Size) -> Reply {
+  motors = List.filled_by(motor_count, number => undeclared("motor {number}", "850110", 1))
+  pump = to_india(assembled("pump", "841370", 1, motors))
+  clerk().with_header("idempotency-key", key).post("/rulings", pump)
+}
+
+fn expect_repeat(retry: Reply, first: Reply) {
+  expect retry.status() == 201 and retry.body == first.body
+  expect retry.header("x-already-done") == "1"
+}
+
+test "a retry gets a ruling of over 1 MiB, even after a restart or a new rule" {
+  set_time_limit(5m)
+  with_server(() => {
+    enter_thirty_agreements()
+    first = submit_pump("pump", 400)
+    expect first.status() == 201 and first.body.size > 1 << 20
+    expect_repeat(submit_pump("pump", 400), first)
+    kill()
+    start([])
+    expect_repeat(submit_pump("pump", 400), first)
+    expect specialist().put("/agreements/india/rules/84137010", ninety_percent).status() == 201
+    expect_repeat(submit_pump("pump", 400), first)
+
+    reused = submit_pump("pump", 399)
+    expect reused.status() == 409 and reused.text_at("error") == "key_reused"
+    expect_too_short(submit_pump("another", 400), "product", "84137010")
+    expect clerk().get("/rulings").int_at("items.size") == 1
+  })
+}
