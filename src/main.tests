@@ -749,3 +749,44 @@ test "a retry gets a ruling of over 1 MiB, even after a restart or a new rule" {
     expect clerk().get("/rulings").int_at("items.size") == 1
   })
 }
+
+type Interlude =
+  | nothing
+  | crash
+  | almost_a_day
+  | stricter_rule
+  | longer_rate
+  | no_rate
+  | no_agreement
+
+fn play(interlude: Interlude) {
+  sara = specialist()
+  match interlude {
+    :nothing => {}
+    :crash => {
+      kill()
+      start([])
+    }
+    :almost_a_day => wait(23h + 50m)
+    :stricter_rule => expect sara.put("/agreements/india/rules/84", ninety_percent).status() == 200
+    :longer_rate => expect sara.put("/tariffs/IN/84137010", `{"rate":35}`).status() == 201
+    :no_rate => expect sara.delete("/tariffs/IN/84").status() == 204
+    :no_agreement => expect sara.delete("/agreements/india").status() == 204
+  }
+}
+
+test "whatever a ruling's size, and whatever comes between, its twins and retries all get it" {
+  set_time_limit(5m)
+  (motor_count, interlude) = (each(1, 40, 400), each(Interlude.all))
+  with_server(() => {
+    enter_thirty_agreements()
+    twins = tasks.map_index(2, _ => submit_pump("pump", motor_count))
+    expect twins[0].status() == 201 and twins[1].status() == 201
+    expect twins[0].body == twins[1].body
+
+    play(interlude)
+    expect_repeat(submit_pump("pump", motor_count), twins[0])
+    expect clerk().get("/rulings/{twins[0].text_at("id")}").body == twins[0].body
+    expect clerk().get("/rulings").int_at("items.size") == 1
+  })
+}

@@ -24,9 +24,11 @@ def start():
     return server
 
 
-def call(method, path, body=None):
+def call(method, path, body=None, key=None):
     data = None if body is None else json.dumps(body).encode()
     headers = {"Authorization": f"Bearer {TOKEN}", "Content-Type": "application/json"}
+    if key is not None:
+        headers["Idempotency-Key"] = key
     request = urllib.request.Request(os.environ["URL"] + path, data, headers, method=method)
     try:
         with urllib.request.urlopen(request, timeout=60) as reply:
@@ -65,6 +67,10 @@ def largest_list(levels, has_whole_code, supplier):
     return assembly(0, [chain(numbers[at:at + levels - 1]) for at in range(0, len(numbers), levels - 1)])
 
 
+def submit(number, product):
+    return call("POST", "/rulings", {"destination": "IN", "product": product}, key=f"list-{number}")
+
+
 def digest(body):
     return hashlib.sha256(body).digest()
 
@@ -72,6 +78,7 @@ def digest(body):
 # Buffers grow in jumps, so the longest ruling needn't take the most memory. So this tries every
 # combination of the extremes of a list's shape, its governing rule and its suppliers' names.
 EXTREMES = itertools.product([2, LEVELS], [False, True], ["s", "s" * 200, "\x01" * 200])
+PRODUCTS = [largest_list(*extreme) for extreme in EXTREMES]
 
 server = start()
 try:
@@ -83,10 +90,9 @@ try:
             call("PUT", f"{path}/rules/{code}", RULE)
 
     given = {}
-    for extreme in EXTREMES:
-        product = largest_list(*extreme)
+    for number, product in enumerate(PRODUCTS):
         began = time.monotonic()
-        body = call("POST", "/rulings", {"destination": "IN", "product": product})
+        body = submit(number, product)
         print(f"{len(body):,} bytes in {time.monotonic() - began:.2f} s")
 
         # Every item fails both tests, which makes the ruling as long as it can be.
@@ -99,8 +105,9 @@ try:
     server.kill()
     server.wait()
     server = start()
-    for ruling_id, sent in given.items():
+    for number, (ruling_id, sent) in enumerate(given.items()):
         assert digest(call("GET", f"/rulings/{ruling_id}")) == sent, "a ruling has changed"
+        assert digest(submit(number, PRODUCTS[number])) == sent, "a retry got another ruling"
     assert count("/rulings") == len(given)
     assert count("/agreements") == AGREEMENTS
 
