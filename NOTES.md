@@ -9,7 +9,6 @@ SPEC.md is silent on these. Each has the answer that the service gives today.
 - **On which day must a declaration be current?** The day of the ruling, in Dubai. A clerk can't choose another.
 - **Is a declaration for one agreement?** No. It names a country of origin, which every agreement accepts.
 - **Which code sets a repacked product's rates?** Its own, and not its contents'. So a UAE fan that earns 5% gets 0% in a kit whose code has that rate.
-- **Must a retry return a large ruling?** No. If the reply was over 1 MiB, as for 350 items under 30 agreements, a retry under the same key gets 409 `already_done` with no id. The clerk has to find it in `GET /rulings`. The retry could read it back instead.
 - **How much may one clerk store?** There's no quota. The largest ruling takes about 30 MB of disk for good, and other writes wait up to a second for each.
 
 ## Rules that must always hold
@@ -21,6 +20,7 @@ SPEC.md is silent on these. Each has the answer that the service gives today.
 6. Only customs specialists change agreements, rules and rates.
 7. A ruling that we've been given is never lost or changed, even when the rules change later.
 8. We're never given a new ruling where the product's code, or an assembly's, is too short, as README.md defines that.
+9. A retry under the same key gives the first ruling, and never makes a second.
 
 ## Other rules
 - An assembly with no matching rule is foreign, even if all of its parts are local.
@@ -39,7 +39,7 @@ SPEC.md is silent on these. Each has the answer that the service gives today.
 - An item's code is 6 to 12 digits, with no dots, and its id is unique in its list. A country is any two capital letters. An agreement's id is up to 64 lower-case letters, digits and hyphens. A path that doesn't fit gets 404.
 - The limits are 100 agreements, 1,000 items, 20 levels and 2 MB in a list, and 1,000,000,000 dirhams in one cost.
 - An item's id may take 64 bytes, and a supplier's or an agreement's name 200. A 101st agreement gets 409.
-- An `Idempotency-Key` lasts a day. After that, a retry makes a new ruling.
+- An `Idempotency-Key` lasts a day. After that, a retry makes a new ruling. Until then, another list under that key gets 409 `key_reused`.
 - The log has an audit line for each write, with who tried it and which agreement, country and code it was for.
 - A token is revoked by taking it out of both settings and restarting. A setting with no tokens is written `{}`.
 - A token that's in both settings has only a clerk's rights, under its name in `CLERK_TOKENS`.

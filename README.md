@@ -39,7 +39,7 @@ Anyone with a token may read everything and submit a list. Only specialists may 
 | `/agreements/:id/rules/:code` | PUT, DELETE | The `rate` that's earned by a `min_local_share`, a `code_change` (`chapter`, `heading` or `subheading`), or both. With `"needs": "either"`, one of the two is enough. |
 | `/tariffs/:country` | GET | |
 | `/tariffs/:country/:code` | PUT, DELETE | The standard `rate`. |
-| `/rulings` | GET, POST | The newest is listed first. Send an `Idempotency-Key` header to make a retry safe for a day. |
+| `/rulings` | GET, POST | The newest is listed first. Send an `Idempotency-Key` header to make a retry safe: for a day, it gets 201 and the first ruling, whatever its size and whatever has changed. |
 | `/rulings/:id` | GET | |
 | `/healthz` | GET | It needs no token. |
 

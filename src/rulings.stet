@@ -35,6 +35,10 @@ pub fn add_routes(edit router: http.Router<Text>) {
 data Submission is Json { destination: Country, product: Item }
 data Ruling is Json { id: Text, summary: Flat<Summary>, verdicts: List<Verdict>, product: Item }
 
+// This is what an idempotency key remembers, since the library won't keep a large reply. A whole
+// ruling reads as one too, and older releases kept those.
+data Receipt is Json { id: Text }
+
 fn submit(caller: SignedIn<Text>, request: Request, submission: Submission) -> Response {
   claim before decide(_, judged, clerk, _) {
     judged == submission and clerk == caller.id and parts.validate(judged.product) returned _
@@ -45,8 +49,12 @@ fn submit(caller: SignedIn<Text>, request: Request, submission: Submission) -> R
     decide returned some((summary, verdicts)) and saved == submission.product
   }
 
+  claim before receipt_for(id) { save(_, id, _, _, _) returned _ }
   claim before respond(_, given) {
-    save(_, given.id, given.summary.value, given.verdicts, given.product) returned _
+    id_on returned given.id
+      and (load(_, given.id) returned given
+        or (decide returned some((given.summary.value, given.verdicts))
+          and given.product == submission.product))
   }
 
   product = submission.product
@@ -55,7 +63,7 @@ fn submit(caller: SignedIn<Text>, request: Request, submission: Submission) -> R
   // The list is judged by the rules as they stand now, outside the write so that nobody waits.
   now = Clock.now()
   decision = database.read(request, state => consider(state, submission, caller.id, now))
-  database.write(request, caller, (state, tx) => {
+  receipt = database.write(request, caller, (state, tx) => {
     // These are refused in here, so that a retry still gets a ruling that wouldn't be given now.
     vetting.check_items(product) catch invalid { fail refusal_of(invalid) }
     match decision {
@@ -68,10 +76,24 @@ fn submit(caller: SignedIn<Text>, request: Request, submission: Submission) -> R
 
         id = tx.new_id()
         save(edit state, id, summary, verdicts, product)
-        respond(201, Ruling { id, summary: Flat(summary), verdicts, product })
+        receipt_for(id)
       }
     }
   })
+
+  id = id_on(receipt)
+  if not receipt.is_repeat and decision is :ruled(summary, verdicts) {
+    return respond(201, Ruling { id, summary: Flat(summary), verdicts, product })
+  }
+
+  database.read(request, state => respond(201, load(state, id))).as_repeat()
+}
+
+fn receipt_for(id: Str) -> Response { http.json_of(201, Receipt { id }) }
+
+fn id_on(receipt: Response) -> Text {
+  body = receipt.bytes() else panic("a receipt has no secret")
+  json.decode<Receipt>(body).id catch _ { panic("a receipt has its ruling's id") }
 }
 
 fn save(edit state: State, id: Str, summary: Summary, verdicts: [Verdict], product: Item) {
@@ -209,12 +231,14 @@ spec fn shipment_of(submission: Submission, given: Summary) -> Shipment {
 }
 
 fn show(_: SignedIn<Text>, request: Request, id: Str) -> Response {
-  database.read(request, state => {
-    summary = error.found(state.summaries.get(id))
-    product = state.products.get(id) else panic("a ruling is saved in one change")
-    verdicts = state.verdicts.all().under(id).values()
-    respond(200, Ruling { id, summary: Flat(summary), verdicts, product })
-  })
+  database.read(request, state => respond(200, load(state, id)))
+}
+
+fn load(state: State, id: Str) -> Ruling {
+  summary = error.found(state.summaries.get(id))
+  product = state.products.get(id) else panic("a ruling is saved in one change")
+  verdicts = state.verdicts.all().under(id).values()
+  Ruling { id, summary: Flat(summary), verdicts, product }
 }
 
 fn respond(status: u16, given: Ruling) -> Response {
