@@ -790,3 +790,26 @@ test "whatever a ruling's size, and whatever comes between, its twins and retrie
     expect clerk().get("/rulings").int_at("items.size") == 1
   })
 }
+
+// A fan that's only 10% local without its motor's declaration.
+fn fan_supplied_by(supplier: Str) -> Text {
+  fan = assembled("fan", "841451", 10, [declared("motor", "850110", 90, "AE")])
+  to_india(fan).replace(`"Acme"`, json.quote(supplier))
+}
+
+test "a blank supplier is refused as an empty one is, and any other is kept as it was sent" {
+  with_server(() => {
+    enter_india()
+    for supplier in ["", " ", "\t", "\n", " \r\n\t ", "\u{a0}"] {
+      refused = clerk().post("/rulings", fan_supplied_by(supplier))
+      expect_refusal(refused, 400, "bad_request", "product.parts[0].declaration.supplier")
+    }
+
+    expect clerk().get("/rulings").int_at("items.size") == 0
+    for supplier in [" Gulf Motors ", "\tمحركات\n", "-"] {
+      ruling = clerk().post("/rulings", fan_supplied_by(supplier))
+      expect_quote(ruling, "qualifies", "0.00")
+      expect ruling.text_at("product.parts.0.declaration.supplier") == supplier
+    }
+  })
+}
