@@ -31,8 +31,17 @@ pub spec fn is_only_repacking(item: Item) -> Bool {
   inputs.size == 1 and law.agree_at(:subheading, inputs[0].code(), work.code)
 }
 
+// Spaces, tabs and line ends, in any script, don't name anybody.
+pub spec fn is_declared_by_nobody(item: Item) -> Bool {
+  item is :bought(part)
+    and part.declaration is some(declared)
+    and not declared.supplier.chars.any(c => not c.is_space())
+}
+
 pub spec fn has_sound_items(product: Item) -> Bool {
-  every item in items_in(product) { not is_only_repacking(item) }
+  every item in items_in(product) {
+    not is_only_repacking(item) and not is_declared_by_nobody(item)
+  }
 }
 
 pub spec fn is_too_short<T: Copy + Owned>(schedules: Schedules<T>, name: Str, code: Code) -> Bool {
