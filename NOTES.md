@@ -27,7 +27,8 @@ SPEC.md is silent on these. Each has the answer that the service gives today.
 - A local share is an assembly's work and local parts, over its work and all of its parts.
 - Every foreign part has to pass a change of code, however cheap it is. A repacked part is tested by its contents' codes.
 - If an assembly misses its share, all of its foreign parts are named as blockers, though replacing some of them may be enough.
-- A declaration is current on its first and last days. Declarations are taken as the clerk enters them, even if the supplier's name is only a space.
+- A declaration is current on its first and last days. Declarations are taken as the clerk enters them.
+- A supplier's name that has only spaces, tabs and line ends, including Unicode's, gets 400 `bad_request`. Any other is kept as it was sent. A list that also repeats an id or passes a limit is refused for that first. An agreement's name may be blank.
 - Apart from the lists that get `only_repacking`, the clerk says what's repacking.
 - A repacked product whose contents have different origins has none.
 - A bought product that's declared to be from AE can qualify as it is, if a rule gives it a rate.

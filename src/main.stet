@@ -5,9 +5,9 @@
 // What must never happen, and what stops it:
 // - A part counts as local without a current declaration, repacking changes an origin, or a share
 //   is rounded up to its threshold. `origin.judge` is proved to agree with law.stet.
-// - Repacking passes as the assembly of one part, or a short code escapes a longer rule or rate.
-//   vetting.stet refuses such a list, and `State.rules` has every route prove that its new rulings
-//   keep to list_law.stet.
+// - Repacking passes as the assembly of one part, a short code escapes a longer rule or rate, or a
+//   declaration from nobody counts. vetting.stet refuses such a list, and `State.rules` has every
+//   route prove that its new rulings keep to list_law.stet.
 // - A rule governs though a longer one matches. `codes.longest_match` has claims against that.
 // - A lower duty is quoted that wasn't earned, or an amount is wrong. `duty.verdict` is proved to
 //   agree with duty_law.stet, and `rulings.decide` with ruling_law.stet.

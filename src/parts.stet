@@ -73,7 +73,7 @@ pub fn Item.customs_value(self) -> Money {
   }
 }
 
-pub type Flaw = repeated_id | too_many_items | too_many_levels | only_repacking
+pub type Flaw = repeated_id | too_many_items | too_many_levels | blank_supplier | only_repacking
 
 // `path` leads to the item in the request, as in product.parts[2].
 pub data InvalidList { flaw: Flaw, path: Text }

@@ -112,6 +112,7 @@ fn refusal_of(invalid: parts.InvalidList) -> error.Error {
       error.bad_request("is past the limit of {max_items} items", code: "too_many_items")
     :too_many_levels =>
       error.bad_request("is past the limit of {max_levels} levels", code: "too_many_levels")
+    :blank_supplier => error.bad_request("can't be blank", code: "bad_request")
     :only_repacking => error.bad_request(
       "only repacks its one part, so enter it as repacked, or add the work to the assembly inside it",
       code: "only_repacking",

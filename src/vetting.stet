@@ -6,12 +6,16 @@ import ./parts { InvalidList, Item }
 import ./state { State }
 import ./trade { Country }
 
-// Fails with the first item that's at fault.
+// Fails with the first item that has a fault. A blank supplier comes first, as an empty one does.
 pub fn check_items(product: Item) {
   claim succeeds == list_law.has_sound_items(product)
 
-  if placed_in(product, "product").first_where(each => is_only_repacking(each.item))
-      is some(found) {
+  placed = placed_in(product, "product")
+  if placed.first_where(each => has_blank_supplier(each.item)) is some(found) {
+    fail InvalidList { flaw: :blank_supplier, path: "{found.path}.declaration.supplier" }
+  }
+
+  if placed.first_where(each => is_only_repacking(each.item)) is some(found) {
     fail InvalidList { flaw: :only_repacking, path: found.path }
   }
 }
@@ -63,6 +67,14 @@ fn placed_in(item: Item, path: Str) -> List<Placed> {
   }
 
   placed
+}
+
+fn has_blank_supplier(item: Item) -> Bool {
+  claim result == list_law.is_declared_by_nobody(item)
+
+  item is :bought(part)
+    and part.declaration is some(declared)
+    and declared.supplier.chars.all(c => c.is_space())
 }
 
 fn is_only_repacking(item: Item) -> Bool {

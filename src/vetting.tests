@@ -38,3 +38,15 @@ test "the first short code is named, with a longer one that an agreement or a ra
   expect find_short_code(state, "IN", kit) == ShortCode { path: "product", longer: "8415101" }
   expect find_short_code(state, "KR", kit) is none
 }
+
+test "a blank supplier is found inside a box, and comes before repacking" {
+  var fan = samples.declared("fan", "841451", 60, "CN")
+  if edit fan is :bought(part) and edit part.declaration is some(declared) {
+    declared.supplier = " "
+  }
+
+  expect check_items(refitted("outer", repacked("box", "481910", 0, [fan]))) fails InvalidList {
+    flaw: :blank_supplier,
+    path: "product.parts[0].parts[0].declaration.supplier",
+  }
+}
