@@ -813,3 +813,16 @@ test "a blank supplier is refused as an empty one is, and any other is kept as i
     }
   })
 }
+
+// So a retry of a list that an older release accepted gets its ruling too.
+test "a key is looked up before a list is vetted" {
+  with_server(() => {
+    enter_india()
+    expect submit_with_key(0).status() == 201
+    repacking = to_india(fan_from(undeclared("bought fan", "841451", 60)))
+    for body in [repacking, fan_supplied_by(" ")] {
+      reused = clerk().with_header("idempotency-key", "key-0").post("/rulings", body)
+      expect reused.status() == 409 and reused.text_at("error") == "key_reused"
+    }
+  })
+}
