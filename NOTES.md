@@ -1,15 +1,7 @@
 # Notes
 
 ## Open questions
-SPEC.md is silent on these. Each has the answer that the service gives today.
-
-- **Does a subassembly count as a whole?** Yes. One that meets its own rule is wholly local in the item above it, and one that doesn't is wholly foreign, even its local parts and work.
-- **Does a partner country's product get the lower rate if it's only repacked here?** No. A partner's parts can count as local in an assembly, but only a product of UAE origin gets an agreement's rate.
-- **Is the cost of repacking local value?** It's neither local nor foreign, so it can't tip a share either way. Duty is still charged on it. That includes imported packaging: a fan with 40 of work and a foreign motor of 60 is 40% local, even if the motor's box cost 900. With that box listed as a part, it's 4%.
-- **On which day must a declaration be current?** The day of the ruling, in Dubai. A clerk can't choose another.
-- **Is a declaration for one agreement?** No. It names a country of origin, which every agreement accepts.
-- **Which code sets a repacked product's rates?** Its own, and not its contents'. So a UAE fan that earns 5% gets 0% in a kit whose code has that rate.
-- **How much may one clerk store?** There's no quota. The largest ruling takes about 30 MB of disk for good, and other writes wait up to a second for each.
+None.
 
 ## Rules that must always hold
 1. A part without a current declaration always counts as foreign.
@@ -18,11 +10,17 @@ SPEC.md is silent on these. Each has the answer that the service gives today.
 4. Value thresholds are compared exactly: a product that's a fils short doesn't qualify.
 5. We're only quoted a lower duty if the product has earned it under an agreement that covers the destination, and we're never quoted more than the standard duty.
 6. Only customs specialists change agreements, rules and rates.
-7. A ruling that we've been given is never lost or changed, even when the rules change later.
+7. A ruling that we've been given is never lost or changed, even when the rules change later, or its list would now be refused.
 8. We're never given a new ruling where the product's code, or an assembly's, is too short, as README.md defines that.
 9. A retry under the same key gives the first ruling, and never makes a second.
 
 ## Other rules
+- A subassembly counts as a whole. One that meets its own rule is wholly local in the item above it, and one that doesn't is wholly foreign, even its local parts and work.
+- A partner's product that's only repacked here gets no lower rate. A partner's parts can count as local in an assembly, but only a product of UAE origin gets an agreement's rate.
+- Repacking and its packaging are neither local nor foreign value, so they can't tip a share either way. Duty is still charged on them.
+- A repacked product's own code sets its rates, and not its contents', since the clerk classifies it.
+- A declaration has to be current on the day of the ruling in Dubai, and serves for every agreement.
+- There's no quota on what a clerk stores. The largest ruling takes about 30 MB of disk for good, and other requests may wait up to a second for each.
 - An assembly with no matching rule is foreign, even if all of its parts are local.
 - A local share is an assembly's work and local parts, over its work and all of its parts.
 - Every foreign part has to pass a change of code, however cheap it is. A repacked part is tested by its contents' codes.

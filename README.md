@@ -69,7 +69,7 @@ A ruling has the `standard_duty`, the lowest `duty` that was earned, the `agreem
 
 ## What's proved, and what isn't
 
-The proofs cover calls that finish, and assume that the libraries work, such as the store's tables and the check of a token. What they compare the code with is in src/law.stet and the three src/*_law.stet files, which never run.
+The proofs cover calls that finish, and assume that the libraries work, such as the store's tables and the check of a token. What they compare the code with is in src/law.stet and the four src/*_law.stet files, which never run.
 
 **Origin,** at every level of a parts list:
 
@@ -80,12 +80,13 @@ The proofs cover calls that finish, and assume that the libraries work, such as 
 
 **The duty that's quoted,** given what's stored and the time:
 
-- A list that has been read passes its check exactly when its ids differ and it's within 1,000 items and 20 levels, and no other is judged. Judging it gives a ruling exactly when the destination has a matching standard rate.
+- A list that has been read passes its check exactly when its ids differ and it's within 1,000 items and 20 levels, and no other is judged. Judging it gives a ruling exactly when no code is too short and the destination has a matching standard rate.
+- The check for `only_repacking` and blank suppliers refuses exactly the lists that have either, at any level. The check for short codes finds one exactly in the cases above.
 - The `customs_value` is the sum of all its costs, and every amount of duty is its rate times that, to the nearest fils.
 - The `standard_duty` has the destination's longest matching rate.
 - There's one verdict for each stored agreement, judged on the day in Dubai (for any time from 1970 to the year 9000). It has the agreement's rate exactly when the product is of UAE origin, the destination is covered and that rate is lower. Otherwise it has the standard rate. Its `outcome`, `origin` and `missed_duty` are as the table above says.
 - The ruling's `duty` is the lowest that was earned under any stored agreement, and `agreement` names the first that gives it. If none was earned, it's the standard duty. It's never more than that.
-- The ruling that `POST /rulings` saves, and hands over to be written as JSON, is the one that was decided for the submitted list.
+- The ruling that `POST /rulings` saves is the one that was decided for the submitted list. What it hands over to be written as JSON is either that, or a ruling that it read back, as for a retry.
 
 **What's reported:**
 
@@ -97,6 +98,7 @@ The proofs cover calls that finish, and assume that the libraries work, such as 
 
 - Only a caller with a specialist's role changes agreements, rules and rates. No rule is left without its agreement.
 - No route changes or removes a ruling, or saves one without its parts list.
+- No new ruling is saved on a list with a one-part assembly that only repacks, a blank supplier, or a code that's too short for the rules and rates as they are when it's saved.
 - A token gets a specialist's role only if it's in the specialists' list and not in the clerks'. A clerk's role is lower.
 
 The limit of 100 agreements is only checked at run time, on every change.
@@ -104,6 +106,9 @@ The limit of 100 agreements is only checked at run time, on every change.
 The rest is only tested:
 
 - That a ruling is given the present time and the data as it stands, and that the PUT and DELETE routes store what they were sent. Generated edits are compared with a plain model.
+- Which item a refusal names, its status and message, and which refusal comes first.
+- That the id which is sent is the one that was saved, and that a retry gets its first ruling at any size. A key that an older release used for a ruling of over 1 MiB has no id with it, so its retry gets 409 `already_done` for the rest of its day.
+- That an older release's rulings read back unchanged.
 - Reading and writing JSON, that a valid request gets its reply, reading a ruling back, and paging.
 - That buying the blocking parts in the UAE is enough to earn origin, unless a rule is missing.
 - Reading the two settings of tokens, that a valid token is let in, and that a stranger isn't.
