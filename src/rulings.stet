@@ -49,6 +49,7 @@ fn submit(caller: SignedIn<Text>, request: Request, submission: Submission) -> R
     decide returned some((summary, verdicts)) and saved == submission.product
   }
 
+  // The id passes through the write's reply, where a proof can't follow it.
   claim before receipt_for(id) { save(_, id, _, _, _) returned _ }
   claim before respond(_, given) {
     id_on returned given.id
@@ -81,6 +82,7 @@ fn submit(caller: SignedIn<Text>, request: Request, submission: Submission) -> R
     }
   })
 
+  // Only a first request has its ruling at hand, since a retry may have been decided differently.
   id = id_on(receipt)
   if not receipt.is_repeat and decision is :ruled(summary, verdicts) {
     return respond(201, Ruling { id, summary: Flat(summary), verdicts, product })
