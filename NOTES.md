@@ -1,7 +1,7 @@
 # Notes
 
 ## Open questions
-None.
+- Should `GET /rulings` show `evidence_until`, so that renewals can be chased from the list? For now the list keeps its form, and both new fields are only in the whole ruling.
 
 ## Rules that must always hold
 1. A part without a current declaration always counts as foreign.
@@ -12,7 +12,12 @@ None.
 6. Only customs specialists change agreements, rules and rates.
 7. A ruling that we've been given is never lost or changed, even when the rules change later, or its list would now be refused.
 8. We're never given a new ruling where the product's code, or an assembly's, is too short, as README.md defines that.
-9. A retry under the same key gives the first ruling, and never makes a second.
+9. A retry under the same key gives the first ruling, and never makes a second. The same goes for registering a declaration.
+10. A registered declaration is never edited or deleted. Only a specialist withdraws one, and that's final.
+11. No two declarations that aren't withdrawn give different origins for one supplier's part on one day.
+12. No ruling that's saved after a declaration's withdrawal uses it, and its list of rulings has exactly those that did, even when requests race.
+13. A part that uses a registered declaration is judged exactly as if that declaration had been typed.
+14. Registering and withdrawing never change a ruling or a retry's answer, and older rulings gain no fields.
 
 ## Other rules
 - A subassembly counts as a whole. One that meets its own rule is wholly local in the item above it, and one that doesn't is wholly foreign, even its local parts and work.
@@ -27,6 +32,13 @@ None.
 - If an assembly misses its share, all of its foreign parts are named as blockers, though replacing some of them may be enough.
 - A declaration is current on its first and last days. Declarations are taken as the clerk enters them.
 - A supplier's name that has only spaces, tabs and line ends, including Unicode's, gets 400 `bad_request`. Any other is kept as it was sent. A list that also repeats an id or passes a limit is refused for that first. An agreement's name may be blank.
+- A source's fields, and a registered supplier and part number, are blank by the same test. They're checked as the request is read, so that refusal comes before any other 400.
+- A declaration may be registered twice over, or for days that are past. The part numbers are kept in the order that they were sent.
+- A retry of a registration has a `withdrawal` of null, as its first answer did, even if the declaration has since been withdrawn.
+- A withdrawal's reason may be blank. A clerk gets 403 for any withdrawal. For a specialist, an unknown declaration's 404 comes before a bad reason's 400.
+- An empty `?supplier=` matches no declaration.
+- A list is judged by the register as it stood while the request ran. If a declaration that it used is withdrawn before the ruling is saved, the list is judged again.
+- `evidence_until` counts a declaration even if the product would qualify without it, or its part is in a subassembly that's foreign.
 - Apart from the lists that get `only_repacking`, the clerk says what's repacking.
 - A repacked product whose contents have different origins has none.
 - A bought product that's declared to be from AE can qualify as it is, if a rule gives it a rate.
@@ -38,7 +50,7 @@ None.
 - An item's code is 6 to 12 digits, with no dots, and its id is unique in its list. A country is any two capital letters. An agreement's id is up to 64 lower-case letters, digits and hyphens. A path that doesn't fit gets 404.
 - The limits are 100 agreements, 1,000 items, 20 levels and 2 MB in a list, and 1,000,000,000 dirhams in one cost.
 - An item's id may take 64 bytes, and a supplier's or an agreement's name 200. A 101st agreement gets 409.
-- An `Idempotency-Key` lasts a day. After that, a retry makes a new ruling. Until then, another list under that key gets 409 `key_reused`.
-- The log has an audit line for each write, with who tried it and which agreement, country and code it was for.
+- An `Idempotency-Key` lasts a day. After that, a retry makes a new ruling. Until then, another request under that key gets 409 `key_reused`.
+- The log has an audit line for each write, with who tried it and which agreement, country, code or declaration it was for.
 - A token is revoked by taking it out of both settings and restarting. A setting with no tokens is written `{}`.
 - A token that's in both settings has only a clerk's rights, under its name in `CLERK_TOKENS`.
