@@ -13,8 +13,10 @@
 //   agree with duty_law.stet, and `rulings.decide` with ruling_law.stet.
 // - A part is blamed that isn't in the way, or for the wrong reason. explain.stet is proved to
 //   agree with explain_law.stet, and fair_blame.stet proves that law fair.
-// - A retry makes a second ruling, or doesn't get the first. `rulings.submit` saves a ruling's id
-//   with its key, and reads the ruling back by that. Only tests check this.
+// - A retry makes a second ruling, or doesn't get the first. retries.stet saves a ruling's id with
+//   its key, and reads the ruling back by that. Only tests check this.
+// - A new ruling is sent with another id than it was saved under. `rulings.submit` has a claim
+//   against that.
 // - A clerk's token gets a specialist's rights. `access.sign_in` has a claim against that.
 // - A clerk changes an agreement, a rule or a rate, or anyone changes a ruling. `State.rules`
 //   refuses that, and it's proved that no route tries.

@@ -826,3 +826,19 @@ test "a key is looked up before a list is vetted" {
     }
   })
 }
+
+test "a large ruling's key belongs to its sender, and can be used afresh after a day" {
+  set_time_limit(5m)
+  with_server(() => {
+    enter_thirty_agreements()
+    first = submit_pump("pump", 400)
+    saras = specialist().with_header("idempotency-key", "pump").post("/rulings", fan("IN"))
+    expect saras.status() == 201
+    expect_repeat(submit_pump("pump", 400), first)
+
+    wait(25h)
+    second = submit_pump("pump", 400)
+    expect second.text_at("id") != first.text_at("id")
+    expect_repeat(submit_pump("pump", 400), second)
+  })
+}

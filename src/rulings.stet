@@ -12,6 +12,7 @@ import ./list_law
 import ./origin { Terms }
 import ./paging { Page, Wanted }
 import ./parts { Item, max_items, max_levels }
+import ./retries
 import ./ruling { Summary }
 import ./ruling_law
 import ./state { State, database }
@@ -35,10 +36,6 @@ pub fn add_routes(edit router: http.Router<Text>) {
 data Submission is Json { destination: Country, product: Item }
 data Ruling is Json { id: Text, summary: Flat<Summary>, verdicts: List<Verdict>, product: Item }
 
-// This is what an idempotency key remembers, since the library won't keep a large reply. A whole
-// ruling reads as one too, and older releases kept those.
-data Receipt is Json { id: Text }
-
 fn submit(caller: SignedIn<Text>, request: Request, submission: Submission) -> Response {
   claim before decide(_, judged, clerk, _) {
     judged == submission and clerk == caller.id and parts.validate(judged.product) returned _
@@ -49,13 +46,10 @@ fn submit(caller: SignedIn<Text>, request: Request, submission: Submission) -> R
     decide returned some((summary, verdicts)) and saved == submission.product
   }
 
-  // The id passes through the write's reply, where a proof can't follow it.
-  claim before receipt_for(id) { save(_, id, _, _, _) returned _ }
+  // A new ruling is sent with the id under which it was saved. Only a retry's is read back.
   claim before respond(_, given) {
-    id_on returned given.id
-      and (load(_, given.id) returned given
-        or (decide returned some((given.summary.value, given.verdicts))
-          and given.product == submission.product))
+    save(_, given.id, given.summary.value, given.verdicts, given.product) returned _
+      or load(_, given.id) returned given
   }
 
   product = submission.product
@@ -64,38 +58,27 @@ fn submit(caller: SignedIn<Text>, request: Request, submission: Submission) -> R
   // The list is judged by the rules as they stand now, outside the write so that nobody waits.
   now = Clock.now()
   decision = database.read(request, state => consider(state, submission, caller.id, now))
-  receipt = database.write(request, caller, (state, tx) => {
-    // These are refused in here, so that a retry still gets a ruling that wouldn't be given now.
-    vetting.check_items(product) catch invalid { fail refusal_of(invalid) }
-    match decision {
-      :refused(refusal) => fail refusal
-      :ruled(summary, verdicts) => {
-        // A longer code may have been stored while the list was being judged.
-        if vetting.find_short_code(state, summary.destination, product) is some(found) {
-          fail too_short(found)
+  retries.create_once(
+    request,
+    caller,
+    (state, _, id) => {
+      // These are refused in here, so that a retry still gets a ruling that wouldn't be given now.
+      vetting.check_items(product) catch invalid { fail refusal_of(invalid) }
+      match decision {
+        :refused(refusal) => fail refusal
+        :ruled(summary, verdicts) => {
+          // A longer code may have been stored while the list was being judged.
+          if vetting.find_short_code(state, summary.destination, product) is some(found) {
+            fail too_short(found)
+          }
+
+          save(edit state, id, summary, verdicts, product)
+          respond(201, Ruling { id, summary: Flat(summary), verdicts, product })
         }
-
-        id = tx.new_id()
-        save(edit state, id, summary, verdicts, product)
-        receipt_for(id)
       }
-    }
-  })
-
-  // Only a first request has its ruling at hand, since a retry may have been decided differently.
-  id = id_on(receipt)
-  if not receipt.is_repeat and decision is :ruled(summary, verdicts) {
-    return respond(201, Ruling { id, summary: Flat(summary), verdicts, product })
-  }
-
-  database.read(request, state => respond(201, load(state, id))).as_repeat()
-}
-
-fn receipt_for(id: Str) -> Response { http.json_of(201, Receipt { id }) }
-
-fn id_on(receipt: Response) -> Text {
-  body = receipt.bytes() else panic("a receipt has no secret")
-  json.decode<Receipt>(body).id catch _ { panic("a receipt has its ruling's id") }
+    },
+    (state, id) => respond(201, load(state, id)),
+  )
 }
 
 fn save(edit state: State, id: Str, summary: Summary, verdicts: [Verdict], product: Item) {

@@ -22,6 +22,10 @@ pub type State {
   pub summaries: store.Table<Text, Summary, store.OnDisk> = store.Table(),
   pub products: store.Table<Text, Item, store.OnDisk> = store.Table(),
   pub verdicts: store.Table<(Text, Text), Verdict, store.OnDisk> = store.Table(),
+
+  // The id of what a caller last created under an idempotency key. The library decides whether a
+  // request is a retry, so a row does no harm once its key has expired.
+  pub ids_by_key: store.Table<(Text, Text), Text, store.OnDisk> = store.Table(),
 }
 
 pub State is store.Tables
@@ -31,7 +35,8 @@ pub const database = saved_state.Database<State>.new()
 pub State is saved_state.Stored {
   fn rules(before: State, after: State, edit tx: Tx) {
     // A new table won't compile until it's listed here.
-    State { agreements, origin_rules, tariffs, summaries, products, verdicts } = after
+    State { agreements, origin_rules, tariffs, summaries, products, verdicts, ids_by_key: _ } =
+      after
 
     kept_rulings = tx.keeps_rule(
       "a ruling is never changed or removed",
