@@ -30,6 +30,7 @@ import server/saved_state
 import server/saved_state_disk
 import ./access
 import ./agreements
+import ./declarations
 import ./rulings
 import ./state { database }
 import ./tariffs
@@ -37,6 +38,7 @@ import ./tariffs
 fn add_routes(edit router: http.Router<Text>) {
   agreements.add_routes(edit router)
   tariffs.add_routes(edit router)
+  declarations.add_routes(edit router)
   rulings.add_routes(edit router)
   router.health("/healthz", () => true)
 }

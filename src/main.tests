@@ -6,7 +6,7 @@ import server/request_search
 import server/scenarios { Reply, TestClient, anonymous, as_user, kill, start, wait }
 import ./codes { Code }
 import ./parts { Item }
-import ./samples { assembled, declared, repacked, undeclared }
+import ./samples { assembled, day, declared, repacked, undeclared }
 import ./trade
 
 with scenarios
@@ -279,6 +279,7 @@ fn set_up(name: Str) -> Customer {
   _ = specialist().put("/tariffs/IN/84", `{"rate":10}`)
   _ = specialist().put("/agreements/{name}", india.replace("CEPA", name))
   _ = specialist().put("/agreements/{name}/rules/84", forty_percent)
+  _ = enter(declaration(-10, 30, supplier: name))
   _ = clerk().post("/rulings", fan("IN").replace("fan", name))
   Customer {
     people: [specialist(), clerk()],
@@ -840,5 +841,114 @@ test "a large ruling's key belongs to its sender, and can be used afresh after a
     second = submit_pump("pump", 400)
     expect second.text_at("id") != first.text_at("id")
     expect_repeat(submit_pump("pump", 400), second)
+  })
+}
+
+fn declaration(
+  first_day: Int,
+  last_day: Int,
+  origin: Str = "AE",
+  supplier: Str = "Gulf Motors",
+  part_numbers: List<Text> = ["M-1"],
+) -> Text {
+  json.object()
+    .put("supplier", supplier)
+    .put("origin", origin)
+    .put("valid_from", day(first_day))
+    .put("valid_until", day(last_day))
+    .put("part_numbers", part_numbers)
+    .finish()
+}
+
+// Registers a declaration, and returns its id.
+fn enter(body: Str) -> Text {
+  reply = clerk().post("/declarations", body)
+  expect reply.status() == 201
+  reply.text_at("id")
+}
+
+// Follows a list to its end, two items at a time.
+fn ids_at(path: Str, filter: Str = "") -> List<Text> {
+  var ids = List<Text>(), cursor = ""
+  loop {
+    page = clerk().get("{path}?limit=2&from={cursor}&{filter}")
+    for at in 0..page.int_at("items.size") { ids.push(page.text_at("items.{at}.id")) }
+    if page.json_at("next") == "null" { return ids }
+    cursor = page.text_at("next")
+  }
+}
+
+test "a declaration is registered as it was sent, and outlasts a crash" {
+  with_server(() => {
+    body = declaration(-10, 0, part_numbers: ["M-2", " M-1"])
+    expect anonymous().post("/declarations", body).status() == 401
+    given = clerk().post("/declarations", body)
+    id = given.text_at("id")
+    expect given.status() == 201 and given.is_time_near("entered_at", 0s)
+    expect given.body.replace(id, "ID").replace(given.text_at("entered_at"), "NOW")
+      == `{"id":"ID","supplier":"Gulf Motors","origin":"AE","valid_from":"2027-02-19",`
+        + `"valid_until":"2027-03-01","part_numbers":["M-2"," M-1"],"entered_by":"carl",`
+        + `"entered_at":"NOW"}`
+
+    kill()
+    start([])
+    expect specialist().get("/declarations/{id}").body == given.body
+    expect clerk().get("/declarations").json_at("items") == "[{given.body}]"
+    expect clerk().get("/declarations/unknown").status() == 404
+  })
+}
+
+test "declarations are listed newest first, and a supplier has to match exactly" {
+  with_server(() => {
+    suppliers = ["Gulf Motors", "gulf motors", "Gulf Motors", "Gulf Motors ", "Gulf Motors"]
+    ids = suppliers.map(supplier => enter(declaration(0, 30, supplier: supplier)))
+    expect ids_at("/declarations") == ids.reversed()
+    expect ids_at("/declarations", "supplier=Gulf%20Motors") == [ids[4], ids[2], ids[0]]
+    for other in ["", "Gulf", "x".repeat(4_000)] {
+      expect ids_at("/declarations", "supplier={other}").is_empty()
+    }
+  })
+}
+
+test "a declaration needs a supplier, days, and 1 to 200 different part numbers" {
+  with_server(() => {
+    numbers = List.filled_by(201, number => "M-{number}")
+    for body in [
+      declaration(0, 30, part_numbers: []),
+      declaration(0, 30, part_numbers: ["M-1", "M-2", "M-1"]),
+      declaration(0, 30, part_numbers: numbers),
+      declaration(0, 30, part_numbers: [""]),
+      declaration(0, 30, part_numbers: [" \u{a0}"]),
+      declaration(0, 30, part_numbers: ["M\t1"]),
+      declaration(0, 30, part_numbers: ["M".repeat(65)]),
+      declaration(0, 30, supplier: " "),
+      declaration(0, 30, supplier: "G".repeat(201)),
+      declaration(0, 30, origin: "ae"),
+      declaration(1, 0),
+    ] {
+      refused = clerk().post("/declarations", body)
+      expect refused.status() == 400 and refused.text_at("error") == "bad_request"
+    }
+
+    expect ids_at("/declarations").is_empty()
+    _ = enter(declaration(0, 0, part_numbers: copy numbers[..200]))
+  })
+}
+
+fn register_with_key(body: Str) -> Reply {
+  clerk().with_header("idempotency-key", "renewal").post("/declarations", body)
+}
+
+test "whatever fails, a retry gets its first declaration, and doesn't make another" {
+  set_time_limit(5m)
+  with_server(() => {
+    twins = simulate(() => tasks.map_index(2, _ => register_with_key(declaration(0, 30))))
+    retry = register_with_key(declaration(0, 30))
+    for twin in twins {
+      if twin.end is :status(201) { expect_repeat(retry, twin) }
+    }
+
+    expect register_with_key(declaration(0, 31)).text_at("error") == "key_reused"
+    expect ids_at("/declarations") == [retry.text_at("id")]
   })
 }

@@ -20,6 +20,14 @@ pub type ItemId = Text
   where 1 <= it.size <= 64 and it.bytes.all(c => c >= ' '),
     "must be 1 to 64 bytes, with no control characters"
 
+// A supplier's own name for a part.
+pub type PartNumber = ItemId where not is_blank(it), "can't be blank"
+
+// A typed declaration has just a Name, since older rulings have blank ones.
+pub type Supplier = Name where not is_blank(it), "can't be blank"
+
+pub fn is_blank(text: Str) -> Bool { text.chars.all(c => c.is_space()) }
+
 pub data Declaration { supplier: Name, origin: Country, valid_from: Date, valid_until: Date }
   where valid_from <= valid_until, "can't end before it begins"
 
@@ -37,6 +45,7 @@ pub type Item = bought(Part) | assembled(Work) | repacked(Work)
 // A clerk sets every field of these, and a ruling shows them as they were submitted.
 pub Item is Json { tag = :member("kind") }
 pub Part is Json
+pub Declaration is Json
 pub Work is Json
 
 pub fn Item.id(self) -> Str {

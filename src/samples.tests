@@ -4,6 +4,7 @@ import server/store
 import ./codes { Code, Schedules }
 import ./origin { Terms }
 import ./parts { Declaration, Item, ItemId, Part, Price, Work, WorkCost }
+import ./register { Entry }
 import ./trade { Agreement, Country, Rule }
 
 pub fn undeclared(id: ItemId, code: Code, cost: Price) -> Item { :bought(Part { id, code, cost }) }
@@ -30,6 +31,26 @@ pub fn repacked(id: ItemId, code: Code, work_cost: WorkCost, items: List<Item>) 
 
 pub const forty_percent = Rule { min_local_share: 40, rate: 0 }
 pub const new_heading = Rule { code_change: :heading, rate: 0 }
+
+// A day as counted from 1 March 2027, when every test begins.
+pub fn day(number: Int) -> Date {
+  Date { year: 2027, month: 3, day: 1 }.plus_days(number) else panic("that's a date")
+}
+
+// It's from Gulf Motors, for M-1.
+pub fn entry(origin: Country, first_day: Int, last_day: Int) -> Entry {
+  Entry {
+    declaration: Declaration {
+      supplier: "Gulf Motors",
+      origin,
+      valid_from: day(first_day),
+      valid_until: day(last_day),
+    },
+    part_numbers: ["M-1"],
+    entered_by: "carl",
+    entered_at: Moment.epoch(),
+  }
+}
 
 // An agreement with India, whose parts count as local, on 1 March 2027.
 pub fn india(entries: [(Text, Rule)]) -> Terms {

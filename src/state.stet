@@ -6,6 +6,7 @@ import ./codes
 import ./duty { Verdict }
 import ./list_law
 import ./parts { Item }
+import ./register { Register }
 import ./ruling { Summary }
 import ./trade { Agreement, Rate, Rule }
 
@@ -16,6 +17,8 @@ pub type State {
   pub agreements: store.Table<Text, Agreement> = store.Table(),
   pub origin_rules: codes.Schedules<Rule> = store.Table(),  // Each agreement has a schedule.
   pub tariffs: codes.Schedules<Rate> = store.Table(),       // So does each destination.
+
+  pub register: Register = Register {},
 
   // Rulings are kept for good, so they would outgrow memory. Each key is a ruling's id, and a
   // verdict's has its agreement's too.
@@ -35,8 +38,16 @@ pub const database = saved_state.Database<State>.new()
 pub State is saved_state.Stored {
   fn rules(before: State, after: State, edit tx: Tx) {
     // A new table won't compile until it's listed here.
-    State { agreements, origin_rules, tariffs, summaries, products, verdicts, ids_by_key: _ } =
-      after
+    State {
+      agreements,
+      origin_rules,
+      tariffs,
+      register,
+      summaries,
+      products,
+      verdicts,
+      ids_by_key: _,
+    } = after
 
     kept_rulings = tx.keeps_rule(
       "a ruling is never changed or removed",
@@ -63,6 +74,12 @@ pub State is saved_state.Stored {
         }
       }
     }
+
+    kept_declarations = tx.keeps_rule(
+      "a declaration is never changed or removed",
+      register.entries.all_old_rows(before.register.entries, _ => false),
+    )
+    proved require kept_declarations
 
     is_law_unchanged = agreements.all_changes(before.agreements, (_, _, _) => false)
       and origin_rules.all_changes(before.origin_rules, (_, _, _) => false)

@@ -8,6 +8,7 @@ fn is_allowed(role: Int, make_edit: fn(edit State)) -> Bool {
   var before = State {}
   add_agreement(edit before, 0)
   add_ruling(edit before, "first")
+  before.register.add("first", samples.entry("AE", 0, 30))
   var after = copy before, tx = saved_state.fake_tx("ann", Moment.epoch(), role)
   make_edit(edit after)
   saved_state.run_rules(before, after, edit tx)
@@ -93,5 +94,14 @@ test "a ruling can't be saved without its parts list" {
   expect not is_allowed(clerk_role, state => {
     add_ruling(edit state, "second")
     state.products.remove("second")
+  })
+}
+
+test "anyone can add a declaration, and nobody can change or remove one" {
+  role = each(clerk_role, specialist_role)
+  expect is_allowed(role, state => state.register.add("second", samples.entry("AE", 0, 60)))
+  expect not is_allowed(role, state => state.register.entries.remove("first"))
+  expect not is_allowed(role, state => {
+    state.register.entries.put("first", samples.entry("AE", 0, 60))
   })
 }

@@ -72,9 +72,7 @@ fn placed_in(item: Item, path: Str) -> List<Placed> {
 fn has_blank_supplier(item: Item) -> Bool {
   claim result == list_law.is_declared_by_nobody(item)
 
-  item is :bought(part)
-    and part.declaration is some(declared)
-    and declared.supplier.chars.all(c => c.is_space())
+  item is :bought(part) and part.declaration is some(declared) and parts.is_blank(declared.supplier)
 }
 
 fn is_only_repacking(item: Item) -> Bool {
