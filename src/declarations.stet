@@ -3,11 +3,11 @@ import error
 import format { Flat }
 import json { Json }
 import time { Date }
-import server/http { Request, Response, SignedIn }
+import server/http { Request, Response, SignedIn, Staff }
 import server/verbs { Verbs }
 import ./paging { Page, Wanted }
 import ./parts { Declaration, Supplier }
-import ./register { Entry, PartNumbers }
+import ./register { Entry, PartNumbers, Reason, Register, Withdrawal }
 import ./retries
 import ./state { database }
 import ./trade { Country }
@@ -15,6 +15,7 @@ import ./trade { Country }
 pub fn add_routes(edit router: http.Router<Text>) {
   router.read("GET /declarations", list)
   router.read("GET /declarations/:id", show)
+  router.write("POST /declarations/:id/withdrawal", withdraw)
 
   // The longest part numbers take 77 KB if a client escapes every character.
   router.with(http.Options { max_body: 131_072 }, group => group.write("POST /declarations", add))
@@ -30,17 +31,31 @@ data NewDeclaration {
 
 NewDeclaration is Json
 
-data ShownDeclaration is Json {
+data ShownDeclaration {
   id: Text,
   declaration: Flat<Declaration>,
   part_numbers: PartNumbers,
   entered_by: Text,
   entered_at: Moment,
+  withdrawal: Withdrawal?,
 }
 
-fn shown(id: Str, entry: Entry) -> ShownDeclaration {
+ShownDeclaration is Json { writes_null = true }
+
+fn as_entered(id: Str, entry: Entry) -> ShownDeclaration {
   Entry { declaration, part_numbers, entered_by, entered_at } = entry
-  ShownDeclaration { id, declaration: Flat(declaration), part_numbers, entered_by, entered_at }
+  ShownDeclaration {
+    id,
+    declaration: Flat(declaration),
+    part_numbers,
+    entered_by,
+    entered_at,
+    withdrawal: none,
+  }
+}
+
+fn as_it_stands(register: Register, id: Str, entry: Entry) -> ShownDeclaration {
+  ShownDeclaration { ..as_entered(id, entry), withdrawal: register.withdrawals.get(id) }
 }
 
 fn add(caller: SignedIn<Text>, request: Request, new: NewDeclaration) -> Response {
@@ -52,17 +67,40 @@ fn add(caller: SignedIn<Text>, request: Request, new: NewDeclaration) -> Respons
     (state, tx, id) => {
       entry = Entry { declaration, part_numbers, entered_by: tx.user_id, entered_at: tx.now }
       state.register.add(id, entry)
-      http.json_of(201, shown(id, entry))
+      http.json_of(201, as_entered(id, entry))
     },
     (state, id) => {
+      // A retry gets its first answer, even after a withdrawal.
       entry = state.register.entries.get(id) else panic("a declaration is never removed")
-      http.json_of(201, shown(id, entry))
+      http.json_of(201, as_entered(id, entry))
     },
   )
 }
 
 fn show(_: SignedIn<Text>, request: Request, id: Str) -> ShownDeclaration {
-  database.read(request, state => shown(id, error.found(state.register.entries.get(id))))
+  database.read(request, state => {
+    as_it_stands(state.register, id, error.found(state.register.entries.get(id)))
+  })
+}
+
+data NewWithdrawal is Json { reason: Reason }
+
+fn withdraw(
+  caller: Staff<Text>,
+  request: Request,
+  id: Str,
+  body: http.Later<NewWithdrawal>,
+) -> Response {
+  // An unknown declaration gets 404 whatever was sent. One that's found is there for good.
+  entry = database.read(request, state => error.found(state.register.entries.get(id)))
+  reason = body.read().reason
+  database.write(request, caller, (state, tx) => {
+    if not state.register.withdrawals.has(id) {
+      state.register.withdrawals.insert(id, Withdrawal { by: tx.user_id, at: tx.now, reason })
+    }
+
+    http.json_of(200, as_it_stands(state.register, id, entry))
+  })
 }
 
 data Filter { supplier: Text? }
@@ -76,12 +114,15 @@ fn list(
   filter: Filter,
 ) -> Page<ShownDeclaration> {
   database.read(request, state => {
-    entries = state.register.entries
+    register = state.register
     page = if filter.supplier is some(supplier) {
-      rows = entries.all_with_key(it => it.supplier, supplier)
-      rows.reversed().page(wanted.from, wanted.limit, (id, entry) => shown(id, entry))
+      rows = register.entries.all_with_key(it => it.supplier, supplier)
+      rows.reversed()
+        .page(wanted.from, wanted.limit, (id, entry) => as_it_stands(register, id, entry))
     } else {
-      entries.all().reversed().page(wanted.from, wanted.limit, (id, entry) => shown(id, entry))
+      rows = register.entries.all()
+      rows.reversed()
+        .page(wanted.from, wanted.limit, (id, entry) => as_it_stands(register, id, entry))
     }
 
     Page { items: page.items, next: page.next }

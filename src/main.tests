@@ -280,10 +280,15 @@ fn set_up(name: Str) -> Customer {
   _ = specialist().put("/agreements/{name}", india.replace("CEPA", name))
   _ = specialist().put("/agreements/{name}/rules/84", forty_percent)
   _ = enter(declaration(-10, 30, supplier: name))
+  withdraw(enter(declaration(-10, 60, supplier: name)))
   _ = clerk().post("/rulings", fan("IN").replace("fan", name))
   Customer {
     people: [specialist(), clerk()],
-    refused: [(clerk(), "PUT DELETE /agreements/*"), (clerk(), "PUT DELETE /tariffs/*")],
+    refused: [
+      (clerk(), "PUT DELETE /agreements/*"),
+      (clerk(), "PUT DELETE /tariffs/*"),
+      (clerk(), "POST /declarations/:id/withdrawal"),
+    ],
   }
 }
 
@@ -888,7 +893,7 @@ test "a declaration is registered as it was sent, and outlasts a crash" {
     expect given.body.replace(id, "ID").replace(given.text_at("entered_at"), "NOW")
       == `{"id":"ID","supplier":"Gulf Motors","origin":"AE","valid_from":"2027-02-19",`
         + `"valid_until":"2027-03-01","part_numbers":["M-2"," M-1"],"entered_by":"carl",`
-        + `"entered_at":"NOW"}`
+        + `"entered_at":"NOW","withdrawal":null}`
 
     kill()
     start([])
@@ -950,5 +955,54 @@ test "whatever fails, a retry gets its first declaration, and doesn't make anoth
 
     expect register_with_key(declaration(0, 31)).text_at("error") == "key_reused"
     expect ids_at("/declarations") == [retry.text_at("id")]
+  })
+}
+
+fn send_withdrawal(client: TestClient, id: Str, reason: Str = "Wrong origin") -> Reply {
+  client.post("/declarations/{id}/withdrawal", json.object().put("reason", reason).finish())
+}
+
+fn withdraw(id: Str) { expect send_withdrawal(specialist(), id).status() == 200 }
+
+test "only a specialist withdraws a declaration, and the first withdrawal stands" {
+  with_server(() => {
+    entered = register_with_key(declaration(-10, 30))
+    id = entered.text_at("id")
+    expect send_withdrawal(clerk(), id).status() == 403
+    for reason in ["", "r".repeat(201)] {
+      expect send_withdrawal(specialist(), id, reason).status() == 400
+      expect send_withdrawal(specialist(), "unknown", reason).status() == 404
+    }
+
+    expect send_withdrawal(specialist(), "unknown").status() == 404
+    expect clerk().get("/declarations/{id}").body == entered.body
+
+    first = send_withdrawal(specialist(), id)
+    expect first.status() == 200 and first.is_time_near("withdrawal.at", 0s)
+    expect first.text_at("withdrawal.by") == "sara"
+    expect first.text_at("withdrawal.reason") == "Wrong origin"
+    expect first.body.replace(first.json_at("withdrawal"), "null") == entered.body
+
+    kill()
+    start([])
+    again = send_withdrawal(specialist(), id, "r".repeat(200))
+    expect again.status() == 200 and again.body == first.body
+    expect clerk().get("/declarations/{id}").body == first.body
+    for filter in ["", "supplier=Gulf+Motors"] {
+      expect clerk().get("/declarations?{filter}").json_at("items.0") == first.body
+    }
+
+    expect_repeat(register_with_key(declaration(-10, 30)), entered)
+  })
+}
+
+test "withdrawals that race all get the one that was saved" {
+  with_server(() => {
+    id = enter(declaration(-10, 30))
+    replies = simulate(only: [], () => {
+      tasks.map_index(3, number => send_withdrawal(specialist(), id, "Reason {number}"))
+    })
+
+    for reply in replies { expect reply.body == clerk().get("/declarations/{id}").body }
   })
 }

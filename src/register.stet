@@ -1,4 +1,5 @@
 // The register of suppliers' declarations.
+import json { Json }
 import server/store
 import ./parts { Declaration, PartNumber }
 
@@ -12,6 +13,11 @@ pub data Entry {
   entered_at: Moment,
 }
 
+pub type Reason = Text where 1 <= it.size <= 200
+
+pub data Withdrawal { by: Text, at: Moment, reason: Reason }
+pub Withdrawal is Json
+
 pub data EntryIndexes { supplier: store.Index<Text> }
 
 pub EntryIndexes is store.Indexes<Text, Entry> {
@@ -21,6 +27,7 @@ pub EntryIndexes is store.Indexes<Text, Entry> {
 // Declarations are kept for good, so they would outgrow memory. Their ids sort by age.
 pub type Register {
   pub entries: store.Table<Text, Entry, store.OnDisk, EntryIndexes> = store.Table(),
+  pub withdrawals: store.Table<Text, Withdrawal, store.OnDisk> = store.Table(),
 }
 
 pub Register is store.Tables

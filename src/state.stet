@@ -81,6 +81,14 @@ pub State is saved_state.Stored {
     )
     proved require kept_declarations
 
+    kept_withdrawals = tx.keeps_rule(
+      "only specialists withdraw a declaration, and that's final",
+      register.withdrawals.all_changes(before.register.withdrawals, (_, earlier, _) => {
+        earlier is none and access.is_by_specialist(tx)
+      }),
+    )
+    proved require kept_withdrawals
+
     is_law_unchanged = agreements.all_changes(before.agreements, (_, _, _) => false)
       and origin_rules.all_changes(before.origin_rules, (_, _, _) => false)
       and tariffs.all_changes(before.tariffs, (_, _, _) => false)

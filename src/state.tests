@@ -9,6 +9,8 @@ fn is_allowed(role: Int, make_edit: fn(edit State)) -> Bool {
   add_agreement(edit before, 0)
   add_ruling(edit before, "first")
   before.register.add("first", samples.entry("AE", 0, 30))
+  before.register.add("withdrawn", samples.entry("AE", 0, 30))
+  withdraw(edit before, "withdrawn", "wrong")
   var after = copy before, tx = saved_state.fake_tx("ann", Moment.epoch(), role)
   make_edit(edit after)
   saved_state.run_rules(before, after, edit tx)
@@ -104,4 +106,16 @@ test "anyone can add a declaration, and nobody can change or remove one" {
   expect not is_allowed(role, state => {
     state.register.entries.put("first", samples.entry("AE", 0, 60))
   })
+}
+
+fn withdraw(edit state: State, id: Str, reason: register.Reason) {
+  state.register.withdrawals.put(id, register.Withdrawal { by: "ann", at: Moment.epoch(), reason })
+}
+
+test "only specialists withdraw a declaration, and nobody can undo or reword that" {
+  role = each(clerk_role, specialist_role)
+  expect is_allowed(role, state => withdraw(edit state, "first", "wrong"))
+    == (role == specialist_role)
+  expect not is_allowed(role, state => withdraw(edit state, "withdrawn", "forged"))
+  expect not is_allowed(role, state => state.register.withdrawals.remove("withdrawn"))
 }
