@@ -65,6 +65,10 @@ fn add(caller: SignedIn<Text>, request: Request, new: NewDeclaration) -> Respons
     request,
     caller,
     (state, tx, id) => {
+      if state.register.find_conflict(declaration, part_numbers) is some(other) {
+        fail conflict_with(other)
+      }
+
       entry = Entry { declaration, part_numbers, entered_by: tx.user_id, entered_at: tx.now }
       state.register.add(id, entry)
       http.json_of(201, as_entered(id, entry))
@@ -75,6 +79,14 @@ fn add(caller: SignedIn<Text>, request: Request, new: NewDeclaration) -> Respons
       http.json_of(201, as_entered(id, entry))
     },
   )
+}
+
+fn conflict_with(id: Str) -> error.Error {
+  // A stored id has only hex digits, so it's safe in a reply or a log.
+  reason = error.any_text(
+    "Declaration {id} gives one of these parts another origin on some of these days."
+  )
+  error.new(409, reason, code: "conflicts")
 }
 
 fn show(_: SignedIn<Text>, request: Request, id: Str) -> ShownDeclaration {

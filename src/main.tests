@@ -1006,3 +1006,41 @@ test "withdrawals that race all get the one that was saved" {
     for reply in replies { expect reply.body == clerk().get("/declarations/{id}").body }
   })
 }
+
+test "a declaration is refused just if it gives a supplier's part another origin on some day" {
+  with_server(() => {
+    first = enter(declaration(0, 30, part_numbers: ["M-1", "M-2"]))
+    for (first_day, last_day) in [(-5, 0), (30, 35), (10, 10), (-5, 35)] {
+      body = declaration(first_day, last_day, "CN", part_numbers: ["M-3", "M-2"])
+      refused = clerk().post("/declarations", body)
+      expect refused.status() == 409 and refused.text_at("error") == "conflicts"
+      expect refused.text_at("message").contains(first)
+    }
+
+    expect ids_at("/declarations") == [first]
+    for body in [
+      declaration(-5, -1, "CN"),
+      declaration(31, 35, "CN"),
+      declaration(0, 30),
+      declaration(0, 30, "CN", supplier: "gulf motors"),
+      declaration(0, 30, "IN", part_numbers: ["M-3", "M-", "M-10", "m-1"]),
+    ] {
+      _ = enter(body)
+    }
+
+    withdraw(first)
+    _ = enter(declaration(0, 30, "CN", part_numbers: ["M-2"]))
+    expect clerk().post("/declarations", declaration(0, 30, "CN")).status() == 409
+  })
+}
+
+test "of conflicting declarations that race, one is registered" {
+  with_server(() => {
+    replies = simulate(only: [], () => tasks.map_index(3, number => {
+      clerk().post("/declarations", declaration(0, 30, ["AE", "CN", "IN"][number]))
+    }))
+
+    expect replies.map(reply => reply.status()).sorted() == [201, 409, 409]
+    expect ids_at("/declarations").size == 1
+  })
+}

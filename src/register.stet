@@ -2,6 +2,7 @@
 import json { Json }
 import server/store
 import ./parts { Declaration, PartNumber }
+import ./register_law
 
 pub type PartNumbers = List<PartNumber>
   where 1 <= it.size <= 200 and Set.of(it).size == it.size, "must be 1 to 200 different ones"
@@ -28,8 +29,34 @@ pub EntryIndexes is store.Indexes<Text, Entry> {
 pub type Register {
   pub entries: store.Table<Text, Entry, store.OnDisk, EntryIndexes> = store.Table(),
   pub withdrawals: store.Table<Text, Withdrawal, store.OnDisk> = store.Table(),
+
+  // Each declaration again, under its supplier, each of its part numbers and its id. Unlike an
+  // index, this is read without the other part numbers, and a proof knows which rows it has.
+  pub by_source: store.Table<(Text, Text, Text), Declaration, store.OnDisk> = store.Table(),
 }
 
 pub Register is store.Tables
 
-pub fn Register.add(edit self, id: Str, entry: Entry) { @entries.insert(id, entry) }
+pub fn Register.add(edit self, id: Str, entry: Entry) {
+  @entries.insert(id, entry)
+  for number in entry.part_numbers {
+    @by_source.insert((entry.declaration.supplier, number, id), entry.declaration)
+  }
+}
+
+// Returns the id of a declaration that would give one of these parts a second origin on some day.
+pub fn Register.find_conflict(self, new: Declaration, numbers: [Text]) -> Text? {
+  claim if result is some(id) { register_law.conflicts_with(self, id, new, numbers) }
+  claim every id: Text {
+    if register_law.conflicts_with(self, id, new, numbers) { result is not none }
+  }
+
+  for number in numbers {
+    for ((_, _, id), other) in @by_source.all().under((new.supplier, number)).to_list() {
+      overlaps = other.valid_from <= new.valid_until and new.valid_from <= other.valid_until
+      if overlaps and other.origin != new.origin and not @withdrawals.has(id) { return id }
+    }
+  }
+
+  none
+}

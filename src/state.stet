@@ -77,7 +77,8 @@ pub State is saved_state.Stored {
 
     kept_declarations = tx.keeps_rule(
       "a declaration is never changed or removed",
-      register.entries.all_old_rows(before.register.entries, _ => false),
+      register.entries.all_old_rows(before.register.entries, _ => false)
+        and register.by_source.all_old_rows(before.register.by_source, _ => false),
     )
     proved require kept_declarations
 

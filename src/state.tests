@@ -103,6 +103,10 @@ test "anyone can add a declaration, and nobody can change or remove one" {
   role = each(clerk_role, specialist_role)
   expect is_allowed(role, state => state.register.add("second", samples.entry("AE", 0, 60)))
   expect not is_allowed(role, state => state.register.entries.remove("first"))
+  expect not is_allowed(
+    role,
+    state => state.register.by_source.remove(("Gulf Motors", "M-1", "first")),
+  )
   expect not is_allowed(role, state => {
     state.register.entries.put("first", samples.entry("AE", 0, 60))
   })
