@@ -84,6 +84,7 @@ pub type Reason =
   | declared_elsewhere
   | no_rule
   | rule_not_met
+  | declaration_withdrawn
 
 // `origin` is for an item that's in no assembly, and so has to be of home origin itself.
 pub type Test = local_share | code_change | origin
@@ -149,6 +150,7 @@ fn reason_for(blocker: Material) -> Reason {
     :declaration(:missing) => :no_declaration
     :declaration(:not_yet_valid) => :declaration_not_yet_valid
     :declaration(:expired) => :declaration_expired
+    :declaration(:withdrawn) => :declaration_withdrawn
     :declaration(:current) => :declared_elsewhere
     :assembly(assembly) => if assembly.rule is none { :no_rule } else { :rule_not_met }
   }

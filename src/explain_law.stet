@@ -103,6 +103,7 @@ pub spec fn reason(facts: Facts) -> Reason {
     :bought(:missing) => :no_declaration
     :bought(:not_yet_valid) => :declaration_not_yet_valid
     :bought(:expired) => :declaration_expired
+    :bought(:withdrawn) => :declaration_withdrawn
     :bought(:current) => :declared_elsewhere
     :assembled(trial) => if trial.rule is none { :no_rule } else { :rule_not_met }
   }

@@ -3,6 +3,7 @@
 import ./codes { Code, Level, Match }
 import ./origin { Standing, Terms }
 import ./parts { Item, Part, Work }
+import ./register_law
 import ./trade { Country, Rule }
 
 pub spec data Facts {
@@ -48,10 +49,10 @@ pub spec fn judge_part(part: Part, terms: Terms) -> Facts {
     fils: part.cost.units,
     origin: none,
     is_local: false,
-    grounds: :bought(:missing),
+    grounds: :bought(why_undeclared(part, terms)),
   }
 
-  declared = part.declaration else return foreign
+  declared = register_law.declaration_of(part, terms.answers.value) else return foreign
   if declared.valid_from <= terms.today <= declared.valid_until {
     is_local = declared.origin == "AE" or terms.agreement.cumulates_with.has(declared.origin)
     Facts { ..foreign, origin: declared.origin, is_local, grounds: :bought(:current) }
@@ -59,6 +60,16 @@ pub spec fn judge_part(part: Part, terms: Terms) -> Facts {
     Facts { ..foreign, grounds: :bought(:expired) }
   } else {
     Facts { ..foreign, grounds: :bought(:not_yet_valid) }
+  }
+}
+
+spec fn why_undeclared(part: Part, terms: Terms) -> Standing {
+  source = part.source else return :missing
+  match terms.answers.value.get(source) {
+    some(:lacking(:withdrawn)) => :withdrawn
+    some(:lacking(:expired)) => :expired
+    some(:lacking(:not_yet_valid)) => :not_yet_valid
+    _ => :missing
   }
 }
 
@@ -123,4 +134,14 @@ pub proof fn a_box_changes_nothing(
 
   claim judge(:assembled(boxed), terms)
     == judge(:assembled(loose), terms).map(facts => Facts { ..facts, id: boxed.id })
+}
+
+// A part that uses a registered declaration is judged exactly as if that had been typed on it.
+pub proof fn a_source_is_as_good_as_typing(sourced: Part, typed: Part, terms: Terms) {
+  require typed.id == sourced.id, typed.code == sourced.code, typed.cost == sourced.cost
+  require sourced.source is some(source)
+    and terms.answers.value.get(source) is some(:found(_, registered))
+    and typed.declaration == registered
+
+  claim judge(:bought(sourced), terms) == judge(:bought(typed), terms)
 }

@@ -2,7 +2,7 @@
 // that it agrees. Keep it apart from the checks, so that one slip can't change both.
 import ./codes { Code, Schedules }
 import ./law
-import ./parts { Item }
+import ./parts { Item, Part }
 import ./state { State }
 import ./trade { Country }
 
@@ -11,6 +11,14 @@ pub spec fn items_in(item: Item) -> [Item] {
   match item {
     :bought(_) => [item]
     :assembled(work) | :repacked(work) => [item] + work.parts.flat_map(part => items_in(part))
+  }
+}
+
+// The bought parts at every level, in the list's order.
+pub spec fn parts_in(item: Item) -> [Part] {
+  match item {
+    :bought(part) => [part]
+    :assembled(work) | :repacked(work) => work.parts.flat_map(part => parts_in(part))
   }
 }
 

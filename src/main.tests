@@ -6,7 +6,7 @@ import server/request_search
 import server/scenarios { Reply, TestClient, anonymous, as_user, kill, start, wait }
 import ./codes { Code }
 import ./parts { Item }
-import ./samples { assembled, day, declared, repacked, undeclared }
+import ./samples { assembled, day, declared, repacked, sourced, undeclared }
 import ./trade
 
 with scenarios
@@ -282,6 +282,7 @@ fn set_up(name: Str) -> Customer {
   _ = enter(declaration(-10, 30, supplier: name))
   withdraw(enter(declaration(-10, 60, supplier: name)))
   _ = clerk().post("/rulings", fan("IN").replace("fan", name))
+  _ = clerk().post("/rulings", sourced_fan().replace("Gulf Motors", name))
   Customer {
     people: [specialist(), clerk()],
     refused: [
@@ -1042,5 +1043,83 @@ test "of conflicting declarations that race, one is registered" {
 
     expect replies.map(reply => reply.status()).sorted() == [201, 409, 409]
     expect ids_at("/declarations").size == 1
+  })
+}
+
+// It's 10% local, or 50% if its motor's source has a local declaration.
+fn sourced_fan() -> Text {
+  to_india(assembled("fan", "841451", 10, [
+    sourced("motor", "850110", 40),
+    undeclared("blades", "841490", 50),
+  ]))
+}
+
+fn rule_on(body: Str) -> Reply { clerk().post("/rulings", body) }
+
+fn expect_motor_blocks(ruling: Reply, reason: Str) {
+  expect_quote(ruling, "not_originating", "20.00")
+  expect ruling.text_at("verdicts.0.blockers.1.id") == "motor"
+  expect ruling.text_at("verdicts.0.blockers.1.reason") == reason
+}
+
+test "a part uses the declaration that's registered for exactly its source" {
+  with_server(() => {
+    enter_india()
+    expect_motor_blocks(rule_on(sourced_fan()), "no_declaration")
+
+    _ = enter(declaration(-10, 0, part_numbers: ["M-1", "M-2"]))
+    for body in [sourced_fan(), sourced_fan().replace("M-1", "M-2")] {
+      ruling = rule_on(body)
+      expect_quote(ruling, "qualifies", "0.00")
+      expect ruling.json_at("verdicts.0.assemblies.0.local_share") == "50.00"
+      expect body.contains(ruling.json_at("product"))
+    }
+
+    for (sent, other) in [("Gulf Motors", "gulf motors"), ("M-1", "M-3"), ("M-1", "M-")] {
+      expect_motor_blocks(rule_on(sourced_fan().replace(sent, other)), "no_declaration")
+    }
+
+    wait(11h)  // It's then past midnight in Dubai.
+    expect_motor_blocks(rule_on(sourced_fan()), "declaration_expired")
+  })
+}
+
+test "a source with no declaration to use is given the first reason that applies" {
+  with_server(() => {
+    enter_india()
+    withdraw(enter(declaration(-30, -1)))
+    expect_motor_blocks(rule_on(sourced_fan()), "no_declaration")
+    _ = enter(declaration(1, 30))
+    expect_motor_blocks(rule_on(sourced_fan()), "declaration_not_yet_valid")
+    _ = enter(declaration(-30, -1))
+    expect_motor_blocks(rule_on(sourced_fan()), "declaration_expired")
+    withdraw(enter(declaration(-5, 5)))
+    expect_motor_blocks(rule_on(sourced_fan()), "declaration_withdrawn")
+  })
+}
+
+test "the register doesn't affect a typed declaration" {
+  with_server(() => {
+    enter_india()
+    withdraw(enter(declaration(-10, 30)))
+    _ = enter(declaration(-10, 30, "CN"))
+    expect_quote(rule_on(fan_supplied_by("Gulf Motors")), "qualifies", "0.00")
+  })
+}
+
+test "a source can't be blank, or beside a declaration" {
+  with_server(() => {
+    enter_india()
+    source = `"source":{"supplier":"Gulf Motors","part_number":"M-1"},`
+    both = fan_supplied_by("Gulf Motors").replace(`"declaration"`, source + `"declaration"`)
+    expect_refusal(rule_on(both), 400, "bad_request", "product.parts[0]")
+    for (field, sent) in [("supplier", "Gulf Motors"), ("part_number", "M-1")] {
+      for blank in ["", " ", "\u{a0}"] {
+        refused = rule_on(sourced_fan().replace(sent, blank))
+        expect_refusal(refused, 400, "bad_request", "product.parts[0].source.{field}")
+      }
+    }
+
+    expect ids_at("/rulings").is_empty()
   })
 }

@@ -3,10 +3,18 @@ import time { Date }
 import ./codes { Code, Level, Match, Schedules }
 import ./law
 import ./parts { Declaration, Item, Money, Part, Work }
+import ./register_law
+import ./sourcing { Answers, Lapse }
 import ./trade { Agreement, Country, Needs, Rule, Share, home }
 
 // Everything that a judgment depends on, apart from the parts list.
-pub data Terms { id: Text, agreement: Agreement, rules: Schedules<Rule>, today: Date }
+pub data Terms {
+  id: Text,
+  agreement: Agreement,
+  rules: Schedules<Rule>,
+  answers: Frozen<Answers>,
+  today: Date,
+}
 
 pub fn Terms.rule_for(self, code: Code) -> Match<Rule>? {
   // law.stet calls this too, so it needs claims of its own. The rule is this agreement's, and none
@@ -33,7 +41,7 @@ pub data Material {
 }
 
 pub type Basis = declaration(Standing) | assembly(Assembly)
-pub type Standing = current | missing | not_yet_valid | expired
+pub type Standing = current | missing | not_yet_valid | expired | withdrawn
 
 pub data Assembly {
   materials: List<Material>,
@@ -101,14 +109,21 @@ fn judge_part(part: Part, terms: Terms) -> Material {
 
   // A declaration that's missing, has run out or hasn't begun never counts.
   claim if result.is_local or result.origin is not none {
-    part.declaration is some(declared)
+    register_law.declaration_of(part, terms.answers.value) is some(declared)
       and declared.valid_from <= terms.today <= declared.valid_until
   }
 
-  standing = standing_on(terms.today, part.declaration)
-  origin = if standing is :current { part.declaration?.origin } else { none }
-  is_local =
-    origin is some(country) and (country == home or terms.agreement.cumulates_with.has(country))
+  declaration = sourcing.declaration_for(part, terms.answers.value)
+  standing = if declaration is some(declared) {
+    standing_on(terms.today, declared)
+  } else if sourcing.answer_for(part, terms.answers.value) is some(:lacking(lapse)) {
+    standing_for(lapse)
+  } else {
+    :missing
+  }
+
+  origin = if standing is :current { declaration?.origin } else { none }
+  is_local = origin is some(country) and terms.agreement.counts_as_local(country)
   Material {
     id: part.id,
     code: part.code,
@@ -119,13 +134,16 @@ fn judge_part(part: Part, terms: Terms) -> Material {
   }
 }
 
-fn standing_on(today: Date, declaration: Declaration?) -> Standing {
-  match declaration {
-    none => :missing
-    some(declared) if today < declared.valid_from => :not_yet_valid
-    some(declared) if today > declared.valid_until => :expired
-    some(_) => :current
-  }
+fn standing_on(today: Date, declared: Declaration) -> Standing {
+  if today < declared.valid_from { return :not_yet_valid }
+  if today > declared.valid_until { :expired } else { :current }
+}
+
+table standing_for(lapse: Lapse) -> Standing {
+  :withdrawn     => :withdrawn
+  :expired       => :expired
+  :not_yet_valid => :not_yet_valid
+  :missing       => :missing
 }
 
 fn judge_assembly(work: Work, take materials: List<Material>, terms: Terms) -> Material {

@@ -3,6 +3,7 @@ import json { Json }
 import time { Date }
 import ./codes { Code }
 import ./duty_law
+import ./list_law
 import ./trade { Country, Name }
 
 pub const max_items = 1_000
@@ -31,7 +32,18 @@ pub fn is_blank(text: Str) -> Bool { text.chars.all(c => c.is_space()) }
 pub data Declaration { supplier: Name, origin: Country, valid_from: Date, valid_until: Date }
   where valid_from <= valid_until, "can't end before it begins"
 
-pub data Part { id: ItemId, code: Code, cost: Price, declaration: Declaration? = none }
+pub fn Declaration.covers(self, day: Date) -> Bool { @valid_from <= day <= @valid_until }
+
+// What a part's declaration is found by in the register.
+pub data Source { supplier: Supplier, part_number: PartNumber }
+
+pub data Part {
+  id: ItemId,
+  code: Code,
+  cost: Price,
+  declaration: Declaration? = none,
+  source: Source? = none,
+} where declaration is none or source is none, "can't have both a declaration and a source"
 
 pub data Work {
   id: ItemId,
@@ -79,6 +91,15 @@ pub fn Item.customs_value(self) -> Money {
     :bought(part) => part.cost
     :assembled(work) | :repacked(work) =>
       work.work_cost + work.parts.sum(part => part.customs_value())
+  }
+}
+
+pub fn Item.bought_parts(self) -> List<Part> {
+  claim result == list_law.parts_in(self)
+
+  match self {
+    :bought(part) => [part]
+    :assembled(work) | :repacked(work) => work.parts.flat_map(part => part.bought_parts())
   }
 }
 

@@ -1,8 +1,10 @@
-// What the register has to hold and to answer. It's never run: register.stet is proved to agree
-// with it. Keep the two apart, so that one slip can't change both.
+// What the register has to hold and to answer. It's never run: register.stet and sourcing.stet
+// are proved to agree with it. Keep them apart, so that one slip can't change both.
 import time { Date }
-import ./parts { Declaration }
+import ./list_law
+import ./parts { Declaration, Item, Part, Source }
 import ./register { Register }
+import ./sourcing { Answer, Answers, Lapse }
 
 pub spec fn covers(declared: Declaration, day: Date) -> Bool {
   declared.valid_from <= day <= declared.valid_until
@@ -26,4 +28,63 @@ pub spec fn conflicts_with(register: Register, id: Str, new: Declaration, number
   any number in numbers {
     in_force(register, new.supplier, number, id) is some(other) and disagree(new, other)
   }
+}
+
+// Of those that are current, it's the one that ends last, and then the one that was registered
+// first, whose id sorts first.
+pub spec fn is_the_answer(answer: Answer, register: Register, source: Source, today: Date) -> Bool {
+  match answer {
+    :found(id, chosen) => in_force(register, source.supplier, source.part_number, id) == chosen
+      and covers(chosen, today)
+      and every other_id: Text {
+        if in_force(register, source.supplier, source.part_number, other_id) is some(other)
+            and covers(other, today) {
+          other.valid_until < chosen.valid_until
+            or (other.valid_until == chosen.valid_until and id <= other_id)
+        }
+      }
+    :lacking(given) => given == lapse(register, source, today) and every id: Text {
+      if in_force(register, source.supplier, source.part_number, id) is some(other) {
+        not covers(other, today)
+      }
+    }
+  }
+}
+
+spec fn lapse(register: Register, source: Source, today: Date) -> Lapse {
+  Source { supplier, part_number } = source
+  was_withdrawn = any id: Text {
+    register.by_source.row((supplier, part_number, id)) is some(declared)
+      and register.withdrawals.row(id) is not none
+      and covers(declared, today)
+  }
+
+  has_ended = any id: Text {
+    in_force(register, supplier, part_number, id) is some(declared) and declared.valid_until < today
+  }
+
+  is_to_come = any id: Text {
+    in_force(register, supplier, part_number, id) is some(declared) and today < declared.valid_from
+  }
+
+  if was_withdrawn { return :withdrawn }
+  if has_ended { :expired } else if is_to_come { :not_yet_valid } else { :missing }
+}
+
+pub spec fn are_the_answers(
+  answers: Answers,
+  register: Register,
+  product: Item,
+  today: Date,
+) -> Bool {
+  every part in list_law.parts_in(product) {
+    if part.source is some(source) {
+      answers.get(source) is some(answer) and is_the_answer(answer, register, source, today)
+    }
+  }
+}
+
+pub spec fn declaration_of(part: Part, answers: Answers) -> Declaration? {
+  source = part.source else return part.declaration
+  if answers.get(source) is some(:found(_, registered)) { registered } else { none }
 }

@@ -7,6 +7,7 @@ import ./duty_law
 import ./explain_law
 import ./origin { Terms }
 import ./ruling { Summary }
+import ./sourcing { Answers }
 import ./state { State }
 import ./trade { Agreement, Country, Rate }
 
@@ -24,8 +25,14 @@ pub spec fn is_standard_rate(rate: Rate, state: State, destination: Country, cod
   }
 }
 
-pub spec fn terms_of(state: State, id: Text, agreement: Agreement, today: Date) -> Terms {
-  Terms { id, agreement, rules: state.origin_rules, today }
+pub spec fn terms_of(
+  state: State,
+  answers: Frozen<Answers>,
+  id: Text,
+  agreement: Agreement,
+  today: Date,
+) -> Terms {
+  Terms { id, agreement, rules: state.origin_rules, answers, today }
 }
 
 // There's one for each stored agreement, in order of their ids.
@@ -33,26 +40,38 @@ pub spec fn are_the_verdicts(
   verdicts: [Verdict],
   shipment: Shipment,
   state: State,
+  answers: Frozen<Answers>,
   today: Date,
 ) -> Bool {
   stored = state.agreements.entries()
   verdicts.size == stored.size and every at, (id, agreement) in stored {
-    terms = terms_of(state, id, agreement, today)
+    terms = terms_of(state, answers, id, agreement, today)
     duty_law.is_priced_right(verdicts[at], shipment, terms)
       and explain_law.is_explained_right(verdicts[at], shipment.product, terms)
   }
 }
 
 // This is none if no such agreement is stored.
-spec fn rate_earned_under(id: Text, shipment: Shipment, state: State, today: Date) -> Rate? {
+spec fn rate_earned_under(
+  id: Text,
+  shipment: Shipment,
+  state: State,
+  answers: Frozen<Answers>,
+  today: Date,
+) -> Rate? {
   agreement = state.agreements.row(id) else return none
-  duty_law.earned_rate(shipment, terms_of(state, id, agreement, today))
+  duty_law.earned_rate(shipment, terms_of(state, answers, id, agreement, today))
 }
 
 // The duty is the standard one, unless the ruling names an agreement under which it was earned.
-pub spec fn quote_is_earned(summary: Summary, shipment: Shipment, state: State) -> Bool {
+pub spec fn quote_is_earned(
+  summary: Summary,
+  shipment: Shipment,
+  state: State,
+  answers: Frozen<Answers>,
+) -> Bool {
   if summary.agreement is some(named) {
-    rate_earned_under(named, shipment, state, summary.judged_on) is some(rate)
+    rate_earned_under(named, shipment, state, answers, summary.judged_on) is some(rate)
       and duty_law.charges(summary.duty, rate, shipment.product)
   } else {
     summary.duty == summary.standard_duty
@@ -60,9 +79,14 @@ pub spec fn quote_is_earned(summary: Summary, shipment: Shipment, state: State) 
 }
 
 // No agreement gives less, and of those that give the same, the one named sorts first.
-pub spec fn quote_is_lowest(summary: Summary, shipment: Shipment, state: State) -> Bool {
+pub spec fn quote_is_lowest(
+  summary: Summary,
+  shipment: Shipment,
+  state: State,
+  answers: Frozen<Answers>,
+) -> Bool {
   every id: Text {
-    if rate_earned_under(id, shipment, state, summary.judged_on) is some(rate) {
+    if rate_earned_under(id, shipment, state, answers, summary.judged_on) is some(rate) {
       summary.agreement is some(named)
         and (summary.duty.rate < rate or (summary.duty.rate == rate and named <= id))
     }

@@ -12,9 +12,11 @@ import ./list_law
 import ./origin { Terms }
 import ./paging { Page, Wanted }
 import ./parts { Item, max_items, max_levels }
+import ./register_law
 import ./retries
 import ./ruling { Summary }
 import ./ruling_law
+import ./sourcing { Answers }
 import ./state { State, database }
 import ./trade { Country }
 import ./vetting { ShortCode }
@@ -37,7 +39,7 @@ data Submission is Json { destination: Country, product: Item }
 data Ruling is Json { id: Text, summary: Flat<Summary>, verdicts: List<Verdict>, product: Item }
 
 fn submit(caller: SignedIn<Text>, request: Request, submission: Submission) -> Response {
-  claim before decide(_, judged, clerk, _) {
+  claim before decide(_, judged, _, clerk, _) {
     judged == submission and clerk == caller.id and parts.validate(judged.product) returned _
   }
 
@@ -124,7 +126,9 @@ fn consider(state: State, submission: Submission, clerk: Str, now: Moment) -> De
     return :refused(too_short(found))
   }
 
-  (summary, verdicts) = decide(state, submission, clerk, now) else return :refused(
+  today = ruling.date_in_dubai(now)
+  answers = Frozen.of(sourcing.look_up_all(state.register, submission.product, today))
+  (summary, verdicts) = decide(state, submission, answers, clerk, now) else return :refused(
     error.new(422, "The destination has no standard rate for this product.", code: "no_tariff")
   )
 
@@ -135,9 +139,17 @@ fn consider(state: State, submission: Submission, clerk: Str, now: Moment) -> De
 fn decide(
   state: State,
   submission: Submission,
+  answers: Frozen<Answers>,
   clerk: Str,
   now: Moment,
 ) -> (Summary, List<Verdict>)? {
+  proved require register_law.are_the_answers(
+    answers.value,
+    state.register,
+    submission.product,
+    ruling.date_in_dubai(now),
+  )
+
   claim (result is not none)
     == ruling_law.has_standard_rate(state, submission.destination, submission.product.code())
   claim if result is some((given, _)) {
@@ -161,16 +173,17 @@ fn decide(
       its_verdicts,
       shipment_of(submission, given),
       state,
+      answers,
       given.judged_on,
     )
   }
 
   claim if result is some((given, _)) {
-    ruling_law.quote_is_earned(given, shipment_of(submission, given), state)
+    ruling_law.quote_is_earned(given, shipment_of(submission, given), state, answers)
   }
 
   claim if result is some((given, _)) {
-    ruling_law.quote_is_lowest(given, shipment_of(submission, given), state)
+    ruling_law.quote_is_lowest(given, shipment_of(submission, given), state, answers)
   }
 
   // Whatever specialists have entered, we never pay more than the standard duty, or less than none.
@@ -180,7 +193,7 @@ fn decide(
   tariff = try codes.longest_match(state.tariffs, destination, product.code())
   today = ruling.date_in_dubai(now)
   shipment = Shipment { product, destination, standard_rate: tariff.entry }
-  verdicts = verdicts_on(shipment, state, today)
+  verdicts = verdicts_on(shipment, state, answers, today)
   customs_value = product.customs_value()
   standard_duty = duty.at_rate(tariff.entry, customs_value)
   best = duty.best(verdicts)
@@ -200,11 +213,16 @@ fn decide(
   (summary, verdicts)
 }
 
-fn verdicts_on(shipment: Shipment, state: State, today: Date) -> List<Verdict> {
-  claim ruling_law.are_the_verdicts(result, shipment, state, today)
+fn verdicts_on(
+  shipment: Shipment,
+  state: State,
+  answers: Frozen<Answers>,
+  today: Date,
+) -> List<Verdict> {
+  claim ruling_law.are_the_verdicts(result, shipment, state, answers, today)
 
   state.agreements.all().to_list().map(((id, agreement)) => {
-    duty.verdict(shipment, Terms { id, agreement, rules: copy state.origin_rules, today })
+    duty.verdict(shipment, Terms { id, agreement, rules: copy state.origin_rules, answers, today })
   })
 }
 

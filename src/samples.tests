@@ -3,8 +3,9 @@ import time { Date }
 import server/store
 import ./codes { Code, Schedules }
 import ./origin { Terms }
-import ./parts { Declaration, Item, ItemId, Part, Price, Work, WorkCost }
+import ./parts { Declaration, Item, ItemId, Part, Price, Source, Work, WorkCost }
 import ./register { Entry }
+import ./sourcing { Answers }
 import ./trade { Agreement, Country, Rule }
 
 pub fn undeclared(id: ItemId, code: Code, cost: Price) -> Item { :bought(Part { id, code, cost }) }
@@ -19,6 +20,12 @@ pub fn declared(id: ItemId, code: Code, cost: Price, origin: Country, year: Int 
   }
 
   :bought(Part { id, code, cost, declaration })
+}
+
+pub const gulf_m1 = Source { supplier: "Gulf Motors", part_number: "M-1" }
+
+pub fn sourced(id: ItemId, code: Code, cost: Price, source: Source = gulf_m1) -> Item {
+  :bought(Part { id, code, cost, source })
 }
 
 pub fn assembled(id: ItemId, code: Code, work_cost: WorkCost, items: List<Item>) -> Item {
@@ -57,5 +64,5 @@ pub fn india(entries: [(Text, Rule)]) -> Terms {
   var rules: Schedules<Rule> = store.Table()
   for (prefix, rule) in entries { rules.put(("india", prefix), rule) }
   agreement = Agreement { name: "India", destinations: ["IN"], cumulates_with: ["IN"] }
-  Terms { id: "india", agreement, rules, today: Date { year: 2027, month: 3, day: 1 } }
+  Terms { id: "india", agreement, rules, answers: Frozen.of(Answers()), today: day(0) }
 }

@@ -24,6 +24,10 @@ pub data Agreement {
 
 pub Agreement is Json
 
+pub fn Agreement.counts_as_local(self, origin: Country) -> Bool {
+  origin == home or @cumulates_with.has(origin)
+}
+
 pub type Percent = Decimal(2)
 pub type Share = Percent where 0 <= it <= 100
 
