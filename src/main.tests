@@ -1062,17 +1062,30 @@ fn expect_motor_blocks(ruling: Reply, reason: Str) {
   expect ruling.text_at("verdicts.0.blockers.1.reason") == reason
 }
 
+// Each use is an item, a declaration and an origin.
+fn expect_evidence(ruling: Reply, used: List<(Text, Text, Text)>, last_day: Int?) {
+  expected = used.map(((item, id, origin)) => {
+    json.object().put("item", item).put("declaration", id).put("origin", origin).finish()
+  })
+
+  expect ruling.json_at("declarations_used") == "[{expected.join(",")}]"
+  expect ruling.json_at("evidence_until") == json.encode(last_day.map(day))
+}
+
 test "a part uses the declaration that's registered for exactly its source" {
   with_server(() => {
     enter_india()
-    expect_motor_blocks(rule_on(sourced_fan()), "no_declaration")
+    unregistered = rule_on(sourced_fan())
+    expect_motor_blocks(unregistered, "no_declaration")
+    expect_evidence(unregistered, [], none)
 
-    _ = enter(declaration(-10, 0, part_numbers: ["M-1", "M-2"]))
+    id = enter(declaration(-10, 0, part_numbers: ["M-1", "M-2"]))
     for body in [sourced_fan(), sourced_fan().replace("M-1", "M-2")] {
       ruling = rule_on(body)
       expect_quote(ruling, "qualifies", "0.00")
       expect ruling.json_at("verdicts.0.assemblies.0.local_share") == "50.00"
       expect body.contains(ruling.json_at("product"))
+      expect_evidence(ruling, [("motor", id, "AE")], 0)
     }
 
     for (sent, other) in [("Gulf Motors", "gulf motors"), ("M-1", "M-3"), ("M-1", "M-")] {
@@ -1103,7 +1116,9 @@ test "the register doesn't affect a typed declaration" {
     enter_india()
     withdraw(enter(declaration(-10, 30)))
     _ = enter(declaration(-10, 30, "CN"))
-    expect_quote(rule_on(fan_supplied_by("Gulf Motors")), "qualifies", "0.00")
+    ruling = rule_on(fan_supplied_by("Gulf Motors").replace("2027-12-31", "{day(3)}"))
+    expect_quote(ruling, "qualifies", "0.00")
+    expect_evidence(ruling, [], 3)
   })
 }
 
@@ -1121,5 +1136,71 @@ test "a source can't be blank, or beside a declaration" {
     }
 
     expect ids_at("/rulings").is_empty()
+  })
+}
+
+test "of several renewals, a part uses the one that ends last, and then the first registered" {
+  with_server(() => {
+    enter_india()
+    a = enter(declaration(-10, 30))
+    b = enter(declaration(-5, 60))
+    c = enter(declaration(0, 60))
+    expect_evidence(rule_on(sourced_fan()), [("motor", b, "AE")], 60)
+
+    refused = clerk().post("/declarations", declaration(60, 90, "CN"))
+    expect refused.status() == 409 and refused.text_at("error") == "conflicts"
+    expect refused.text_at("message").contains(b) or refused.text_at("message").contains(c)
+    later = enter(declaration(61, 90, "CN"))
+    _ = enter(declaration(60, 90, "CN", supplier: "Pune Plastics"))
+    expect ids_at("/declarations", "supplier=Gulf%20Motors") == [later, c, b, a]
+
+    withdraw(b)
+    expect_evidence(rule_on(sourced_fan()), [("motor", c, "AE")], 60)
+  })
+}
+
+// The motor is in a box, and the blades have a typed declaration that ends on day 3.
+fn boxed_fan(blades_from: trade.Country) -> Text {
+  to_india(assembled("fan", "841451", 10, [
+    repacked("box", "481910", 5, [sourced("motor", "850110", 40)]),
+    declared("blades", "841490", 50, blades_from),
+  ]))
+    .replace("2027-01-01", "{day(-10)}")
+    .replace("2027-12-31", "{day(3)}")
+}
+
+test "evidence lasts until the first declaration ends that's local under the ruling's agreement" {
+  with_server(() => {
+    enter_india()
+    id = enter(declaration(-10, 30, "IN"))
+    used: List<(Text, Text, Text)> = [("motor", id, "IN")]
+    for (blades_from, share, last_day) in [("CN", "50.00", 30), ("AE", "100.00", 3)] {
+      ruling = rule_on(boxed_fan(blades_from))
+      expect_quote(ruling, "qualifies", "0.00")
+      expect ruling.json_at("verdicts.0.assemblies.0.local_share") == share
+      expect_evidence(ruling, used, last_day)
+    }
+
+    alone = `{"name":"India","destinations":["IN"]}`
+    expect specialist().put("/agreements/india", alone).status() == 200
+    failed = rule_on(boxed_fan("CN"))
+    expect_quote(failed, "not_originating", "21.00")
+    expect_evidence(failed, used, none)
+  })
+}
+
+test "evidence leaves out what has run out, or is only local under another agreement" {
+  with_server(() => {
+    enter_law()
+    expect specialist()
+        .put("/agreements/india/rules/84", `{"min_local_share":40,"rate":6}`)
+        .status()
+      == 200
+    id = enter(declaration(-10, 30))
+    ruling = rule_on(boxed_fan("IN"))
+    expect ruling.text_at("agreement") == "gulf"
+    expect_evidence(ruling, [("motor", id, "AE")], 30)
+    lapsed = boxed_fan("AE").replace("{day(3)}", "{day(-1)}")
+    expect_evidence(rule_on(lapsed), [("motor", id, "AE")], 30)
   })
 }

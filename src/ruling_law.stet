@@ -4,8 +4,11 @@ import time { Date }
 import ./codes { Code }
 import ./duty { Shipment, Verdict }
 import ./duty_law
+import ./evidence { Evidence }
+import ./evidence_law
 import ./explain_law
 import ./origin { Terms }
+import ./parts { Item }
 import ./ruling { Summary }
 import ./sourcing { Answers }
 import ./state { State }
@@ -91,4 +94,16 @@ pub spec fn quote_is_lowest(
         and (summary.duty.rate < rate or (summary.duty.rate == rate and named <= id))
     }
   }
+}
+
+// What's local is decided by the agreement that the ruling names.
+pub spec fn is_its_evidence(
+  given: Evidence,
+  summary: Summary,
+  product: Item,
+  state: State,
+  answers: Frozen<Answers>,
+) -> Bool {
+  agreement = if summary.agreement is some(named) { state.agreements.row(named) } else { none }
+  evidence_law.is_the_evidence(given, product, answers.value, agreement, summary.judged_on)
 }

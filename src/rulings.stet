@@ -8,6 +8,7 @@ import server/verbs { Verbs }
 import ./codes
 import ./duty { Shipment, Verdict }
 import ./duty_law
+import ./evidence { Evidence, Use }
 import ./list_law
 import ./origin { Terms }
 import ./paging { Page, Wanted }
@@ -36,7 +37,15 @@ pub fn add_routes(edit router: http.Router<Text>) {
 }
 
 data Submission is Json { destination: Country, product: Item }
-data Ruling is Json { id: Text, summary: Flat<Summary>, verdicts: List<Verdict>, product: Item }
+
+// A ruling that's older than the register has no evidence.
+data Ruling {
+  id: Text,
+  summary: Summary,
+  verdicts: List<Verdict>,
+  evidence: Evidence?,
+  product: Item,
+}
 
 fn submit(caller: SignedIn<Text>, request: Request, submission: Submission) -> Response {
   claim before decide(_, judged, _, clerk, _) {
@@ -44,13 +53,14 @@ fn submit(caller: SignedIn<Text>, request: Request, submission: Submission) -> R
   }
 
   // What's saved and sent is what was decided.
-  claim before save(_, _, summary, verdicts, saved) {
-    decide returned some((summary, verdicts)) and saved == submission.product
+  claim before save(_, _, summary, verdicts, grounds, saved) {
+    decide returned some((summary, verdicts, grounds)) and saved == submission.product
   }
 
   // A new ruling is sent with the id under which it was saved. Only a retry's is read back.
   claim before respond(_, given) {
-    save(_, given.id, given.summary.value, given.verdicts, given.product) returned _
+    (given.evidence is some(grounds)
+        and save(_, given.id, given.summary, given.verdicts, grounds, given.product) returned _)
       or load(_, given.id) returned given
   }
 
@@ -68,14 +78,14 @@ fn submit(caller: SignedIn<Text>, request: Request, submission: Submission) -> R
       vetting.check_items(product) catch invalid { fail refusal_of(invalid) }
       match decision {
         :refused(refusal) => fail refusal
-        :ruled(summary, verdicts) => {
+        :ruled(summary, verdicts, grounds) => {
           // A longer code may have been stored while the list was being judged.
           if vetting.find_short_code(state, summary.destination, product) is some(found) {
             fail too_short(found)
           }
 
-          save(edit state, id, summary, verdicts, product)
-          respond(201, Ruling { id, summary: Flat(summary), verdicts, product })
+          save(edit state, id, summary, verdicts, grounds, product)
+          respond(201, Ruling { id, summary, verdicts, evidence: grounds, product })
         }
       }
     },
@@ -83,12 +93,21 @@ fn submit(caller: SignedIn<Text>, request: Request, submission: Submission) -> R
   )
 }
 
-fn save(edit state: State, id: Str, summary: Summary, verdicts: [Verdict], product: Item) {
+fn save(
+  edit state: State,
+  id: Str,
+  summary: Summary,
+  verdicts: [Verdict],
+  grounds: Evidence,
+  product: Item,
+) {
   claim state.summaries.row(id) == summary and state.products.row(id) == product
+  claim state.evidence.row(id) == grounds
   claim every verdict in verdicts { state.verdicts.row((id, verdict.agreement)) == verdict }
 
   state.summaries.insert(id, summary)
   state.products.insert(id, product)
+  state.evidence.insert(id, grounds)
   for verdict in verdicts { state.verdicts.insert((id, verdict.agreement), verdict) }
 }
 
@@ -115,10 +134,10 @@ fn too_short(found: ShortCode) -> error.Error {
   error.with_field(error.new(422, reason, code: "code_too_short"), found.path)
 }
 
-type Decision = ruled(Summary, List<Verdict>) | refused(error.Error)
+type Decision = ruled(Summary, List<Verdict>, Evidence) | refused(error.Error)
 
 fn consider(state: State, submission: Submission, clerk: Str, now: Moment) -> Decision {
-  claim (result is :ruled(_, _))
+  claim (result is :ruled(_, _, _))
     == (not list_law.has_short_code(state, submission.destination, submission.product)
       and ruling_law.has_standard_rate(state, submission.destination, submission.product.code()))
 
@@ -128,11 +147,12 @@ fn consider(state: State, submission: Submission, clerk: Str, now: Moment) -> De
 
   today = ruling.date_in_dubai(now)
   answers = Frozen.of(sourcing.look_up_all(state.register, submission.product, today))
-  (summary, verdicts) = decide(state, submission, answers, clerk, now) else return :refused(
-    error.new(422, "The destination has no standard rate for this product.", code: "no_tariff")
-  )
+  (summary, verdicts, grounds) = decide(state, submission, answers, clerk, now)
+    else return :refused(
+      error.new(422, "The destination has no standard rate for this product.", code: "no_tariff")
+    )
 
-  :ruled(summary, verdicts)
+  :ruled(summary, verdicts, grounds)
 }
 
 // Returns none if the destination has no standard rate for the product.
@@ -142,7 +162,7 @@ fn decide(
   answers: Frozen<Answers>,
   clerk: Str,
   now: Moment,
-) -> (Summary, List<Verdict>)? {
+) -> (Summary, List<Verdict>, Evidence)? {
   proved require register_law.are_the_answers(
     answers.value,
     state.register,
@@ -152,7 +172,7 @@ fn decide(
 
   claim (result is not none)
     == ruling_law.has_standard_rate(state, submission.destination, submission.product.code())
-  claim if result is some((given, _)) {
+  claim if result is some((given, _, _)) {
     given.submitted_by == clerk
       and given.submitted_at == now
       and given.judged_on == ruling.date_in_dubai(now)
@@ -162,13 +182,13 @@ fn decide(
       and given.customs_value.units == duty_law.value_in_fils(submission.product)
   }
 
-  claim if result is some((given, _)) {
+  claim if result is some((given, _, _)) {
     rate = given.standard_duty.rate
     ruling_law.is_standard_rate(rate, state, submission.destination, submission.product.code())
       and duty_law.charges(given.standard_duty, rate, submission.product)
   }
 
-  claim if result is some((given, its_verdicts)) {
+  claim if result is some((given, its_verdicts, _)) {
     ruling_law.are_the_verdicts(
       its_verdicts,
       shipment_of(submission, given),
@@ -178,16 +198,20 @@ fn decide(
     )
   }
 
-  claim if result is some((given, _)) {
+  claim if result is some((given, _, _)) {
     ruling_law.quote_is_earned(given, shipment_of(submission, given), state, answers)
   }
 
-  claim if result is some((given, _)) {
+  claim if result is some((given, _, _)) {
     ruling_law.quote_is_lowest(given, shipment_of(submission, given), state, answers)
   }
 
+  claim if result is some((given, _, its_evidence)) {
+    ruling_law.is_its_evidence(its_evidence, given, submission.product, state, answers)
+  }
+
   // Whatever specialists have entered, we never pay more than the standard duty, or less than none.
-  claim if result is some((given, _)) { 0 <= given.duty.amount <= given.standard_duty.amount }
+  claim if result is some((given, _, _)) { 0 <= given.duty.amount <= given.standard_duty.amount }
 
   Submission { destination, product } = submission
   tariff = try codes.longest_match(state.tariffs, destination, product.code())
@@ -210,7 +234,8 @@ fn decide(
     agreement: best?.agreement,
   }
 
-  (summary, verdicts)
+  agreement = if summary.agreement is some(named) { state.agreements.get(named) } else { none }
+  (summary, verdicts, evidence.gather(product, answers.value, agreement, today))
 }
 
 fn verdicts_on(
@@ -242,11 +267,31 @@ fn load(state: State, id: Str) -> Ruling {
   summary = error.found(state.summaries.get(id))
   product = state.products.get(id) else panic("a ruling is saved in one change")
   verdicts = state.verdicts.all().under(id).values()
-  Ruling { id, summary: Flat(summary), verdicts, product }
+  Ruling { id, summary, verdicts, evidence: state.evidence.get(id), product }
 }
 
-fn respond(status: u16, given: Ruling) -> Response {
-  body = json.encode_deep(given) catch _ { panic("a valid parts list isn't too deep to write") }
+// A field that's none is left out, and one that's `some(none)` is null.
+data SentRuling is Json {
+  id: Text,
+  summary: Flat<Summary>,
+  declarations_used: List<Use>?,
+  evidence_until: Date??,
+  verdicts: List<Verdict>,
+  product: Item,
+}
+
+fn respond(status: u16, take given: Ruling) -> Response {
+  Ruling { id, summary, verdicts, evidence: grounds, product } = take given
+  sent = SentRuling {
+    id,
+    summary: Flat(summary),
+    declarations_used: grounds?.declarations_used,
+    evidence_until: if grounds is some(found) { some(found.evidence_until) } else { none },
+    verdicts,
+    product,
+  }
+
+  body = json.encode_deep(sent) catch _ { panic("a valid parts list isn't too deep to write") }
   http.json(status, body)
 }
 

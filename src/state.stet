@@ -4,6 +4,7 @@ import server/store
 import ./access
 import ./codes
 import ./duty { Verdict }
+import ./evidence { Evidence }
 import ./list_law
 import ./parts { Item }
 import ./register { Register }
@@ -26,6 +27,9 @@ pub type State {
   pub products: store.Table<Text, Item, store.OnDisk> = store.Table(),
   pub verdicts: store.Table<(Text, Text), Verdict, store.OnDisk> = store.Table(),
 
+  // A ruling that's older than the register has no row here.
+  pub evidence: store.Table<Text, Evidence, store.OnDisk> = store.Table(),
+
   // The id of what a caller last created under an idempotency key. The library decides whether a
   // request is a retry, so a row does no harm once its key has expired.
   pub ids_by_key: store.Table<(Text, Text), Text, store.OnDisk> = store.Table(),
@@ -46,6 +50,7 @@ pub State is saved_state.Stored {
       summaries,
       products,
       verdicts,
+      evidence,
       ids_by_key: _,
     } = after
 
@@ -53,14 +58,15 @@ pub State is saved_state.Stored {
       "a ruling is never changed or removed",
       summaries.all_old_rows(before.summaries, _ => false)
         and products.all_old_rows(before.products, _ => false)
-        and verdicts.all_changes(before.verdicts, ((id, _), _, _) => not before.summaries.has(id)),
+        and verdicts.all_changes(before.verdicts, ((id, _), _, _) => not before.summaries.has(id))
+        and evidence.all_changes(before.evidence, (id, _, _) => not before.summaries.has(id)),
     )
     proved require kept_rulings
 
-    // Otherwise it would be listed, but couldn't be read.
+    // Otherwise it would be listed but couldn't be read, or would pass for an older release's.
     kept_products = tx.keeps_rule(
-      "a ruling is saved with its parts list",
-      summaries.all_changes(before.summaries, (id, _, _) => products.has(id)),
+      "a ruling is saved with its parts list and its evidence",
+      summaries.all_changes(before.summaries, (id, _, _) => products.has(id) and evidence.has(id)),
     )
     proved require kept_products
 

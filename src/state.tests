@@ -73,6 +73,7 @@ fn add_ruling(edit state: State, id: Str) {
   state.summaries.insert(id, summary)
   product = samples.undeclared("saw", "820210", 1)
   state.products.insert(id, product)
+  state.evidence.insert(id, Evidence { declarations_used: [], evidence_until: none })
   shipment = duty.Shipment { product, destination: "IN", standard_rate: 0 }
   state.verdicts.insert((id, "india"), duty.verdict(shipment, samples.india([])))
 }
@@ -82,6 +83,7 @@ test "nobody can change or remove a ruling" {
   expect is_allowed(role, state => add_ruling(edit state, "second"))
   expect not is_allowed(role, state => state.summaries.remove("first"))
   expect not is_allowed(role, state => state.products.remove("first"))
+  expect not is_allowed(role, state => state.evidence.remove("first"))
   expect not is_allowed(role, state => state.verdicts.remove(("first", "india")))
   expect not is_allowed(role, state => {
     state.verdicts.insert(("first", "gulf"), state.verdicts.all().values()[0])
@@ -122,4 +124,11 @@ test "only specialists withdraw a declaration, and nobody can undo or reword tha
     == (role == specialist_role)
   expect not is_allowed(role, state => withdraw(edit state, "withdrawn", "forged"))
   expect not is_allowed(role, state => state.register.withdrawals.remove("withdrawn"))
+}
+
+test "a new ruling can't be saved without its evidence" {
+  expect not is_allowed(clerk_role, state => {
+    add_ruling(edit state, "second")
+    state.evidence.remove("second")
+  })
 }
