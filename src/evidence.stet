@@ -1,6 +1,7 @@
 // Which declarations a ruling rests on, and until when.
 import json { Json }
 import time { Date }
+import server/store
 import ./evidence_law
 import ./parts { Item, Part }
 import ./sourcing { Answers }
@@ -11,6 +12,14 @@ pub data Use { item: Text, declaration: Text, origin: Country }
 pub Use is Json
 
 pub data Evidence { declarations_used: List<Use>, evidence_until: Date? }
+
+pub data EvidenceIndexes { declaration: store.Index<Text> }
+
+pub EvidenceIndexes is store.Indexes<Text, Evidence> {
+  fn add_keys(edit self, _ruling: Text, evidence: Evidence) {
+    for used in evidence.declarations_used { @declaration.add(used.declaration) }
+  }
+}
 
 // `agreement` is the one that gives the ruling's duty, if any does.
 pub fn gather(product: Item, answers: Answers, agreement: Agreement?, today: Date) -> Evidence {

@@ -1186,6 +1186,9 @@ test "evidence lasts until the first declaration ends that's local under the rul
     failed = rule_on(boxed_fan("CN"))
     expect_quote(failed, "not_originating", "21.00")
     expect_evidence(failed, used, none)
+    expect clerk().get("/declarations/{id}/rulings").json_at("items")
+      == clerk().get("/rulings").json_at("items")
+    expect ids_at("/declarations/{id}/rulings").size == 3
   })
 }
 
@@ -1202,5 +1205,54 @@ test "evidence leaves out what has run out, or is only local under another agree
     expect_evidence(ruling, [("motor", id, "AE")], 30)
     lapsed = boxed_fan("AE").replace("{day(3)}", "{day(-1)}")
     expect_evidence(rule_on(lapsed), [("motor", id, "AE")], 30)
+  })
+}
+
+test "a declaration lists each ruling that used it, once, and no other" {
+  with_server(() => {
+    enter_india()
+    both = enter(declaration(-10, 30, part_numbers: ["M-1", "M-2"]))
+    unused = enter(declaration(-10, 29))
+    m2 = parts.Source { supplier: "Gulf Motors", part_number: "M-2" }
+    twin = to_india(assembled("fan", "841451", 10, [
+      sourced("right", "850110", 40, m2),
+      assembled("left", "850110", 1, [sourced("coil", "850300", 1), sourced("core", "850300", 1)]),
+    ]))
+
+    first = rule_on(twin)
+    expect_evidence(first, [("right", both, "AE"), ("coil", both, "AE"), ("core", both, "AE")], 30)
+    expect rule_on(fan("AE")).status() == 201
+    others = [sourced_fan(), to_india(sourced("fan", "841451", 1))].map(body => rule_on(body))
+    expect ids_at("/declarations/{both}/rulings")
+      == [others[1].text_at("id"), others[0].text_at("id"), first.text_at("id")]
+    expect ids_at("/declarations/{unused}/rulings").is_empty()
+    expect clerk().get("/declarations/unknown/rulings").status() == 404
+  })
+}
+
+fn rule_with_key(key: Str, body: Str) -> Reply {
+  clerk().with_header("idempotency-key", key).post("/rulings", body)
+}
+
+test "a withdrawal stops new rulings using a declaration, and changes no earlier one" {
+  with_server(() => {
+    enter_india()
+    id = enter(declaration(-10, 30))
+    first = rule_with_key("first", sourced_fan())
+    expect_quote(first, "qualifies", "0.00")
+    withdraw(id)
+    for interlude in [Interlude.nothing, :crash] {
+      play(interlude)
+      expect_motor_blocks(rule_with_key(interlude.name, sourced_fan()), "declaration_withdrawn")
+      expect_repeat(rule_with_key("first", sourced_fan()), first)
+      expect clerk().get("/rulings/{first.text_at("id")}").body == first.body
+      expect ids_at("/declarations/{id}/rulings") == [first.text_at("id")]
+    }
+
+    corrected = enter(declaration(-10, 30, "CN"))
+    ruling = rule_on(sourced_fan())
+    expect_motor_blocks(ruling, "declared_elsewhere")
+    expect_evidence(ruling, [("motor", corrected, "CN")], none)
+    expect_repeat(rule_with_key("first", sourced_fan()), first)
   })
 }

@@ -24,6 +24,7 @@ import ./vetting { ShortCode }
 
 pub fn add_routes(edit router: http.Router<Text>) {
   router.read("GET /rulings", list)
+  router.read("GET /declarations/:id/rulings", list_using)
 
   // The largest list, under the most agreements, makes a ruling of over 70 MB. Saving and sending
   // that takes about 350 MB.
@@ -302,6 +303,20 @@ fn list(_: SignedIn<Text>, request: Request, wanted: Wanted) -> Page<ListedRulin
   database.read(request, state => {
     page = state.summaries.all().reversed().page(wanted.from, wanted.limit, (id, summary) => {
       ListedRuling { id, summary: Flat(summary) }
+    })
+
+    Page { items: page.items, next: page.next }
+  })
+}
+
+// Lists the rulings that used a declaration, as `list` does.
+fn list_using(_: SignedIn<Text>, request: Request, id: Str, wanted: Wanted) -> Page<ListedRuling> {
+  database.read(request, state => {
+    if not state.register.entries.has(id) { fail error.not_found() }
+    rows = state.evidence.all_with_key(it => it.declaration, id)
+    page = rows.reversed().page(wanted.from, wanted.limit, (ruling_id, _) => {
+      summary = state.summaries.get(ruling_id) else panic("a ruling is saved in one change")
+      ListedRuling { id: ruling_id, summary: Flat(summary) }
     })
 
     Page { items: page.items, next: page.next }

@@ -4,7 +4,7 @@ import server/store
 import ./access
 import ./codes
 import ./duty { Verdict }
-import ./evidence { Evidence }
+import ./evidence { Evidence, EvidenceIndexes }
 import ./list_law
 import ./parts { Item }
 import ./register { Register }
@@ -28,7 +28,7 @@ pub type State {
   pub verdicts: store.Table<(Text, Text), Verdict, store.OnDisk> = store.Table(),
 
   // A ruling that's older than the register has no row here.
-  pub evidence: store.Table<Text, Evidence, store.OnDisk> = store.Table(),
+  pub evidence: store.Table<Text, Evidence, store.OnDisk, EvidenceIndexes> = store.Table(),
 
   // The id of what a caller last created under an idempotency key. The library decides whether a
   // request is a retry, so a row does no harm once its key has expired.
