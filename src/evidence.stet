@@ -4,6 +4,7 @@ import time { Date }
 import server/store
 import ./evidence_law
 import ./parts { Item, Part }
+import ./register { Register }
 import ./sourcing { Answers }
 import ./trade { Agreement, Country }
 
@@ -12,6 +13,13 @@ pub data Use { item: Text, declaration: Text, origin: Country }
 pub Use is Json
 
 pub data Evidence { declarations_used: List<Use>, evidence_until: Date? }
+
+pub fn Evidence.has_withdrawn(self, register: Register) -> Bool {
+  claim result
+    == any used in @declarations_used { register.withdrawals.row(used.declaration) is not none }
+
+  @declarations_used.any(used => register.withdrawals.has(used.declaration))
+}
 
 pub data EvidenceIndexes { declaration: store.Index<Text> }
 

@@ -1256,3 +1256,31 @@ test "a withdrawal stops new rulings using a declaration, and changes no earlier
     expect_repeat(rule_with_key("first", sourced_fan()), first)
   })
 }
+
+test "no ruling that's saved after a withdrawal uses its declaration, even if they race" {
+  set_time_limit(5m)
+  has_fallback = each(false, true)
+  with_server(() => {
+    enter_india()
+    id = enter(declaration(-10, 60))
+    fallback = if has_fallback { some(enter(declaration(-10, 30))) } else { none }
+    outcomes = simulate(only: [], () => tasks.map_index(3, number => {
+      if number != 1 { return rule_on(sourced_fan()) }
+      withdraw(id)
+      clerk().get("/declarations/{id}/rulings")
+    }))
+
+    expect clerk().get("/declarations/{id}/rulings").body == outcomes[1].body
+    for ruling in [outcomes[0], outcomes[2]] {
+      expect clerk().get("/rulings/{ruling.text_at("id")}").body == ruling.body
+      if ids_at("/declarations/{id}/rulings").has(ruling.text_at("id")) {
+        expect_evidence(ruling, [("motor", id, "AE")], 60)
+      } else if fallback is some(other) {
+        expect_evidence(ruling, [("motor", other, "AE")], 30)
+      } else {
+        expect_motor_blocks(ruling, "declaration_withdrawn")
+        expect_evidence(ruling, [], none)
+      }
+    }
+  })
+}

@@ -77,21 +77,33 @@ fn submit(caller: SignedIn<Text>, request: Request, submission: Submission) -> R
     (state, _, id) => {
       // These are refused in here, so that a retry still gets a ruling that wouldn't be given now.
       vetting.check_items(product) catch invalid { fail refusal_of(invalid) }
-      match decision {
-        :refused(refusal) => fail refusal
-        :ruled(summary, verdicts, grounds) => {
-          // A longer code may have been stored while the list was being judged.
-          if vetting.find_short_code(state, summary.destination, product) is some(found) {
-            fail too_short(found)
-          }
 
-          save(edit state, id, summary, verdicts, grounds, product)
-          respond(201, Ruling { id, summary, verdicts, evidence: grounds, product })
-        }
+      // A declaration may have been withdrawn while the list was being judged. None can be now.
+      if decision is :ruled(_, _, grounds) and grounds.has_withdrawn(state.register) {
+        afresh = consider(state, submission, caller.id, now)
+        return conclude(edit state, id, afresh, product)
       }
+
+      conclude(edit state, id, decision, product)
     },
     (state, id) => respond(201, load(state, id)),
   )
+}
+
+// Saves a ruling and returns its reply, or fails with the refusal.
+fn conclude(edit state: State, id: Str, decision: Decision, product: Item) -> Response {
+  match decision {
+    :refused(refusal) => fail refusal
+    :ruled(summary, verdicts, grounds) => {
+      // A longer code may have been stored while the list was being judged.
+      if vetting.find_short_code(state, summary.destination, product) is some(found) {
+        fail too_short(found)
+      }
+
+      save(edit state, id, summary, verdicts, grounds, product)
+      respond(201, Ruling { id, summary, verdicts, evidence: grounds, product })
+    }
+  }
 }
 
 fn save(
@@ -141,6 +153,11 @@ fn consider(state: State, submission: Submission, clerk: Str, now: Moment) -> De
   claim (result is :ruled(_, _, _))
     == (not list_law.has_short_code(state, submission.destination, submission.product)
       and ruling_law.has_standard_rate(state, submission.destination, submission.product.code()))
+  claim if result is :ruled(_, _, grounds) {
+    every used in grounds.declarations_used {
+      state.register.withdrawals.row(used.declaration) is none
+    }
+  }
 
   if vetting.find_short_code(state, submission.destination, submission.product) is some(found) {
     return :refused(too_short(found))

@@ -96,6 +96,14 @@ pub State is saved_state.Stored {
     )
     proved require kept_withdrawals
 
+    kept_evidence = tx.keeps_rule(
+      "no new ruling uses a withdrawn declaration",
+      evidence.all_changes(before.evidence, (_, _, new) => {
+        not (new is some(grounds) and grounds.has_withdrawn(register))
+      }),
+    )
+    proved require kept_evidence
+
     is_law_unchanged = agreements.all_changes(before.agreements, (_, _, _) => false)
       and origin_rules.all_changes(before.origin_rules, (_, _, _) => false)
       and tariffs.all_changes(before.tariffs, (_, _, _) => false)

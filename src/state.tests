@@ -132,3 +132,14 @@ test "a new ruling can't be saved without its evidence" {
     state.evidence.remove("second")
   })
 }
+
+test "a new ruling can't use a withdrawn declaration" {
+  declaration = each("first", "withdrawn")
+  used = evidence.Use { item: "saw", declaration, origin: "AE" }
+  is_saved = is_allowed(clerk_role, state => {
+    add_ruling(edit state, "second")
+    state.evidence.put("second", Evidence { declarations_used: [used], evidence_until: none })
+  })
+
+  expect is_saved == (declaration == "first")
+}
