@@ -11,12 +11,11 @@ import ./trade
 
 with scenarios
 
-fn with_server(scene: fn()) {
-  tokens: List<Text> = [
-    "SPECIALIST_TOKENS=sara:sara-0123456789abcdef", "CLERK_TOKENS=carl:carl-0123456789abcdef",
-  ]
-  scenarios.run(main, settings: tokens, scene)
-}
+const usual_tokens: List<Text> = [
+  "SPECIALIST_TOKENS=sara:sara-0123456789abcdef", "CLERK_TOKENS=carl:carl-0123456789abcdef",
+]
+
+fn with_server(scene: fn()) { scenarios.run(main, settings: usual_tokens, scene) }
 
 fn signed_in(name: Str) -> TestClient {
   as_user(name).with_header("authorization", "Bearer {name}-0123456789abcdef")
@@ -1282,5 +1281,29 @@ test "no ruling that's saved after a withdrawal uses its declaration, even if th
         expect_evidence(ruling, [], none)
       }
     }
+  })
+}
+
+// The program at commit d1c72f5 wrote this data in a scene, and sent these replies. The fan's motor
+// has a typed declaration of AE, for days -10 to 30.
+const old_data = embed "../test/before_register/data/"
+const old_request: Str = embed "../test/before_register/request.json"
+const old_ruling: Str = embed "../test/before_register/ruling.json"
+const old_list: Str = embed "../test/before_register/list.json"
+
+test "a ruling from before the register is read, listed and retried as it was" {
+  scenarios.run(main, autostart: false, settings: usual_tokens, () => {
+    for (name, bytes) in old_data { scenarios.write_file("data/{name}", bytes) }
+    wait(1h)
+    start([])
+    _ = enter(declaration(-10, 60))
+    retry = rule_with_key("before", old_request)
+    expect retry.status() == 201 and retry.body == old_ruling
+    expect clerk().get("/rulings/{retry.text_at("id")}").body == old_ruling
+    expect clerk().get("/rulings").body == old_list
+
+    afresh = rule_with_key("after", old_request)
+    expect afresh.json_at("verdicts") == retry.json_at("verdicts")
+    expect_evidence(afresh, [], 30)
   })
 }
