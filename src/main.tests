@@ -1053,6 +1053,8 @@ fn sourced_fan() -> Text {
   ]))
 }
 
+const gulf_m1_field = `"source":{"supplier":"Gulf Motors","part_number":"M-1"}`
+
 fn rule_on(body: Str) -> Reply { clerk().post("/rulings", body) }
 
 fn expect_motor_blocks(ruling: Reply, reason: Str) {
@@ -1124,8 +1126,7 @@ test "the register doesn't affect a typed declaration" {
 test "a source can't be blank, or beside a declaration" {
   with_server(() => {
     enter_india()
-    source = `"source":{"supplier":"Gulf Motors","part_number":"M-1"},`
-    both = fan_supplied_by("Gulf Motors").replace(`"declaration"`, source + `"declaration"`)
+    both = fan_supplied_by("Gulf Motors").replace(`"declaration"`, gulf_m1_field + `,"declaration"`)
     expect_refusal(rule_on(both), 400, "bad_request", "product.parts[0]")
     for (field, sent) in [("supplier", "Gulf Motors"), ("part_number", "M-1")] {
       for blank in ["", " ", "\u{a0}"] {
@@ -1305,5 +1306,136 @@ test "a ruling from before the register is read, listed and retried as it was" {
     afresh = rule_with_key("after", old_request)
     expect afresh.json_at("verdicts") == retry.json_at("verdicts")
     expect_evidence(afresh, [], 30)
+  })
+}
+
+// There are few of each, so that declarations overlap, tie and conflict.
+type NearDay = Int where -2 <= it <= 2
+type Span = Int where 0 <= it <= 3
+type Age = Int where 0 <= it <= 3
+type Land = ae | india | china
+type Numbers = first | second | both
+
+data Filing { numbers: Numbers, land: Land, first_day: NearDay, span: Span }
+type RegisterStep = file(Filing) | withdraw(Age) | next_day | crash
+type RegisterSteps = List<RegisterStep> where it.size <= 12
+
+data Filed {
+  id: Text,
+  numbers: List<Text>,
+  origin: trade.Country,
+  days: List<Int>,
+  is_withdrawn: Bool = false,
+  rulings: List<Text> = [],
+}
+
+fn Filed.last_day(self) -> Int { @days[@days.size - 1] }
+
+data RegisterModel { filed: List<Filed> = [], today: Int = 0 }
+
+// Takes a step in both the server and the model.
+fn RegisterModel.apply(edit self, step: RegisterStep) {
+  match step {
+    :file(filing) => @file(filing)
+    :withdraw(age) => if age < @filed.size {
+      edit chosen = @filed[@filed.size - 1 - age]
+      withdraw(chosen.id)
+      chosen.is_withdrawn = true
+    }
+    :next_day => {
+      wait(24h)
+      @today += 1
+    }
+    :crash => play(:crash)
+  }
+}
+
+fn RegisterModel.file(edit self, filing: Filing) {
+  numbers: List<Text> = match filing.numbers {
+    :first => ["M-1"]
+    :second => ["M-2"]
+    :both => ["M-2", "M-1"]
+  }
+
+  origin: trade.Country = match filing.land {
+    :ae => "AE"
+    :india => "IN"
+    :china => "CN"
+  }
+
+  days = List.filled_by(filing.span + 1, at => filing.first_day + at)
+  body = declaration(days[0], days[filing.span], origin, part_numbers: numbers)
+  reply = clerk().post("/declarations", body)
+  rivals = @filed.filter(other => {
+    not other.is_withdrawn
+      and other.origin != origin
+      and other.numbers.any(number => numbers.has(number))
+      and other.days.any(shared_day => days.has(shared_day))
+  })
+
+  if rivals.is_empty() {
+    expect reply.status() == 201
+    @filed.push(Filed { id: reply.text_at("id"), numbers, origin, days })
+  } else {
+    expect reply.status() == 409
+      and rivals.any(other => reply.text_at("message").contains(other.id))
+  }
+}
+
+fn RegisterModel.reason_for(self, number: Text) -> Str {
+  own = @filed.filter(one => one.numbers.has(number))
+  standing = own.filter(one => not one.is_withdrawn)
+  if own.any(one => one.is_withdrawn and one.days.has(@today)) { return "declaration_withdrawn" }
+  if standing.any(one => one.last_day() < @today) { return "declaration_expired" }
+  if standing.is_empty() { "no_declaration" } else { "declaration_not_yet_valid" }
+}
+
+fn RegisterModel.check_ruling(edit self, number: Text) {
+  ruling = rule_on(sourced_fan().replace("M-1", number))
+  var best: Size? = none
+  for at, one in @filed {
+    if one.is_withdrawn or not one.numbers.has(number) or not one.days.has(@today) { continue }
+    if best is some(earlier) and @filed[earlier].last_day() >= one.last_day() { continue }
+    best = at
+  }
+
+  at = best else {
+    expect_motor_blocks(ruling, @reason_for(number))
+    return expect_evidence(ruling, [], none)
+  }
+
+  edit used = @filed[at]
+  used.rulings.insert(0, ruling.text_at("id"))
+  expect_evidence(
+    ruling,
+    [("motor", used.id, used.origin)],
+    if used.origin == "CN" { none } else { used.last_day() },
+  )
+
+  typed = json.encode(samples.entry(used.origin, used.days[0], used.last_day()).declaration)
+  as_typed = rule_on(sourced_fan().replace(gulf_m1_field, "\"declaration\":{typed}"))
+  for field in ["verdicts", "duty", "agreement", "evidence_until"] {
+    expect ruling.json_at(field) == as_typed.json_at(field)
+  }
+
+  expect as_typed.json_at("declarations_used") == "[]"
+}
+
+test "whatever is registered and withdrawn, a part uses what a plain model does, as if it were typed" (
+  steps: RegisterSteps,
+) {
+  set_time_limit(5m)
+  with_server(() => {
+    enter_india()
+    var model = RegisterModel {}
+    for step in steps {
+      model.apply(step)
+      for number in ["M-1", "M-2"] { model.check_ruling(number) }
+    }
+
+    expect ids_at("/declarations") == model.filed.map(one => one.id).reversed()
+    for one in model.filed {
+      expect ids_at("/declarations/{one.id}/rulings") == one.rulings
+    }
   })
 }
