@@ -42,20 +42,27 @@ def count(path, cursor=""):
     return len(page["items"]) + (count(path, page["next"]) if page["next"] else 0)
 
 
-def largest_list(levels, has_whole_code, supplier):
+def name(number):
+    # A quote takes two bytes in JSON, and no character that an id may have takes more.
+    return str(number).rjust(64, '"')
+
+
+def declaration(supplier):
+    return {"supplier": supplier, "origin": "CN", "valid_from": "2000-01-01", "valid_until": "9999-12-31"}
+
+
+def largest_list(levels, has_whole_code, supplier, has_sources=False):
     """Has as many items as are allowed, in chains that reach down this many levels."""
 
     def item(number, **fields):
         whole_code = WHOLE_CODES[number % 2]
         code = whole_code if has_whole_code else f"{whole_code[:6]}{number:06}"
-        # A quote takes two bytes in JSON, and no character that an id may have takes more.
-        return {"id": str(number).rjust(64, '"'), "code": code, **fields}
+        return {"id": name(number), "code": code, **fields}
 
     def part(number):
-        declaration = {
-            "supplier": supplier, "origin": "CN", "valid_from": "2000-01-01", "valid_until": "9999-12-31",
-        }
-        return item(number, kind="bought", cost=COST, declaration=declaration)
+        if has_sources:
+            return item(number, kind="bought", cost=COST, source={"supplier": supplier, "part_number": name(number)})
+        return item(number, kind="bought", cost=COST, declaration=declaration(supplier))
 
     def assembly(number, parts):
         return item(number, kind="assembled", work_cost=COST, parts=parts)
@@ -79,6 +86,7 @@ def digest(body):
 # combination of the extremes of a list's shape, its governing rule and its suppliers' names.
 EXTREMES = itertools.product([2, LEVELS], [False, True], ["s", "s" * 200, "\x01" * 200])
 PRODUCTS = [largest_list(*extreme) for extreme in EXTREMES]
+PRODUCTS += [largest_list(levels, True, "\x01" * 200, has_sources=True) for levels in [2, LEVELS]]
 
 server = start()
 try:
@@ -88,6 +96,10 @@ try:
         call("PUT", path, {"name": "n" * 200, "destinations": COUNTRIES, "cumulates_with": COUNTRIES})
         for code in ["8", *WHOLE_CODES]:
             call("PUT", f"{path}/rules/{code}", RULE)
+
+    for first in range(0, ITEMS, 200):
+        numbers = [name(number) for number in range(first, first + 200)]
+        call("POST", "/declarations", declaration("\x01" * 200) | {"part_numbers": numbers})
 
     given = {}
     for number, product in enumerate(PRODUCTS):
