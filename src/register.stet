@@ -38,8 +38,29 @@ pub type Register {
 pub Register is store.Tables
 
 pub fn Register.add(edit self, id: Str, entry: Entry) {
+  claim @entries.row(id) == entry and @entries.differs_only_at(old @entries, id)
+  claim old @entries.row(id) is none
+  claim every supplier: Text, number: Text, filed_id: Text {
+    @by_source.row((supplier, number, filed_id))
+      == if filed_id == id and register_law.is_for(entry, supplier, number) {
+        some(entry.declaration)
+      } else {
+        (old @by_source).row((supplier, number, filed_id))
+      }
+  }
+
   @entries.insert(id, entry)
-  for number in entry.part_numbers {
+  for done, number in entry.part_numbers {
+    invariant every supplier: Text, other: Text, filed_id: Text {
+      is_done = any listed in entry.part_numbers[..done] { listed == other }
+      @by_source.row((supplier, other, filed_id))
+        == if filed_id == id and supplier == entry.declaration.supplier and is_done {
+          some(entry.declaration)
+        } else {
+          (old @by_source).row((supplier, other, filed_id))
+        }
+    }
+
     @by_source.insert((entry.declaration.supplier, number, id), entry.declaration)
   }
 }

@@ -3,7 +3,7 @@
 import time { Date }
 import ./list_law
 import ./parts { Declaration, Item, Part, Source }
-import ./register { Register }
+import ./register { Entry, Register }
 import ./sourcing { Answer, Answers, Lapse }
 
 pub spec fn covers(declared: Declaration, day: Date) -> Bool {
@@ -17,6 +17,38 @@ pub spec fn in_force(register: Register, supplier: Str, number: Str, id: Str) ->
   } else {
     none
   }
+}
+
+// Each declaration is filed under its supplier and all of its part numbers, and nothing else is.
+pub spec fn is_filed_right(register: Register) -> Bool {
+  every supplier: Text, number: Text, id: Text {
+    register.by_source.row((supplier, number, id)) == to_be_filed(register, supplier, number, id)
+  }
+}
+
+spec fn to_be_filed(register: Register, supplier: Text, number: Text, id: Text) -> Declaration? {
+  entry = register.entries.row(id) else return none
+  if is_for(entry, supplier, number) { entry.declaration } else { none }
+}
+
+pub spec fn is_for(entry: Entry, supplier: Text, number: Text) -> Bool {
+  entry.declaration.supplier == supplier and any listed in entry.part_numbers { listed == number }
+}
+
+// No part has two origins on one day, so it never matters to its origin which renewal it uses.
+pub spec fn is_consistent(register: Register) -> Bool {
+  every supplier: Text, number: Text, one_id: Text, other_id: Text, day: Date {
+    if in_force(register, supplier, number, one_id) is some(one)
+        and in_force(register, supplier, number, other_id) is some(other)
+        and covers(one, day)
+        and covers(other, day) {
+      one.origin == other.origin
+    }
+  }
+}
+
+pub proof fn an_empty_register_is_sound() {
+  claim is_filed_right(Register {}) and is_consistent(Register {})
 }
 
 // If two spans have any day in common, they have the later of their first days.

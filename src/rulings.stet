@@ -299,6 +299,19 @@ data SentRuling is Json {
 }
 
 fn respond(status: u16, take given: Ruling) -> Response {
+  claim before json.encode_deep<SentRuling>(written) {
+    written.id == given.id
+      and written.summary.value == given.summary
+      and written.verdicts == given.verdicts
+      and written.product == given.product
+      and if given.evidence is some(its) {
+        written.declarations_used == its.declarations_used
+          and written.evidence_until == some(its.evidence_until)
+      } else {
+        written.declarations_used is none and written.evidence_until is none
+      }
+  }
+
   Ruling { id, summary, verdicts, evidence: grounds, product } = take given
   sent = SentRuling {
     id,

@@ -29,10 +29,7 @@ data Candidate { id: Text, declaration: Declaration, is_withdrawn: Bool }
 fn look_up(register: Register, source: Source, today: Date) -> Answer {
   claim register_law.is_the_answer(result, register, source, today)
 
-  filed = register.by_source.all().under((source.supplier, source.part_number)).to_list()
-  candidates = filed.map((((_, _, id), declaration)) => {
-    Candidate { id, declaration, is_withdrawn: register.withdrawals.has(id) }
-  })
+  candidates = candidates_for(register, source)
 
   // They're in the order that they were registered, and the first of several that tie is taken.
   usable = candidates.filter(each => not each.is_withdrawn and each.declaration.covers(today))
@@ -41,6 +38,32 @@ fn look_up(register: Register, source: Source, today: Date) -> Answer {
   }
 
   :lacking(lapse_of(candidates, today))
+}
+
+fn candidates_for(register: Register, source: Source) -> List<Candidate> {
+  claim every each in result {
+    register.by_source.row((source.supplier, source.part_number, each.id)) == each.declaration
+      and each.is_withdrawn == (register.withdrawals.row(each.id) is not none)
+  }
+
+  claim every id: Text {
+    if register.by_source.row((source.supplier, source.part_number, id)) is not none {
+      any each in result { each.id == id }
+    }
+  }
+
+  claim every later in 0..result.size, earlier in 0..later { result[earlier].id < result[later].id }
+
+  filed = register.by_source.all().under((source.supplier, source.part_number)).to_list()
+  prove every ((supplier, number, _), _) in filed {
+    supplier == source.supplier and number == source.part_number
+  }
+
+  prove every later in 0..filed.size, earlier in 0..later { filed[earlier].0 < filed[later].0 }
+  prove every later in 0..filed.size, earlier in 0..later { filed[earlier].0.2 < filed[later].0.2 }
+  filed.map((((_, _, id), declaration)) => {
+    Candidate { id, declaration, is_withdrawn: register.withdrawals.has(id) }
+  })
 }
 
 fn lapse_of(candidates: [Candidate], today: Date) -> Lapse {

@@ -8,6 +8,7 @@ import ./evidence { Evidence, EvidenceIndexes }
 import ./list_law
 import ./parts { Item }
 import ./register { Register }
+import ./register_law
 import ./ruling { Summary }
 import ./trade { Agreement, Rate, Rule }
 
@@ -87,6 +88,17 @@ pub State is saved_state.Stored {
         and register.by_source.all_old_rows(before.register.by_source, _ => false),
     )
     proved require kept_declarations
+
+    // These would have to read rows that didn't change, so they're only proved.
+    if not tx.skips_proof {
+      proved require if register_law.is_filed_right(before.register) {
+        register_law.is_filed_right(register)
+      }
+
+      proved require if register_law.is_consistent(before.register) {
+        register_law.is_consistent(register)
+      }
+    }
 
     kept_withdrawals = tx.keeps_rule(
       "only specialists withdraw a declaration, and that's final",
