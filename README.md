@@ -1,6 +1,6 @@
 # Country of Origin Rulings
 
-An HTTP service that follows an assembled product's parts to decide whether it qualifies for lower import duty under each stored trade agreement. Customs specialists enter agreements, origin rules and standard rates. Clerks submit a nested parts list, and get a ruling with the origin, the duty and the parts that prevent a better rate. NOTES.md has the choices that were made where SPEC.md is silent.
+An HTTP service that follows an assembled product's parts to decide whether it qualifies for lower import duty under each stored trade agreement. Customs specialists enter agreements, origin rules and standard rates. Clerks register suppliers' declarations, submit a nested parts list, and get a ruling with the origin, the duty and the parts that prevent a better rate. NOTES.md has the choices that were made where SPEC.md is silent.
 
 ## Running it
 
@@ -29,7 +29,7 @@ That fan is 39.99% local, so it pays the standard 20.00. Its ruling shows a `sho
 
 ## Routes
 
-Anyone with a token may read everything and submit a list. Only specialists may PUT or DELETE.
+Anyone with a token may read everything, submit a list and register a declaration. Only specialists may PUT, DELETE or withdraw a declaration.
 
 | Path | Methods | |
 |-|-|-|
@@ -41,6 +41,10 @@ Anyone with a token may read everything and submit a list. Only specialists may 
 | `/tariffs/:country/:code` | PUT, DELETE | The standard `rate`. |
 | `/rulings` | GET, POST | The newest is listed first. Send an `Idempotency-Key` header to make a retry safe: for a day, it gets 201 and the first ruling, whatever its size and whatever has changed. |
 | `/rulings/:id` | GET | |
+| `/declarations` | GET, POST | A `supplier`, an `origin`, `valid_from`, `valid_until` and 1 to 200 different `part_numbers`. An `Idempotency-Key` works as for rulings. The newest is listed first, and `?supplier=` keeps one supplier's. |
+| `/declarations/:id` | GET | It also has `entered_by`, `entered_at`, and a `withdrawal` that's null or has `by`, `at` and `reason`. |
+| `/declarations/:id/withdrawal` | POST | A `reason` of 1 to 200 bytes. It's final, and a second changes nothing. |
+| `/declarations/:id/rulings` | GET | The rulings that used it, listed as `/rulings` lists them. |
 | `/healthz` | GET | It needs no token. |
 
 A `:code` is the first 1 to 12 digits of a product code. Rates and shares are percentages, and money is in dirhams, all to two decimal places. A list takes `?limit=` and `?from=`, and returns `items` and `next`. Pass `next` as `from` until it's null.
@@ -65,11 +69,31 @@ A ruling has the `standard_duty`, the lowest `duty` that was earned, the `agreem
 | `duty` | The rate and the amount under this agreement. |
 | `assemblies` | Each assembly's origin, the rule that governed it, its local share, and which tests it met. |
 | `missed_duty` | If it's `not_originating`, the duty that it could have had. |
-| `blockers` | If it's `not_originating`, the items in the way, from the product down. Each says which `assembly` it's in, which tests it `prevents`, and the `reason`: `no_declaration`, `declaration_expired`, `declaration_not_yet_valid`, `declared_elsewhere`, `no_rule` or `rule_not_met`. |
+| `blockers` | If it's `not_originating`, the items in the way, from the product down. Each says which `assembly` it's in, which tests it `prevents`, and the `reason`: `no_declaration`, `declaration_expired`, `declaration_not_yet_valid`, `declaration_withdrawn`, `declared_elsewhere`, `no_rule` or `rule_not_met`. |
+
+## The register of declarations
+
+A bought item may have `"source": {"supplier": "Gulf Motors", "part_number": "M-1"}` in place of a `declaration`. It then uses a declaration that's registered for exactly that supplier and number, and is current and not withdrawn. Of several, it uses the one that ends last, and then the first registered. With none it's foreign, and as a blocker it has the first of these reasons that applies:
+
+1. `declaration_withdrawn`: a withdrawn one covers today.
+2. `declaration_expired`: one that isn't withdrawn has ended.
+3. `declaration_not_yet_valid`: one that isn't withdrawn is yet to begin.
+4. `no_declaration`.
+
+**The register doesn't affect a typed `declaration`.** One that's typed on a part still counts after the same declaration is withdrawn from the register, even if the register gives another origin, and its ruling is in no declaration's list.
+
+A declaration is never edited or deleted, and renewals may overlap. But a new one gets 409 `conflicts`, with the other's id in the `message`, if one that isn't withdrawn has the same supplier, a part number and a day in common, and another origin.
+
+A ruling has two fields about its declarations, unless it was given before there was a register. Lists of rulings leave them out.
+
+| Field | |
+|-|-|
+| `declarations_used` | The `item`, the `declaration` and the `origin` for each part that used a registered declaration, whatever the outcome, in the list's order. |
+| `evidence_until` | When to chase a renewal. It's the earliest `valid_until` of the declarations that its parts used, typed or registered, that are current and local under the ruling's `agreement`. It's null if there's no such agreement or declaration. |
 
 ## What's proved, and what isn't
 
-The proofs cover calls that finish, and assume that the libraries work, such as the store's tables and the check of a token. What they compare the code with is in src/law.stet and the four src/*_law.stet files, which never run.
+The proofs cover calls that finish, and assume that the libraries work, such as the store's tables and the check of a token. What they compare the code with is in src/law.stet and the six src/*_law.stet files, which never run.
 
 **Origin,** at every level of a parts list:
 
@@ -86,7 +110,14 @@ The proofs cover calls that finish, and assume that the libraries work, such as 
 - The `standard_duty` has the destination's longest matching rate.
 - There's one verdict for each stored agreement, judged on the day in Dubai (for any time from 1970 to the year 9000). It has the agreement's rate exactly when the product is of UAE origin, the destination is covered and that rate is lower. Otherwise it has the standard rate. Its `outcome`, `origin` and `missed_duty` are as the table above says.
 - The ruling's `duty` is the lowest that was earned under any stored agreement, and `agreement` names the first that gives it. If none was earned, it's the standard duty. It's never more than that.
-- The ruling that `POST /rulings` saves is the one that was decided for the submitted list. What it hands over to be written as JSON is either that, or a ruling that it read back, as for a retry.
+- The ruling that `POST /rulings` saves is the one that was decided for the submitted list. What it hands over to be written as JSON is either that, with the id under which it was saved, or a ruling that it read back, as for a retry.
+
+**The register,** given what's stored and the time:
+
+- A part with a source uses just the declaration that's described above, or has the reason that's described there. "First registered" is proved as "lowest id".
+- A part that uses a registered declaration is judged exactly as if that had been typed on it.
+- `declarations_used` and `evidence_until` are as their table says, for the same declarations that the verdicts were judged by.
+- The check for conflicts finds one exactly when there is one, and the id that it gives is a conflicting declaration's.
 
 **What's reported:**
 
@@ -94,10 +125,13 @@ The proofs cover calls that finish, and assume that the libraries work, such as 
 - If a verdict is `not_originating`, its `blockers` are exactly the product's contents that aren't from the UAE and, inside each blocker, the foreign parts that count against a test that it failed. Each has its true `reason`, `assembly` and `prevents`. Other verdicts have none.
 - No part is blamed in an assembly that counts it as local or that has earned its origin, or for a test that was met. A blocker that misses its rule always has a blocker inside it.
 
-**Stored data and roles,** for every route, including any that's added later. The first two are also checked on every change.
+**Stored data and roles,** for every route, including any that's added later. The first four are also checked on every change.
 
 - Only a caller with a specialist's role changes agreements, rules and rates. No rule is left without its agreement.
-- No route changes or removes a ruling, or saves one without its parts list.
+- No route changes or removes a ruling, adds a field to an older one, or saves one without its parts list and its two fields about declarations.
+- No route changes or removes a declaration or a withdrawal, and only a caller with a specialist's role withdraws one.
+- No new ruling has a declaration in `declarations_used` that's withdrawn as the ruling is saved.
+- Each declaration is filed under its supplier and each of its part numbers, and no others. No two that aren't withdrawn give one part different origins on one day.
 - No new ruling is saved on a list with a one-part assembly that only repacks, a blank supplier, or a code that's too short for the rules and rates as they are when it's saved.
 - A token gets a specialist's role only if it's in the specialists' list and not in the clerks'. A clerk's role is lower.
 
@@ -107,8 +141,9 @@ The rest is only tested:
 
 - That a ruling is given the present time and the data as it stands, and that the PUT and DELETE routes store what they were sent. Generated edits are compared with a plain model.
 - Which item a refusal names, its status and message, and which refusal comes first.
-- That the id which is sent is the one that was saved, and that a retry gets its first ruling at any size. A key that an older release used for a ruling of over 1 MiB has no id with it, so its retry gets 409 `already_done` for the rest of its day.
-- That an older release's rulings read back unchanged.
+- That registering and withdrawing store what they were sent, which of their requests are refused as malformed, and the lists of declarations and of a declaration's rulings. Generated steps are compared with a plain model.
+- That only a retry is answered with what's read back, and that it gets its first ruling or declaration, at any size. A key that an older release used for a ruling of over 1 MiB has no id with it, so its retry gets 409 `already_done` for the rest of its day.
+- That an older release's rulings read back unchanged, and are retried without the newer fields.
 - Reading and writing JSON, that a valid request gets its reply, reading a ruling back, and paging.
 - That buying the blocking parts in the UAE is enough to earn origin, unless a rule is missing.
 - Reading the two settings of tokens, that a valid token is let in, and that a stranger isn't.

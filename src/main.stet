@@ -1,6 +1,7 @@
 // A service that rules on the origin of assembled products. origin.stet judges a parts list,
-// explain.stet says why, and duty.stet prices it. agreements.stet, tariffs.stet and rulings.stet
-// have the routes, state.stet has the data, and access.stet says who may do what.
+// explain.stet says why, and duty.stet prices it. sourcing.stet finds its parts' declarations in
+// register.stet. agreements.stet, tariffs.stet, declarations.stet and rulings.stet have the routes,
+// state.stet has the data, and access.stet says who may do what.
 //
 // What must never happen, and what stops it:
 // - A part counts as local without a current declaration, repacking changes an origin, or a share
@@ -13,13 +14,19 @@
 //   agree with duty_law.stet, and `rulings.decide` with ruling_law.stet.
 // - A part is blamed that isn't in the way, or for the wrong reason. explain.stet is proved to
 //   agree with explain_law.stet, and fair_blame.stet proves that law fair.
-// - A retry makes a second ruling, or doesn't get the first. retries.stet saves a ruling's id with
-//   its key, and reads the ruling back by that. Only tests check this.
+// - A part uses the wrong registered declaration, or isn't judged as if it were typed.
+//   sourcing.stet is proved to agree with register_law.stet, and law.stet has a proof of the rest.
+// - A new ruling uses a withdrawn declaration, the register gives a part two origins on one day, or
+//   a declaration or a withdrawal is changed. `State.rules` has every route prove that it doesn't.
+// - A declaration's list of rulings is wrong. The list is an index on each ruling's evidence, which
+//   is proved to agree with evidence_law.stet. Only tests check the index.
+// - A retry makes a second ruling or declaration, or doesn't get the first. retries.stet saves its
+//   id with the key, and reads it back by that. Only tests check this.
 // - A new ruling is sent with another id than it was saved under. `rulings.submit` has a claim
 //   against that.
 // - A clerk's token gets a specialist's rights. `access.sign_in` has a claim against that.
-// - A clerk changes an agreement, a rule or a rate, or anyone changes a ruling. `State.rules`
-//   refuses that, and it's proved that no route tries.
+// - A clerk changes an agreement, a rule or a rate, or withdraws a declaration, or anyone changes a
+//   ruling. `State.rules` refuses that, and it's proved that no route tries.
 
 import cores
 import settings
