@@ -1439,3 +1439,22 @@ test "whatever is registered and withdrawn, a part uses what a plain model does,
     }
   })
 }
+
+test "a key may be of any length, and one that's empty or sent twice is refused" {
+  with_server(() => {
+    enter_india()
+    long = "k".repeat(9_000)
+    first = rule_with_key(long, fan("IN"))
+    expect_repeat(rule_with_key(long, fan("IN")), first)
+
+    // These are written out, since a test client sends neither.
+    for keys in ["idempotency-key: ", "idempotency-key: a\r\nidempotency-key: b"] {
+      request = "POST /rulings HTTP/1.1\r\nhost: 127.0.0.1\r\ncontent-type: application/json\r\n"
+        + "authorization: Bearer [REDACTED]\r\ncontent-length: {fan("IN").size}\r\n"
+        + "{keys}\r\n\r\n{fan("IN")}"
+      scenarios.connect_to("raw", scenarios.port)
+      expect scenarios.write_bytes("raw", request, 5s).contains("odd_key")
+      scenarios.close("raw")
+    }
+  })
+}

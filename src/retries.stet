@@ -1,6 +1,7 @@
 // Writes that create something, and whose retries get it again whatever its size.
 import error
 import json { Json }
+import sha256
 import server/http { Request, Response, SignedIn }
 import server/marks
 import server/saved_state { Tx }
@@ -14,13 +15,16 @@ pub inline fn create_once(
   create: pure fn(edit State, edit Tx, Str) -> Response fails error.Error allowing marks.InTx,
   recall: pure fn(State, Str) -> Response fails error.Error allowing marks.Rows,
 ) -> Response {
-  key: Text? = request.header("idempotency-key")
+  key = key_of(request)
   reply = database.write(request, caller, (state, tx) => {
     id = tx.new_id()
     if key is some(sent) { state.ids_by_key.put((tx.user_id, sent), id) }
+
+    // The library can't keep a large reply, so it isn't asked to spend time on any.
+    tx.mark_response_secret()
     create(edit state, edit tx, id)
   }) catch refusal {
-    // The library knows that this is a retry, but the first reply was too large for it to keep.
+    // The library knows that this is a retry, and has no reply for it.
     if refusal.client_code() != "already_done" { fail refusal }
     return database
       .read(request, state => {
@@ -35,7 +39,14 @@ pub inline fn create_once(
   database.read(request, state => recall(state, id)).as_repeat()
 }
 
-// A kept reply can't just be sent again, since an older release kept nothing in it but the id.
+// This is a hash, since a header may be longer than a table's key. A header that can't be read is
+// left for the write to refuse.
+fn key_of(request: Request) -> [u8; 32]? {
+  sent = request.header("idempotency-key") catch _ { return none }
+  sha256.sha256(try sent)
+}
+
+// Only older releases had their replies kept, and some kept nothing in them but the id.
 data Kept is Json { id: Text }
 
 fn id_in(reply: Response) -> Text {

@@ -31,9 +31,9 @@ pub type State {
   // A ruling that's older than the register has no row here.
   pub evidence: store.Table<Text, Evidence, store.OnDisk, EvidenceIndexes> = store.Table(),
 
-  // The id of what a caller last created under an idempotency key. The library decides whether a
-  // request is a retry, so a row does no harm once its key has expired.
-  pub ids_by_key: store.Table<(Text, Text), Text, store.OnDisk> = store.Table(),
+  // The id of what a caller last created under an idempotency key, by the key's hash. The library
+  // decides whether a request is a retry, so a row does no harm once its key has expired.
+  pub ids_by_key: store.Table<(Text, [u8; 32]), Text, store.OnDisk> = store.Table(),
 }
 
 pub State is store.Tables
