@@ -1,7 +1,7 @@
 # Notes
 
 ## Open questions
-- Should `GET /rulings` show `evidence_until`, so that renewals can be chased from the list? For now the list keeps its form, and both new fields are only in the whole ruling.
+- Should repacking count in the price that a tolerance is a percentage of? The ticket adds that price up as a `customs_value` is, which includes repacking, but that breaks rule 3. A fan of 100.00 with blades of 10.01 misses a tolerance of 10, and would gain UAE origin just by having its motor put in a box for 0.10. Rule 3 outranks the ticket, so for now the price leaves repacking out. That only matters where repacking's cost would tip the tolerance. There `meets_code_change` is false, whatever the assembly's share.
 
 ## Rules that must always hold
 1. A part without a current declaration always counts as foreign.
@@ -18,17 +18,22 @@
 12. No ruling that's saved after a declaration's withdrawal uses it, and its list of rulings has exactly those that did, even when requests race.
 13. A part that uses a registered declaration is judged exactly as if that declaration had been typed.
 14. Registering and withdrawing never change a ruling or a retry's answer, and older rulings gain no fields.
+15. A rule with no tolerance, or one of 0, forgives no part, however cheap it is.
+16. Adding or raising a tolerance never costs a product its UAE origin, and never raises its duty.
 
 ## Other rules
 - A subassembly counts as a whole. One that meets its own rule is wholly local in the item above it, and one that doesn't is wholly foreign, even its local parts and work.
 - A partner's product that's only repacked here gets no lower rate. A partner's parts can count as local in an assembly, but only a product of UAE origin gets an agreement's rate.
-- Repacking and its packaging are neither local nor foreign value, so they can't tip a share either way. Duty is still charged on them.
+- Repacking and its packaging are neither local nor foreign value, so they can't tip a share or a tolerance either way. Duty is still charged on them.
 - A repacked product's own code sets its rates, and not its contents', since the clerk classifies it.
 - A declaration has to be current on the day of the ruling in Dubai, and serves for every agreement.
 - There's no quota on what a clerk stores. The largest ruling takes about 30 MB of disk for good, and other requests may wait up to a second for each.
 - An assembly with no matching rule is foreign, even if all of its parts are local.
 - A local share is an assembly's work and local parts, over its work and all of its parts.
-- Every foreign part has to pass a change of code, however cheap it is. A repacked part is tested by its contents' codes.
+- An assembly meets a change of code if the foreign parts that don't make it total no more than the rule's tolerance of its price. Over that, none is forgiven. A repacked part is tested by its contents' codes, and counts for their value.
+- A tolerated part is still foreign for the local share, and is blamed only for that.
+- `tolerated` is shown whenever the change of code needed the tolerance, even if the assembly misses its share, or its share alone would do.
+- A `tolerance` of null is the same as none. One of 0 is shown as 0.00, and needs a `code_change` as any other does.
 - If an assembly misses its share, all of its foreign parts are named as blockers, though replacing some of them may be enough.
 - A declaration is current on its first and last days. Declarations are taken as the clerk enters them.
 - A supplier's name that has only spaces, tabs and line ends, including Unicode's, gets 400 `bad_request`. Any other is kept as it was sent. A list that also repeats an id or passes a limit is refused for that first. An agreement's name may be blank.
