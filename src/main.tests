@@ -278,6 +278,7 @@ fn set_up(name: Str) -> Customer {
   _ = specialist().put("/tariffs/IN/84", `{"rate":10}`)
   _ = specialist().put("/agreements/{name}", india.replace("CEPA", name))
   _ = specialist().put("/agreements/{name}/rules/84", forty_percent)
+  _ = specialist().put("/agreements/{name}/rules/85", tolerating("10"))
   _ = enter(declaration(-10, 30, supplier: name))
   withdraw(enter(declaration(-10, 60, supplier: name)))
   _ = clerk().post("/rulings", fan("IN").replace("fan", name))
@@ -1456,5 +1457,48 @@ test "a key may be of any length, and one that's empty or sent twice is refused"
       expect scenarios.write_bytes("raw", request, 5s).contains("odd_key")
       scenarios.close("raw")
     }
+  })
+}
+
+const india_84 = "/agreements/india/rules/84"
+
+fn tolerating(percent: Str) -> Text {
+  `{"code_change":"heading","tolerance":PERCENT,"rate":0}`.replace("PERCENT", percent)
+}
+
+fn replace_rule(body: Str) { expect specialist().put(india_84, body).status() == 200 }
+
+// India's standard rate is 20, and its one agreement gives 0 for a new heading, tolerating 10%.
+fn enter_tolerance() {
+  enter_india()
+  replace_rule(tolerating("10"))
+}
+
+test "a tolerance is a percentage with two places, and needs a change of code" {
+  with_server(() => {
+    enter_tolerance()
+    for body in [
+      tolerating("-1"),
+      tolerating("100.01"),
+      tolerating("10.001"),
+      `{"min_local_share":40,"tolerance":10,"rate":0}`,
+      `{"min_local_share":40,"tolerance":0,"rate":0}`,
+    ] {
+      refused = specialist().put(india_84, body)
+      expect refused.status() == 400 and refused.text_at("error") == "bad_request"
+    }
+
+    for interlude in [Interlude.nothing, :crash] {
+      play(interlude)
+      expect clerk().get("/agreements/india/rules").json_at("items")
+        == `[{"code":"84","code_change":"heading","tolerance":10.00,"needs":"both","rate":0.00}]`
+    }
+
+    for percent in ["100", "0"] {
+      expect specialist().put(india_84, tolerating(percent)).json_at("tolerance") == "{percent}.00"
+    }
+
+    expect specialist().put(india_84, tolerating("null")).body
+      == `{"code_change":"heading","needs":"both","rate":0.00}`
   })
 }

@@ -42,10 +42,13 @@ pub data Rule {
   min_local_share: Share? = none,
   // Each foreign part's code has to differ from the item's at this level.
   code_change: Level? = none,
+  // The foreign parts whose codes don't differ may add up to this much of the item's value.
+  tolerance: Share? = none,
   needs: Needs = :both,  // This only matters if the rule has both tests.
   rate: Rate,
 }
   where min_local_share is not none or code_change is not none,
-    "needs min_local_share or code_change"
+    "needs min_local_share or code_change",
+    tolerance is none or code_change is not none, "can't have a tolerance without a code_change"
 
 pub Rule is Json
