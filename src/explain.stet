@@ -126,8 +126,9 @@ fn add_blockers_inside(failed: Material, edit all: List<Blocker>) {
 
     var prevents = List<Test>()
     if assembly.meets_share == false and not material.is_local { prevents.push(:local_share) }
-    if assembly.rule?.entry.code_change is some(level)
-        and material.prevents_change(level, failed.code) {
+    if assembly.meets_code_change == false
+        and assembly.rule?.entry.code_change is some(level)
+        and material.misses_change(level, failed.code) {
       prevents.push(:code_change)
     }
 

@@ -57,8 +57,9 @@ test "a blocker says what's wrong with its declaration" {
 // Generated lists draw on few codes and small costs, so that they often meet or just miss a rule.
 const few_codes: List<Code> = ["841451", "841490", "848310", "850110"]
 const few_prefixes: List<Text> = ["8", "84", "8414", "841451"]
+const few_tolerances: List<Share> = [0, 25, 50, 100]
 type Pick = Int where 0 <= it < 4
-data RuleSketch { prefix: Pick, quarters: Pick?, level: Level?, needs: Needs }
+data RuleSketch { prefix: Pick, quarters: Pick?, level: Level?, tolerance: Pick?, needs: Needs }
 type Source = home | partner | elsewhere | unknown | last_year | next_year
 type Sketch = part(Pick, Pick, Source) | work(Bool, Pick, Pick, Sketch, List<Sketch>)
 
@@ -72,7 +73,20 @@ fn terms_from(sketches: [RuleSketch]) -> origin.Terms {
       none
     }
 
-    rule = Rule { min_local_share: share, code_change: sketch.level, needs: sketch.needs, rate: 0 }
+    tolerance = if sketch.level is none {
+      none
+    } else {
+      sketch.tolerance.map(at => few_tolerances[at])
+    }
+
+    rule = Rule {
+      min_local_share: share,
+      code_change: sketch.level,
+      tolerance,
+      needs: sketch.needs,
+      rate: 0,
+    }
+
     entries.push((few_prefixes[sketch.prefix], rule))
   }
 
@@ -224,9 +238,20 @@ fn check_blockers(product: Item, terms: origin.Terms) {
 
     var prevented = List<Test>()
     if given.meets_share == false { prevented.push(:local_share) }
-    if with_it_alone.meets_code_change == false { prevented.push(:code_change) }
+
+    // Parts that are over a tolerance together are all blamed, though each alone may be within it.
+    strictly = finding_for(assembly, origin.judge(isolated, without_tolerances(terms)))
+    if given.meets_code_change == false and strictly.meets_code_change == false {
+      prevented.push(:code_change)
+    }
+
+    if with_it_alone.meets_code_change == false { expect prevented.has(:code_change) }
     expect blocker.prevents == prevented and not prevented.is_empty()
   }
+}
+
+fn without_tolerances(terms: origin.Terms) -> origin.Terms {
+  india(terms.rules.all().to_list().map(((key, rule)) => (key.1, Rule { ..rule, tolerance: none })))
 }
 
 fn finding_for(id: Str, product: [Material]) -> Finding {

@@ -88,12 +88,14 @@ pub spec fn blame_input(input: Facts, assembly: Facts, trial: Trial) -> [Blame] 
   if prevents.size == 0 { [] } else { blame(input, assembly.id, prevents) }
 }
 
-// Every foreign input holds a share back, but only one with a like code prevents a change.
+// Every foreign input holds a share back, but only one with a like code prevents a change, and not
+// if it's tolerated.
 pub spec fn tests_prevented(input: Facts, assembly: Facts, trial: Trial) -> [Test] {
   if input.is_local { return [] }
   is_short = trial.has_share == false
-  is_alike =
-    trial.rule?.entry.code_change is some(level) and law.agree_at(level, input.code, assembly.code)
+  is_alike = trial.has_change == false
+    and trial.rule?.entry.code_change is some(level)
+    and law.agree_at(level, input.code, assembly.code)
   if is_short and is_alike { return [:local_share, :code_change] }
   if is_short { [:local_share] } else if is_alike { [:code_change] } else { [] }
 }

@@ -84,8 +84,10 @@ pub spec fn judge_assembly(work: Work, inputs: [Facts], terms: Terms) -> Facts {
     none
   }
 
+  tolerated_fils = tolerated(rule?.entry, inputs, work.code, fils)
   has_change: Bool? = if rule?.entry.code_change is some(level) {
-    every input in inputs { input.is_local or not agree_at(level, input.code, work.code) }
+    tolerated_fils is not none
+      or every input in inputs { input.is_local or not agree_at(level, input.code, work.code) }
   } else {
     none
   }
@@ -99,6 +101,23 @@ pub spec fn judge_assembly(work: Work, inputs: [Facts], terms: Terms) -> Facts {
     is_local: originates,
     grounds: :assembled(Trial { inputs, local_fils, rule, has_share, has_change }),
   }
+}
+
+// What's forgiven of an assembly that's worth `fils`. It's all or nothing.
+spec fn tolerated(rule: Rule?, inputs: [Facts], code: Code, fils: Int) -> Int? {
+  level = rule?.code_change else return none
+  tolerance = rule?.tolerance else return none
+  total = unchanged_fils(inputs, level, code)
+  if total > 0 and total * 10_000 <= fils * tolerance.units { total } else { none }
+}
+
+// The value of the foreign inputs that don't make a change of code.
+spec fn unchanged_fils(inputs: [Facts], level: Level, code: Code) -> Int {
+  inputs.sum(input => if not input.is_local and agree_at(level, input.code, code) {
+    input.fils
+  } else {
+    0
+  })
 }
 
 // This has its own numbers of digits, so that a slip in Level's is caught.

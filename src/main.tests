@@ -1502,3 +1502,87 @@ test "a tolerance is a percentage with two places, and needs a change of code" {
       == `{"code_change":"heading","needs":"both","rate":0.00}`
   })
 }
+
+fn fan_part(id: parts.ItemId, cost: parts.Price) -> Item { undeclared(id, "841490", cost) }
+
+fn submit_fan(motor_cost: parts.Price, others: List<Item>) -> Reply {
+  submit(assembled("fan", "841451", 30, [undeclared("motor", "850110", motor_cost)] + others))
+}
+
+fn blockers_in(ruling: Reply) -> List<Text> {
+  count = ruling.int_at("verdicts.0.blockers.size")
+  List.filled_by(count, at => ruling.text_at("verdicts.0.blockers.{at}.id"))
+}
+
+test "a part that doesn't change code is forgiven up to the tolerance, and no further" {
+  with_server(() => {
+    enter_tolerance()
+    forgiven = submit_fan(60, [fan_part("blades", 10)])
+    expect_quote(forgiven, "qualifies", "0.00")
+    expect forgiven.json_at("verdicts.0.assemblies.0.meets_code_change") == "true"
+    expect forgiven.json_at("verdicts.0.assemblies.0.local_share") == "30.00"
+    expect forgiven.json_at("verdicts.0.assemblies.0.rule.tolerance") == "10.00"
+
+    over = submit_fan(59.99, [fan_part("blades", 10.01)])
+    expect_quote(over, "not_originating", "20.00")
+    expect blockers_in(over) == ["fan", "blades"]
+
+    replace_rule(tolerating("0"))
+    expect_quote(submit_fan(60, [fan_part("blades", 10)]), "not_originating", "20.00")
+  })
+}
+
+test "foreign parts count together against a tolerance, and over it they're all blamed" {
+  with_server(() => {
+    enter_tolerance()
+    over = submit_fan(58, [fan_part("blades", 6), fan_part("guard", 6)])
+    expect_quote(over, "not_originating", "20.00")
+    expect blockers_in(over) == ["fan", "blades", "guard"]
+
+    local_guard = declared("guard", "841490", 6, "AE")
+    forgiven = submit_fan(58, [fan_part("blades", 6), local_guard])
+    expect_quote(forgiven, "qualifies", "0.00")
+
+    outright = submit_fan(58, [declared("blades", "841490", 6, "AE"), local_guard])
+    expect_quote(outright, "qualifies", "0.00")
+  })
+}
+
+test "a tolerated part is still foreign for the share, and is blamed for that alone" {
+  with_server(() => {
+    enter_india()
+    both = `{"min_local_share":40,"code_change":"heading","tolerance":10,"needs":"both","rate":0}`
+    replace_rule(both)
+    short = submit_fan(60, [fan_part("blades", 10)])
+    expect_quote(short, "not_originating", "20.00")
+    expect short.json_at("verdicts.0.assemblies.0.meets_code_change") == "true"
+    expect short.json_at("verdicts.0.assemblies.0.shortfall") == "10.00"
+    expect blockers_in(short) == ["fan", "motor", "blades"]
+    for at in [1, 2] {
+      expect short.json_at("verdicts.0.blockers.{at}.prevents") == `["local_share"]`
+    }
+
+    replace_rule(both.replace("both", "either"))
+    expect_quote(submit_fan(60, [fan_part("blades", 10)]), "qualifies", "0.00")
+  })
+}
+
+fn impeller(sheet: parts.Price, hub: parts.Price) -> Item {
+  assembled("impeller", "841490", 8, [undeclared("sheet", "760612", sheet), fan_part("hub", hub)])
+}
+
+test "a subassembly's tolerance is of its own price, and a foreign one counts whole" {
+  with_server(() => {
+    enter_tolerance()
+    inner = submit_fan(50, [impeller(10, 2)])
+    expect_quote(inner, "qualifies", "0.00")
+
+    over = submit_fan(50, [impeller(9, 3)])
+    expect_quote(over, "not_originating", "20.00")
+    expect blockers_in(over) == ["fan", "impeller", "hub"]
+
+    outer = submit_fan(150, [impeller(9, 3)])
+    expect_quote(outer, "qualifies", "0.00")
+    expect outer.json_at("verdicts.0.assemblies.1.origin") == "null"
+  })
+}

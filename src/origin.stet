@@ -164,8 +164,9 @@ fn judge_assembly(work: Work, take materials: List<Material>, terms: Terms) -> M
   local_value = work.work_cost + materials.sum(material => material.local_value())
   rule = terms.rule_for(work.code)
   meets_share = (rule?.entry.min_local_share).map(share => reaches(share, local_value, value))
+  tolerated = tolerated_value(rule?.entry, materials, work.code, value)
   meets_code_change = (rule?.entry.code_change).map(level => {
-    not materials.any(material => material.prevents_change(level, work.code))
+    tolerated is not none or not materials.any(material => material.misses_change(level, work.code))
   })
 
   originates = rule is some(found) and is_met(found.entry.needs, meets_share, meets_code_change)
@@ -184,8 +185,21 @@ fn Material.local_value(self) -> Money {
   if @is_local { @value } else { 0 }
 }
 
-pub fn Material.prevents_change(self, level: Level, finished: Code) -> Bool {
+pub fn Material.misses_change(self, level: Level, finished: Code) -> Bool {
   not @is_local and not codes.differ_at(level, @code, finished)
+}
+
+// Returns the total of the materials that miss the change of code, if there are any and the rule
+// forgives them. `value` isn't the customs value, or the cost of a box could earn origin.
+fn tolerated_value(rule: Rule?, materials: [Material], finished: Code, value: Money) -> Money? {
+  tolerance = try rule?.tolerance
+  level = try rule?.code_change
+  total = materials.sum(material => {
+    if material.misses_change(level, finished) { material.value } else { 0 }
+  })
+
+  is_within = i128(total.units) * 10_000 <= i128(value.units) * tolerance.units
+  if total > 0 and is_within { total } else { none }
 }
 
 // This multiplies out, so that nothing is divided or rounded. A Share counts in ten-thousandths.

@@ -1,4 +1,6 @@
-import ./samples { assembled, declared, forty_percent, india, new_heading, repacked, undeclared }
+import ./samples {
+  assembled, declared, forty_percent, india, new_heading, repacked, tolerant, undeclared,
+}
 
 fn is_local(item: Item, terms: Terms) -> Bool {
   judge(item, terms).all(material => material.is_local)
@@ -74,4 +76,42 @@ test "repacking takes no origin away" {
     declared("blade", "841490", 40, "AE"),
   ])
   expect is_local(fan(0, [kit]), india([("84", each(forty_percent, new_heading))]))
+}
+
+fn fan_with_blades(motor: parts.Price, blades: parts.Price) -> Item {
+  fan(0, [undeclared("motor", "850110", motor), undeclared("blades", "841490", blades)])
+}
+
+test "a part that's one fils over the tolerance fails, at any size" {
+  terms = india([("84", tolerant(10))])
+  expect is_local(fan_with_blades(90, 10), terms)
+  expect not is_local(fan_with_blades(90, 10.01), terms)
+  expect is_local(fan_with_blades(900_000_000, 100_000_000), terms)
+  expect not is_local(fan_with_blades(899_999_999.99, 100_000_000), terms)
+}
+
+test "a tolerance of 0 forgives nothing, and one of 100 forgives everything" {
+  expect not is_local(fan_with_blades(1_000_000_000, 0.01), india([("84", tolerant(0))]))
+  expect is_local(fan_with_blades(9_999, 0.05), india([("84", tolerant(0.01))]))
+  expect is_local(fan(0, [undeclared("blades", "841490", 1)]), india([("84", tolerant(100))]))
+}
+
+test "only the governing rule's tolerance counts" {
+  expect not is_local(fan_with_blades(90, 10), india([("84", tolerant(10)), ("8414", new_heading)]))
+}
+
+test "repacking can't tip a tolerance either way, at any level" {
+  (cost, expected) = each((Money(10), true), (Money.units(1_001), false))
+  terms = india([("84", tolerant(10))])
+  (motor, blades) = (undeclared("motor", "850110", 90), undeclared("blades", "841490", cost))
+  boxed_wire = repacked("box", "481910", 1_000, [undeclared("wire", "740811", 90)])
+  for product in [
+    fan(0, [motor, blades]),
+    fan(0, [repacked("box", "481910", 1_000, [motor]), blades]),
+    fan(0, [motor, repacked("box", "481910", 1_000, [blades])]),
+    fan(0, [assembled("motor", "850110", 0, [boxed_wire]), blades]),
+    repacked("box", "841451", 1_000, [fan(0, [motor, blades])]),
+  ] {
+    expect is_local(product, terms) == expected
+  }
 }

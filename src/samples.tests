@@ -6,7 +6,7 @@ import ./origin { Terms }
 import ./parts { Declaration, Item, ItemId, Part, Price, Source, Work, WorkCost }
 import ./register { Entry }
 import ./sourcing { Answers }
-import ./trade { Agreement, Country, Rule }
+import ./trade { Agreement, Country, Rule, Share }
 
 pub fn undeclared(id: ItemId, code: Code, cost: Price) -> Item { :bought(Part { id, code, cost }) }
 
@@ -38,6 +38,8 @@ pub fn repacked(id: ItemId, code: Code, work_cost: WorkCost, items: List<Item>) 
 
 pub const forty_percent = Rule { min_local_share: 40, rate: 0 }
 pub const new_heading = Rule { code_change: :heading, rate: 0 }
+
+pub fn tolerant(tolerance: Share) -> Rule { Rule { ..new_heading, tolerance } }
 
 // A day as counted from 1 March 2027, when every test begins.
 pub fn day(number: Int) -> Date {
