@@ -16,6 +16,9 @@ pub data Finding {
   meets_share: Bool?,
   shortfall: Money?,  // How much foreign value would have to be local to meet the share.
   meets_code_change: Bool?,
+
+  // It's never `some(none)`. The second `?` has JSON leave a none out, instead of writing null.
+  tolerated: Money?? = none,
 }
 
 pub Finding is Json { writes_null = true }
@@ -52,6 +55,7 @@ fn finding_on(material: Material, assembly: Assembly) -> Finding {
       share => shortfall(share, assembly.local_value, material.value)
     ),
     meets_code_change: assembly.meets_code_change,
+    tolerated: assembly.tolerated.map(total => some(total)),
   }
 }
 

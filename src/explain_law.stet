@@ -44,6 +44,12 @@ pub spec fn is_finding_on(finding: Finding, facts: Facts) -> Bool {
     finding.shortfall is none
   }
 
+  is_tolerated_right = if trial.tolerated_fils is some(fils) {
+    finding.tolerated is some(some(total)) and total.units == fils
+  } else {
+    finding.tolerated is none
+  }
+
   finding.id == facts.id
     and finding.origin == facts.origin
     and finding.rule_code == trial.rule?.prefix
@@ -54,6 +60,7 @@ pub spec fn is_finding_on(finding: Finding, facts: Facts) -> Bool {
     and finding.meets_code_change == trial.has_change
     and is_rounded_down
     and is_shortfall_right
+    and is_tolerated_right
 }
 
 // The threshold is in ten-thousandths of a fils.

@@ -24,6 +24,7 @@ pub spec data Trial {
   rule: Match<Rule>?,
   has_share: Bool?,
   has_change: Bool?,
+  tolerated_fils: Int?,
 }
 
 // Nothing here reads the code or the cost of a repacked item.
@@ -99,7 +100,7 @@ pub spec fn judge_assembly(work: Work, inputs: [Facts], terms: Terms) -> Facts {
     fils,
     origin: if originates { "AE" } else { none },
     is_local: originates,
-    grounds: :assembled(Trial { inputs, local_fils, rule, has_share, has_change }),
+    grounds: :assembled(Trial { inputs, local_fils, rule, has_share, has_change, tolerated_fils }),
   }
 }
 

@@ -1514,6 +1514,18 @@ fn blockers_in(ruling: Reply) -> List<Text> {
   List.filled_by(count, at => ruling.text_at("verdicts.0.blockers.{at}.id"))
 }
 
+// Each assembly that has the field, and its value.
+fn tolerated_in(ruling: Reply) -> List<Text> {
+  var found = List<Text>()
+  for at in 0..ruling.int_at("verdicts.0.assemblies.size") {
+    path = "verdicts.0.assemblies.{at}"
+    if not ruling.json_at(path).contains(`"tolerated"`) { continue }
+    found.push(ruling.text_at("{path}.id") + " " + ruling.json_at("{path}.tolerated"))
+  }
+
+  found
+}
+
 test "a part that doesn't change code is forgiven up to the tolerance, and no further" {
   with_server(() => {
     enter_tolerance()
@@ -1522,10 +1534,11 @@ test "a part that doesn't change code is forgiven up to the tolerance, and no fu
     expect forgiven.json_at("verdicts.0.assemblies.0.meets_code_change") == "true"
     expect forgiven.json_at("verdicts.0.assemblies.0.local_share") == "30.00"
     expect forgiven.json_at("verdicts.0.assemblies.0.rule.tolerance") == "10.00"
+    expect tolerated_in(forgiven) == ["fan 10.00"]
 
     over = submit_fan(59.99, [fan_part("blades", 10.01)])
     expect_quote(over, "not_originating", "20.00")
-    expect blockers_in(over) == ["fan", "blades"]
+    expect blockers_in(over) == ["fan", "blades"] and tolerated_in(over).is_empty()
 
     replace_rule(tolerating("0"))
     expect_quote(submit_fan(60, [fan_part("blades", 10)]), "not_originating", "20.00")
@@ -1542,9 +1555,11 @@ test "foreign parts count together against a tolerance, and over it they're all 
     local_guard = declared("guard", "841490", 6, "AE")
     forgiven = submit_fan(58, [fan_part("blades", 6), local_guard])
     expect_quote(forgiven, "qualifies", "0.00")
+    expect tolerated_in(forgiven) == ["fan 6.00"]
 
     outright = submit_fan(58, [declared("blades", "841490", 6, "AE"), local_guard])
     expect_quote(outright, "qualifies", "0.00")
+    expect tolerated_in(outright).is_empty()
   })
 }
 
@@ -1557,6 +1572,7 @@ test "a tolerated part is still foreign for the share, and is blamed for that al
     expect_quote(short, "not_originating", "20.00")
     expect short.json_at("verdicts.0.assemblies.0.meets_code_change") == "true"
     expect short.json_at("verdicts.0.assemblies.0.shortfall") == "10.00"
+    expect tolerated_in(short) == ["fan 10.00"]
     expect blockers_in(short) == ["fan", "motor", "blades"]
     for at in [1, 2] {
       expect short.json_at("verdicts.0.blockers.{at}.prevents") == `["local_share"]`
@@ -1576,6 +1592,7 @@ test "a subassembly's tolerance is of its own price, and a foreign one counts wh
     enter_tolerance()
     inner = submit_fan(50, [impeller(10, 2)])
     expect_quote(inner, "qualifies", "0.00")
+    expect tolerated_in(inner) == ["impeller 2.00"]
 
     over = submit_fan(50, [impeller(9, 3)])
     expect_quote(over, "not_originating", "20.00")
@@ -1583,6 +1600,22 @@ test "a subassembly's tolerance is of its own price, and a foreign one counts wh
 
     outer = submit_fan(150, [impeller(9, 3)])
     expect_quote(outer, "qualifies", "0.00")
+    expect tolerated_in(outer) == ["fan 20.00"]
     expect outer.json_at("verdicts.0.assemblies.1.origin") == "null"
+  })
+}
+
+test "a ruling keeps what it tolerated, even if the share alone would do and the rule then changes" {
+  with_server(() => {
+    enter_india()
+    replace_rule(
+      `{"min_local_share":30,"code_change":"heading","tolerance":10,"needs":"either","rate":0}`
+    )
+    ruling = submit_fan(60, [fan_part("blades", 10)])
+    expect tolerated_in(ruling) == ["fan 10.00"]
+
+    replace_rule(forty_percent)
+    play(:crash)
+    expect clerk().get("/rulings/{ruling.text_at("id")}").body == ruling.body
   })
 }

@@ -51,6 +51,8 @@ pub data Assembly {
   // Each of these is none if the rule has no such test.
   meets_share: Bool?,
   meets_code_change: Bool?,
+
+  tolerated: Money?,  // This is none unless the change of code is met only thanks to a tolerance.
 }
 
 // Returns what an item gives to the assembly above it. That's one material, unless the item is
@@ -101,6 +103,7 @@ pub spec fn trial_of(assembly: Assembly) -> law.Trial {
     rule: assembly.rule,
     has_share: assembly.meets_share,
     has_change: assembly.meets_code_change,
+    tolerated_fils: assembly.tolerated?.units,
   }
 }
 
@@ -176,7 +179,14 @@ fn judge_assembly(work: Work, take materials: List<Material>, terms: Terms) -> M
     value,
     origin: if originates { home } else { none },
     is_local: originates,
-    basis: :assembly(Assembly { materials, local_value, rule, meets_share, meets_code_change }),
+    basis: :assembly(Assembly {
+      materials,
+      local_value,
+      rule,
+      meets_share,
+      meets_code_change,
+      tolerated,
+    }),
   }
 }
 
