@@ -1619,3 +1619,26 @@ test "a ruling keeps what it tolerated, even if the share alone would do and the
     expect clerk().get("/rulings/{ruling.text_at("id")}").body == ruling.body
   })
 }
+
+// The program at commit cb638aa wrote this data, and sent these replies. Its rule for 84 needs a
+// new heading, and its ruling is on the fan below.
+const strict_data = embed "../test/before_tolerance/data/"
+const strict_rules: Str = embed "../test/before_tolerance/rules.json"
+const strict_ruling: Str = embed "../test/before_tolerance/ruling.json"
+
+test "a rule from before tolerances is as it was, until a specialist gives it one" {
+  scenarios.run(main, autostart: false, settings: usual_tokens, () => {
+    for (name, bytes) in strict_data { scenarios.write_file("data/{name}", bytes) }
+    start([])
+    expect clerk().get("/agreements/india/rules").body == strict_rules
+    old_id = clerk().get("/rulings").text_at("items.0.id")
+    afresh = submit_fan(60, [fan_part("blades", 10)])
+    expect_quote(afresh, "not_originating", "20.00")
+    expect strict_ruling.contains(afresh.json_at("verdicts"))
+
+    expect clerk().put(india_84, tolerating("10")).status() == 403
+    expect specialist().put(india_84, tolerating("10")).status() == 200
+    expect_quote(submit_fan(60, [fan_part("blades", 10)]), "qualifies", "0.00")
+    expect clerk().get("/rulings/{old_id}").body == strict_ruling
+  })
+}

@@ -1,0 +1,1 @@
+ь&IяВ’pЉ¦ei^FNн+{ж йk@ЪШХПЊРћ‘фЪЯ¤

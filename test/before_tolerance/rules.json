@@ -1,0 +1,1 @@
+{"items":[{"code":"84","code_change":"heading","needs":"both","rate":0.00}],"next":null}
