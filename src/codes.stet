@@ -35,6 +35,8 @@ pub fn longest_match<T: Copy + Owned + Equal>(
     code.starts_with(found.prefix) and schedules.get((name, found.prefix)) == found.entry
   }
 
+  claim if result is some(found) { found.prefix.size >= 1 }
+
   // If any entry matches, one is found, and it's at least as long.
   claim every size in 1..=code.size {
     if schedules.has((name, code[..size])) { result is some(found) and found.prefix.size >= size }

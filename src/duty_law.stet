@@ -8,6 +8,8 @@ import ./trade { Rate }
 
 // Every cost in the list counts once, even that of repacking.
 pub spec fn value_in_fils(item: Item) -> Int {
+  claim result >= 0
+
   match item {
     :bought(part) => part.cost.units
     :assembled(work) | :repacked(work) =>

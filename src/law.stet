@@ -1,5 +1,7 @@
 // The law of origin, in exact arithmetic. It's never run: origin.stet is proved to agree with it.
 // Keep the two apart, so that one slip can't change both.
+part fair_tolerance
+
 import ./codes { Code, Level, Match }
 import ./origin { Standing, Terms }
 import ./parts { Item, Part, Work }

@@ -7,6 +7,7 @@ import ./duty_law
 import ./evidence { Evidence }
 import ./evidence_law
 import ./explain_law
+import ./law
 import ./origin { Terms }
 import ./parts { Item }
 import ./ruling { Summary }
@@ -93,6 +94,38 @@ pub spec fn quote_is_lowest(
       summary.agreement is some(named)
         and (summary.duty.rate < rate or (summary.duty.rate == rate and named <= id))
     }
+  }
+}
+
+// Adding or raising tolerances, in any rules of any agreements, never raises the duty that's
+// quoted.
+pub proof fn more_tolerance_never_costs_more(
+  earlier: Summary,
+  later: Summary,
+  shipment: Shipment,
+  before: State,
+  after: State,
+  answers: Frozen<Answers>,
+) {
+  require identical(after.agreements, before.agreements), later.judged_on == earlier.judged_on
+  require every key: (Text, Text) {
+    law.is_as_tolerant(after.origin_rules.row(key), before.origin_rules.row(key))
+  }
+
+  // `rulings.decide` claims these of every ruling.
+  require duty_law.charges(earlier.standard_duty, shipment.standard_rate, shipment.product)
+  require duty_law.charges(later.standard_duty, shipment.standard_rate, shipment.product)
+  require quote_is_earned(earlier, shipment, before, answers)
+  require quote_is_earned(later, shipment, after, answers)
+  require quote_is_lowest(later, shipment, after, answers)
+
+  claim later.duty.rate <= earlier.duty.rate and later.duty.amount <= earlier.duty.amount
+
+  if earlier.agreement is some(id) and before.agreements.row(id) is some(agreement) {
+    strict = terms_of(before, answers, id, agreement, earlier.judged_on)
+    lenient = terms_of(after, answers, id, agreement, earlier.judged_on)
+    law.more_tolerance_keeps_origin(shipment.product, strict, lenient)
+    law.the_same_rule_governs(shipment.product.code(), strict, lenient)
   }
 }
 
