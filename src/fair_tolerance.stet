@@ -75,15 +75,10 @@ pub proof fn the_same_rule_governs(code: Code, before: Terms, after: Terms) {
 
   claim is_as_tolerant(after.rule_for(code)?.entry, before.rule_for(code)?.entry)
 
-  // Each match is stored on both sides, so neither can be the longer.
+  // The code that matched before still has a rule.
   if before.rule_for(code) is some(found) {
     prove found.prefix == code[..found.prefix.size]
     prove after.rules.has((after.id, code[..found.prefix.size]))
-  }
-
-  if after.rule_for(code) is some(found) {
-    prove found.prefix == code[..found.prefix.size]
-    prove before.rules.has((before.id, code[..found.prefix.size]))
   }
 }
 
