@@ -13,6 +13,8 @@ TOKEN = "sara-0123456789abcdef"
 AGREEMENTS, ITEMS, LEVELS, COST = 100, 1000, 20, 1_000_000_000
 COUNTRIES = [a + b for a in "BDEFGHIJKLMN" for b in "ABCDEFGHIJKLMNOPQRSTUVWXY"]
 RULE = {"min_local_share": 99.99, "code_change": "heading", "rate": 9_999}
+# Every assembly is over the first of these, and within the second.
+TOLERANCES = [10, 100]
 # Items take turns at these, since an assembly of one part has to change its subheading.
 WHOLE_CODES = ["841451999999", "841459999999"]
 
@@ -78,6 +80,11 @@ def submit(number, product):
     return call("POST", "/rulings", {"destination": "IN", "product": product}, key=f"list-{number}")
 
 
+def put_rules(rule):
+    for number, code in itertools.product(range(AGREEMENTS), ["8", *WHOLE_CODES]):
+        call("PUT", f"/agreements/{number:064}/rules/{code}", rule)
+
+
 def digest(body):
     return hashlib.sha256(body).digest()
 
@@ -88,30 +95,37 @@ EXTREMES = itertools.product([2, LEVELS], [False, True], ["s", "s" * 200, "\x01"
 PRODUCTS = [largest_list(*extreme) for extreme in EXTREMES]
 PRODUCTS += [largest_list(levels, True, "\x01" * 200, has_sources=True) for levels in [2, LEVELS]]
 
+# A tolerance lengthens each assembly's entry, so it's tried on the list with the longest ruling.
+CASES = [(None, product) for product in PRODUCTS]
+CASES += [(tolerance, PRODUCTS[-1]) for tolerance in TOLERANCES]
+
 server = start()
 try:
     call("PUT", "/tariffs/IN/8", {"rate": 10_000})
     for number in range(AGREEMENTS):
         path = f"/agreements/{number:064}"
         call("PUT", path, {"name": "n" * 200, "destinations": COUNTRIES, "cumulates_with": COUNTRIES})
-        for code in ["8", *WHOLE_CODES]:
-            call("PUT", f"{path}/rules/{code}", RULE)
 
     for first in range(0, ITEMS, 200):
         numbers = [name(number) for number in range(first, first + 200)]
         call("POST", "/declarations", declaration("\x01" * 200) | {"part_numbers": numbers})
 
     given = {}
-    for number, product in enumerate(PRODUCTS):
+    for number, (tolerance, product) in enumerate(CASES):
+        if number == 0 or tolerance != CASES[number - 1][0]:
+            put_rules(RULE | {"tolerance": tolerance})
+
         began = time.monotonic()
         body = submit(number, product)
         print(f"{len(body):,} bytes in {time.monotonic() - began:.2f} s")
 
-        # Every item fails both tests, which makes the ruling as long as it can be.
+        # Every item fails both tests or is tolerated, which makes the ruling as long as it can be.
         ruling = json.loads(body)
         assert ruling["duty"]["amount"] == ITEMS * COST * 100
         assert [len(verdict["blockers"]) for verdict in ruling["verdicts"]] == [ITEMS] * AGREEMENTS
         assert ruling["product"] == product
+        entries = [entry for verdict in ruling["verdicts"] for entry in verdict["assemblies"]]
+        assert all(("tolerated" in entry) == (tolerance == 100) for entry in entries)
         given[ruling["id"]] = digest(body)
 
     server.kill()
@@ -119,7 +133,7 @@ try:
     server = start()
     for number, (ruling_id, sent) in enumerate(given.items()):
         assert digest(call("GET", f"/rulings/{ruling_id}")) == sent, "a ruling has changed"
-        assert digest(submit(number, PRODUCTS[number])) == sent, "a retry got another ruling"
+        assert digest(submit(number, CASES[number][1])) == sent, "a retry got another ruling"
     assert count("/rulings") == len(given)
     assert count("/agreements") == AGREEMENTS
 
