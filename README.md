@@ -36,7 +36,7 @@ Anyone with a token may read everything, submit a list and register a declaratio
 | `/agreements` | GET | |
 | `/agreements/:id` | GET, PUT, DELETE | `destinations` grant its rates. Parts from AE and from `cumulates_with` count as local. |
 | `/agreements/:id/rules` | GET | |
-| `/agreements/:id/rules/:code` | PUT, DELETE | The `rate` that's earned by a `min_local_share`, a `code_change` (`chapter`, `heading` or `subheading`), or both. With `"needs": "either"`, one of the two is enough. |
+| `/agreements/:id/rules/:code` | PUT, DELETE | The `rate` that's earned by a `min_local_share`, a `code_change` (`chapter`, `heading` or `subheading`), or both. With `"needs": "either"`, one of the two is enough. A `code_change` may have a `tolerance`. |
 | `/tariffs/:country` | GET | |
 | `/tariffs/:country/:code` | PUT, DELETE | The standard `rate`. |
 | `/rulings` | GET, POST | The newest is listed first. Send an `Idempotency-Key` header to make a retry safe: for a day, it gets 201 and the first ruling, whatever its size and whatever has changed. |
@@ -67,9 +67,17 @@ A ruling has the `standard_duty`, the lowest `duty` that was earned, the `agreem
 | `outcome` | `qualifies`, or else the first that applies of `destination_not_covered`, `no_rule`, `no_lower_rate` and `not_originating`. |
 | `origin` | The country, or null if none has been shown. |
 | `duty` | The rate and the amount under this agreement. |
-| `assemblies` | Each assembly's origin, the rule that governed it, its local share, and which tests it met. |
+| `assemblies` | Each assembly's origin, the rule that governed it, its local share, which tests it met, and any total that was `tolerated`. |
 | `missed_duty` | If it's `not_originating`, the duty that it could have had. |
 | `blockers` | If it's `not_originating`, the items in the way, from the product down. Each says which `assembly` it's in, which tests it `prevents`, and the `reason`: `no_declaration`, `declaration_expired`, `declaration_not_yet_valid`, `declaration_withdrawn`, `declared_elsewhere`, `no_rule` or `rule_not_met`. |
+
+## Tolerances
+
+A rule with a `code_change` may have a `tolerance` from 0 to 100, as in `{"code_change": "heading", "tolerance": 10, "rate": 0}`. It's shown wherever the rule is, and left out if there's none. One without a `code_change` gets 400 `bad_request`.
+
+An assembly at any level then meets the change of code if its foreign parts that don't make the change add up to no more than that percentage of its price. A foreign subassembly counts whole. **The price is the entry's `value`, which is all the costs in the assembly except repacking.** If repacking counted, as it does in a `customs_value`, a box could earn origin. That's an open question in NOTES.md.
+
+If an assembly meets the change of code only thanks to the tolerance, its entry in `assemblies` has that total as `tolerated`, for the certificate. No other entry has the field. A tolerated part isn't blamed for `code_change`, but is still foreign for the local share. Over the tolerance, all the parts that don't make the change are blamed.
 
 ## The register of declarations
 
@@ -100,7 +108,9 @@ The proofs cover calls that finish, and assume that the libraries work, such as 
 - A part without a current declaration counts as foreign.
 - The rule with the longest matching code governs, and an assembly originates exactly when it meets that rule.
 - Shares are compared exactly, with no rounding. A change of code compares 2, 4 or 6 digits.
-- Repacked goods keep their contents' origin, and putting an assembly's parts in a box doesn't change its origin. That's for work that the clerk enters as `repacked`.
+- A change of code is met exactly when the foreign parts that don't make it are within the tolerance, with no rounding. With no tolerance, or one of 0, every foreign part has to make it.
+- Adding or raising tolerances, with all else the same, never costs a product its UAE origin, and never raises the ruling's `duty`.
+- Repacked goods keep their contents' origin, and putting an assembly's parts in a box doesn't change its origin, even under a tolerance. That's for work that the clerk enters as `repacked`.
 
 **The duty that's quoted,** given what's stored and the time:
 
@@ -121,7 +131,7 @@ The proofs cover calls that finish, and assume that the libraries work, such as 
 
 **What's reported:**
 
-- `assemblies` has every assembly, with its true origin, rule, values and tests. Its share is rounded down, and its `shortfall` is the least that would do.
+- `assemblies` has every assembly, with its true origin, rule, values and tests. Its share is rounded down, and its `shortfall` is the least that would do. It has `tolerated` exactly when it needed its tolerance and was within it.
 - If a verdict is `not_originating`, its `blockers` are exactly the product's contents that aren't from the UAE and, inside each blocker, the foreign parts that count against a test that it failed. Each has its true `reason`, `assembly` and `prevents`. Other verdicts have none.
 - No part is blamed in an assembly that counts it as local or that has earned its origin, or for a test that was met. A blocker that misses its rule always has a blocker inside it.
 
@@ -143,8 +153,8 @@ The rest is only tested:
 - Which item a refusal names, its status and message, and which refusal comes first.
 - That registering and withdrawing store what they were sent, which of their requests are refused as malformed, and the lists of declarations and of a declaration's rulings. Generated steps are compared with a plain model.
 - That only a retry is answered with what's read back, and that it gets its first ruling or declaration, at any size. A key that an older release used for a ruling of over 1 MiB has no id with it, so its retry gets 409 `already_done` for the rest of its day.
-- That an older release's rulings read back unchanged, and are retried without the newer fields.
-- Reading and writing JSON, that a valid request gets its reply, reading a ruling back, and paging.
+- That an older release's rules and rulings read back unchanged, and that its rulings are retried without the newer fields.
+- Reading and writing JSON (including which tolerances are refused, and which fields are left out), that a valid request gets its reply, reading a ruling back, and paging.
 - That buying the blocking parts in the UAE is enough to earn origin, unless a rule is missing.
 - Reading the two settings of tokens, that a valid token is let in, and that a stranger isn't.
 - That rulings survive crashes, that retries and races are safe, and that the largest lists are ruled on, without overflowing or running out of memory.

@@ -9,6 +9,8 @@
 // - Repacking passes as the assembly of one part, a short code escapes a longer rule or rate, or a
 //   declaration from nobody counts. vetting.stet refuses such a list, and `State.rules` has every
 //   route prove that its new rulings keep to list_law.stet.
+// - A tolerance of 0 forgives a part, or a higher one costs a product its origin or raises its
+//   duty. fair_tolerance.stet and ruling_law.stet have proofs against that.
 // - A rule governs though a longer one matches. `codes.longest_match` has claims against that.
 // - A lower duty is quoted that wasn't earned, or an amount is wrong. `duty.verdict` is proved to
 //   agree with duty_law.stet, and `rulings.decide` with ruling_law.stet.
