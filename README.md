@@ -51,7 +51,7 @@ A `:code` is the first 1 to 12 digits of a product code. Rates and shares are pe
 
 An item's `kind` is `bought`, `assembled` or `repacked`, and the last two have the same fields. A `cost` is for the whole quantity that's used. A `work_cost` is what that step adds: labour, overhead and profit. A repacked item's `parts` are its contents, and its packaging goes in its `work_cost`.
 
-A list is refused with 400 `only_repacking` if an `assembled` item, at any level, has exactly one part, and their codes have the same first six digits. For this, a repacked part counts as its contents, however deep the boxes go. Enter such an item as `repacked`, or add its work to the assembly inside it. Two or more parts are accepted whatever their codes, since real parts share codes, so the service won't notice repacking that's entered with a second part.
+A list is refused with 400 `only_repacking` if an `assembled` item, at any level, has exactly one part, and their codes have the same first six digits. For this, a repacked part counts as its contents, however deep the boxes go. Enter such an item as `repacked`, or add its work to the assembly inside it. Two or more parts are accepted whatever their codes, since real parts share codes, so the service won't notice repacking that's entered with a second part. Nor will it notice a box that's entered as `assembled` under another code.
 
 A code is too short if a stored code is longer and begins with it, as 841451 is beside 84145190. A list is refused with 422 `code_too_short`, and one such longer code in the `message`, in these cases alone:
 
@@ -110,17 +110,18 @@ The proofs cover calls that finish, and assume that the libraries work, such as 
 - Shares are compared exactly, with no rounding. A change of code compares 2, 4 or 6 digits.
 - A change of code is met exactly when the foreign parts that don't make it are within the tolerance, with no rounding. With no tolerance, or one of 0, every foreign part has to make it.
 - Adding or raising tolerances, with all else the same, never costs a product its UAE origin, and never raises the ruling's `duty`.
-- Repacked goods keep their contents' origin, and putting an assembly's parts in a box doesn't change its origin, even under a tolerance. That's for work that the clerk enters as `repacked`.
+- Work that the clerk enters as `repacked` never changes origin. Repacked goods have the origin that all their contents share, and putting an assembly's parts in a box doesn't change its origin, even under a tolerance.
 
 **The duty that's quoted,** given what's stored and the time:
 
-- A list that has been read passes its check exactly when its ids differ and it's within 1,000 items and 20 levels, and no other is judged. Judging it gives a ruling exactly when no code is too short and the destination has a matching standard rate.
+- The check of a list's ids and size passes exactly when its ids differ and it's within 1,000 items and 20 levels. No other list is judged.
+- Judging a list gives a ruling exactly when no code is too short and the destination has a matching standard rate.
 - The check for `only_repacking` and blank suppliers refuses exactly the lists that have either, at any level. The check for short codes finds one exactly in the cases above.
-- The `customs_value` is the sum of all its costs, and every amount of duty is its rate times that, to the nearest fils.
+- The `customs_value` is the sum of all the list's costs, and every amount of duty is its rate times that, to the nearest fils.
 - The `standard_duty` has the destination's longest matching rate.
 - There's one verdict for each stored agreement, judged on the day in Dubai (for any time from 1970 to the year 9000). It has the agreement's rate exactly when the product is of UAE origin, the destination is covered and that rate is lower. Otherwise it has the standard rate. Its `outcome`, `origin` and `missed_duty` are as the table above says.
 - The ruling's `duty` is the lowest that was earned under any stored agreement, and `agreement` names the first that gives it. If none was earned, it's the standard duty. It's never more than that.
-- The ruling that `POST /rulings` saves is the one that was decided for the submitted list. What it hands over to be written as JSON is either that, with the id under which it was saved, or a ruling that it read back, as for a retry.
+- The ruling that `POST /rulings` saves is the one that was decided for the submitted list. Its reply is made either from that ruling, with the id under which it was saved, or from one that it read back, as for a retry.
 
 **The register,** given what's stored and the time:
 
@@ -131,18 +132,21 @@ The proofs cover calls that finish, and assume that the libraries work, such as 
 
 **What's reported:**
 
-- `assemblies` has every assembly, with its true origin, rule, values and tests. Its share is rounded down, and its `shortfall` is the least that would do. It has `tolerated` exactly when it needed its tolerance and was within it.
-- If a verdict is `not_originating`, its `blockers` are exactly the product's contents that aren't from the UAE and, inside each blocker, the foreign parts that count against a test that it failed. Each has its true `reason`, `assembly` and `prevents`. Other verdicts have none.
+- `assemblies` has every assembly, with its true origin, rule, values and tests. Its share is rounded down.
+- An assembly's `shortfall` is the least foreign value that would have to become local for it to meet its share. That's at the same total value, so adding that much work may not be enough.
+- An assembly has `tolerated` exactly when it meets the change of code only thanks to the tolerance. That's so even if it misses its share, or its share alone would do.
+- If a verdict is `not_originating`, its `blockers` start from the product, or for a repacked product, from its contents that aren't from the UAE. Inside each blocker, they have exactly the foreign parts that count against a test that it failed. Each has its true `reason`, `assembly` and `prevents`. Other verdicts have none.
 - No part is blamed in an assembly that counts it as local or that has earned its origin, or for a test that was met. A blocker that misses its rule always has a blocker inside it.
 
 **Stored data and roles,** for every route, including any that's added later. The first four are also checked on every change.
 
 - Only a caller with a specialist's role changes agreements, rules and rates. No rule is left without its agreement.
-- No route changes or removes a ruling, adds a field to an older one, or saves one without its parts list and its two fields about declarations.
+- No route changes or removes a stored ruling, adds a field to an older one, or saves one without its parts list and its two fields about declarations.
 - No route changes or removes a declaration or a withdrawal, and only a caller with a specialist's role withdraws one.
 - No new ruling has a declaration in `declarations_used` that's withdrawn as the ruling is saved.
-- Each declaration is filed under its supplier and each of its part numbers, and no others. No two that aren't withdrawn give one part different origins on one day.
-- No new ruling is saved on a list with a one-part assembly that only repacks, a blank supplier, or a code that's too short for the rules and rates as they are when it's saved.
+- Each declaration is filed under its supplier and each of its part numbers, and no others. No two that aren't withdrawn give the same supplier's part number different origins on one day. Names and numbers have to match exactly, so one with a stray space or capital counts as another.
+- No new ruling is saved on a list in which an assembly, once any boxes are opened, has just one part, and their codes have the same first six digits. Other repacking that's entered as `assembled` isn't caught, and can earn origin.
+- No new ruling is saved on a list with a blank supplier, or a code that's too short for the rules and rates as they are when it's saved.
 - A token gets a specialist's role only if it's in the specialists' list and not in the clerks'. A clerk's role is lower.
 
 The limit of 100 agreements is only checked at run time, on every change.
@@ -158,4 +162,4 @@ The rest is only tested:
 - That buying the blocking parts in the UAE is enough to earn origin, unless a rule is missing.
 - Reading the two settings of tokens, that a valid token is let in, and that a stranger isn't.
 - That rulings survive crashes, that retries and races are safe, and that the largest lists are ruled on, without overflowing or running out of memory.
-- That the audit log names what each write was for.
+- That the audit log names the agreement, country, code or declaration in each write's path. It doesn't give a new ruling's or declaration's id.
