@@ -1642,3 +1642,64 @@ test "a rule from before tolerances is as it was, until a specialist gives it on
     expect clerk().get("/rulings/{old_id}").body == strict_ruling
   })
 }
+
+// The program at commit 918fdd5 wrote this data, in the scene that these exchanges are from. It
+// has UK as a country, a declaration twice over, invisible and padded names, and assemblies with no
+// work. Each write has its own key.
+const lax_data = embed "../test/before_refusals/data/"
+const lax_exchanges: Str = embed "../test/before_refusals/exchanges.jsonl"
+
+data Exchange is json.Json {
+  caller: Text,
+  method: Text,
+  path: Text,
+  key: Text,
+  body: Text,
+  status: Int,
+  reply: Text,
+}
+
+fn Exchange.send(self, key: Str) -> Reply {
+  client = signed_in(@caller)
+  if @method == "GET" { return client.get(@path) }
+  client.with_header("idempotency-key", key).call(@method, @path, @body)
+}
+
+fn with_lax_data(scene: fn([Exchange])) {
+  exchanges = lax_exchanges.lines().map(line => {
+    json.try_decode<Exchange>(line) else panic("each line is an exchange")
+  })
+
+  scenarios.run(main, autostart: false, settings: usual_tokens, () => {
+    for (name, bytes) in lax_data { scenarios.write_file("data/{name}", bytes) }
+    wait(1h)
+    start([])
+    scene(exchanges)
+  })
+}
+
+test "what a laxer release accepted is retried, read and listed as it was" {
+  with_lax_data(exchanges => {
+    for first in exchanges {
+      again = first.send(first.key)
+      expect again.status() == first.status and again.body == first.reply
+    }
+  })
+}
+
+// A bought fan of 100, whose declaration is in the register.
+fn fan_sourced_from(supplier: Str, number: Str = "M-1") -> Text {
+  to_india(sourced("fan", "841451", 100))
+    .replace(`"Gulf Motors"`, json.quote(supplier))
+    .replace(`"M-1"`, json.quote(number))
+}
+
+test "what a laxer release accepted can still be used, withdrawn and deleted" {
+  with_lax_data(_ => {
+    expect rule_on(fan_sourced_from("W ")).json_at("duty.amount") == "0.00"
+    withdraw(ids_at("/declarations", "supplier=V")[0])
+    for path in ["/tariffs/UK/84", "/agreements/britain"] {
+      expect specialist().delete(path).status() == 204
+    }
+  })
+}

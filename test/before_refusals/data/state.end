@@ -1,0 +1,2 @@
+
+3677635093 16766 28 2 8184
