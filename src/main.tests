@@ -1703,3 +1703,68 @@ test "what a laxer release accepted can still be used, withdrawn and deleted" {
     }
   })
 }
+
+fn nested_fans(outer_work: parts.WorkCost) -> Item {
+  inner = assembled("inner", "841451", 4, [undeclared("motor", "850110", 6)])
+  middle = assembled("middle", "841451", 0, [inner, fan_part("blades", 15)])
+  assembled("fan", "841451", outer_work, [middle, fan_part("guard", 37.50)])
+}
+
+test "a fan can't earn origin through assemblies that have no work" {
+  with_server(() => {
+    enter_india()
+    refused = submit(nested_fans(0))
+    expect_refusal(refused, 400, "no_work", "product")
+    expect refused.text_at("message").contains("enter its work")
+    expect refused.text_at("message").contains("move its parts into the assembly above")
+    expect_refusal(submit(nested_fans(1)), 400, "no_work", "product.parts[0]")
+
+    carton = assembled("carton", "481910", 0, [undeclared("bought fan", "841451", 100)])
+    expect_refusal(submit(assembled("fan", "841451", 0, [carton])), 400, "no_work", "product")
+    expect ids_at("/rulings").is_empty()
+
+    flat = submit(assembled("fan", "841451", 4, [
+      undeclared("motor", "850110", 6),
+      fan_part("blades", 15),
+      fan_part("guard", 37.50),
+    ]))
+
+    expect_quote(flat, "not_originating", "12.50")
+    expect flat.json_at("verdicts.0.assemblies.0.local_share") == "6.40"
+  })
+}
+
+fn fan_with_boxed_impeller(work: parts.WorkCost, sheet: parts.Price) -> Item {
+  pressed = assembled("impeller", "841490", work, [undeclared("sheet", "760612", sheet)])
+  box = repacked("box", "481910", 0, [pressed])
+  assembled("fan", "841451", 40, [undeclared("motor", "850110", 30), box])
+}
+
+test "an assembly in a box needs work too, though a fils will do and the box needs none" {
+  with_server(() => {
+    enter_india()
+    idle = fan_with_boxed_impeller(0, 30)
+    expect_refusal(submit(idle), 400, "no_work", "product.parts[1].parts[0]")
+
+    ruling = submit(fan_with_boxed_impeller(0.01, 29.99))
+    expect_quote(ruling, "qualifies", "0.00")
+    expect ruling.json_at("verdicts.0.assemblies.0.local_share") == "40.00"
+  })
+}
+
+test "an assembly with no work is refused after any other 400, and before any 422" {
+  with_server(() => {
+    enter_india()
+    idle = fan_with_boxed_impeller(0, 30)
+    expect_refusal(submit_to_korea(idle), 400, "no_work", "product.parts[1].parts[0]")
+    expect specialist().put("/tariffs/IN/84145190", `{"rate":35}`).status() == 201
+    expect_refusal(submit(idle), 400, "no_work", "product.parts[1].parts[0]")
+
+    refitted = assembled("fan", "841451", 0, [undeclared("bought fan", "841451", 100)])
+    expect_refusal(submit(refitted), 400, "only_repacking", "product")
+    cooler = assembled("cooler", "841510", 0, [refitted])
+    expect_refusal(submit(cooler), 400, "only_repacking", "product.parts[0]")
+    nameless = fan_supplied_by(" ").replace(`"work_cost":10.00`, `"work_cost":0`)
+    expect_refusal(rule_on(nameless), 400, "bad_request", "product.parts[0].declaration.supplier")
+  })
+}
