@@ -48,7 +48,9 @@ pub spec fn is_declared_by_nobody(item: Item) -> Bool {
 
 pub spec fn has_sound_items(product: Item) -> Bool {
   every item in items_in(product) {
-    not is_only_repacking(item) and not is_declared_by_nobody(item)
+    not is_only_repacking(item)
+      and not is_declared_by_nobody(item)
+      and if item is :assembled(work) { work.work_cost > 0 }
   }
 }
 
