@@ -20,6 +20,7 @@
 14. Registering and withdrawing never change a ruling or a retry's answer, and older rulings gain no fields.
 15. A rule with no tolerance, or one of 0, forgives no part, however cheap it is.
 16. Adding or raising a tolerance never costs a product its UAE origin, and never raises its duty.
+17. We're never given a new ruling on a list with an assembly that has no work.
 
 ## Other rules
 - A subassembly counts as a whole. One that meets its own rule is wholly local in the item above it, and one that doesn't is wholly foreign, even its local parts and work.

@@ -53,12 +53,14 @@ An item's `kind` is `bought`, `assembled` or `repacked`, and the last two have t
 
 A list is refused with 400 `only_repacking` if an `assembled` item, at any level, has exactly one part, and their codes have the same first six digits. For this, a repacked part counts as its contents, however deep the boxes go. Enter such an item as `repacked`, or add its work to the assembly inside it. Two or more parts are accepted whatever their codes, since real parts share codes, so the service won't notice repacking that's entered with a second part. Nor will it notice a box that's entered as `assembled` under another code.
 
+A list is refused with 400 `no_work` if an `assembled` item, at any level, has a `work_cost` of 0. Enter its work, or move its parts into the assembly above. That comes after every other 400. Repacking may cost nothing. Any other amount is taken on the clerk's word, so a subassembly that exists only on paper can still earn origin with work of 0.01.
+
 A code is too short if a stored code is longer and begins with it, as 841451 is beside 84145190. A list is refused with 422 `code_too_short`, and one such longer code in the `message`, in these cases alone:
 
 - The product's own code, whatever its kind, is too short for the destination's standard rates.
 - The code of the product, or of any `assembled` item in it, is too short for the rules of an agreement that covers the destination.
 
-That comes after any 400, and before `no_tariff`. Both refusals store nothing, and put the path of the first such item in `field`, as in `product.parts[1]`. An item comes before its parts.
+That comes after any 400, and before `no_tariff`. All three refusals store nothing, and put the path of the first such item in `field`, as in `product.parts[1]`. An item comes before its parts.
 
 A ruling has the `standard_duty`, the lowest `duty` that was earned, the `agreement` that gives it, and one of these `verdicts` for each agreement:
 
@@ -116,7 +118,7 @@ The proofs cover calls that finish, and assume that the libraries work, such as 
 
 - The check of a list's ids and size passes exactly when its ids differ and it's within 1,000 items and 20 levels. No other list is judged.
 - Judging a list gives a ruling exactly when no code is too short and the destination has a matching standard rate.
-- The check for `only_repacking` and blank suppliers refuses exactly the lists that have either, at any level. The check for short codes finds one exactly in the cases above.
+- The check for `only_repacking`, `no_work` and blank suppliers refuses exactly the lists that have any of them, at any level. The check for short codes finds one exactly in the cases above.
 - The `customs_value` is the sum of all the list's costs, and every amount of duty is its rate times that, to the nearest fils.
 - The `standard_duty` has the destination's longest matching rate.
 - There's one verdict for each stored agreement, judged on the day in Dubai (for any time from 1970 to the year 9000). It has the agreement's rate exactly when the product is of UAE origin, the destination is covered and that rate is lower. Otherwise it has the standard rate. Its `outcome`, `origin` and `missed_duty` are as the table above says.
@@ -146,7 +148,7 @@ The proofs cover calls that finish, and assume that the libraries work, such as 
 - No new ruling has a declaration in `declarations_used` that's withdrawn as the ruling is saved.
 - Each declaration is filed under its supplier and each of its part numbers, and no others. No two that aren't withdrawn give the same supplier's part number different origins on one day. Names and numbers have to match exactly, so one with a stray space or capital counts as another.
 - No new ruling is saved on a list in which an assembly, once any boxes are opened, has just one part, and their codes have the same first six digits. Other repacking that's entered as `assembled` isn't caught, and can earn origin.
-- No new ruling is saved on a list with a blank supplier, or a code that's too short for the rules and rates as they are when it's saved.
+- No new ruling is saved on a list with an assembly that has no work, a blank supplier, or a code that's too short for the rules and rates as they are when it's saved.
 - A token gets a specialist's role only if it's in the specialists' list and not in the clerks'. A clerk's role is lower.
 
 The limit of 100 agreements is only checked at run time, on every change.

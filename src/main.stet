@@ -6,9 +6,10 @@
 // What must never happen, and what stops it:
 // - A part counts as local without a current declaration, repacking changes an origin, or a share
 //   is rounded up to its threshold. `origin.judge` is proved to agree with law.stet.
-// - Repacking passes as the assembly of one part, a short code escapes a longer rule or rate, or a
-//   declaration from nobody counts. vetting.stet refuses such a list, and `State.rules` has every
-//   route prove that its new rulings keep to list_law.stet.
+// - Repacking passes as the assembly of one part, an assembly with no work earns origin, a short
+//   code escapes a longer rule or rate, or a declaration from nobody counts. vetting.stet refuses
+//   such a list, and `State.rules` has every route prove that its new rulings keep to
+//   list_law.stet.
 // - A tolerance of 0 forgives a part, or a higher one costs a product its origin or raises its
 //   duty. fair_tolerance.stet and ruling_law.stet have proofs against that.
 // - A rule governs though a longer one matches. `codes.longest_match` has claims against that.

@@ -103,7 +103,13 @@ pub fn Item.bought_parts(self) -> List<Part> {
   }
 }
 
-pub type Flaw = repeated_id | too_many_items | too_many_levels | blank_supplier | only_repacking
+pub type Flaw =
+  | repeated_id
+  | too_many_items
+  | too_many_levels
+  | blank_supplier
+  | only_repacking
+  | no_work
 
 // `path` leads to the item in the request, as in product.parts[2].
 pub data InvalidList { flaw: Flaw, path: Text }

@@ -136,6 +136,10 @@ fn refusal_of(invalid: parts.InvalidList) -> error.Error {
       "only repacks its one part, so enter it as repacked, or add the work to the assembly inside it",
       code: "only_repacking",
     )
+    :no_work => error.bad_request(
+      "has no work, so enter its work, or move its parts into the assembly above",
+      code: "no_work",
+    )
   }
 
   error.with_field(refusal, invalid.path)

@@ -18,6 +18,10 @@ pub fn check_items(product: Item) {
   if placed.first_where(each => is_only_repacking(each.item)) is some(found) {
     fail InvalidList { flaw: :only_repacking, path: found.path }
   }
+
+  if placed.first_where(each => has_no_work(each.item)) is some(found) {
+    fail InvalidList { flaw: :no_work, path: found.path }
+  }
 }
 
 // The code of the item at `path` stops short of `longer`, which has a rule or a rate.
@@ -74,6 +78,8 @@ fn has_blank_supplier(item: Item) -> Bool {
 
   item is :bought(part) and part.declaration is some(declared) and parts.is_blank(declared.supplier)
 }
+
+fn has_no_work(item: Item) -> Bool { item is :assembled(work) and work.work_cost == 0 }
 
 fn is_only_repacking(item: Item) -> Bool {
   claim result == list_law.is_only_repacking(item)
