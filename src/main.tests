@@ -1768,3 +1768,93 @@ test "an assembly with no work is refused after any other 400, and before any 42
     expect_refusal(rule_on(nameless), 400, "bad_request", "product.parts[0].declaration.supplier")
   })
 }
+
+// It began ten days ago.
+fn from_w(origin: Str = "AE", part_numbers: List<Text> = ["M-1"], last_day: Int = 30) -> Text {
+  declaration(-10, last_day, origin, "W", part_numbers)
+}
+
+fn expect_clash(reply: Reply, code: Str, id: Str) {
+  expect reply.status() == 409 and reply.text_at("error") == code
+  expect reply.text_at("message").contains(id)
+}
+
+test "a declaration can't be registered twice, even by requests that race" {
+  set_time_limit(5m)
+  with_server(() => {
+    first = enter(from_w())
+    for client in [clerk(), specialist()] {
+      expect_clash(client.post("/declarations", from_w()), "repeats", first)
+    }
+
+    both = from_w(part_numbers: ["M-2", "M-1"])
+    expect_clash(clerk().post("/declarations", both), "repeats", first)
+    _ = enter(from_w(part_numbers: ["M-2"]))
+    _ = enter(from_w(last_day: 31))
+
+    replies = simulate(only: [], () => {
+      tasks.map_index(20, _ => clerk().post("/declarations", from_w(part_numbers: ["M-3"])))
+    })
+
+    ids = ids_at("/declarations")
+    expect ids.size == 4 and replies.count(reply => reply.status() == 201) == 1
+    for reply in replies {
+      if reply.status() != 201 { expect_clash(reply, "repeats", ids[0]) }
+    }
+  })
+}
+
+test "only a specialist can bring back a withdrawn declaration" {
+  with_server(() => {
+    enter_india()
+    first = register_with_key(from_w())
+    withdraw(first.text_at("id"))
+    for interlude in [Interlude.nothing, :crash] {
+      play(interlude)
+      expect_repeat(register_with_key(from_w()), first)
+      again = clerk().with_header("idempotency-key", interlude.name).post("/declarations", from_w())
+      expect_clash(again, "repeats", first.text_at("id"))
+      expect_quote(rule_on(fan_sourced_from("W")), "not_originating", "20.00")
+    }
+
+    restored = specialist().post("/declarations", from_w())
+    expect restored.status() == 201
+    expect_quote(rule_on(fan_sourced_from("W")), "qualifies", "0.00")
+    for client in [clerk(), specialist()] {
+      expect_clash(client.post("/declarations", from_w()), "repeats", restored.text_at("id"))
+    }
+
+    withdraw(restored.text_at("id"))
+    corrected = enter(from_w("CN"))
+    for client in [clerk(), specialist()] {
+      expect_clash(client.post("/declarations", from_w()), "conflicts", corrected)
+    }
+  })
+}
+
+test "whichever part number it's under, a conflict comes first, and then a repeat that stands" {
+  numbers = each(["M-1", "M-2", "M-3"], ["M-3", "M-2", "M-1"])
+  with_server(() => {
+    withdraw(enter(from_w(part_numbers: ["M-1"])))
+    standing = enter(from_w(part_numbers: ["M-2"]))
+    body = from_w(part_numbers: numbers.map(number => copy number))
+    for client in [clerk(), specialist()] {
+      expect_clash(client.post("/declarations", body), "repeats", standing)
+    }
+
+    rival = enter(from_w("CN", ["M-3"]))
+    expect_clash(clerk().post("/declarations", body), "conflicts", rival)
+  })
+}
+
+test "of specialists who race to bring back a declaration, one does" {
+  with_server(() => {
+    withdraw(enter(from_w()))
+    replies = simulate(only: [], () => {
+      tasks.map_index(3, _ => specialist().post("/declarations", from_w()))
+    })
+
+    expect replies.map(reply => reply.status()).sorted() == [201, 409, 409]
+    expect ids_at("/declarations").size == 2
+  })
+}
