@@ -47,6 +47,19 @@ pub spec fn is_consistent(register: Register) -> Bool {
   }
 }
 
+// What a new declaration says of a part, no other says. So there's never a spare to outlast a
+// withdrawal, and only those who may restore a declaration can undo one.
+pub spec fn adds_no_copy(before: Register, after: Register, may_restore: Bool) -> Bool {
+  every supplier: Text, number: Text, id: Text, other_id: Text {
+    if before.by_source.row((supplier, number, id)) is none
+        and after.by_source.row((supplier, number, id)) is some(new)
+        and other_id != id
+        and after.by_source.row((supplier, number, other_id)) == new {
+      may_restore and before.withdrawals.row(other_id) is not none
+    }
+  }
+}
+
 pub proof fn an_empty_register_is_sound() {
   claim is_filed_right(Register {}) and is_consistent(Register {})
 }

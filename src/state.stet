@@ -98,6 +98,12 @@ pub State is saved_state.Stored {
       proved require if register_law.is_consistent(before.register) {
         register_law.is_consistent(register)
       }
+
+      proved require register_law.adds_no_copy(
+        before.register,
+        register,
+        access.is_by_specialist(tx),
+      )
     }
 
     kept_withdrawals = tx.keeps_rule(
