@@ -21,6 +21,7 @@
 15. A rule with no tolerance, or one of 0, forgives no part, however cheap it is.
 16. Adding or raising a tolerance never costs a product its UAE origin, and never raises its duty.
 17. We're never given a new ruling on a list with an assembly that has no work.
+18. No new declaration repeats another, even when requests race, unless a specialist is restoring a withdrawn one.
 
 ## Other rules
 - A subassembly counts as a whole. One that meets its own rule is wholly local in the item above it, and one that doesn't is wholly foreign, even its local parts and work.
@@ -39,7 +40,8 @@
 - A declaration is current on its first and last days. Declarations are taken as the clerk enters them.
 - A supplier's name that has only spaces, tabs and line ends, including Unicode's, gets 400 `bad_request`. Any other is kept as it was sent. A list that also repeats an id or passes a limit is refused for that first. An agreement's name may be blank.
 - A source's fields, and a registered supplier and part number, are blank by the same test. They're checked as the request is read, so that refusal comes before any other 400.
-- A declaration may be registered twice over, or for days that are past. The part numbers are kept in the order that they were sent.
+- A declaration may be registered for days that are past. The part numbers are kept in the order that they were sent.
+- A restored declaration has a new id, and the old one stays withdrawn. Declarations that an older release registered twice over both stand, so each has to be withdrawn.
 - A retry of a registration has a `withdrawal` of null, as its first answer did, even if the declaration has since been withdrawn.
 - A withdrawal's reason may be blank. A clerk gets 403 for any withdrawal. For a specialist, an unknown declaration's 404 comes before a bad reason's 400.
 - An empty `?supplier=` matches no declaration.

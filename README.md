@@ -94,6 +94,8 @@ A bought item may have `"source": {"supplier": "Gulf Motors", "part_number": "M-
 
 A declaration is never edited or deleted, and renewals may overlap. But a new one gets 409 `conflicts`, with the other's id in the `message`, if one that isn't withdrawn has the same supplier, a part number and a day in common, and another origin.
 
+Failing that, a new one gets 409 `repeats` if a stored one, withdrawn or not, has the same supplier, origin, first day and last day, and a part number in common. The `message` has one such id, of one that isn't withdrawn if there is one. But a specialist may register it if all that it repeats are withdrawn. Other dates make another declaration, so a clerk can still register a withdrawn one with a day changed.
+
 A ruling has two fields about its declarations, unless it was given before there was a register. Lists of rulings leave them out.
 
 | Field | |
@@ -130,7 +132,7 @@ The proofs cover calls that finish, and assume that the libraries work, such as 
 - A part with a source uses just the declaration that's described above, or has the reason that's described there. "First registered" is proved as "lowest id".
 - A part that uses a registered declaration is judged exactly as if that had been typed on it.
 - `declarations_used` and `evidence_until` are as their table says, for the same declarations that the verdicts were judged by.
-- The check for conflicts finds one exactly when there is one, and the id that it gives is a conflicting declaration's.
+- The check for conflicts finds one exactly when there is one, and the id that it gives is a conflicting declaration's. So does the check for repeats, which gives a withdrawn one only if they all are.
 
 **What's reported:**
 
@@ -147,6 +149,7 @@ The proofs cover calls that finish, and assume that the libraries work, such as 
 - No route changes or removes a declaration or a withdrawal, and only a caller with a specialist's role withdraws one.
 - No new ruling has a declaration in `declarations_used` that's withdrawn as the ruling is saved.
 - Each declaration is filed under its supplier and each of its part numbers, and no others. No two that aren't withdrawn give the same supplier's part number different origins on one day. Names and numbers have to match exactly, so one with a stray space or capital counts as another.
+- No new declaration repeats a stored one, unless the caller has a specialist's role and all that it repeats are withdrawn. That a specialist is then let through is only tested.
 - No new ruling is saved on a list in which an assembly, once any boxes are opened, has just one part, and their codes have the same first six digits. Other repacking that's entered as `assembled` isn't caught, and can earn origin.
 - No new ruling is saved on a list with an assembly that has no work, a blank supplier, or a code that's too short for the rules and rates as they are when it's saved.
 - A token gets a specialist's role only if it's in the specialists' list and not in the clerks'. A clerk's role is lower.

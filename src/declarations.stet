@@ -5,9 +5,10 @@ import json { Json }
 import time { Date }
 import server/http { Request, Response, SignedIn, Staff }
 import server/verbs { Verbs }
+import ./access
 import ./paging { Page, Wanted }
 import ./parts { Declaration, Supplier }
-import ./register { Entry, PartNumbers, Reason, Register, Withdrawal }
+import ./register { Entry, PartNumbers, Reason, Register, Repeat, Withdrawal }
 import ./retries
 import ./state { database }
 import ./trade { Country }
@@ -69,6 +70,11 @@ fn add(caller: SignedIn<Text>, request: Request, new: NewDeclaration) -> Respons
         fail conflict_with(other)
       }
 
+      if state.register.find_repeat(declaration, part_numbers) is some(other) {
+        is_restoring = other.is_withdrawn and access.is_by_specialist(tx)
+        if not is_restoring { fail repeat_of(other) }
+      }
+
       entry = Entry { declaration, part_numbers, entered_by: tx.user_id, entered_at: tx.now }
       state.register.add(id, entry)
       http.json_of(201, as_entered(id, entry))
@@ -87,6 +93,18 @@ fn conflict_with(id: Str) -> error.Error {
     "Declaration {id} gives one of these parts another origin on some of these days."
   )
   error.new(409, reason, code: "conflicts")
+}
+
+fn repeat_of(other: Repeat) -> error.Error {
+  reason = error.any_text(
+    if other.is_withdrawn {
+      "This repeats declaration {other.id}, which was withdrawn. Only a specialist can restore it."
+    } else {
+      "This repeats declaration {other.id} for one of these parts."
+    }
+  )
+
+  error.new(409, reason, code: "repeats")
 }
 
 fn show(_: SignedIn<Text>, request: Request, id: Str) -> ShownDeclaration {

@@ -907,7 +907,7 @@ test "a declaration is registered as it was sent, and outlasts a crash" {
 test "declarations are listed newest first, and a supplier has to match exactly" {
   with_server(() => {
     suppliers = ["Gulf Motors", "gulf motors", "Gulf Motors", "Gulf Motors ", "Gulf Motors"]
-    ids = suppliers.map(supplier => enter(declaration(0, 30, supplier: supplier)))
+    ids = List.filled_by(5, at => enter(declaration(0, 30 + at, supplier: suppliers[at])))
     expect ids_at("/declarations") == ids.reversed()
     expect ids_at("/declarations", "supplier=Gulf%20Motors") == [ids[4], ids[2], ids[0]]
     for other in ["", "Gulf", "x".repeat(4_000)] {
@@ -1008,7 +1008,7 @@ test "withdrawals that race all get the one that was saved" {
   })
 }
 
-test "a declaration is refused just if it gives a supplier's part another origin on some day" {
+test "a declaration conflicts just if it gives a supplier's part another origin on some day" {
   with_server(() => {
     first = enter(declaration(0, 30, part_numbers: ["M-1", "M-2"]))
     for (first_day, last_day) in [(-5, 0), (30, 35), (10, 10), (-5, 35)] {
@@ -1022,7 +1022,7 @@ test "a declaration is refused just if it gives a supplier's part another origin
     for body in [
       declaration(-5, -1, "CN"),
       declaration(31, 35, "CN"),
-      declaration(0, 30),
+      declaration(0, 29),
       declaration(0, 30, "CN", supplier: "gulf motors"),
       declaration(0, 30, "IN", part_numbers: ["M-3", "M-", "M-10", "m-1"]),
     ] {
@@ -1106,7 +1106,7 @@ test "a source with no declaration to use is given the first reason that applies
     expect_motor_blocks(rule_on(sourced_fan()), "no_declaration")
     _ = enter(declaration(1, 30))
     expect_motor_blocks(rule_on(sourced_fan()), "declaration_not_yet_valid")
-    _ = enter(declaration(-30, -1))
+    _ = enter(declaration(-29, -1))
     expect_motor_blocks(rule_on(sourced_fan()), "declaration_expired")
     withdraw(enter(declaration(-5, 5)))
     expect_motor_blocks(rule_on(sourced_fan()), "declaration_withdrawn")
@@ -1317,12 +1317,21 @@ type Age = Int where 0 <= it <= 3
 type Land = ae | india | china
 type Numbers = first | second | both
 
-data Filing { numbers: Numbers, land: Land, first_day: NearDay, span: Span }
-type RegisterStep = file(Filing) | withdraw(Age) | next_day | crash
+data Filing { numbers: Numbers, land: Land, first_day: NearDay, span: Span, is_by_specialist: Bool }
+
+// To refile is to send an earlier filing's origin and days again.
+type RegisterStep =
+  | file(Filing)
+  | refile(Age, Numbers, is_by_specialist: Bool)
+  | withdraw(Age)
+  | next_day
+  | crash
+
 type RegisterSteps = List<RegisterStep> where it.size <= 12
 
 data Filed {
   id: Text,
+  filing: Filing,
   numbers: List<Text>,
   origin: trade.Country,
   days: List<Int>,
@@ -1338,6 +1347,9 @@ data RegisterModel { filed: List<Filed> = [], today: Int = 0 }
 fn RegisterModel.apply(edit self, step: RegisterStep) {
   match step {
     :file(filing) => @file(filing)
+    :refile(age, numbers, is_by_specialist) => if age < @filed.size {
+      @file(Filing { ..@filed[@filed.size - 1 - age].filing, numbers, is_by_specialist })
+    }
     :withdraw(age) => if age < @filed.size {
       edit chosen = @filed[@filed.size - 1 - age]
       withdraw(chosen.id)
@@ -1366,7 +1378,8 @@ fn RegisterModel.file(edit self, filing: Filing) {
 
   days = List.filled_by(filing.span + 1, at => filing.first_day + at)
   body = declaration(days[0], days[filing.span], origin, part_numbers: numbers)
-  reply = clerk().post("/declarations", body)
+  sender = if filing.is_by_specialist { specialist() } else { clerk() }
+  reply = sender.post("/declarations", body)
   rivals = @filed.filter(other => {
     not other.is_withdrawn
       and other.origin != origin
@@ -1374,13 +1387,28 @@ fn RegisterModel.file(edit self, filing: Filing) {
       and other.days.any(shared_day => days.has(shared_day))
   })
 
-  if rivals.is_empty() {
-    expect reply.status() == 201
-    @filed.push(Filed { id: reply.text_at("id"), numbers, origin, days })
+  repeated = @filed.filter(other => {
+    other.origin == origin
+      and other.days == days
+      and other.numbers.any(number => numbers.has(number))
+  })
+
+  standing = repeated.filter(other => not other.is_withdrawn)
+  if not rivals.is_empty() {
+    expect_one_named(reply, "conflicts", rivals)
+  } else if not standing.is_empty() {
+    expect_one_named(reply, "repeats", standing)
+  } else if not repeated.is_empty() and not filing.is_by_specialist {
+    expect_one_named(reply, "repeats", repeated)
   } else {
-    expect reply.status() == 409
-      and rivals.any(other => reply.text_at("message").contains(other.id))
+    expect reply.status() == 201
+    @filed.push(Filed { id: reply.text_at("id"), filing, numbers, origin, days })
   }
+}
+
+fn expect_one_named(reply: Reply, code: Str, others: [Filed]) {
+  expect reply.status() == 409 and reply.text_at("error") == code
+  expect others.any(other => reply.text_at("message").contains(other.id))
 }
 
 fn RegisterModel.reason_for(self, number: Text) -> Str {

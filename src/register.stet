@@ -81,3 +81,57 @@ pub fn Register.find_conflict(self, new: Declaration, numbers: [Text]) -> Text? 
 
   none
 }
+
+pub data Repeat { id: Text, is_withdrawn: Bool }
+
+// Finds a declaration that this one repeats. It's a withdrawn one only if they all are.
+pub fn Register.find_repeat(self, new: Declaration, numbers: [Text]) -> Repeat? {
+  claim if result is some(found) {
+    register_law.repeats(self, found.id, new, numbers)
+      and found.is_withdrawn == (@withdrawals.row(found.id) is not none)
+  }
+
+  claim every id: Text {
+    if register_law.repeats(self, id, new, numbers) {
+      result is some(found) and if found.is_withdrawn { @withdrawals.row(id) is not none }
+    }
+  }
+
+  repeats = numbers.flat_map(number => @repeats_under(number, new))
+  prove every id: Text {
+    if register_law.repeats(self, id, new, numbers) {
+      any each in repeats { each.id == id }
+    }
+  }
+
+  prove every each in repeats { each.is_withdrawn == (@withdrawals.row(each.id) is not none) }
+  repeats.first_where(each => not each.is_withdrawn) else repeats.first()
+}
+
+fn Register.repeats_under(self, number: Text, new: Declaration) -> List<Repeat> {
+  claim every each in result {
+    @by_source.row((new.supplier, number, each.id)) == new
+      and each.is_withdrawn == (@withdrawals.row(each.id) is not none)
+  }
+
+  claim every id: Text {
+    if @by_source.row((new.supplier, number, id)) == new {
+      any each in result { each.id == id }
+    }
+  }
+
+  filed = @by_source.all().under((new.supplier, number)).to_list()
+  prove every ((supplier, filed_number, _), _) in filed {
+    supplier == new.supplier and filed_number == number
+  }
+
+  prove every ((_, _, id), other) in filed { @by_source.row((new.supplier, number, id)) == other }
+  var repeats = List<Repeat>()
+  for ((_, _, id), other) in filed {
+    if other == new {
+      repeats.push(Repeat { id, is_withdrawn: @withdrawals.has(id) })
+    }
+  }
+
+  repeats
+}

@@ -75,6 +75,11 @@ pub spec fn conflicts_with(register: Register, id: Str, new: Declaration, number
   }
 }
 
+// The supplier, the origin and both days are the same, whether or not it's withdrawn.
+pub spec fn repeats(register: Register, id: Str, new: Declaration, numbers: [Text]) -> Bool {
+  any number in numbers { register.by_source.row((new.supplier, number, id)) == new }
+}
+
 // Of those that are current, it's the one that ends last, and then the one that was registered
 // first, whose id sorts first.
 pub spec fn is_the_answer(answer: Answer, register: Register, source: Source, today: Date) -> Bool {

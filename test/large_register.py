@@ -77,8 +77,9 @@ def check_largest_declaration():
     body = json.dumps(TERMS | {"supplier": "\x01" * 200, "part_numbers": numbers})
     for number in numbers:
         body = body.replace(number, "".join(f"\\u{ord(digit):04x}" for digit in number))
-    for _ in range(200):
-        assert call("POST", "/declarations", body)["part_numbers"] == numbers
+    for year in range(9800, 10_000):
+        renewal = body.replace("9999-12-31", f"{year}-12-31")
+        assert call("POST", "/declarations", renewal)["part_numbers"] == numbers
     page = call("GET", "/declarations?limit=200&supplier=" + "%01" * 200)
     assert page["items"] and all(item["part_numbers"] == numbers for item in page["items"])
 
