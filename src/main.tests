@@ -1886,3 +1886,60 @@ test "of specialists who race to bring back a declaration, one does" {
     expect ids_at("/declarations").size == 2
   })
 }
+
+// A bought fan of 100, with a typed declaration of AE.
+fn fan_declared_by(supplier: Str) -> Text {
+  to_india(declared("fan", "841451", 100, "AE")).replace(`"Acme"`, json.quote(supplier))
+}
+
+test "invisible characters don't name a supplier or a part in a list" {
+  with_server(() => {
+    enter_india()
+    for blank in ["\u{200b}", "\u{0}", "\u{3164}", " \u{200f}", "\u{7f}"] {
+      typed = rule_on(fan_declared_by(blank))
+      expect_refusal(typed, 400, "bad_request", "product.declaration.supplier")
+      by_supplier = rule_on(fan_sourced_from(blank))
+      expect_refusal(by_supplier, 400, "bad_request", "product.source.supplier")
+      by_number = rule_on(fan_sourced_from("W", blank))
+      expect_refusal(by_number, 400, "bad_request", "product.source.part_number")
+    }
+
+    expect ids_at("/rulings").is_empty()
+    expect_quote(rule_on(fan_declared_by(" W ")), "qualifies", "0.00")
+
+    // A source may be padded, and then it matches no declaration that isn't.
+    _ = enter(from_w())
+    expect_quote(rule_on(fan_sourced_from("W ")), "not_originating", "20.00")
+    expect_quote(rule_on(fan_sourced_from("W", "\u{200b}M-1")), "not_originating", "20.00")
+  })
+}
+
+test "a blank source comes before a repeated id, and a blank typed supplier after it" {
+  blank = each(" ", "\u{200b}")
+  with_server(() => {
+    enter_india()
+    twins = sourced_fan().replace("blades", "fan").replace("Gulf Motors", blank)
+    expect_refusal(rule_on(twins), 400, "bad_request", "product.parts[0].source.supplier")
+    typed = fan_supplied_by(blank).replace("motor", "fan")
+    expect_refusal(rule_on(typed), 400, "repeated_id", "product.parts[0]")
+  })
+}
+
+test "a registered name can't begin or end with an invisible character, but may have one inside" {
+  with_server(() => {
+    _ = enter(from_w())
+    for name in ["\u{feff}", "W ", "\u{200f}W", " M-1", "M-1\u{ad}", "W\u{7f}"] {
+      by_supplier = clerk().post("/declarations", declaration(-10, 30, "CN", name))
+      expect_refusal(by_supplier, 400, "bad_request", "supplier")
+      by_number = clerk().post("/declarations", from_w("CN", ["M-1", name]))
+      expect_refusal(by_number, 400, "bad_request", "part_numbers[1]")
+    }
+
+    expect ids_at("/declarations").size == 1
+    for name in ["Gulf Motors", "مصنع الخليج", "A\u{200c}B"] {
+      given = clerk().post("/declarations", declaration(-10, 30, "AE", name, [name]))
+      expect given.status() == 201
+      expect given.text_at("supplier") == name and given.text_at("part_numbers.0") == name
+    }
+  })
+}
