@@ -1,5 +1,6 @@
 // Which parts lists may be given a new ruling. It's never run: `State.rules` has every route prove
 // that it agrees. Keep it apart from the checks, so that one slip can't change both.
+import unicode
 import ./codes { Code, Schedules }
 import ./law
 import ./parts { Item, Part }
@@ -39,17 +40,28 @@ pub spec fn is_only_repacking(item: Item) -> Bool {
   inputs.size == 1 and law.agree_at(:subheading, inputs[0].code(), work.code)
 }
 
-// Spaces, tabs and line ends, in any script, don't name anybody.
+pub spec fn is_visible(c: Char) -> Bool {
+  not c.is_space() and unicode.category(c) is not :control and not unicode.is_default_ignorable(c)
+}
+
+// A name has something to read.
+pub spec fn is_a_name(text: Str) -> Bool { text.chars.any(c => is_visible(c)) }
+
 pub spec fn is_declared_by_nobody(item: Item) -> Bool {
+  item is :bought(part) and part.declaration is some(declared) and not is_a_name(declared.supplier)
+}
+
+pub spec fn has_nameless_source(item: Item) -> Bool {
   item is :bought(part)
-    and part.declaration is some(declared)
-    and not declared.supplier.chars.any(c => not c.is_space())
+    and part.source is some(source)
+    and not (is_a_name(source.supplier) and is_a_name(source.part_number))
 }
 
 pub spec fn has_sound_items(product: Item) -> Bool {
   every item in items_in(product) {
     not is_only_repacking(item)
       and not is_declared_by_nobody(item)
+      and not has_nameless_source(item)
       and if item is :assembled(work) { work.work_cost > 0 }
   }
 }

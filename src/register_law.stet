@@ -60,6 +60,16 @@ pub spec fn adds_no_copy(before: Register, after: Register, may_restore: Bool) -
   }
 }
 
+// A reader can see where each name begins and ends.
+pub spec fn has_clear_names(declared: Declaration, numbers: [Text]) -> Bool {
+  is_clear(declared.supplier) and every number in numbers { is_clear(number) }
+}
+
+pub spec fn is_clear(name: Str) -> Bool {
+  chars = name.char_list()
+  chars.size >= 1 and list_law.is_visible(chars[0]) and list_law.is_visible(chars[chars.size - 1])
+}
+
 pub proof fn an_empty_register_is_sound() {
   claim is_filed_right(Register {}) and is_consistent(Register {})
 }

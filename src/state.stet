@@ -106,6 +106,15 @@ pub State is saved_state.Stored {
       )
     }
 
+    // Older declarations stand whatever they have.
+    if not tx.skips_proof {
+      proved require every id: Text {
+        if before.register.entries.row(id) is none and register.entries.row(id) is some(entry) {
+          register_law.has_clear_names(entry.declaration, entry.part_numbers)
+        }
+      }
+    }
+
     kept_withdrawals = tx.keeps_rule(
       "only specialists withdraw a declaration, and that's final",
       register.withdrawals.all_changes(before.register.withdrawals, (_, earlier, _) => {
