@@ -38,8 +38,8 @@
 - A `tolerance` of null is the same as none. One of 0 is shown as 0.00, and needs a `code_change` as any other does.
 - If an assembly misses its share, all of its foreign parts are named as blockers, though replacing some of them may be enough.
 - A declaration is current on its first and last days. Declarations are taken as the clerk enters them.
-- A supplier's name that has only spaces, tabs and line ends, including Unicode's, gets 400 `bad_request`. Any other is kept as it was sent. A list that also repeats an id or passes a limit is refused for that first. An agreement's name may be blank.
-- A source's fields, and a registered supplier and part number, are blank by the same test. They're checked as the request is read, so that refusal comes before any other 400.
+- A list with a blank typed supplier that also repeats an id or passes a limit is refused for that first. A blank source comes before any of those. An agreement's name may be blank.
+- A registration's 400 comes before `conflicts` and `repeats`.
 - A declaration may be registered for days that are past. The part numbers are kept in the order that they were sent.
 - A restored declaration has a new id, and the old one stays withdrawn. Declarations that an older release registered twice over both stand, so each has to be withdrawn.
 - A retry of a registration has a `withdrawal` of null, as its first answer did, even if the declaration has since been withdrawn.

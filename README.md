@@ -51,6 +51,8 @@ A `:code` is the first 1 to 12 digits of a product code. Rates and shares are pe
 
 An item's `kind` is `bought`, `assembled` or `repacked`, and the last two have the same fields. A `cost` is for the whole quantity that's used. A `work_cost` is what that step adds: labour, overhead and profit. A repacked item's `parts` are its contents, and its packaging goes in its `work_cost`.
 
+A character is invisible if Unicode calls it white space, a control character or default ignorable. A supplier or part number that has nothing else is blank, and gets 400 `bad_request` in a typed declaration, a source or a registration. So does a registration whose supplier or part number begins or ends with one. Names are kept as they were sent, and match exactly.
+
 A list is refused with 400 `only_repacking` if an `assembled` item, at any level, has exactly one part, and their codes have the same first six digits. For this, a repacked part counts as its contents, however deep the boxes go. Enter such an item as `repacked`, or add its work to the assembly inside it. Two or more parts are accepted whatever their codes, since real parts share codes, so the service won't notice repacking that's entered with a second part. Nor will it notice a box that's entered as `assembled` under another code.
 
 A list is refused with 400 `no_work` if an `assembled` item, at any level, has a `work_cost` of 0. Enter its work, or move its parts into the assembly above. That comes after every other 400. Repacking may cost nothing. Any other amount is taken on the clerk's word, so a subassembly that exists only on paper can still earn origin with work of 0.01.
@@ -120,7 +122,7 @@ The proofs cover calls that finish, and assume that the libraries work, such as 
 
 - The check of a list's ids and size passes exactly when its ids differ and it's within 1,000 items and 20 levels. No other list is judged.
 - Judging a list gives a ruling exactly when no code is too short and the destination has a matching standard rate.
-- The check for `only_repacking`, `no_work` and blank suppliers refuses exactly the lists that have any of them, at any level. The check for short codes finds one exactly in the cases above.
+- The check for `only_repacking`, `no_work` and blank names refuses exactly the lists that have any of them, at any level. The check for short codes finds one exactly in the cases above.
 - The `customs_value` is the sum of all the list's costs, and every amount of duty is its rate times that, to the nearest fils.
 - The `standard_duty` has the destination's longest matching rate.
 - There's one verdict for each stored agreement, judged on the day in Dubai (for any time from 1970 to the year 9000). It has the agreement's rate exactly when the product is of UAE origin, the destination is covered and that rate is lower. Otherwise it has the standard rate. Its `outcome`, `origin` and `missed_duty` are as the table above says.
@@ -148,10 +150,11 @@ The proofs cover calls that finish, and assume that the libraries work, such as 
 - No route changes or removes a stored ruling, adds a field to an older one, or saves one without its parts list and its two fields about declarations.
 - No route changes or removes a declaration or a withdrawal, and only a caller with a specialist's role withdraws one.
 - No new ruling has a declaration in `declarations_used` that's withdrawn as the ruling is saved.
-- Each declaration is filed under its supplier and each of its part numbers, and no others. No two that aren't withdrawn give the same supplier's part number different origins on one day. Names and numbers have to match exactly, so one with a stray space or capital counts as another.
+- Each declaration is filed under its supplier and each of its part numbers, and no others. No two that aren't withdrawn give the same supplier's part number different origins on one day. Names and numbers have to match exactly, so one with a stray capital, or an invisible character inside it, counts as another.
+- No new declaration has a supplier or a part number that's blank, or begins or ends with an invisible character.
 - No new declaration repeats a stored one, unless the caller has a specialist's role and all that it repeats are withdrawn. That a specialist is then let through is only tested.
 - No new ruling is saved on a list in which an assembly, once any boxes are opened, has just one part, and their codes have the same first six digits. Other repacking that's entered as `assembled` isn't caught, and can earn origin.
-- No new ruling is saved on a list with an assembly that has no work, a blank supplier, or a code that's too short for the rules and rates as they are when it's saved.
+- No new ruling is saved on a list with an assembly that has no work, a blank supplier or part number, or a code that's too short for the rules and rates as they are when it's saved.
 - A token gets a specialist's role only if it's in the specialists' list and not in the clerks'. A clerk's role is lower.
 
 The limit of 100 agreements is only checked at run time, on every change.
@@ -159,6 +162,7 @@ The limit of 100 agreements is only checked at run time, on every change.
 The rest is only tested:
 
 - That a ruling is given the present time and the data as it stands, and that the PUT and DELETE routes store what they were sent. Generated edits are compared with a plain model.
+- Which characters are invisible. Every character is compared with Unicode's lists.
 - Which item a refusal names, its status and message, and which refusal comes first.
 - That registering and withdrawing store what they were sent, which of their requests are refused as malformed, and the lists of declarations and of a declaration's rulings. Generated steps are compared with a plain model.
 - That only a retry is answered with what's read back, and that it gets its first ruling or declaration, at any size. A key that an older release used for a ruling of over 1 MiB has no id with it, so its retry gets 409 `already_done` for the rest of its day.

@@ -9,6 +9,7 @@ import ./access
 import ./paging { Page, Wanted }
 import ./parts { Declaration, Supplier }
 import ./register { Entry, PartNumbers, Reason, Register, Repeat, Withdrawal }
+import ./register_law
 import ./retries
 import ./state { database }
 import ./trade { Country }
@@ -66,6 +67,9 @@ fn add(caller: SignedIn<Text>, request: Request, new: NewDeclaration) -> Respons
     request,
     caller,
     (state, tx, id) => {
+      // This is refused in here, so that a retry still gets a declaration that's refused today.
+      check_names(declaration, part_numbers)
+
       if state.register.find_conflict(declaration, part_numbers) is some(other) {
         fail conflict_with(other)
       }
@@ -85,6 +89,27 @@ fn add(caller: SignedIn<Text>, request: Request, new: NewDeclaration) -> Respons
       http.json_of(201, as_entered(id, entry))
     },
   )
+}
+
+fn check_names(declared: Declaration, numbers: [Text]) {
+  claim succeeds == register_law.has_clear_names(declared, numbers)
+
+  check_name("supplier", declared.supplier)
+  for index, number in numbers { check_name("part_numbers[{index}]", number) }
+}
+
+// Names match exactly, so one with an invisible end would look like another and not match it.
+fn check_name(field: Str, name: Str) {
+  claim succeeds == register_law.is_clear(name)
+
+  chars = name.char_list()
+  if chars.is_empty() or parts.is_invisible(chars[0]) or parts.is_invisible(chars[chars.size - 1]) {
+    refusal = error.bad_request(
+      "can't be blank, or begin or end with a space or another invisible character",
+      code: "bad_request",
+    )
+    fail error.with_field(refusal, field)
+  }
 }
 
 fn conflict_with(id: Str) -> error.Error {

@@ -21,8 +21,8 @@
 //   sourcing.stet is proved to agree with register_law.stet, and law.stet has a proof of the rest.
 // - A new ruling uses a withdrawn declaration, the register gives a part two origins on one day, or
 //   a declaration or a withdrawal is changed. `State.rules` has every route prove that it doesn't.
-// - A declaration is registered twice over, or a clerk brings back a withdrawn one. `State.rules`
-//   has every route prove that it doesn't.
+// - A declaration is registered twice over or under a name with an invisible end, or a clerk brings
+//   back a withdrawn one. `State.rules` has every route prove that it doesn't.
 // - A declaration's list of rulings is wrong. The list is an index on each ruling's evidence, which
 //   is proved to agree with evidence_law.stet. Only tests check the index.
 // - A retry makes a second ruling or declaration, or doesn't get the first. retries.stet saves its

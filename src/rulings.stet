@@ -66,7 +66,10 @@ fn submit(caller: SignedIn<Text>, request: Request, submission: Submission) -> R
   }
 
   product = submission.product
-  parts.validate(product) catch invalid { fail refusal_of(invalid) }
+  parts.validate(product) catch invalid {
+    // Any blank source comes first, as it does if it's caught while the request is read.
+    fail refusal_of(vetting.find_blank_source(product) else invalid)
+  }
 
   // The list is judged by the rules as they stand now, outside the write so that nobody waits.
   now = Clock.now()
@@ -131,7 +134,7 @@ fn refusal_of(invalid: parts.InvalidList) -> error.Error {
       error.bad_request("is past the limit of {max_items} items", code: "too_many_items")
     :too_many_levels =>
       error.bad_request("is past the limit of {max_levels} levels", code: "too_many_levels")
-    :blank_supplier => error.bad_request("can't be blank", code: "bad_request")
+    :blank_name => error.bad_request("can't be blank", code: "bad_request")
     :only_repacking => error.bad_request(
       "only repacks its one part, so enter it as repacked, or add the work to the assembly inside it",
       code: "only_repacking",

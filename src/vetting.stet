@@ -6,13 +6,15 @@ import ./parts { InvalidList, Item }
 import ./state { State }
 import ./trade { Country }
 
-// Fails with the first item that has a fault. A blank supplier comes first, as an empty one does.
+// Fails with the first item that has a fault. A blank name comes first, as an empty one does.
 pub fn check_items(product: Item) {
   claim succeeds == list_law.has_sound_items(product)
 
+  if find_blank_source(product) is some(invalid) { fail invalid }
+
   placed = placed_in(product, "product")
   if placed.first_where(each => has_blank_supplier(each.item)) is some(found) {
-    fail InvalidList { flaw: :blank_supplier, path: "{found.path}.declaration.supplier" }
+    fail InvalidList { flaw: :blank_name, path: "{found.path}.declaration.supplier" }
   }
 
   if placed.first_where(each => is_only_repacking(each.item)) is some(found) {
@@ -22,6 +24,26 @@ pub fn check_items(product: Item) {
   if placed.first_where(each => has_no_work(each.item)) is some(found) {
     fail InvalidList { flaw: :no_work, path: found.path }
   }
+}
+
+// This takes a list of any size, so it can come before a refusal for that.
+pub fn find_blank_source(product: Item) -> InvalidList? {
+  claim (result is not none)
+    == any item in list_law.items_in(product) { list_law.has_nameless_source(item) }
+
+  for placed in placed_in(product, "product") {
+    :bought(part) = placed.item else continue
+    source = part.source else continue
+    if parts.is_blank(source.supplier) {
+      return InvalidList { flaw: :blank_name, path: "{placed.path}.source.supplier" }
+    }
+
+    if parts.is_blank(source.part_number) {
+      return InvalidList { flaw: :blank_name, path: "{placed.path}.source.part_number" }
+    }
+  }
+
+  none
 }
 
 // The code of the item at `path` stops short of `longer`, which has a rule or a rate.
@@ -60,7 +82,7 @@ fn longer_rule_code(state: State, agreements: [Text], code: Code) -> Text? {
 }
 
 // `path` leads to the item in the request, as in product.parts[2].
-data Placed { path: Text, item: Item }
+data Placed { path: Text, item: read Item }
 
 fn placed_in(item: Item, path: Str) -> List<Placed> {
   claim result.map(each => each.item) == list_law.items_in(item)

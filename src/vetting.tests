@@ -46,7 +46,7 @@ test "a blank supplier is found inside a box, and comes before repacking" {
   }
 
   expect check_items(refitted("outer", repacked("box", "481910", 0, [fan]))) fails InvalidList {
-    flaw: :blank_supplier,
+    flaw: :blank_name,
     path: "product.parts[0].parts[0].declaration.supplier",
   }
 }

@@ -74,13 +74,13 @@ def check_races(pool, ids):
 
 def check_largest_declaration():
     numbers = [f"{number:064}" for number in range(200)]
-    body = json.dumps(TERMS | {"supplier": "\x01" * 200, "part_numbers": numbers})
+    body = json.dumps(TERMS | {"supplier": "s" + "\x01" * 198 + "s", "part_numbers": numbers})
     for number in numbers:
         body = body.replace(number, "".join(f"\\u{ord(digit):04x}" for digit in number))
     for year in range(9800, 10_000):
         renewal = body.replace("9999-12-31", f"{year}-12-31")
         assert call("POST", "/declarations", renewal)["part_numbers"] == numbers
-    page = call("GET", "/declarations?limit=200&supplier=" + "%01" * 200)
+    page = call("GET", "/declarations?limit=200&supplier=s" + "%01" * 198 + "s")
     assert page["items"] and all(item["part_numbers"] == numbers for item in page["items"])
 
 

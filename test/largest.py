@@ -15,6 +15,8 @@ COUNTRIES = [a + b for a in "BDEFGHIJKLMN" for b in "ABCDEFGHIJKLMNOPQRSTUVWXY"]
 RULE = {"min_local_share": 99.99, "code_change": "heading", "rate": 9_999}
 # Every assembly is over the first of these, and within the second.
 TOLERANCES = [10, 100]
+# A registered supplier needs a visible character at each end, and a typed one needs just one.
+LONGEST_SUPPLIER = '"' + "\x01" * 198 + '"'
 # Items take turns at these, since an assembly of one part has to change its subheading.
 WHOLE_CODES = ["841451999999", "841459999999"]
 
@@ -91,9 +93,9 @@ def digest(body):
 
 # Buffers grow in jumps, so the longest ruling needn't take the most memory. So this tries every
 # combination of the extremes of a list's shape, its governing rule and its suppliers' names.
-EXTREMES = itertools.product([2, LEVELS], [False, True], ["s", "s" * 200, "\x01" * 200])
+EXTREMES = itertools.product([2, LEVELS], [False, True], ["s", "s" * 200, '"' + "\x01" * 199])
 PRODUCTS = [largest_list(*extreme) for extreme in EXTREMES]
-PRODUCTS += [largest_list(levels, True, "\x01" * 200, has_sources=True) for levels in [2, LEVELS]]
+PRODUCTS += [largest_list(levels, True, LONGEST_SUPPLIER, has_sources=True) for levels in [2, LEVELS]]
 
 # A tolerance lengthens each assembly's entry, so it's tried on the list with the longest ruling.
 CASES = [(None, product) for product in PRODUCTS]
@@ -108,7 +110,7 @@ try:
 
     for first in range(0, ITEMS, 200):
         numbers = [name(number) for number in range(first, first + 200)]
-        call("POST", "/declarations", declaration("\x01" * 200) | {"part_numbers": numbers})
+        call("POST", "/declarations", declaration(LONGEST_SUPPLIER) | {"part_numbers": numbers})
 
     given = {}
     for number, (tolerance, product) in enumerate(CASES):
