@@ -1943,3 +1943,63 @@ test "a registered name can't begin or end with an invisible character, but may 
     }
   })
 }
+
+const india_with_britain = `{"name":"India","destinations":["IN"],"cumulates_with":["GB"]}`
+
+fn fan_with_motor_from(origin: trade.Country) -> Item {
+  assembled("fan", "841451", 10, [fan_part("blades", 50), declared("motor", "850110", 40, origin)])
+}
+
+fn expect_told_to_use_gb(reply: Reply, field: Str) {
+  expect_refusal(reply, 400, "bad_request", field)
+  expect reply.text_at("message").contains("use GB")
+}
+
+test "a list can't have UK as a country, though any other two capitals will do" {
+  with_server(() => {
+    enter_india()
+    expect specialist().put("/agreements/india", india_with_britain).status() == 200
+    as_uk = to_india(fan_with_motor_from("UK"))
+    idle = as_uk.replace(`"work_cost":10.00`, `"work_cost":0`)
+    for body in [as_uk, idle] {
+      expect_told_to_use_gb(rule_on(body), "product.parts[1].declaration.origin")
+      to_uk = body.replace(`"UK"`, `"GB"`).replace(`"IN"`, `"UK"`)
+      expect_told_to_use_gb(rule_on(to_uk), "destination")
+    }
+
+    expect ids_at("/rulings").is_empty()
+    expect_quote(submit(fan_with_motor_from("GB")), "qualifies", "0.00")
+    expect_quote(submit(fan_with_motor_from("UA")), "not_originating", "20.00")
+  })
+}
+
+test "a declaration, an agreement or a rate can't have UK as a country" {
+  with_server(() => {
+    sara = specialist()
+    _ = enter(from_w("GB"))
+    expect_told_to_use_gb(clerk().post("/declarations", from_w("UK")), "origin")
+    partner = india_with_britain.replace("GB", "UK")
+    expect_told_to_use_gb(sara.put("/agreements/india", partner), "cumulates_with[0]")
+    market = india_with_britain.replace(`"IN"`, `"IN","UK"`)
+    expect_told_to_use_gb(sara.put("/agreements/india", market), "destinations[1]")
+    expect_told_to_use_gb(sara.put("/tariffs/UK/84", `{"rate":20}`), "country")
+
+    expect ids_at("/declarations").size == 1 and ids_at("/agreements").is_empty()
+    expect clerk().get("/tariffs/UK").int_at("items.size") == 0
+    expect sara.put("/tariffs/GB/84", `{"rate":20}`).status() == 201
+  })
+}
+
+test "what a laxer release accepted is refused under a new key" {
+  with_lax_data(exchanges => {
+    for first in exchanges.filter(each => each.method != "GET") {
+      expected = match first.key {
+        "first" | "twin" => "repeats"
+        "nested" => "no_work"
+        else => "bad_request"
+      }
+
+      expect first.send("new").text_at("error") == expected
+    }
+  })
+}
