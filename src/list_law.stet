@@ -57,11 +57,16 @@ pub spec fn has_nameless_source(item: Item) -> Bool {
     and not (is_a_name(source.supplier) and is_a_name(source.part_number))
 }
 
+pub spec fn is_declared_as_uk(item: Item) -> Bool {
+  item is :bought(part) and part.declaration is some(declared) and declared.origin == "UK"
+}
+
 pub spec fn has_sound_items(product: Item) -> Bool {
   every item in items_in(product) {
     not is_only_repacking(item)
       and not is_declared_by_nobody(item)
       and not has_nameless_source(item)
+      and not is_declared_as_uk(item)
       and if item is :assembled(work) { work.work_cost > 0 }
   }
 }

@@ -76,6 +76,7 @@ pub State is saved_state.Stored {
       proved require every id: Text {
         if before.summaries.row(id) is none and summaries.row(id) is some(summary) {
           products.row(id) is some(product)
+            and summary.destination != "UK"
             and list_law.has_sound_items(product)
             and not list_law.has_short_code(before, summary.destination, product)
         }
@@ -111,6 +112,7 @@ pub State is saved_state.Stored {
       proved require every id: Text {
         if before.register.entries.row(id) is none and register.entries.row(id) is some(entry) {
           register_law.has_clear_names(entry.declaration, entry.part_numbers)
+            and entry.declaration.origin != "UK"
         }
       }
     }
@@ -139,6 +141,19 @@ pub State is saved_state.Stored {
       is_law_unchanged or access.is_by_specialist(tx),
     )
     proved require kept_law
+
+    // Britain is GB. An older agreement or rate that has UK may be kept or deleted.
+    if not tx.skips_proof {
+      proved require every id: Text {
+        if agreements.row(id) is some(agreement) and before.agreements.row(id) != agreement {
+          not agreement.destinations.has("UK") and not agreement.cumulates_with.has("UK")
+        }
+      }
+
+      proved require every code: Text {
+        if tariffs.row(("UK", code)) is some(rate) { before.tariffs.row(("UK", code)) == rate }
+      }
+    }
 
     // Otherwise a new agreement could inherit the rules of an old one with the same id.
     has_no_stray_rules = origin_rules.all_changes(
