@@ -55,7 +55,8 @@
 - If agreements tie for the lowest rate, the one whose id sorts first is named.
 - Deleting an agreement deletes its rules. An agreement has no dates, and applies for as long as it's stored.
 - A number with more than two decimal places is refused, and never rounded. A bought part has to cost something.
-- An item's code is 6 to 12 digits, with no dots, and its id is unique in its list. A country is any two capital letters. An agreement's id is up to 64 lower-case letters, digits and hyphens. A path that doesn't fit gets 404.
+- An item's code is 6 to 12 digits, with no dots, and its id is unique in its list. An agreement's id is up to 64 lower-case letters, digits and hyphens. A path that doesn't fit gets 404.
+- A list with UK as a country is refused for that after a repeated id or a limit, and before `only_repacking`. An older declaration of UK is still used, and doesn't match GB. An older agreement that has UK can still be given rules.
 - The limits are 100 agreements, 1,000 items, 20 levels and 2 MB in a list, and 1,000,000,000 dirhams in one cost.
 - An item's id may take 64 bytes, and a supplier's or an agreement's name 200. A 101st agreement gets 409.
 - An `Idempotency-Key` lasts a day. After that, a retry makes a new ruling. Until then, another request under that key gets 409 `key_reused`.

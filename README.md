@@ -49,6 +49,8 @@ Anyone with a token may read everything, submit a list and register a declaratio
 
 A `:code` is the first 1 to 12 digits of a product code. Rates and shares are percentages, and money is in dirhams, all to two decimal places. A list takes `?limit=` and `?from=`, and returns `items` and `next`. Pass `next` as `from` until it's null.
 
+A country is any two capital letters except UK. That gets 400 `bad_request`, which says to use GB, as a list's destination, a typed or registered origin, one of an agreement's countries, or the country of a rate that's put. What an older release stored with UK can still be read, and deleted or withdrawn.
+
 An item's `kind` is `bought`, `assembled` or `repacked`, and the last two have the same fields. A `cost` is for the whole quantity that's used. A `work_cost` is what that step adds: labour, overhead and profit. A repacked item's `parts` are its contents, and its packaging goes in its `work_cost`.
 
 A character is invisible if Unicode calls it white space, a control character or default ignorable. A supplier or part number that has nothing else is blank, and gets 400 `bad_request` in a typed declaration, a source or a registration. So does a registration whose supplier or part number begins or ends with one. Names are kept as they were sent, and match exactly.
@@ -122,7 +124,7 @@ The proofs cover calls that finish, and assume that the libraries work, such as 
 
 - The check of a list's ids and size passes exactly when its ids differ and it's within 1,000 items and 20 levels. No other list is judged.
 - Judging a list gives a ruling exactly when no code is too short and the destination has a matching standard rate.
-- The check for `only_repacking`, `no_work` and blank names refuses exactly the lists that have any of them, at any level. The check for short codes finds one exactly in the cases above.
+- The check for `only_repacking`, `no_work`, blank names and a typed origin of UK refuses exactly the lists that have any of them, at any level. The check for short codes finds one exactly in the cases above.
 - The `customs_value` is the sum of all the list's costs, and every amount of duty is its rate times that, to the nearest fils.
 - The `standard_duty` has the destination's longest matching rate.
 - There's one verdict for each stored agreement, judged on the day in Dubai (for any time from 1970 to the year 9000). It has the agreement's rate exactly when the product is of UAE origin, the destination is covered and that rate is lower. Otherwise it has the standard rate. Its `outcome`, `origin` and `missed_duty` are as the table above says.
@@ -155,6 +157,7 @@ The proofs cover calls that finish, and assume that the libraries work, such as 
 - No new declaration repeats a stored one, unless the caller has a specialist's role and all that it repeats are withdrawn. That a specialist is then let through is only tested.
 - No new ruling is saved on a list in which an assembly, once any boxes are opened, has just one part, and their codes have the same first six digits. Other repacking that's entered as `assembled` isn't caught, and can earn origin.
 - No new ruling is saved on a list with an assembly that has no work, a blank supplier or part number, or a code that's too short for the rules and rates as they are when it's saved.
+- No new ruling has UK as its destination or a typed origin, and no new declaration has it as its origin. No agreement or rate is added or changed to one with UK. The first of those rests on a check, on every call, that a ruling's destination is the one that was submitted.
 - A token gets a specialist's role only if it's in the specialists' list and not in the clerks'. A clerk's role is lower.
 
 The limit of 100 agreements is only checked at run time, on every change.

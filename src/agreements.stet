@@ -7,7 +7,7 @@ import server/verbs { Verbs }
 import ./codes { Prefix }
 import ./paging { Page, Wanted }
 import ./state { database }
-import ./trade { Agreement, AgreementId, Rule }
+import ./trade { Agreement, AgreementId, Country, Rule }
 
 pub fn add_routes(edit router: http.Router<Text>) {
   router.read("GET /agreements", list)
@@ -41,10 +41,18 @@ fn show(_: SignedIn<Text>, id: AgreementId) -> Agreement {
 
 fn put(caller: Staff<Text>, request: Request, id: AgreementId, agreement: Agreement) -> Response {
   database.write(request, caller, (state, _) => {
+    check_countries("destinations", agreement.destinations)
+    check_countries("cumulates_with", agreement.cumulates_with)
     status: u16 = if state.agreements.has(id) { 200 } else { 201 }
     state.agreements.put(id, agreement)
     http.json_of(status, agreement)
   })
+}
+
+fn check_countries(field: Str, countries: [Country]) {
+  claim succeeds == not countries.has("UK")
+
+  for index, country in countries { trade.check_country("{field}[{index}]", country) }
 }
 
 fn delete(caller: Staff<Text>, request: Request, id: AgreementId) -> Response {

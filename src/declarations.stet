@@ -67,8 +67,9 @@ fn add(caller: SignedIn<Text>, request: Request, new: NewDeclaration) -> Respons
     request,
     caller,
     (state, tx, id) => {
-      // This is refused in here, so that a retry still gets a declaration that's refused today.
+      // These are refused in here, so that a retry still gets a declaration that's refused today.
       check_names(declaration, part_numbers)
+      trade.check_country("origin", origin)
 
       if state.register.find_conflict(declaration, part_numbers) is some(other) {
         fail conflict_with(other)

@@ -23,6 +23,8 @@
 //   a declaration or a withdrawal is changed. `State.rules` has every route prove that it doesn't.
 // - A declaration is registered twice over or under a name with an invisible end, or a clerk brings
 //   back a withdrawn one. `State.rules` has every route prove that it doesn't.
+// - Something new has UK as a country, and so doesn't match GB. `State.rules` has every route prove
+//   that it doesn't.
 // - A declaration's list of rulings is wrong. The list is an index on each ruling's evidence, which
 //   is proved to agree with evidence_law.stet. Only tests check the index.
 // - A retry makes a second ruling or declaration, or doesn't get the first. retries.stet saves its

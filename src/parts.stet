@@ -120,6 +120,7 @@ pub type Flaw =
   | too_many_items
   | too_many_levels
   | blank_name
+  | declared_as_uk
   | only_repacking
   | no_work
 

@@ -79,22 +79,27 @@ fn submit(caller: SignedIn<Text>, request: Request, submission: Submission) -> R
     caller,
     (state, _, id) => {
       // These are refused in here, so that a retry still gets a ruling that wouldn't be given now.
+      trade.check_country("destination", submission.destination)
       vetting.check_items(product) catch invalid { fail refusal_of(invalid) }
 
       // A declaration may have been withdrawn while the list was being judged. None can be now.
       if decision is :ruled(_, _, grounds) and grounds.has_withdrawn(state.register) {
         afresh = consider(state, submission, caller.id, now)
-        return conclude(edit state, id, afresh, product)
+        return conclude(edit state, id, afresh, submission)
       }
 
-      conclude(edit state, id, decision, product)
+      conclude(edit state, id, decision, submission)
     },
     (state, id) => respond(201, load(state, id)),
   )
 }
 
 // Saves a ruling and returns its reply, or fails with the refusal.
-fn conclude(edit state: State, id: Str, decision: Decision, product: Item) -> Response {
+fn conclude(edit state: State, id: Str, decision: Decision, submission: Submission) -> Response {
+  // The destination that's saved is the one that was checked.
+  require if decision is :ruled(summary, _, _) { summary.destination == submission.destination }
+
+  product = submission.product
   match decision {
     :refused(refusal) => fail refusal
     :ruled(summary, verdicts, grounds) => {
@@ -135,6 +140,7 @@ fn refusal_of(invalid: parts.InvalidList) -> error.Error {
     :too_many_levels =>
       error.bad_request("is past the limit of {max_levels} levels", code: "too_many_levels")
     :blank_name => error.bad_request("can't be blank", code: "bad_request")
+    :declared_as_uk => trade.use_gb()
     :only_repacking => error.bad_request(
       "only repacks its one part, so enter it as repacked, or add the work to the assembly inside it",
       code: "only_repacking",

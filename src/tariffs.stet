@@ -38,6 +38,7 @@ fn put(
   tariff: Tariff,
 ) -> Response {
   database.write(request, caller, (state, _) => {
+    trade.check_country("country", country)
     status: u16 = if state.tariffs.has((country, code)) { 200 } else { 201 }
     state.tariffs.put((country, code), tariff.rate)
     http.json_of(status, tariff)

@@ -1,10 +1,21 @@
 // What customs specialists enter: trade agreements and their origin rules.
+import error
 import json { Json }
 import ./codes { Level }
 
 pub type Country = Text
   where it.size == 2 and it.bytes.all(c => c is 'A'..='Z'),
     "must be two capital letters, such as IN"
+
+// Stored rows may have UK, so Country can't refuse it. Call this inside a write, so that a retry of
+// one that had it still gets its first answer.
+pub fn check_country(field: Str, country: Country) {
+  if country == "UK" { fail error.with_field(use_gb(), field) }
+}
+
+pub fn use_gb() -> error.Error {
+  error.bad_request("can't be UK, so use GB", code: "bad_request")
+}
 
 // Where the warehouse is, and so where all assembly and repacking happens.
 pub const home: Country = "AE"

@@ -17,6 +17,10 @@ pub fn check_items(product: Item) {
     fail InvalidList { flaw: :blank_name, path: "{found.path}.declaration.supplier" }
   }
 
+  if placed.first_where(each => is_declared_as_uk(each.item)) is some(found) {
+    fail InvalidList { flaw: :declared_as_uk, path: "{found.path}.declaration.origin" }
+  }
+
   if placed.first_where(each => is_only_repacking(each.item)) is some(found) {
     fail InvalidList { flaw: :only_repacking, path: found.path }
   }
@@ -99,6 +103,10 @@ fn has_blank_supplier(item: Item) -> Bool {
   claim result == list_law.is_declared_by_nobody(item)
 
   item is :bought(part) and part.declaration is some(declared) and parts.is_blank(declared.supplier)
+}
+
+fn is_declared_as_uk(item: Item) -> Bool {
+  item is :bought(part) and part.declaration?.origin == "UK"
 }
 
 fn has_no_work(item: Item) -> Bool { item is :assembled(work) and work.work_cost == 0 }
