@@ -12,7 +12,7 @@
 6. Only customs specialists change agreements, rules and rates.
 7. A ruling that we've been given is never lost or changed, even when the rules change later, or its list would now be refused.
 8. We're never given a new ruling where the product's code, or an assembly's, is too short, as README.md defines that.
-9. A retry under the same key gives the first ruling, and never makes a second. The same goes for registering a declaration.
+9. A retry under the same key never makes a second ruling. It gives the first, except that a specialist who has since become a clerk gets 409 `role_lowered`. The same goes for registering a declaration.
 10. A registered declaration is never edited or deleted. Only a specialist withdraws one, and that's final.
 11. No two declarations that aren't withdrawn give different origins for one supplier's part on one day.
 12. No ruling that's saved after a declaration's withdrawal uses it, and its list of rulings has exactly those that did, even when requests race.
@@ -22,6 +22,7 @@
 16. Adding or raising a tolerance never costs a product its UAE origin, and never raises its duty.
 17. We're never given a new ruling on a list with an assembly that has no work.
 18. No new declaration repeats another, even when requests race, unless a specialist is restoring a withdrawn one.
+19. What we already have reads back unchanged, and its retry gets the first answer as rule 9 says, even if it would now be refused.
 
 ## Other rules
 - A subassembly counts as a whole. One that meets its own rule is wholly local in the item above it, and one that doesn't is wholly foreign, even its local parts and work.
@@ -59,7 +60,7 @@
 - A list with UK as a country is refused for that after a repeated id or a limit, and before `only_repacking`. An older declaration of UK is still used, and doesn't match GB. An older agreement that has UK can still be given rules.
 - The limits are 100 agreements, 1,000 items, 20 levels and 2 MB in a list, and 1,000,000,000 dirhams in one cost.
 - An item's id may take 64 bytes, and a supplier's or an agreement's name 200. A 101st agreement gets 409.
-- An `Idempotency-Key` lasts a day. After that, a retry makes a new ruling. Until then, another request under that key gets 409 `key_reused`.
-- The log has an audit line for each write, with who tried it and which agreement, country, code or declaration it was for.
+- An `Idempotency-Key` lasts a day. After that, a retry makes a new ruling. Until then, another request under that key gets 409 `key_reused`, or `role_lowered` if its sender has become a clerk. That sender's retry of a PUT, a DELETE or a withdrawal gets 403.
+- The log has an audit line for each write, with who tried it, the route, and the agreement, country, code or declaration in its path. So a registration's or a ruling's doesn't say what it was for. Nor does that of a clerk's PUT, DELETE or withdrawal, which is refused with 403.
 - A token is revoked by taking it out of both settings and restarting. A setting with no tokens is written `{}`.
 - A token that's in both settings has only a clerk's rights, under its name in `CLERK_TOKENS`.

@@ -39,7 +39,7 @@ Anyone with a token may read everything, submit a list and register a declaratio
 | `/agreements/:id/rules/:code` | PUT, DELETE | The `rate` that's earned by a `min_local_share`, a `code_change` (`chapter`, `heading` or `subheading`), or both. With `"needs": "either"`, one of the two is enough. A `code_change` may have a `tolerance`. |
 | `/tariffs/:country` | GET | |
 | `/tariffs/:country/:code` | PUT, DELETE | The standard `rate`. |
-| `/rulings` | GET, POST | The newest is listed first. Send an `Idempotency-Key` header to make a retry safe: for a day, it gets 201 and the first ruling, whatever its size and whatever has changed. |
+| `/rulings` | GET, POST | The newest is listed first. Send an `Idempotency-Key` header to make a retry safe: for a day, it gets 201 and the first ruling, whatever its size and however the data has changed. But a specialist who has since become a clerk gets 409 `role_lowered`, and has to find it in the list. |
 | `/rulings/:id` | GET | |
 | `/declarations` | GET, POST | A `supplier`, an `origin`, `valid_from`, `valid_until` and 1 to 200 different `part_numbers`. An `Idempotency-Key` works as for rulings. The newest is listed first, and `?supplier=` keeps one supplier's. |
 | `/declarations/:id` | GET | It also has `entered_by`, `entered_at`, and a `withdrawal` that's null or has `by`, `at` and `reason`. |
@@ -168,10 +168,10 @@ The rest is only tested:
 - Which characters are invisible. Every character is compared with Unicode's lists.
 - Which item a refusal names, its status and message, and which refusal comes first.
 - That registering and withdrawing store what they were sent, which of their requests are refused as malformed, and the lists of declarations and of a declaration's rulings. Generated steps are compared with a plain model.
-- That only a retry is answered with what's read back, and that it gets its first ruling or declaration, at any size. A key that an older release used for a ruling of over 1 MiB has no id with it, so its retry gets 409 `already_done` for the rest of its day.
-- That an older release's rules and rulings read back unchanged, and that its rulings are retried without the newer fields.
+- That only a retry is answered with what's read back, and that it gets its first ruling or declaration, at any size, unless it gets `role_lowered`. A key that an older release used for a ruling of over 1 MiB has no id with it, so its retry gets 409 `already_done` for the rest of its day.
+- That an older release's rules and rulings read back unchanged, and that its rulings are retried without the newer fields. Also that what it accepted is read and retried as before, even if it would now be refused.
 - Reading and writing JSON (including which tolerances are refused, and which fields are left out), that a valid request gets its reply, reading a ruling back, and paging.
 - That buying the blocking parts in the UAE is enough to earn origin, unless a rule is missing.
 - Reading the two settings of tokens, that a valid token is let in, and that a stranger isn't.
 - That rulings survive crashes, that retries and races are safe, and that the largest lists are ruled on, without overflowing or running out of memory.
-- That the audit log names the agreement, country, code or declaration in each write's path. It doesn't give a new ruling's or declaration's id.
+- That the audit log names the agreement, country, code or declaration in the path of each write that the caller's role allows. For a new ruling or declaration, and for a clerk's write that gets 403, it has the caller and the route, but not what the write was for.

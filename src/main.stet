@@ -28,7 +28,8 @@
 // - A declaration's list of rulings is wrong. The list is an index on each ruling's evidence, which
 //   is proved to agree with evidence_law.stet. Only tests check the index.
 // - A retry makes a second ruling or declaration, or doesn't get the first. retries.stet saves its
-//   id with the key, and reads it back by that. Only tests check this.
+//   id with the key, and reads it back by that. Only tests check this. The library refuses the
+//   retry of a specialist who has become a clerk.
 // - A new ruling is sent with another id than it was saved under. `rulings.submit` has a claim
 //   against that.
 // - A clerk's token gets a specialist's rights. `access.sign_in` has a claim against that.

@@ -2003,3 +2003,34 @@ test "what a laxer release accepted is refused under a new key" {
     }
   })
 }
+
+test "a specialist who has become a clerk gets 409 for a retry, and nothing is made twice" {
+  (path, body) = each(("/rulings", fan("IN")), ("/declarations", from_w()))
+  with_server(() => {
+    enter_india()
+    sara = specialist().with_header("idempotency-key", "first")
+    first = sara.post(path, body)
+    kill()
+    start([
+      "SPECIALIST_TOKENS=\{}",
+      "CLERK_TOKENS=carl:[REDACTED],sara:sara-0123456789abcdef",
+    ])
+
+    retry = sara.post(path, body)
+    expect retry.status() == 409 and retry.text_at("error") == "role_lowered"
+    expect ids_at(path) == [first.text_at("id")]
+    expect sara.get("{path}/{first.text_at("id")}").body == first.body
+  })
+}
+
+test "the audit lines of a registration and of a clerk's refused write have just the route" {
+  with_server(() => {
+    since = scenarios.checkpoint()
+    id = enter(from_w())
+    expect clerk().put(india_84, forty_percent).status() == 403
+    wait(5m)
+    expect since.log_lines().any(line => line.ends_with("POST /declarations caller carl"))
+    expect since.was_logged(`role_too_low "PUT /agreements/:id/rules/:code" status 403 caller carl`)
+    expect not since.was_logged(id) and not since.was_logged("india")
+  })
+}
