@@ -1,7 +1,7 @@
 # Notes
 
 ## Open questions
-- Should repacking count in the price that a tolerance is a percentage of? The ticket adds that price up as a `customs_value` is, which includes repacking, but that breaks rule 3. A fan of 100.00 with blades of 10.01 misses a tolerance of 10, and would gain UAE origin just by having its motor put in a box for 0.10. Rule 3 outranks the ticket, so for now the price leaves repacking out. That only matters where repacking's cost would tip the tolerance. There `meets_code_change` is false, whatever the assembly's share.
+None.
 
 ## Rules that must always hold
 1. A part without a current declaration always counts as foreign.
@@ -28,7 +28,6 @@
 - A subassembly counts as a whole. One that meets its own rule is wholly local in the item above it, and one that doesn't is wholly foreign, even its local parts and work.
 - A partner's product that's only repacked here gets no lower rate. A partner's parts can count as local in an assembly, but only a product of UAE origin gets an agreement's rate.
 - Repacking and its packaging are neither local nor foreign value, so they can't tip a share or a tolerance either way. Duty is still charged on them.
-- A repacked product's own code sets its rates, and not its contents', since the clerk classifies it.
 - A declaration has to be current on the day of the ruling in Dubai, and serves for every agreement.
 - There's no quota on what a clerk stores. The largest ruling takes about 30 MB of disk for good, and other requests may wait up to a second for each.
 - An assembly with no matching rule is foreign, even if all of its parts are local.

@@ -55,9 +55,9 @@ An item's `kind` is `bought`, `assembled` or `repacked`, and the last two have t
 
 A character is invisible if Unicode calls it white space, a control character or default ignorable. A supplier or part number that has nothing else is blank, and gets 400 `bad_request` in a typed declaration, a source or a registration. So does a registration whose supplier or part number begins or ends with one. Names are kept as they were sent, and match exactly.
 
-A list is refused with 400 `only_repacking` if an `assembled` item, at any level, has exactly one part, and their codes have the same first six digits. For this, a repacked part counts as its contents, however deep the boxes go. Enter such an item as `repacked`, or add its work to the assembly inside it. Two or more parts are accepted whatever their codes, since real parts share codes, so the service won't notice repacking that's entered with a second part. Nor will it notice a box that's entered as `assembled` under another code.
+A list is refused with 400 `only_repacking` if an `assembled` item, at any level, has exactly one part, and their codes have the same first six digits. For this, a repacked part counts as its contents, however deep the boxes go. Enter such an item as `repacked`, or add its work to the assembly inside it. Two or more parts are accepted whatever their codes, since real parts share codes.
 
-A list is refused with 400 `no_work` if an `assembled` item, at any level, has a `work_cost` of 0. Enter its work, or move its parts into the assembly above. That comes after every other 400. Repacking may cost nothing. Any other amount is taken on the clerk's word, so a subassembly that exists only on paper can still earn origin with work of 0.01.
+A list is refused with 400 `no_work` if an `assembled` item, at any level, has a `work_cost` of 0. Enter its work, or move its parts into the assembly above. That comes after every other 400. Repacking may cost nothing.
 
 A code is too short if a stored code is longer and begins with it, as 841451 is beside 84145190. A list is refused with 422 `code_too_short`, and one such longer code in the `message`, in these cases alone:
 
@@ -81,7 +81,7 @@ A ruling has the `standard_duty`, the lowest `duty` that was earned, the `agreem
 
 A rule with a `code_change` may have a `tolerance` from 0 to 100, as in `{"code_change": "heading", "tolerance": 10, "rate": 0}`. It's shown wherever the rule is, and left out if there's none. One without a `code_change` gets 400 `bad_request`.
 
-An assembly at any level then meets the change of code if its foreign parts that don't make the change add up to no more than that percentage of its price. A foreign subassembly counts whole. **The price is the entry's `value`, which is all the costs in the assembly except repacking.** If repacking counted, as it does in a `customs_value`, a box could earn origin. That's an open question in NOTES.md.
+An assembly at any level then meets the change of code if its foreign parts that don't make the change add up to no more than that percentage of its price. A foreign subassembly counts whole. **The price is the entry's `value`, which is all the costs in the assembly except repacking.** If repacking counted, as it does in a `customs_value`, a box could earn origin.
 
 If an assembly meets the change of code only thanks to the tolerance, its entry in `assemblies` has that total as `tolerated`, for the certificate. No other entry has the field. A tolerated part isn't blamed for `code_change`, but is still foreign for the local share. Over the tolerance, all the parts that don't make the change are blamed.
 
@@ -98,7 +98,7 @@ A bought item may have `"source": {"supplier": "Gulf Motors", "part_number": "M-
 
 A declaration is never edited or deleted, and renewals may overlap. But a new one gets 409 `conflicts`, with the other's id in the `message`, if one that isn't withdrawn has the same supplier, a part number and a day in common, and another origin.
 
-Failing that, a new one gets 409 `repeats` if a stored one, withdrawn or not, has the same supplier, origin, first day and last day, and a part number in common. The `message` has one such id, of one that isn't withdrawn if there is one. But a specialist may register it if all that it repeats are withdrawn. Other dates make another declaration, so a clerk can still register a withdrawn one with a day changed.
+Failing that, a new one gets 409 `repeats` if a stored one, withdrawn or not, has the same supplier, origin, first day and last day, and a part number in common. The `message` has one such id, of one that isn't withdrawn if there is one. But a specialist may register it if all that it repeats are withdrawn.
 
 A ruling has two fields about its declarations, unless it was given before there was a register. Lists of rulings leave them out.
 
@@ -106,6 +106,17 @@ A ruling has two fields about its declarations, unless it was given before there
 |-|-|
 | `declarations_used` | The `item`, the `declaration` and the `origin` for each part that used a registered declaration, whatever the outcome, in the list's order. |
 | `evidence_until` | When to chase a renewal. It's the earliest `valid_until` of the declarations that its parts used, typed or registered, that are current and local under the ruling's `agreement`. It's null if there's no such agreement or declaration. |
+
+## Limits
+
+The service takes these on the clerk's word, and each can lower the duty:
+
+- **Work.** Any amount other than 0 is accepted, so a subassembly that exists only on paper can earn origin with work of 0.01.
+- **A carton entered as a second part** gets past `only_repacking`. So does a box that's entered as `assembled` under another code, with some work.
+- **A code padded with digits** gets past `code_too_short`, as 84145100 does beside 84145190. The service has no list of real codes.
+- **A box's code sets the rate.** A repacked product is rated by its own code, and not its contents'.
+- **A source on the wrong kind of part** still counts. A declaration isn't tied to a code, so a whole fan can use a motor's.
+- **Other dates make another declaration.** So one that was withdrawn isn't a repeat if it's registered again with a day changed.
 
 ## What's proved, and what isn't
 

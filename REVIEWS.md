@@ -1,5 +1,7 @@
 # Reviews
 
+The owner has decided all ten questions below, so none is open. Assemblies with no work (2 and 6), repeated declarations (3), invisible names (4) and UK (9) are now refused. The rest keep their answers, as README.md describes.
+
 ## 2027-01-06, of commit aac9957
 
 **No bug was found.** Five gaps are listed below for the owner to decide.
