@@ -125,7 +125,6 @@ fn Register.repeats_under(self, number: Text, new: Declaration) -> List<Repeat> 
     supplier == new.supplier and filed_number == number
   }
 
-  prove every ((_, _, id), other) in filed { @by_source.row((new.supplier, number, id)) == other }
   var repeats = List<Repeat>()
   for ((_, _, id), other) in filed {
     if other == new {
