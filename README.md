@@ -168,7 +168,7 @@ The proofs cover calls that finish, and assume that the libraries work, such as 
 - No new declaration repeats a stored one, unless the caller has a specialist's role and all that it repeats are withdrawn. That a specialist is then let through is only tested.
 - No new ruling is saved on a list in which an assembly, once any boxes are opened, has just one part, and their codes have the same first six digits. Other repacking that's entered as `assembled` isn't caught, and can earn origin.
 - No new ruling is saved on a list with an assembly that has no work, a blank supplier or part number, or a code that's too short for the rules and rates as they are when it's saved.
-- No new ruling has UK as its destination or a typed origin, and no new declaration has it as its origin. No agreement or rate is added or changed to one with UK. The first of those rests on a check, on every call, that a ruling's destination is the one that was submitted.
+- No new ruling has UK as its destination or a typed origin, and no new declaration has it as its origin. No agreement or rate is added or changed to one with UK. For a destination, that rests on a check on every call that the one that's saved is the one that was submitted.
 - A token gets a specialist's role only if it's in the specialists' list and not in the clerks'. A clerk's role is lower.
 
 The limit of 100 agreements is only checked at run time, on every change.
@@ -184,5 +184,5 @@ The rest is only tested:
 - Reading and writing JSON (including which tolerances are refused, and which fields are left out), that a valid request gets its reply, reading a ruling back, and paging.
 - That buying the blocking parts in the UAE is enough to earn origin, unless a rule is missing.
 - Reading the two settings of tokens, that a valid token is let in, and that a stranger isn't.
-- That rulings survive crashes, that retries and races are safe, and that the largest lists are ruled on, without overflowing or running out of memory.
+- That rulings survive crashes, that retries and races are safe, and that the largest lists are ruled on, without overflowing or running out of memory. slow/extremes.sh tries more of those than the gate does.
 - That the audit log names the agreement, country, code or declaration in the path of each write that the caller's role allows. For a new ruling or declaration, and for a clerk's write that gets 403, it has the caller and the route, but not what the write was for.

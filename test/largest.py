@@ -5,6 +5,7 @@ import itertools
 import json
 import os
 import subprocess
+import sys
 import time
 import urllib.error
 import urllib.request
@@ -96,6 +97,10 @@ def digest(body):
 EXTREMES = itertools.product([2, LEVELS], [False, True], ["s", "s" * 200, '"' + "\x01" * 199])
 PRODUCTS = [largest_list(*extreme) for extreme in EXTREMES]
 PRODUCTS += [largest_list(levels, True, LONGEST_SUPPLIER, has_sources=True) for levels in [2, LEVELS]]
+
+# They take over a minute in all, so slow/extremes.sh runs the ones before the longest.
+if "--all" not in sys.argv:
+    PRODUCTS = PRODUCTS[-4:]
 
 # A tolerance lengthens each assembly's entry, so it's tried on the list with the longest ruling.
 CASES = [(None, product) for product in PRODUCTS]
