@@ -2034,3 +2034,220 @@ test "the audit lines of a registration and of a clerk's refused write have just
     expect not since.was_logged(id) and not since.was_logged("india")
   })
 }
+
+fn typed(
+  origin: trade.Country,
+  supplier: trade.Name = "W",
+  first_day: Int = -10,
+  last_day: Int = 30,
+) -> parts.Declaration {
+  parts.Declaration { supplier, origin, valid_from: day(first_day), valid_until: day(last_day) }
+}
+
+fn source(supplier: parts.Supplier, part_number: parts.PartNumber = "M-1") -> parts.Source {
+  parts.Source { supplier, part_number }
+}
+
+// A list has these faults, in the order that they're refused.
+table Fault      | status: Int | code: Str        | field: Str {
+  blank_source   | 400         | "bad_request"    | "product.parts[4].source.part_number"
+  repeated_id    | 400         | "repeated_id"    | "product.parts[3]"
+  sent_to_uk     | 400         | "bad_request"    | "destination"
+  blank_supplier | 400         | "bad_request"    | "product.parts[2].declaration.supplier"
+  declared_as_uk | 400         | "bad_request"    | "product.parts[1].declaration.origin"
+  only_repacking | 400         | "only_repacking" | "product.parts[0]"
+  no_work        | 400         | "no_work"        | "product"
+  code_too_short | 422         | "code_too_short" | "product"
+}
+
+fn fan_with_faults(faults: [Fault]) -> Item {
+  rotor: List<Item> = [undeclared("rotor", "841490", 5)]
+  a = typed(if faults.has(:declared_as_uk) { "UK" } else { "GB" })
+  b = typed("AE", if faults.has(:blank_supplier) { "\u{200b}" } else { "W" })
+  d = source("W", if faults.has(:blank_source) { "\u{200b}" } else { "M-1" })
+  assembled("fan", "841451", if faults.has(:no_work) { 0 } else { 40 }, [
+    if faults.has(:only_repacking) {
+      assembled("r", "841490", 5, rotor)
+    } else {
+      repacked("r", "841490", 5, rotor)
+    },
+    :bought(parts.Part { id: "a", code: "850110", cost: 15, declaration: a }),
+    :bought(parts.Part { id: "b", code: "850110", cost: 15, declaration: b }),
+    undeclared(if faults.has(:repeated_id) { "a" } else { "c" }, "850110", 10),
+    sourced("d", "850110", 10, d),
+  ])
+}
+
+// Every fault that comes before `first` has been mended.
+fn list_with_faults_from(first: Fault) -> Text {
+  faults = Fault.all[Int(first)..]
+  destination = if faults.has(:sent_to_uk) { `"UK"` } else { `"KR"` }
+  to_india(fan_with_faults(faults)).replace(`"IN"`, destination)
+}
+
+test "a list with every fault is refused for each in turn, as they're mended" {
+  with_server(() => {
+    enter_india()
+    expect specialist().put("/tariffs/KR/84145190", `{"rate":35}`).status() == 201
+    for fault in Fault.all {
+      expect_refusal(rule_on(list_with_faults_from(fault)), fault.status, fault.code, fault.field)
+    }
+
+    expect specialist().delete("/tariffs/KR/84145190").status() == 204
+    unpriced = submit_to_korea(fan_with_faults([]))
+    expect unpriced.status() == 422 and unpriced.text_at("error") == "no_tariff"
+    expect not unpriced.contains(`"field"`)
+    expect ids_at("/rulings").is_empty()
+  })
+}
+
+test "only a list that can't be read, or is misshapen, is refused before its key is looked up" {
+  with_server(() => {
+    enter_india()
+    expect specialist().put("/tariffs/KR/84145190", `{"rate":35}`).status() == 201
+    mended = rule_with_key("fan", to_india(fan_with_faults([])))
+    expect_quote(mended, "qualifies", "0.00")
+    expect mended.json_at("verdicts.0.assemblies.0.local_share") == "57.89"
+
+    for fault in Fault.all {
+      reply = rule_with_key("fan", list_with_faults_from(fault))
+      if fault is :blank_source | :repeated_id {
+        expect_refusal(reply, fault.status, fault.code, fault.field)
+      } else {
+        expect reply.status() == 409 and reply.text_at("error") == "key_reused"
+      }
+    }
+
+    unreadable = rule_with_key("fan", fan_sourced_from("W", " "))
+    expect_refusal(unreadable, 400, "bad_request", "product.source.part_number")
+    invisible = rule_with_key("fan", fan_sourced_from("W", "\u{200b}"))
+    expect invisible.status() == 409 and invisible.text_at("error") == "key_reused"
+  })
+}
+
+test "a blank source comes after a destination of UK, and before a blank typed supplier" {
+  with_server(() => {
+    body = to_india(fan_with_faults([:blank_source, :blank_supplier]))
+    expect_told_to_use_gb(rule_on(body.replace(`"IN"`, `"UK"`)), "destination")
+    expect_refusal(rule_on(body), 400, "bad_request", Fault.blank_source.field)
+  })
+}
+
+test "a list that's refused doesn't use up its key" {
+  with_server(() => {
+    enter_india()
+    body = to_india(motor_fan("841451")).replace(`"IN"`, `"KR"`)
+    unpriced = rule_with_key("fan", body)
+    expect unpriced.status() == 422 and unpriced.text_at("error") == "no_tariff"
+
+    expect specialist().put("/tariffs/KR/84", `{"rate":8}`).status() == 201
+    ruling = rule_with_key("fan", body)
+    expect ruling.status() == 201 and ruling.json_at("duty.amount") == "8.00"
+    expect ids_at("/rulings") == [ruling.text_at("id")]
+  })
+}
+
+test "a declaration is refused for its supplier, a part number and then its origin, under one key" {
+  with_server(() => {
+    for (body, field) in [
+      (declaration(-10, 30, "UK", "W ", ["M-1", "M-2 "]), "supplier"),
+      (declaration(-10, 30, "UK", "W", ["M-1", "M-2 "]), "part_numbers[1]"),
+      (declaration(-10, 30, "UK", "W", ["M-1", "M-2"]), "origin"),
+    ] {
+      expect_refusal(register_with_key(body), 400, "bad_request", field)
+    }
+
+    expect register_with_key(declaration(-10, 30, "GB", "W", ["M-1", "M-2"])).status() == 201
+  })
+}
+
+test "a blocker has the same reason whether its declaration is typed or registered" {
+  with_server(() => {
+    enter_india()
+    _ = enter(declaration(-10, -1, "AE", "W", ["M-1"]))
+    _ = enter(declaration(1, 30, "AE", "W", ["M-2"]))
+    chinese = enter(declaration(-10, 30, "CN", "W", ["M-3"]))
+    withdraw(enter(declaration(-10, 30, "AE", "W", ["M-4"])))
+
+    var items = List<Item>()
+    for at, declaration in [typed("AE", last_day: -1), typed("AE", first_day: 1), typed("CN")] {
+      items.push(:bought(parts.Part { id: "typed {at}", code: "841490", cost: 10, declaration }))
+    }
+
+    for at in 1..=5 {
+      items.push(sourced("M-{at}", "841490", 10, source("W", "M-{at}")))
+    }
+
+    items.push(assembled("motor", "850110", 5, [undeclared("wire", "740811", 5)]))
+
+    ruling = submit(assembled("fan", "841451", 10, items))
+    expect_quote(ruling, "not_originating", "20.00")
+    count = ruling.int_at("verdicts.0.blockers.size")
+    expect List.filled_by(count, at => ruling.text_at("verdicts.0.blockers.{at}.reason")) == [
+      "rule_not_met",
+      "declaration_expired",
+      "declaration_not_yet_valid",
+      "declared_elsewhere",
+      "declaration_expired",
+      "declaration_not_yet_valid",
+      "declared_elsewhere",
+      "declaration_withdrawn",
+      "no_declaration",
+      "no_rule",
+    ]
+
+    expect_evidence(ruling, [("M-3", chinese, "CN")], none)
+  })
+}
+
+test "there's room for 100 agreements, which are listed 50 at a time" {
+  with_server(() => {
+    enter_india()
+    sara = specialist()
+    for number in 0..99 {
+      expect sara.put("/agreements/a{number}", india).status() == 201
+    }
+
+    expect sara.put("/agreements/a99", india).status() == 409
+    expect sara.put("/agreements/india", india).status() == 200
+    expect sara.delete("/agreements/a0").status() == 204
+    expect sara.put("/agreements/a99", india).status() == 201
+
+    first = clerk().get("/agreements")
+    second = clerk().get("/agreements?from={first.text_at("next")}")
+    expect first.int_at("items.size") == 50 and second.int_at("items.size") == 50
+    expect second.text_at("items.49.id") == "india" and second.json_at("next") == "null"
+  })
+}
+
+test "every list's limit is from 1 to 200" {
+  with_server(() => {
+    enter_india()
+    for path in [
+      "/agreements", "/agreements/india/rules", "/tariffs/IN", "/rulings", "/declarations",
+    ] {
+      for (limit, status) in [(0, 400), (1, 200), (200, 200), (201, 400)] {
+        expect clerk().get("{path}?limit={limit}").status() == status
+      }
+    }
+  })
+}
+
+test "an older agreement with UK can be given rules, and an older origin of UK isn't GB" {
+  with_lax_data(_ => {
+    expect specialist().delete("/agreements/britain/rules/84").status() == 204
+    expect specialist().put("/agreements/britain/rules/84", forty_percent).status() == 201
+    expect specialist().put("/agreements/india", india_with_britain).status() == 200
+    british = ids_at("/declarations", "supplier=V")[0]
+    ruling = submit(assembled("fan", "841451", 10, [
+      sourced("motor", "850110", 40, source("V")),
+      fan_part("blades", 50),
+    ]))
+
+    expect ruling.json_at("duty.amount") == "20.00"
+    expect ruling.text_at("verdicts.1.agreement") == "india"
+    expect ruling.text_at("verdicts.1.blockers.1.id") == "motor"
+    expect ruling.text_at("verdicts.1.blockers.1.reason") == "declared_elsewhere"
+    expect_evidence(ruling, [("motor", british, "UK")], none)
+  })
+}
