@@ -1286,25 +1286,32 @@ test "no ruling that's saved after a withdrawal uses its declaration, even if th
   })
 }
 
-// The program at commit d1c72f5 wrote this data in a scene, and sent these replies. The fan's motor
-// has a typed declaration of AE, for days -10 to 30.
-const old_data = embed "../test/before_register/data/"
-const old_request: Str = embed "../test/before_register/request.json"
-const old_ruling: Str = embed "../test/before_register/ruling.json"
-const old_list: Str = embed "../test/before_register/list.json"
-
-test "a ruling from before the register is read, listed and retried as it was" {
+// Runs a scene an hour after an older release wrote these files, so that its keys still hold.
+fn with_old_data(files: [(Str, [u8])], scene: fn()) {
   scenarios.run(main, autostart: false, settings: usual_tokens, () => {
-    for (name, bytes) in old_data { scenarios.write_file("data/{name}", bytes) }
+    for (name, bytes) in files { scenarios.write_file("data/{name}", bytes) }
     wait(1h)
     start([])
-    _ = enter(declaration(-10, 60))
-    retry = rule_with_key("before", old_request)
-    expect retry.status() == 201 and retry.body == old_ruling
-    expect clerk().get("/rulings/{retry.text_at("id")}").body == old_ruling
-    expect clerk().get("/rulings").body == old_list
+    scene()
+  })
+}
 
-    afresh = rule_with_key("after", old_request)
+// The program at commit d1c72f5 wrote this data in a scene, and sent these replies. The fan's motor
+// has a typed declaration of AE, for days -10 to 30.
+const before_register = embed "../test/before_register/data/"
+const before_register_request: Str = embed "../test/before_register/request.json"
+const before_register_ruling: Str = embed "../test/before_register/ruling.json"
+const before_register_list: Str = embed "../test/before_register/list.json"
+
+test "a ruling from before the register is read, listed and retried as it was" {
+  with_old_data(before_register, () => {
+    _ = enter(declaration(-10, 60))
+    retry = rule_with_key("before", before_register_request)
+    expect retry.status() == 201 and retry.body == before_register_ruling
+    expect clerk().get("/rulings/{retry.text_at("id")}").body == before_register_ruling
+    expect clerk().get("/rulings").body == before_register_list
+
+    afresh = rule_with_key("after", before_register_request)
     expect afresh.json_at("verdicts") == retry.json_at("verdicts")
     expect_evidence(afresh, [], 30)
   })
@@ -1650,32 +1657,30 @@ test "a ruling keeps what it tolerated, even if the share alone would do and the
 
 // The program at commit cb638aa wrote this data, and sent these replies. Its rule for 84 needs a
 // new heading, and its ruling is on the fan below.
-const strict_data = embed "../test/before_tolerance/data/"
-const strict_rules: Str = embed "../test/before_tolerance/rules.json"
-const strict_ruling: Str = embed "../test/before_tolerance/ruling.json"
+const before_tolerance = embed "../test/before_tolerance/data/"
+const before_tolerance_rules: Str = embed "../test/before_tolerance/rules.json"
+const before_tolerance_ruling: Str = embed "../test/before_tolerance/ruling.json"
 
 test "a rule from before tolerances is as it was, until a specialist gives it one" {
-  scenarios.run(main, autostart: false, settings: usual_tokens, () => {
-    for (name, bytes) in strict_data { scenarios.write_file("data/{name}", bytes) }
-    start([])
-    expect clerk().get("/agreements/india/rules").body == strict_rules
+  with_old_data(before_tolerance, () => {
+    expect clerk().get("/agreements/india/rules").body == before_tolerance_rules
     old_id = clerk().get("/rulings").text_at("items.0.id")
     afresh = submit_fan(60, [fan_part("blades", 10)])
     expect_quote(afresh, "not_originating", "20.00")
-    expect strict_ruling.contains(afresh.json_at("verdicts"))
+    expect before_tolerance_ruling.contains(afresh.json_at("verdicts"))
 
     expect clerk().put(india_84, tolerating("10")).status() == 403
     expect specialist().put(india_84, tolerating("10")).status() == 200
     expect_quote(submit_fan(60, [fan_part("blades", 10)]), "qualifies", "0.00")
-    expect clerk().get("/rulings/{old_id}").body == strict_ruling
+    expect clerk().get("/rulings/{old_id}").body == before_tolerance_ruling
   })
 }
 
 // The program at commit 918fdd5 wrote this data, in the scene that these exchanges are from. It
 // has UK as a country, a declaration twice over, invisible and padded names, and assemblies with no
 // work. Each write has its own key.
-const lax_data = embed "../test/before_refusals/data/"
-const lax_exchanges: Str = embed "../test/before_refusals/exchanges.jsonl"
+const before_refusals = embed "../test/before_refusals/data/"
+const before_refusals_exchanges: Str = embed "../test/before_refusals/exchanges.jsonl"
 
 data Exchange is json.Json {
   caller: Text,
@@ -1693,26 +1698,28 @@ fn Exchange.send(self, key: Str) -> Reply {
   client.with_header("idempotency-key", key).call(@method, @path, @body)
 }
 
-fn with_lax_data(scene: fn([Exchange])) {
-  exchanges = lax_exchanges.lines().map(line => {
-    json.try_decode<Exchange>(line) else panic("each line is an exchange")
-  })
+fn exchanges_in(lines: Str) -> List<Exchange> {
+  lines.lines().map(line => json.try_decode<Exchange>(line) else panic("each line is an exchange"))
+}
 
-  scenarios.run(main, autostart: false, settings: usual_tokens, () => {
-    for (name, bytes) in lax_data { scenarios.write_file("data/{name}", bytes) }
-    wait(1h)
-    start([])
-    scene(exchanges)
-  })
+fn expect_same_replies(exchanges: Str) {
+  for first in exchanges_in(exchanges) {
+    again = first.send(first.key)
+    expect again.status() == first.status and again.body == first.reply
+  }
 }
 
 test "what a laxer release accepted is retried, read and listed as it was" {
-  with_lax_data(exchanges => {
-    for first in exchanges {
-      again = first.send(first.key)
-      expect again.status() == first.status and again.body == first.reply
-    }
-  })
+  with_old_data(before_refusals, () => expect_same_replies(before_refusals_exchanges))
+}
+
+// The program at commit 0fd517f wrote this data, in the scene that these exchanges are from. Its
+// ruling has a blocker for every reason, and one of its declarations is withdrawn.
+const before_tidying = embed "../test/before_tidying/data/"
+const before_tidying_exchanges: Str = embed "../test/before_tidying/exchanges.jsonl"
+
+test "an older ruling with every kind of blocker is retried, read and listed as it was" {
+  with_old_data(before_tidying, () => expect_same_replies(before_tidying_exchanges))
 }
 
 // A bought fan of 100, whose declaration is in the register.
@@ -1723,7 +1730,7 @@ fn fan_sourced_from(supplier: Str, number: Str = "M-1") -> Text {
 }
 
 test "what a laxer release accepted can still be used, withdrawn and deleted" {
-  with_lax_data(_ => {
+  with_old_data(before_refusals, () => {
     expect rule_on(fan_sourced_from("W ")).json_at("duty.amount") == "0.00"
     withdraw(ids_at("/declarations", "supplier=V")[0])
     for path in ["/tariffs/UK/84", "/agreements/britain"] {
@@ -1991,8 +1998,8 @@ test "a declaration, an agreement or a rate can't have UK as a country" {
 }
 
 test "what a laxer release accepted is refused under a new key" {
-  with_lax_data(exchanges => {
-    for first in exchanges.filter(each => each.method != "GET") {
+  with_old_data(before_refusals, () => {
+    for first in exchanges_in(before_refusals_exchanges).filter(each => each.method != "GET") {
       expected = match first.key {
         "first" | "twin" => "repeats"
         "nested" => "no_work"
@@ -2234,7 +2241,7 @@ test "every list's limit is from 1 to 200" {
 }
 
 test "an older agreement with UK can be given rules, and an older origin of UK isn't GB" {
-  with_lax_data(_ => {
+  with_old_data(before_refusals, () => {
     expect specialist().delete("/agreements/britain/rules/84").status() == 204
     expect specialist().put("/agreements/britain/rules/84", forty_percent).status() == 201
     expect specialist().put("/agreements/india", india_with_britain).status() == 200
