@@ -6,6 +6,7 @@ import time { Date }
 import server/http { Request, Response, SignedIn, Staff }
 import server/verbs { Verbs }
 import ./access
+import ./names
 import ./paging { Page, Wanted }
 import ./parts { Declaration, Supplier }
 import ./register { Entry, PartNumbers, Reason, Register, Repeat, Withdrawal }
@@ -99,12 +100,8 @@ fn check_names(declared: Declaration, numbers: [Text]) {
   for index, number in numbers { check_name("part_numbers[{index}]", number) }
 }
 
-// Names match exactly, so one with an invisible end would look like another and not match it.
 fn check_name(field: Str, name: Str) {
-  claim succeeds == register_law.is_clear(name)
-
-  chars = name.char_list()
-  if chars.is_empty() or parts.is_invisible(chars[0]) or parts.is_invisible(chars[chars.size - 1]) {
+  if not names.has_visible_ends(name) {
     refusal = error.bad_request(
       "can't be blank, or begin or end with a space or another invisible character",
       code: "bad_request",

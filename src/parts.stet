@@ -1,10 +1,10 @@
 // What clerks submit: a nested parts list, with costs and suppliers' declarations.
 import json { Json }
 import time { Date }
-import unicode
 import ./codes { Code }
 import ./duty_law
 import ./list_law
+import ./names
 import ./trade { Country, Name }
 
 pub const max_items = 1_000
@@ -23,23 +23,10 @@ pub type ItemId = Text
     "must be 1 to 64 bytes, with no control characters"
 
 // A supplier's own name for a part.
-pub type PartNumber = ItemId where not is_only_spaces(it), "can't be blank"
+pub type PartNumber = ItemId where not names.is_only_spaces(it), "can't be blank"
 
 // A typed declaration has just a Name, since older rulings have ones that are only spaces.
-pub type Supplier = Name where not is_only_spaces(it), "can't be blank"
-
-// Those types also read stored names, which may be blank in other ways. New ones can't be.
-fn is_only_spaces(text: Str) -> Bool { text.chars.all(c => c.is_space()) }
-
-pub fn is_blank(text: Str) -> Bool {
-  claim result == not list_law.is_a_name(text)
-
-  text.chars.all(c => is_invisible(c))
-}
-
-pub fn is_invisible(c: Char) -> Bool {
-  c.is_space() or unicode.category(c) is :control or unicode.is_default_ignorable(c)
-}
+pub type Supplier = Name where not names.is_only_spaces(it), "can't be blank"
 
 pub data Declaration { supplier: Name, origin: Country, valid_from: Date, valid_until: Date }
   where valid_from <= valid_until, "can't end before it begins"

@@ -2,6 +2,7 @@
 // these rules can't go in the types that read them.
 import ./codes { Code }
 import ./list_law
+import ./names
 import ./parts { InvalidList, Item }
 import ./state { State }
 import ./trade { Country }
@@ -38,11 +39,11 @@ pub fn find_blank_source(product: Item) -> InvalidList? {
   for placed in placed_in(product, "product") {
     :bought(part) = placed.item else continue
     source = part.source else continue
-    if parts.is_blank(source.supplier) {
+    if names.is_blank(source.supplier) {
       return InvalidList { flaw: :blank_name, path: "{placed.path}.source.supplier" }
     }
 
-    if parts.is_blank(source.part_number) {
+    if names.is_blank(source.part_number) {
       return InvalidList { flaw: :blank_name, path: "{placed.path}.source.part_number" }
     }
   }
@@ -102,7 +103,7 @@ fn placed_in(item: Item, path: Str) -> List<Placed> {
 fn has_blank_supplier(item: Item) -> Bool {
   claim result == list_law.is_declared_by_nobody(item)
 
-  item is :bought(part) and part.declaration is some(declared) and parts.is_blank(declared.supplier)
+  item is :bought(part) and part.declaration is some(declared) and names.is_blank(declared.supplier)
 }
 
 fn is_declared_as_uk(item: Item) -> Bool {
