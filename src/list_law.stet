@@ -1,5 +1,5 @@
-// Which parts lists may be given a new ruling. It's never run: `State.rules` has every route prove
-// that it agrees. Keep it apart from the checks, so that one slip can't change both.
+// Which parts lists may be given a new ruling. It's never run: vetting.stet is proved to agree with
+// it. Keep the two apart, so that one slip can't change both.
 import unicode
 import ./codes { Code, Schedules }
 import ./law
@@ -20,6 +20,25 @@ pub spec fn parts_in(item: Item) -> [Part] {
   match item {
     :bought(part) => [part]
     :assembled(work) | :repacked(work) => work.parts.flat_map(part => parts_in(part))
+  }
+}
+
+// A ruling names items by their ids, so no two may share one.
+pub spec fn has_sound_shape(product: Item) -> Bool {
+  ids_in(product).all_distinct(id => id) and ids_in(product).size <= 1_000 and fits_in(20, product)
+}
+
+pub spec fn ids_in(item: Item) -> [Text] {
+  match item {
+    :bought(part) => [part.id]
+    :assembled(work) | :repacked(work) => [work.id] + work.parts.flat_map(part => ids_in(part))
+  }
+}
+
+pub spec fn fits_in(levels: Int, item: Item) -> Bool {
+  levels >= 1 and match item {
+    :bought(_) => true
+    :assembled(work) | :repacked(work) => every part in work.parts { fits_in(levels - 1, part) }
   }
 }
 

@@ -7,9 +7,6 @@ import ./list_law
 import ./names
 import ./trade { Country, Name }
 
-pub const max_items = 1_000
-pub const max_levels = 20
-
 pub type Money = Decimal(2)  // Dirhams.
 
 // Customs values even a part that came free. It also means that every share has a divisor.
@@ -99,68 +96,5 @@ pub fn Item.bought_parts(self) -> List<Part> {
   match self {
     :bought(part) => [part]
     :assembled(work) | :repacked(work) => work.parts.flat_map(part => part.bought_parts())
-  }
-}
-
-pub type Flaw =
-  | repeated_id
-  | too_many_items
-  | too_many_levels
-  | blank_name
-  | declared_as_uk
-  | only_repacking
-  | no_work
-
-// `path` leads to the item in the request, as in product.parts[2].
-pub data InvalidList { flaw: Flaw, path: Text }
-
-// Checks what the types can't, since it's about the list as a whole.
-pub fn validate(product: Item) {
-  // A ruling names items by their ids, so no two may share one.
-  claim succeeds
-    == (ids_in(product).all_distinct(id => id)
-      and ids_in(product).size <= 1_000
-      and fits_in(20, product))
-
-  var seen = Set<Text>()
-  validate_item(product, "product", 1, edit seen)
-}
-
-fn validate_item(item: Item, path: Str, level: Int, edit seen: Set<Text>) {
-  claim if succeeds { seen.keys() == (old seen).keys() + ids_in(item) }
-  claim succeeds
-    == (((old seen).keys() + ids_in(item)).all_distinct(id => id)
-      and (old seen).size + ids_in(item).size <= max_items
-      and fits_in(max_levels - level + 1, item))
-
-  if level > max_levels { fail InvalidList { flaw: :too_many_levels, path } }
-  if seen.size >= max_items { fail InvalidList { flaw: :too_many_items, path } }
-  if seen.has(item.id()) { fail InvalidList { flaw: :repeated_id, path } }
-
-  seen.add(item.id())
-  match item {
-    :bought(_) => {}
-    :assembled(work) | :repacked(work) => for index, part in work.parts {
-      invariant seen.keys()
-        == (old seen).keys() + [work.id] + work.parts[..index].flat_map(each => ids_in(each))
-      invariant seen.size <= max_items
-      invariant every each in work.parts[..index] { fits_in(max_levels - level, each) }
-
-      validate_item(part, "{path}.parts[{index}]", level + 1, edit seen)
-    }
-  }
-}
-
-spec fn ids_in(item: Item) -> [Text] {
-  match item {
-    :bought(part) => [part.id]
-    :assembled(work) | :repacked(work) => [work.id] + work.parts.flat_map(part => ids_in(part))
-  }
-}
-
-spec fn fits_in(levels: Int, item: Item) -> Bool {
-  levels >= 1 and match item {
-    :bought(_) => true
-    :assembled(work) | :repacked(work) => every part in work.parts { fits_in(levels - 1, part) }
   }
 }

@@ -7,29 +7,6 @@ test "the customs value has every part and all work" {
   expect assembled("fan", "841451", 10, [bag, screw(3)]).customs_value() == 11.75
 }
 
-test "an id can't be used twice, even on another level" {
-  fan = assembled("fan", "841451", 0, [screw(1), repacked("bag", "731815", 0, [screw(1)])])
-  expect validate(fan) fails InvalidList { flaw: :repeated_id, path: "product.parts[1].parts[0]" }
-}
-
-test "a list has at most 1,000 items" {
-  validate(assembled("fan", "841451", 0, List.filled_by(999, screw)))
-  expect validate(assembled("fan", "841451", 0, List.filled_by(1_000, screw))) fails InvalidList {
-    flaw: :too_many_items,
-    ..,
-  }
-}
-
-test "a list has at most 20 levels" {
-  var item = screw(0)
-  for level in 2..=20 { item = repacked("bag {level}", "731815", 0, [item]) }
-  validate(item)
-  expect validate(repacked("box", "731815", 0, [item])) fails InvalidList {
-    flaw: :too_many_levels,
-    ..,
-  }
-}
-
 test "an item that makes no sense can't be read" {
   part = `{"kind":"bought","id":"a","code":"731815","cost":1,"declaration":`
     + `{"supplier":"Acme","origin":"AE","valid_from":"2027-01-01","valid_until":"2027-12-31"}}`

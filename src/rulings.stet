@@ -5,22 +5,21 @@ import json { Json }
 import time { Date }
 import server/http { Request, Response, SignedIn }
 import server/verbs { Verbs }
-import ./codes
 import ./duty { Shipment, Verdict }
 import ./duty_law
 import ./evidence { Evidence, Use }
 import ./list_law
 import ./origin { Terms }
 import ./paging { Page, Wanted }
-import ./parts { Item, max_items, max_levels }
+import ./parts { Item }
 import ./register_law
 import ./retries
 import ./ruling { Summary }
 import ./ruling_law
 import ./sourcing { Answers }
 import ./state { State, database }
-import ./trade { Country }
-import ./vetting { ShortCode }
+import ./trade { Country, Rate }
+import ./vetting
 
 pub fn add_routes(edit router: http.Router<Text>) {
   router.read("GET /rulings", list)
@@ -49,13 +48,15 @@ data Ruling {
 }
 
 fn submit(caller: SignedIn<Text>, request: Request, submission: Submission) -> Response {
-  claim before decide(_, judged, _, clerk, _) {
-    judged == submission and clerk == caller.id and parts.validate(judged.product) returned _
+  claim before decide(_, judged, _, _, clerk, _) {
+    judged == submission
+      and clerk == caller.id
+      and vetting.check_before_key(judged.product) returned _
   }
 
   // What's saved and sent is what was decided.
   claim before save(_, _, summary, verdicts, grounds, saved) {
-    decide returned some((summary, verdicts, grounds)) and saved == submission.product
+    decide returned (summary, verdicts, grounds) and saved == submission.product
   }
 
   // A new ruling is sent with the id under which it was saved. Only a retry's is read back.
@@ -66,10 +67,7 @@ fn submit(caller: SignedIn<Text>, request: Request, submission: Submission) -> R
   }
 
   product = submission.product
-  parts.validate(product) catch invalid {
-    // Any blank source comes first, as it does if it's caught while the request is read.
-    fail refusal_of(vetting.find_blank_source(product) else invalid)
-  }
+  vetting.check_before_key(product)
 
   // The list is judged by the rules as they stand now, outside the write so that nobody waits.
   now = Clock.now()
@@ -78,9 +76,7 @@ fn submit(caller: SignedIn<Text>, request: Request, submission: Submission) -> R
     request,
     caller,
     (state, _, id) => {
-      // These are refused in here, so that a retry still gets a ruling that wouldn't be given now.
-      trade.check_country("destination", submission.destination)
-      vetting.check_items(product) catch invalid { fail refusal_of(invalid) }
+      vetting.check_after_key(submission.destination, product)
 
       // A declaration may have been withdrawn while the list was being judged. None can be now.
       if decision is :ruled(_, _, grounds) and grounds.has_withdrawn(state.register) {
@@ -104,10 +100,7 @@ fn conclude(edit state: State, id: Str, decision: Decision, submission: Submissi
     :refused(refusal) => fail refusal
     :ruled(summary, verdicts, grounds) => {
       // A longer code may have been stored while the list was being judged.
-      if vetting.find_short_code(state, summary.destination, product) is some(found) {
-        fail too_short(found)
-      }
-
+      vetting.check_codes(state, summary.destination, product)
       save(edit state, id, summary, verdicts, grounds, product)
       respond(201, Ruling { id, summary, verdicts, evidence: grounds, product })
     }
@@ -132,34 +125,6 @@ fn save(
   for verdict in verdicts { state.verdicts.insert((id, verdict.agreement), verdict) }
 }
 
-fn refusal_of(invalid: parts.InvalidList) -> error.Error {
-  refusal = match invalid.flaw {
-    :repeated_id => error.bad_request("has the id of an earlier item", code: "repeated_id")
-    :too_many_items =>
-      error.bad_request("is past the limit of {max_items} items", code: "too_many_items")
-    :too_many_levels =>
-      error.bad_request("is past the limit of {max_levels} levels", code: "too_many_levels")
-    :blank_name => error.bad_request("can't be blank", code: "bad_request")
-    :declared_as_uk => trade.use_gb()
-    :only_repacking => error.bad_request(
-      "only repacks its one part, so enter it as repacked, or add the work to the assembly inside it",
-      code: "only_repacking",
-    )
-    :no_work => error.bad_request(
-      "has no work, so enter its work, or move its parts into the assembly above",
-      code: "no_work",
-    )
-  }
-
-  error.with_field(refusal, invalid.path)
-}
-
-fn too_short(found: ShortCode) -> error.Error {
-  // A stored code has only digits, so it's safe in a reply or a log.
-  reason = error.any_text("needs a longer code, since there's a rule or a rate for {found.longer}")
-  error.with_field(error.new(422, reason, code: "code_too_short"), found.path)
-}
-
 type Decision = ruled(Summary, List<Verdict>, Evidence) | refused(error.Error)
 
 fn consider(state: State, submission: Submission, clerk: Str, now: Moment) -> Decision {
@@ -172,28 +137,32 @@ fn consider(state: State, submission: Submission, clerk: Str, now: Moment) -> De
     }
   }
 
-  if vetting.find_short_code(state, submission.destination, submission.product) is some(found) {
-    return :refused(too_short(found))
+  standard_rate = vetting.check_against_stored(
+    state, submission.destination, submission.product,
+  ) catch refusal {
+    return :refused(refusal)
   }
 
   today = ruling.date_in_dubai(now)
   answers = Frozen.of(sourcing.look_up_all(state.register, submission.product, today))
-  (summary, verdicts, grounds) = decide(state, submission, answers, clerk, now)
-    else return :refused(
-      error.new(422, "The destination has no standard rate for this product.", code: "no_tariff")
-    )
-
+  (summary, verdicts, grounds) = decide(state, submission, standard_rate, answers, clerk, now)
   :ruled(summary, verdicts, grounds)
 }
 
-// Returns none if the destination has no standard rate for the product.
 fn decide(
   state: State,
   submission: Submission,
+  standard_rate: Rate,
   answers: Frozen<Answers>,
   clerk: Str,
   now: Moment,
-) -> (Summary, List<Verdict>, Evidence)? {
+) -> (Summary, List<Verdict>, Evidence) {
+  proved require ruling_law.is_standard_rate(
+    standard_rate,
+    state,
+    submission.destination,
+    submission.product.code(),
+  )
   proved require register_law.are_the_answers(
     answers.value,
     state.register,
@@ -201,9 +170,7 @@ fn decide(
     ruling.date_in_dubai(now),
   )
 
-  claim (result is not none)
-    == ruling_law.has_standard_rate(state, submission.destination, submission.product.code())
-  claim if result is some((given, _, _)) {
+  claim if result is (given, _, _) {
     given.submitted_by == clerk
       and given.submitted_at == now
       and given.judged_on == ruling.date_in_dubai(now)
@@ -213,13 +180,13 @@ fn decide(
       and given.customs_value.units == duty_law.value_in_fils(submission.product)
   }
 
-  claim if result is some((given, _, _)) {
+  claim if result is (given, _, _) {
     rate = given.standard_duty.rate
     ruling_law.is_standard_rate(rate, state, submission.destination, submission.product.code())
       and duty_law.charges(given.standard_duty, rate, submission.product)
   }
 
-  claim if result is some((given, its_verdicts, _)) {
+  claim if result is (given, its_verdicts, _) {
     ruling_law.are_the_verdicts(
       its_verdicts,
       shipment_of(submission, given),
@@ -229,28 +196,27 @@ fn decide(
     )
   }
 
-  claim if result is some((given, _, _)) {
+  claim if result is (given, _, _) {
     ruling_law.quote_is_earned(given, shipment_of(submission, given), state, answers)
   }
 
-  claim if result is some((given, _, _)) {
+  claim if result is (given, _, _) {
     ruling_law.quote_is_lowest(given, shipment_of(submission, given), state, answers)
   }
 
-  claim if result is some((given, _, its_evidence)) {
+  claim if result is (given, _, its_evidence) {
     ruling_law.is_its_evidence(its_evidence, given, submission.product, state, answers)
   }
 
   // Whatever specialists have entered, we never pay more than the standard duty, or less than none.
-  claim if result is some((given, _, _)) { 0 <= given.duty.amount <= given.standard_duty.amount }
+  claim if result is (given, _, _) { 0 <= given.duty.amount <= given.standard_duty.amount }
 
   Submission { destination, product } = submission
-  tariff = try codes.longest_match(state.tariffs, destination, product.code())
   today = ruling.date_in_dubai(now)
-  shipment = Shipment { product, destination, standard_rate: tariff.entry }
+  shipment = Shipment { product, destination, standard_rate }
   verdicts = verdicts_on(shipment, state, answers, today)
   customs_value = product.customs_value()
-  standard_duty = duty.at_rate(tariff.entry, customs_value)
+  standard_duty = duty.at_rate(standard_rate, customs_value)
   best = duty.best(verdicts)
   summary = Summary {
     submitted_by: clerk,

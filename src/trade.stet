@@ -10,11 +10,9 @@ pub type Country = Text
 // Stored rows may have UK, so Country can't refuse it. Call this inside a write, so that a retry of
 // one that had it still gets its first answer.
 pub fn check_country(field: Str, country: Country) {
-  if country == "UK" { fail error.with_field(use_gb(), field) }
-}
-
-pub fn use_gb() -> error.Error {
-  error.bad_request("can't be UK, so use GB", code: "bad_request")
+  if country == "UK" {
+    fail error.with_field(error.bad_request("can't be UK, so use GB", code: "bad_request"), field)
+  }
 }
 
 // Where the warehouse is, and so where all assembly and repacking happens.
