@@ -24,6 +24,10 @@ fn signed_in(name: Str) -> TestClient {
 fn specialist() -> TestClient { signed_in("sara") }
 fn clerk() -> TestClient { signed_in("carl") }
 
+fn with_key(client: TestClient, key: Str?) -> TestClient {
+  if key is some(sent) { client.with_header("idempotency-key", sent) } else { client }
+}
+
 const india = `{"name":"UAE-India CEPA","destinations":["IN"],"cumulates_with":["IN"]}`
 
 test "only a specialist can enter an agreement" {
@@ -127,7 +131,7 @@ test "specialists keep each country's standard rates" {
 }
 
 // Two agreements cover India. The Gulf's has the higher rate, and doesn't count Indian parts.
-fn enter_law() {
+fn set_up_india_and_gulf() {
   for (path, body) in [
     ("/tariffs/IN/84", `{"rate":10}`),
     ("/tariffs/IN/8414", `{"rate":20}`),
@@ -154,7 +158,7 @@ fn fan(blades_from: trade.Country) -> Text {
 
 test "a ruling has a verdict under each agreement, and the lowest duty that was earned" {
   with_server(() => {
-    enter_law()
+    set_up_india_and_gulf()
     ruling = clerk().post("/rulings", fan("IN"))
     expect ruling.status() == 201 and ruling.text_at("submitted_by") == "carl"
     expect ruling.json_at("standard_duty") == `{"rate":20.00,"amount":20.00}`
@@ -177,7 +181,7 @@ test "a ruling has a verdict under each agreement, and the lowest duty that was 
 
 test "a ruling stays as it was given, through new rules and a crash" {
   with_server(() => {
-    enter_law()
+    set_up_india_and_gulf()
     ruling = clerk().post("/rulings", fan("IN"))
     expect specialist().delete("/agreements/india").status() == 204
     kill()
@@ -192,7 +196,7 @@ test "a ruling stays as it was given, through new rules and a crash" {
 
 test "a declaration runs out at midnight in Dubai" {
   with_server(() => {
-    enter_law()
+    set_up_india_and_gulf()
     body = fan("IN").replace("2027-12-31", "2027-03-01")
     wait(10h + 58m)  // A scene starts just after 13:00 on that day.
     expect clerk().post("/rulings", body).text_at("agreement") == "india"
@@ -208,7 +212,7 @@ test "a list that can't be ruled on is refused with the reason, and isn't saved"
     unpriced = clerk().post("/rulings", fan("AE"))
     expect unpriced.status() == 422 and unpriced.text_at("error") == "no_tariff"
 
-    enter_law()
+    set_up_india_and_gulf()
     repeated = clerk().post("/rulings", fan("AE").replace("blades", "motor"))
     expect repeated.status() == 400 and repeated.text_at("error") == "repeated_id"
     expect repeated.text_at("field") == "product.parts[1]"
@@ -230,7 +234,7 @@ fn submit_with_key(number: Int) -> Reply {
 test "whatever fails, a ruling that was given is kept, and a retry doesn't make another" {
   set_time_limit(5m)
   with_server(() => {
-    enter_law()
+    set_up_india_and_gulf()
     replies = simulate(() => tasks.map_index(2, number => submit_with_key(number)))
     for reply in replies {
       if reply.end is :status(201) {
@@ -245,7 +249,7 @@ test "whatever fails, a ruling that was given is kept, and a retry doesn't make 
 
 test "a retry gets its first ruling, even once the standard rates are gone" {
   with_server(() => {
-    enter_law()
+    set_up_india_and_gulf()
     first = submit_with_key(0)
     for code in ["84", "8414"] {
       expect specialist().delete("/tariffs/IN/{code}").status() == 204
@@ -258,7 +262,7 @@ test "a retry gets its first ruling, even once the standard rates are gone" {
 
 test "a ruling that races with a deletion sees an agreement with its rules, or not at all" {
   with_server(() => {
-    enter_law()
+    set_up_india_and_gulf()
     replies = simulate(only: [], () => tasks.map_index(3, number => {
       if number == 1 { specialist().delete("/agreements/india") } else { submit_with_key(number) }
     }))
@@ -274,13 +278,13 @@ test "a ruling that races with a deletion sees an agreement with its rules, or n
 }
 
 // There's one warehouse, so each "customer" is the same people with an agreement of that name.
-fn set_up(name: Str) -> Customer {
+fn set_up_customer(name: Str) -> Customer {
   _ = specialist().put("/tariffs/IN/84", `{"rate":10}`)
   _ = specialist().put("/agreements/{name}", india.replace("CEPA", name))
   _ = specialist().put("/agreements/{name}/rules/84", forty_percent)
   _ = specialist().put("/agreements/{name}/rules/85", tolerating("10"))
-  _ = enter(declaration(-10, 30, supplier: name))
-  withdraw(enter(declaration(-10, 60, supplier: name)))
+  _ = register(declaration(supplier: name))
+  withdraw(register(declaration(-10, 60, supplier: name)))
   _ = clerk().post("/rulings", fan("IN").replace("fan", name))
   _ = clerk().post("/rulings", sourced_fan().replace("Gulf Motors", name))
   Customer {
@@ -295,11 +299,11 @@ fn set_up(name: Str) -> Customer {
 
 test "strangers see nothing, and clerks change no agreement or rate" {
   set_time_limit(5m)
-  access_test.run(with_server, set_up, [:shared("/*")])
+  access_test.run(with_server, set_up_customer, [:shared("/*")])
 }
 
 test "no sequence of requests breaks a rule or gets a 500" (seed: request_search.Seed) {
-  request_search.run(with_server, seed, set_up)
+  request_search.run(with_server, seed, set_up_customer)
 }
 
 test "a list that's nested absurdly deep is refused" {
@@ -342,7 +346,7 @@ test "a token that's in both settings has only a clerk's rights" {
 // two tests cover those.
 test "a ruling is sent with every field in its place" {
   with_server(() => {
-    enter_law()
+    set_up_india_and_gulf()
     expect specialist().delete("/agreements/india").status() == 204
     ruling = clerk().post("/rulings", fan("IN"))
     expect ruling.text_at("judged_on") == "2027-03-01" and ruling.text_at("destination") == "IN"
@@ -557,14 +561,14 @@ fn with_audited_server(scene: fn()) {
 // The access test calls every route, including any that's added later.
 test "the audit log names all that a write's path does" {
   set_time_limit(5m)
-  access_test.run(with_audited_server, set_up, [:shared("/*")])
+  access_test.run(with_audited_server, set_up_customer, [:shared("/*")])
 }
 
-// India's standard rate is 20, and its one agreement gives 0 for a 40% share.
-fn enter_india() {
+// India's standard rate for 84 is 20, and its one agreement has this rule for 84.
+fn set_up_india(rule: Str = forty_percent) {
   expect specialist().put("/tariffs/IN/84", `{"rate":20}`).status() == 201
   expect specialist().put("/agreements/india", india).status() == 201
-  expect specialist().put("/agreements/india/rules/84", forty_percent).status() == 201
+  expect specialist().put(india_84, rule).status() == 201
 }
 
 fn submit(product: Item) -> Reply { clerk().post("/rulings", to_india(product)) }
@@ -583,7 +587,7 @@ fn fan_from(part: Item) -> Item { assembled("fan", "841451", 40, [part]) }
 
 test "repacking that's entered as assembly is refused" {
   with_server(() => {
-    enter_india()
+    set_up_india()
     bought = undeclared("bought fan", "841451", 60)
     box = repacked("box", "481910", 0, [bought])
     for part in [
@@ -608,7 +612,7 @@ test "repacking that's entered as assembly is refused" {
 
 test "an assembly of two parts, or of one in another subheading, is ruled on" {
   with_server(() => {
-    enter_india()
+    set_up_india()
     halves: List<Item> = [undeclared("hub", "841490", 30), undeclared("vanes", "841490", 30)]
     for product in [
       assembled("impeller", "841490", 40, halves),
@@ -634,7 +638,7 @@ fn expect_too_short(reply: Reply, field: Str, longer: Str) {
 
 test "a product's or an assembly's code can't stop short of a rule" {
   with_server(() => {
-    enter_india()
+    set_up_india()
     expect specialist().put("/agreements/india/rules/84145190", ninety_percent).status() == 201
     bought = undeclared("fan", "841451", 100)
     for product in [motor_fan("841451"), bought, repacked("box", "8414519", 0, [bought])] {
@@ -659,7 +663,7 @@ test "a product's or an assembly's code can't stop short of a rule" {
 
 test "no code is too short for an agreement that doesn't cover the destination" {
   with_server(() => {
-    enter_india()
+    set_up_india()
     korea = `{"name":"Korea","destinations":["KR"]}`
     expect specialist().put("/agreements/korea", korea).status() == 201
     expect specialist().put("/agreements/korea/rules/84145190", ninety_percent).status() == 201
@@ -675,7 +679,7 @@ fn submit_to_korea(product: Item) -> Reply {
 
 test "a product's code can't stop short of its destination's standard rates" {
   with_server(() => {
-    enter_india()
+    set_up_india()
     for code in ["84145910", "01012100"] {
       expect specialist().put("/tariffs/KR/{code}", `{"rate":35}`).status() == 201
       expect_too_short(submit_to_korea(undeclared("goods", code[..6], 100)), "product", code)
@@ -703,7 +707,7 @@ test "any 400 comes before a code that's too short" {
 
 test "no ruling on a short code is saved after a longer rule, even if they race" {
   with_server(() => {
-    enter_india()
+    set_up_india()
     outcomes = simulate(only: [], () => tasks.map_index(3, number => {
       if number != 1 { return submit(motor_fan("841451")) }
       expect specialist().put("/agreements/india/rules/84145190", ninety_percent).status() == 201
@@ -718,8 +722,8 @@ test "no ruling on a short code is saved after a longer rule, even if they race"
 }
 
 // A ruling's size grows with its parts times its agreements.
-fn enter_thirty_agreements() {
-  enter_india()
+fn set_up_thirty_agreements() {
+  set_up_india()
   for number in 1..30 {
     expect specialist().put("/agreements/india-{number}", india).status() == 201
     expect specialist().put("/agreements/india-{number}/rules/84", forty_percent).status() == 201
@@ -740,7 +744,7 @@ fn expect_repeat(retry: Reply, first: Reply) {
 test "a retry gets a ruling of over 1 MiB, even after a restart or a new rule" {
   set_time_limit(5m)
   with_server(() => {
-    enter_thirty_agreements()
+    set_up_thirty_agreements()
     first = submit_pump("pump", 400)
     expect first.status() == 201 and first.body.size > 1 << 20
     expect_repeat(submit_pump("pump", 400), first)
@@ -786,7 +790,7 @@ test "whatever a ruling's size, and whatever comes between, its twins and retrie
   set_time_limit(5m)
   (motor_count, interlude) = (each(1, 40, 400), each(Interlude.all))
   with_server(() => {
-    enter_thirty_agreements()
+    set_up_thirty_agreements()
     twins = tasks.map_index(2, _ => submit_pump("pump", motor_count))
     expect twins[0].status() == 201 and twins[1].status() == 201
     expect twins[0].body == twins[1].body
@@ -806,7 +810,7 @@ fn fan_supplied_by(supplier: Str) -> Text {
 
 test "a blank supplier is refused as an empty one is, and any other is kept as it was sent" {
   with_server(() => {
-    enter_india()
+    set_up_india()
     for supplier in ["", " ", "\t", "\n", " \r\n\t ", "\u{a0}"] {
       refused = clerk().post("/rulings", fan_supplied_by(supplier))
       expect_refusal(refused, 400, "bad_request", "product.parts[0].declaration.supplier")
@@ -824,7 +828,7 @@ test "a blank supplier is refused as an empty one is, and any other is kept as i
 // So a retry of a list that an older release accepted gets its ruling too.
 test "a key is looked up before a list is vetted" {
   with_server(() => {
-    enter_india()
+    set_up_india()
     expect submit_with_key(0).status() == 201
     repacking = to_india(fan_from(undeclared("bought fan", "841451", 60)))
     for body in [repacking, fan_supplied_by(" ")] {
@@ -837,7 +841,7 @@ test "a key is looked up before a list is vetted" {
 test "a large ruling's key belongs to its sender, and can be used afresh after a day" {
   set_time_limit(5m)
   with_server(() => {
-    enter_thirty_agreements()
+    set_up_thirty_agreements()
     first = submit_pump("pump", 400)
     saras = specialist().with_header("idempotency-key", "pump").post("/rulings", fan("IN"))
     expect saras.status() == 201
@@ -851,8 +855,8 @@ test "a large ruling's key belongs to its sender, and can be used afresh after a
 }
 
 fn declaration(
-  first_day: Int,
-  last_day: Int,
+  first_day: Int = -10,
+  last_day: Int = 30,
   origin: Str = "AE",
   supplier: Str = "Gulf Motors",
   part_numbers: List<Text> = ["M-1"],
@@ -866,9 +870,13 @@ fn declaration(
     .finish()
 }
 
-// Registers a declaration, and returns its id.
-fn enter(body: Str) -> Text {
-  reply = clerk().post("/declarations", body)
+fn send_declaration(body: Str, key: Str? = none, by: TestClient = clerk()) -> Reply {
+  with_key(by, key).post("/declarations", body)
+}
+
+// Returns the new declaration's id.
+fn register(body: Str) -> Text {
+  reply = send_declaration(body)
   expect reply.status() == 201
   reply.text_at("id")
 }
@@ -887,8 +895,8 @@ fn ids_at(path: Str, filter: Str = "") -> List<Text> {
 test "a declaration is registered as it was sent, and outlasts a crash" {
   with_server(() => {
     body = declaration(-10, 0, part_numbers: ["M-2", "M 1"])
-    expect anonymous().post("/declarations", body).status() == 401
-    given = clerk().post("/declarations", body)
+    expect send_declaration(body, by: anonymous()).status() == 401
+    given = send_declaration(body)
     id = given.text_at("id")
     expect given.status() == 201 and given.is_time_near("entered_at", 0s)
     expect given.body.replace(id, "ID").replace(given.text_at("entered_at"), "NOW")
@@ -907,7 +915,7 @@ test "a declaration is registered as it was sent, and outlasts a crash" {
 test "declarations are listed newest first, and a supplier has to match exactly" {
   with_server(() => {
     suppliers = ["Gulf Motors", "gulf motors", "Gulf Motors", "Gulf Motors 2", "Gulf Motors"]
-    ids = List.filled_by(5, at => enter(declaration(0, 30 + at, supplier: suppliers[at])))
+    ids = List.filled_by(5, at => register(declaration(0, 30 + at, supplier: suppliers[at])))
     expect ids_at("/declarations") == ids.reversed()
     expect ids_at("/declarations", "supplier=Gulf%20Motors") == [ids[4], ids[2], ids[0]]
     for other in ["", "Gulf", "x".repeat(4_000)] {
@@ -932,53 +940,50 @@ test "a declaration needs a supplier, days, and 1 to 200 different part numbers"
       declaration(0, 30, origin: "ae"),
       declaration(1, 0),
     ] {
-      refused = clerk().post("/declarations", body)
+      refused = send_declaration(body)
       expect refused.status() == 400 and refused.text_at("error") == "bad_request"
     }
 
     expect ids_at("/declarations").is_empty()
-    _ = enter(declaration(0, 0, part_numbers: copy numbers[..200]))
+    _ = register(declaration(0, 0, part_numbers: copy numbers[..200]))
   })
-}
-
-fn register_with_key(body: Str) -> Reply {
-  clerk().with_header("idempotency-key", "renewal").post("/declarations", body)
 }
 
 test "whatever fails, a retry gets its first declaration, and doesn't make another" {
   set_time_limit(5m)
   with_server(() => {
-    twins = simulate(() => tasks.map_index(2, _ => register_with_key(declaration(0, 30))))
-    retry = register_with_key(declaration(0, 30))
+    twins =
+      simulate(() => tasks.map_index(2, _ => send_declaration(declaration(0, 30), key: "renewal")))
+    retry = send_declaration(declaration(0, 30), key: "renewal")
     for twin in twins {
       if twin.end is :status(201) { expect_repeat(retry, twin) }
     }
 
-    expect register_with_key(declaration(0, 31)).text_at("error") == "key_reused"
+    expect send_declaration(declaration(0, 31), key: "renewal").text_at("error") == "key_reused"
     expect ids_at("/declarations") == [retry.text_at("id")]
   })
 }
 
-fn send_withdrawal(client: TestClient, id: Str, reason: Str = "Wrong origin") -> Reply {
-  client.post("/declarations/{id}/withdrawal", json.object().put("reason", reason).finish())
+fn send_withdrawal(id: Str, reason: Str = "Wrong origin", by: TestClient = specialist()) -> Reply {
+  by.post("/declarations/{id}/withdrawal", json.object().put("reason", reason).finish())
 }
 
-fn withdraw(id: Str) { expect send_withdrawal(specialist(), id).status() == 200 }
+fn withdraw(id: Str) { expect send_withdrawal(id).status() == 200 }
 
 test "only a specialist withdraws a declaration, and the first withdrawal stands" {
   with_server(() => {
-    entered = register_with_key(declaration(-10, 30))
+    entered = send_declaration(declaration(), key: "renewal")
     id = entered.text_at("id")
-    expect send_withdrawal(clerk(), id).status() == 403
+    expect send_withdrawal(id, by: clerk()).status() == 403
     for reason in ["", "r".repeat(201)] {
-      expect send_withdrawal(specialist(), id, reason).status() == 400
-      expect send_withdrawal(specialist(), "unknown", reason).status() == 404
+      expect send_withdrawal(id, reason).status() == 400
+      expect send_withdrawal("unknown", reason).status() == 404
     }
 
-    expect send_withdrawal(specialist(), "unknown").status() == 404
+    expect send_withdrawal("unknown").status() == 404
     expect clerk().get("/declarations/{id}").body == entered.body
 
-    first = send_withdrawal(specialist(), id)
+    first = send_withdrawal(id)
     expect first.status() == 200 and first.is_time_near("withdrawal.at", 0s)
     expect first.text_at("withdrawal.by") == "sara"
     expect first.text_at("withdrawal.reason") == "Wrong origin"
@@ -986,22 +991,22 @@ test "only a specialist withdraws a declaration, and the first withdrawal stands
 
     kill()
     start([])
-    again = send_withdrawal(specialist(), id, "r".repeat(200))
+    again = send_withdrawal(id, "r".repeat(200))
     expect again.status() == 200 and again.body == first.body
     expect clerk().get("/declarations/{id}").body == first.body
     for filter in ["", "supplier=Gulf+Motors"] {
       expect clerk().get("/declarations?{filter}").json_at("items.0") == first.body
     }
 
-    expect_repeat(register_with_key(declaration(-10, 30)), entered)
+    expect_repeat(send_declaration(declaration(), key: "renewal"), entered)
   })
 }
 
 test "withdrawals that race all get the one that was saved" {
   with_server(() => {
-    id = enter(declaration(-10, 30))
+    id = register(declaration())
     replies = simulate(only: [], () => {
-      tasks.map_index(3, number => send_withdrawal(specialist(), id, "Reason {number}"))
+      tasks.map_index(3, number => send_withdrawal(id, "Reason {number}"))
     })
 
     for reply in replies { expect reply.body == clerk().get("/declarations/{id}").body }
@@ -1010,12 +1015,10 @@ test "withdrawals that race all get the one that was saved" {
 
 test "a declaration conflicts just if it gives a supplier's part another origin on some day" {
   with_server(() => {
-    first = enter(declaration(0, 30, part_numbers: ["M-1", "M-2"]))
+    first = register(declaration(0, 30, part_numbers: ["M-1", "M-2"]))
     for (first_day, last_day) in [(-5, 0), (30, 35), (10, 10), (-5, 35)] {
       body = declaration(first_day, last_day, "CN", part_numbers: ["M-3", "M-2"])
-      refused = clerk().post("/declarations", body)
-      expect refused.status() == 409 and refused.text_at("error") == "conflicts"
-      expect refused.text_at("message").contains(first)
+      expect_clash(send_declaration(body), "conflicts", [first])
     }
 
     expect ids_at("/declarations") == [first]
@@ -1026,19 +1029,19 @@ test "a declaration conflicts just if it gives a supplier's part another origin 
       declaration(0, 30, "CN", supplier: "gulf motors"),
       declaration(0, 30, "IN", part_numbers: ["M-3", "M-", "M-10", "m-1"]),
     ] {
-      _ = enter(body)
+      _ = register(body)
     }
 
     withdraw(first)
-    _ = enter(declaration(0, 30, "CN", part_numbers: ["M-2"]))
-    expect clerk().post("/declarations", declaration(0, 30, "CN")).status() == 409
+    _ = register(declaration(0, 30, "CN", part_numbers: ["M-2"]))
+    expect send_declaration(declaration(0, 30, "CN")).status() == 409
   })
 }
 
 test "of conflicting declarations that race, one is registered" {
   with_server(() => {
     replies = simulate(only: [], () => tasks.map_index(3, number => {
-      clerk().post("/declarations", declaration(0, 30, ["AE", "CN", "IN"][number]))
+      send_declaration(declaration(0, 30, ["AE", "CN", "IN"][number]))
     }))
 
     expect replies.map(reply => reply.status()).sorted() == [201, 409, 409]
@@ -1076,12 +1079,12 @@ fn expect_evidence(ruling: Reply, used: List<(Text, Text, Text)>, last_day: Int?
 
 test "a part uses the declaration that's registered for exactly its source" {
   with_server(() => {
-    enter_india()
+    set_up_india()
     unregistered = rule_on(sourced_fan())
     expect_motor_blocks(unregistered, "no_declaration")
     expect_evidence(unregistered, [], none)
 
-    id = enter(declaration(-10, 0, part_numbers: ["M-1", "M-2"]))
+    id = register(declaration(-10, 0, part_numbers: ["M-1", "M-2"]))
     for body in [sourced_fan(), sourced_fan().replace("M-1", "M-2")] {
       ruling = rule_on(body)
       expect_quote(ruling, "qualifies", "0.00")
@@ -1101,23 +1104,23 @@ test "a part uses the declaration that's registered for exactly its source" {
 
 test "a source with no declaration to use is given the first reason that applies" {
   with_server(() => {
-    enter_india()
-    withdraw(enter(declaration(-30, -1)))
+    set_up_india()
+    withdraw(register(declaration(-30, -1)))
     expect_motor_blocks(rule_on(sourced_fan()), "no_declaration")
-    _ = enter(declaration(1, 30))
+    _ = register(declaration(1, 30))
     expect_motor_blocks(rule_on(sourced_fan()), "declaration_not_yet_valid")
-    _ = enter(declaration(-29, -1))
+    _ = register(declaration(-29, -1))
     expect_motor_blocks(rule_on(sourced_fan()), "declaration_expired")
-    withdraw(enter(declaration(-5, 5)))
+    withdraw(register(declaration(-5, 5)))
     expect_motor_blocks(rule_on(sourced_fan()), "declaration_withdrawn")
   })
 }
 
 test "the register doesn't affect a typed declaration" {
   with_server(() => {
-    enter_india()
-    withdraw(enter(declaration(-10, 30)))
-    _ = enter(declaration(-10, 30, "CN"))
+    set_up_india()
+    withdraw(register(declaration()))
+    _ = register(declaration(origin: "CN"))
     ruling = rule_on(fan_supplied_by("Gulf Motors").replace("2027-12-31", "{day(3)}"))
     expect_quote(ruling, "qualifies", "0.00")
     expect_evidence(ruling, [], 3)
@@ -1126,7 +1129,7 @@ test "the register doesn't affect a typed declaration" {
 
 test "a source can't be blank, or beside a declaration" {
   with_server(() => {
-    enter_india()
+    set_up_india()
     both = fan_supplied_by("Gulf Motors").replace(`"declaration"`, gulf_m1_field + `,"declaration"`)
     expect_refusal(rule_on(both), 400, "bad_request", "product.parts[0]")
     for (field, sent) in [("supplier", "Gulf Motors"), ("part_number", "M-1")] {
@@ -1142,17 +1145,15 @@ test "a source can't be blank, or beside a declaration" {
 
 test "of several renewals, a part uses the one that ends last, and then the first registered" {
   with_server(() => {
-    enter_india()
-    a = enter(declaration(-10, 30))
-    b = enter(declaration(-5, 60))
-    c = enter(declaration(0, 60))
+    set_up_india()
+    a = register(declaration())
+    b = register(declaration(-5, 60))
+    c = register(declaration(0, 60))
     expect_evidence(rule_on(sourced_fan()), [("motor", b, "AE")], 60)
 
-    refused = clerk().post("/declarations", declaration(60, 90, "CN"))
-    expect refused.status() == 409 and refused.text_at("error") == "conflicts"
-    expect refused.text_at("message").contains(b) or refused.text_at("message").contains(c)
-    later = enter(declaration(61, 90, "CN"))
-    _ = enter(declaration(60, 90, "CN", supplier: "Pune Plastics"))
+    expect_clash(send_declaration(declaration(60, 90, "CN")), "conflicts", [b, c])
+    later = register(declaration(61, 90, "CN"))
+    _ = register(declaration(60, 90, "CN", supplier: "Pune Plastics"))
     expect ids_at("/declarations", "supplier=Gulf%20Motors") == [later, c, b, a]
 
     withdraw(b)
@@ -1172,8 +1173,8 @@ fn boxed_fan(blades_from: trade.Country) -> Text {
 
 test "evidence lasts until the first declaration ends that's local under the ruling's agreement" {
   with_server(() => {
-    enter_india()
-    id = enter(declaration(-10, 30, "IN"))
+    set_up_india()
+    id = register(declaration(origin: "IN"))
     used: List<(Text, Text, Text)> = [("motor", id, "IN")]
     for (blades_from, share, last_day) in [("CN", "50.00", 30), ("AE", "100.00", 3)] {
       ruling = rule_on(boxed_fan(blades_from))
@@ -1195,12 +1196,12 @@ test "evidence lasts until the first declaration ends that's local under the rul
 
 test "evidence leaves out what has run out, or is only local under another agreement" {
   with_server(() => {
-    enter_law()
+    set_up_india_and_gulf()
     expect specialist()
         .put("/agreements/india/rules/84", `{"min_local_share":40,"rate":6}`)
         .status()
       == 200
-    id = enter(declaration(-10, 30))
+    id = register(declaration())
     ruling = rule_on(boxed_fan("IN"))
     expect ruling.text_at("agreement") == "gulf"
     expect_evidence(ruling, [("motor", id, "AE")], 30)
@@ -1211,9 +1212,9 @@ test "evidence leaves out what has run out, or is only local under another agree
 
 test "a declaration lists each ruling that used it, once, and no other" {
   with_server(() => {
-    enter_india()
-    both = enter(declaration(-10, 30, part_numbers: ["M-1", "M-2"]))
-    unused = enter(declaration(-10, 29))
+    set_up_india()
+    both = register(declaration(part_numbers: ["M-1", "M-2"]))
+    unused = register(declaration(-10, 29))
     m2 = parts.Source { supplier: "Gulf Motors", part_number: "M-2" }
     twin = to_india(assembled("fan", "841451", 10, [
       sourced("right", "850110", 40, m2),
@@ -1237,8 +1238,8 @@ fn rule_with_key(key: Str, body: Str) -> Reply {
 
 test "a withdrawal stops new rulings using a declaration, and changes no earlier one" {
   with_server(() => {
-    enter_india()
-    id = enter(declaration(-10, 30))
+    set_up_india()
+    id = register(declaration())
     first = rule_with_key("first", sourced_fan())
     expect_quote(first, "qualifies", "0.00")
     withdraw(id)
@@ -1250,7 +1251,7 @@ test "a withdrawal stops new rulings using a declaration, and changes no earlier
       expect ids_at("/declarations/{id}/rulings") == [first.text_at("id")]
     }
 
-    corrected = enter(declaration(-10, 30, "CN"))
+    corrected = register(declaration(origin: "CN"))
     ruling = rule_on(sourced_fan())
     expect_motor_blocks(ruling, "declared_elsewhere")
     expect_evidence(ruling, [("motor", corrected, "CN")], none)
@@ -1262,9 +1263,9 @@ test "no ruling that's saved after a withdrawal uses its declaration, even if th
   set_time_limit(5m)
   has_fallback = each(false, true)
   with_server(() => {
-    enter_india()
-    id = enter(declaration(-10, 60))
-    fallback = if has_fallback { some(enter(declaration(-10, 30))) } else { none }
+    set_up_india()
+    id = register(declaration(-10, 60))
+    fallback = if has_fallback { some(register(declaration())) } else { none }
     outcomes = simulate(only: [], () => tasks.map_index(3, number => {
       if number != 1 { return rule_on(sourced_fan()) }
       withdraw(id)
@@ -1305,7 +1306,7 @@ const before_register_list: Str = embed "../test/before_register/list.json"
 
 test "a ruling from before the register is read, listed and retried as it was" {
   with_old_data(before_register, () => {
-    _ = enter(declaration(-10, 60))
+    _ = register(declaration(-10, 60))
     retry = rule_with_key("before", before_register_request)
     expect retry.status() == 201 and retry.body == before_register_ruling
     expect clerk().get("/rulings/{retry.text_at("id")}").body == before_register_ruling
@@ -1386,7 +1387,7 @@ fn RegisterModel.file(edit self, filing: Filing) {
   days = List.filled_by(filing.span + 1, at => filing.first_day + at)
   body = declaration(days[0], days[filing.span], origin, part_numbers: numbers)
   sender = if filing.is_by_specialist { specialist() } else { clerk() }
-  reply = sender.post("/declarations", body)
+  reply = send_declaration(body, by: sender)
   rivals = @filed.filter(other => {
     not other.is_withdrawn
       and other.origin != origin
@@ -1402,20 +1403,15 @@ fn RegisterModel.file(edit self, filing: Filing) {
 
   standing = repeated.filter(other => not other.is_withdrawn)
   if not rivals.is_empty() {
-    expect_one_named(reply, "conflicts", rivals)
+    expect_clash(reply, "conflicts", rivals.map(other => other.id))
   } else if not standing.is_empty() {
-    expect_one_named(reply, "repeats", standing)
+    expect_clash(reply, "repeats", standing.map(other => other.id))
   } else if not repeated.is_empty() and not filing.is_by_specialist {
-    expect_one_named(reply, "repeats", repeated)
+    expect_clash(reply, "repeats", repeated.map(other => other.id))
   } else {
     expect reply.status() == 201
     @filed.push(Filed { id: reply.text_at("id"), filing, numbers, origin, days })
   }
-}
-
-fn expect_one_named(reply: Reply, code: Str, others: [Filed]) {
-  expect reply.status() == 409 and reply.text_at("error") == code
-  expect others.any(other => reply.text_at("message").contains(other.id))
 }
 
 fn RegisterModel.reason_for(self, number: Text) -> Str {
@@ -1462,7 +1458,7 @@ test "whatever is registered and withdrawn, a part uses what a plain model does,
 ) {
   set_time_limit(5m)
   with_server(() => {
-    enter_india()
+    set_up_india()
     var model = RegisterModel {}
     for step in steps {
       model.apply(step)
@@ -1478,7 +1474,7 @@ test "whatever is registered and withdrawn, a part uses what a plain model does,
 
 test "a key may be of any length, and one that's empty or sent twice is refused" {
   with_server(() => {
-    enter_india()
+    set_up_india()
     long = "k".repeat(9_000)
     first = rule_with_key(long, fan("IN"))
     expect_repeat(rule_with_key(long, fan("IN")), first)
@@ -1503,15 +1499,9 @@ fn tolerating(percent: Str) -> Text {
 
 fn replace_rule(body: Str) { expect specialist().put(india_84, body).status() == 200 }
 
-// India's standard rate is 20, and its one agreement gives 0 for a new heading, tolerating 10%.
-fn enter_tolerance() {
-  enter_india()
-  replace_rule(tolerating("10"))
-}
-
 test "a tolerance is a percentage with two places, and needs a change of code" {
   with_server(() => {
-    enter_tolerance()
+    set_up_india(tolerating("10"))
     for body in [
       tolerating("-1"),
       tolerating("100.01"),
@@ -1563,7 +1553,7 @@ fn tolerated_in(ruling: Reply) -> List<Text> {
 
 test "a part that doesn't change code is forgiven up to the tolerance, and no further" {
   with_server(() => {
-    enter_tolerance()
+    set_up_india(tolerating("10"))
     forgiven = submit_fan(60, [fan_part("blades", 10)])
     expect_quote(forgiven, "qualifies", "0.00")
     expect forgiven.json_at("verdicts.0.assemblies.0.meets_code_change") == "true"
@@ -1582,7 +1572,7 @@ test "a part that doesn't change code is forgiven up to the tolerance, and no fu
 
 test "foreign parts count together against a tolerance, and over it they're all blamed" {
   with_server(() => {
-    enter_tolerance()
+    set_up_india(tolerating("10"))
     over = submit_fan(58, [fan_part("blades", 6), fan_part("guard", 6)])
     expect_quote(over, "not_originating", "20.00")
     expect blockers_in(over) == ["fan", "blades", "guard"]
@@ -1600,7 +1590,7 @@ test "foreign parts count together against a tolerance, and over it they're all 
 
 test "a tolerated part is still foreign for the share, and is blamed for that alone" {
   with_server(() => {
-    enter_india()
+    set_up_india()
     both = `{"min_local_share":40,"code_change":"heading","tolerance":10,"needs":"both","rate":0}`
     replace_rule(both)
     short = submit_fan(60, [fan_part("blades", 10)])
@@ -1624,7 +1614,7 @@ fn impeller(sheet: parts.Price, hub: parts.Price) -> Item {
 
 test "a subassembly's tolerance is of its own price, and a foreign one counts whole" {
   with_server(() => {
-    enter_tolerance()
+    set_up_india(tolerating("10"))
     inner = submit_fan(50, [impeller(10, 2)])
     expect_quote(inner, "qualifies", "0.00")
     expect tolerated_in(inner) == ["impeller 2.00"]
@@ -1642,7 +1632,7 @@ test "a subassembly's tolerance is of its own price, and a foreign one counts wh
 
 test "a ruling keeps what it tolerated, even if the share alone would do and the rule then changes" {
   with_server(() => {
-    enter_india()
+    set_up_india()
     replace_rule(
       `{"min_local_share":30,"code_change":"heading","tolerance":10,"needs":"either","rate":0}`
     )
@@ -1695,7 +1685,7 @@ data Exchange is json.Json {
 fn Exchange.send(self, key: Str) -> Reply {
   client = signed_in(@caller)
   if @method == "GET" { return client.get(@path) }
-  client.with_header("idempotency-key", key).call(@method, @path, @body)
+  with_key(client, key).call(@method, @path, @body)
 }
 
 fn exchanges_in(lines: Str) -> List<Exchange> {
@@ -1747,7 +1737,7 @@ fn nested_fans(outer_work: parts.WorkCost) -> Item {
 
 test "a fan can't earn origin through assemblies that have no work" {
   with_server(() => {
-    enter_india()
+    set_up_india()
     refused = submit(nested_fans(0))
     expect_refusal(refused, 400, "no_work", "product")
     expect refused.text_at("message").contains("enter its work")
@@ -1777,7 +1767,7 @@ fn fan_with_boxed_impeller(work: parts.WorkCost, sheet: parts.Price) -> Item {
 
 test "an assembly in a box needs work too, though a fils will do and the box needs none" {
   with_server(() => {
-    enter_india()
+    set_up_india()
     idle = fan_with_boxed_impeller(0, 30)
     expect_refusal(submit(idle), 400, "no_work", "product.parts[1].parts[0]")
 
@@ -1789,7 +1779,7 @@ test "an assembly in a box needs work too, though a fils will do and the box nee
 
 test "an assembly with no work is refused after any other 400, and before any 422" {
   with_server(() => {
-    enter_india()
+    set_up_india()
     idle = fan_with_boxed_impeller(0, 30)
     expect_refusal(submit_to_korea(idle), 400, "no_work", "product.parts[1].parts[0]")
     expect specialist().put("/tariffs/IN/84145190", `{"rate":35}`).status() == 201
@@ -1804,65 +1794,61 @@ test "an assembly with no work is refused after any other 400, and before any 42
   })
 }
 
-// It began ten days ago.
-fn from_w(origin: Str = "AE", part_numbers: List<Text> = ["M-1"], last_day: Int = 30) -> Text {
-  declaration(-10, last_day, origin, "W", part_numbers)
-}
-
-fn expect_clash(reply: Reply, code: Str, id: Str) {
+// The message has to name one of these declarations.
+fn expect_clash(reply: Reply, code: Str, ids: [Text]) {
   expect reply.status() == 409 and reply.text_at("error") == code
-  expect reply.text_at("message").contains(id)
+  expect ids.any(id => reply.text_at("message").contains(id))
 }
 
 test "a declaration can't be registered twice, even by requests that race" {
   set_time_limit(5m)
   with_server(() => {
-    first = enter(from_w())
+    first = register(declaration())
     for client in [clerk(), specialist()] {
-      expect_clash(client.post("/declarations", from_w()), "repeats", first)
+      expect_clash(send_declaration(declaration(), by: client), "repeats", [first])
     }
 
-    both = from_w(part_numbers: ["M-2", "M-1"])
-    expect_clash(clerk().post("/declarations", both), "repeats", first)
-    _ = enter(from_w(part_numbers: ["M-2"]))
-    _ = enter(from_w(last_day: 31))
+    both = declaration(part_numbers: ["M-2", "M-1"])
+    expect_clash(send_declaration(both), "repeats", [first])
+    _ = register(declaration(part_numbers: ["M-2"]))
+    _ = register(declaration(last_day: 31))
 
     replies = simulate(only: [], () => {
-      tasks.map_index(20, _ => clerk().post("/declarations", from_w(part_numbers: ["M-3"])))
+      tasks.map_index(20, _ => send_declaration(declaration(part_numbers: ["M-3"])))
     })
 
     ids = ids_at("/declarations")
     expect ids.size == 4 and replies.count(reply => reply.status() == 201) == 1
     for reply in replies {
-      if reply.status() != 201 { expect_clash(reply, "repeats", ids[0]) }
+      if reply.status() != 201 { expect_clash(reply, "repeats", [ids[0]]) }
     }
   })
 }
 
 test "only a specialist can bring back a withdrawn declaration" {
   with_server(() => {
-    enter_india()
-    first = register_with_key(from_w())
+    set_up_india()
+    first = send_declaration(declaration(), key: "renewal")
     withdraw(first.text_at("id"))
     for interlude in [Interlude.nothing, :crash] {
       play(interlude)
-      expect_repeat(register_with_key(from_w()), first)
-      again = clerk().with_header("idempotency-key", interlude.name).post("/declarations", from_w())
-      expect_clash(again, "repeats", first.text_at("id"))
-      expect_quote(rule_on(fan_sourced_from("W")), "not_originating", "20.00")
+      expect_repeat(send_declaration(declaration(), key: "renewal"), first)
+      again = send_declaration(declaration(), key: interlude.name)
+      expect_clash(again, "repeats", [first.text_at("id")])
+      expect_quote(rule_on(fan_sourced_from("Gulf Motors")), "not_originating", "20.00")
     }
 
-    restored = specialist().post("/declarations", from_w())
+    restored = send_declaration(declaration(), by: specialist())
     expect restored.status() == 201
-    expect_quote(rule_on(fan_sourced_from("W")), "qualifies", "0.00")
+    expect_quote(rule_on(fan_sourced_from("Gulf Motors")), "qualifies", "0.00")
     for client in [clerk(), specialist()] {
-      expect_clash(client.post("/declarations", from_w()), "repeats", restored.text_at("id"))
+      expect_clash(send_declaration(declaration(), by: client), "repeats", [restored.text_at("id")])
     }
 
     withdraw(restored.text_at("id"))
-    corrected = enter(from_w("CN"))
+    corrected = register(declaration(origin: "CN"))
     for client in [clerk(), specialist()] {
-      expect_clash(client.post("/declarations", from_w()), "conflicts", corrected)
+      expect_clash(send_declaration(declaration(), by: client), "conflicts", [corrected])
     }
   })
 }
@@ -1870,23 +1856,23 @@ test "only a specialist can bring back a withdrawn declaration" {
 test "whichever part number it's under, a conflict comes first, and then a repeat that stands" {
   numbers = each(["M-1", "M-2", "M-3"], ["M-3", "M-2", "M-1"])
   with_server(() => {
-    withdraw(enter(from_w(part_numbers: ["M-1"])))
-    standing = enter(from_w(part_numbers: ["M-2"]))
-    body = from_w(part_numbers: numbers.map(number => copy number))
+    withdraw(register(declaration(part_numbers: ["M-1"])))
+    standing = register(declaration(part_numbers: ["M-2"]))
+    body = declaration(part_numbers: numbers.map(number => copy number))
     for client in [clerk(), specialist()] {
-      expect_clash(client.post("/declarations", body), "repeats", standing)
+      expect_clash(send_declaration(body, by: client), "repeats", [standing])
     }
 
-    rival = enter(from_w("CN", ["M-3"]))
-    expect_clash(clerk().post("/declarations", body), "conflicts", rival)
+    rival = register(declaration(origin: "CN", part_numbers: ["M-3"]))
+    expect_clash(send_declaration(body), "conflicts", [rival])
   })
 }
 
 test "of specialists who race to bring back a declaration, one does" {
   with_server(() => {
-    withdraw(enter(from_w()))
+    withdraw(register(declaration()))
     replies = simulate(only: [], () => {
-      tasks.map_index(3, _ => specialist().post("/declarations", from_w()))
+      tasks.map_index(3, _ => send_declaration(declaration(), by: specialist()))
     })
 
     expect replies.map(reply => reply.status()).sorted() == [201, 409, 409]
@@ -1901,7 +1887,7 @@ fn fan_declared_by(supplier: Str) -> Text {
 
 test "invisible characters don't name a supplier or a part in a list" {
   with_server(() => {
-    enter_india()
+    set_up_india()
     for blank in ["\u{200b}", "\u{0}", "\u{3164}", " \u{200f}", "\u{7f}"] {
       typed = rule_on(fan_declared_by(blank))
       expect_refusal(typed, 400, "bad_request", "product.declaration.supplier")
@@ -1915,7 +1901,7 @@ test "invisible characters don't name a supplier or a part in a list" {
     expect_quote(rule_on(fan_declared_by(" W ")), "qualifies", "0.00")
 
     // A source may be padded, and then it matches no declaration that isn't.
-    _ = enter(from_w())
+    _ = register(declaration(supplier: "W"))
     expect_quote(rule_on(fan_sourced_from("W ")), "not_originating", "20.00")
     expect_quote(rule_on(fan_sourced_from("W", "\u{200b}M-1")), "not_originating", "20.00")
   })
@@ -1924,7 +1910,7 @@ test "invisible characters don't name a supplier or a part in a list" {
 test "a blank source comes before a repeated id, and a blank typed supplier after it" {
   blank = each(" ", "\u{200b}")
   with_server(() => {
-    enter_india()
+    set_up_india()
     twins = sourced_fan().replace("blades", "fan").replace("Gulf Motors", blank)
     expect_refusal(rule_on(twins), 400, "bad_request", "product.parts[0].source.supplier")
     typed = fan_supplied_by(blank).replace("motor", "fan")
@@ -1934,17 +1920,18 @@ test "a blank source comes before a repeated id, and a blank typed supplier afte
 
 test "a registered name can't begin or end with an invisible character, but may have one inside" {
   with_server(() => {
-    _ = enter(from_w())
+    _ = register(declaration(supplier: "W"))
     for name in ["\u{feff}", "W ", "\u{200f}W", " M-1", "M-1\u{ad}", "W\u{7f}"] {
-      by_supplier = clerk().post("/declarations", declaration(-10, 30, "CN", name))
+      by_supplier = send_declaration(declaration(-10, 30, "CN", name))
       expect_refusal(by_supplier, 400, "bad_request", "supplier")
-      by_number = clerk().post("/declarations", from_w("CN", ["M-1", name]))
+      by_number =
+        send_declaration(declaration(origin: "CN", supplier: "W", part_numbers: ["M-1", name]))
       expect_refusal(by_number, 400, "bad_request", "part_numbers[1]")
     }
 
     expect ids_at("/declarations").size == 1
     for name in ["Gulf Motors", "مصنع الخليج", "A\u{200c}B"] {
-      given = clerk().post("/declarations", declaration(-10, 30, "AE", name, [name]))
+      given = send_declaration(declaration(-10, 30, "AE", name, [name]))
       expect given.status() == 201
       expect given.text_at("supplier") == name and given.text_at("part_numbers.0") == name
     }
@@ -1964,7 +1951,7 @@ fn expect_told_to_use_gb(reply: Reply, field: Str) {
 
 test "a list can't have UK as a country, though any other two capitals will do" {
   with_server(() => {
-    enter_india()
+    set_up_india()
     expect specialist().put("/agreements/india", india_with_britain).status() == 200
     as_uk = to_india(fan_with_motor_from("UK"))
     idle = as_uk.replace(`"work_cost":10.00`, `"work_cost":0`)
@@ -1983,8 +1970,8 @@ test "a list can't have UK as a country, though any other two capitals will do" 
 test "a declaration, an agreement or a rate can't have UK as a country" {
   with_server(() => {
     sara = specialist()
-    _ = enter(from_w("GB"))
-    expect_told_to_use_gb(clerk().post("/declarations", from_w("UK")), "origin")
+    _ = register(declaration(origin: "GB"))
+    expect_told_to_use_gb(send_declaration(declaration(origin: "UK")), "origin")
     partner = india_with_britain.replace("GB", "UK")
     expect_told_to_use_gb(sara.put("/agreements/india", partner), "cumulates_with[0]")
     market = india_with_britain.replace(`"IN"`, `"IN","UK"`)
@@ -2012,9 +1999,9 @@ test "what a laxer release accepted is refused under a new key" {
 }
 
 test "a specialist who has become a clerk gets 409 for a retry, and nothing is made twice" {
-  (path, body) = each(("/rulings", fan("IN")), ("/declarations", from_w()))
+  (path, body) = each(("/rulings", fan("IN")), ("/declarations", declaration()))
   with_server(() => {
-    enter_india()
+    set_up_india()
     sara = specialist().with_header("idempotency-key", "first")
     first = sara.post(path, body)
     kill()
@@ -2033,7 +2020,7 @@ test "a specialist who has become a clerk gets 409 for a retry, and nothing is m
 test "the audit lines of a registration and of a clerk's refused write have just the route" {
   with_server(() => {
     since = scenarios.checkpoint()
-    id = enter(from_w())
+    id = register(declaration())
     expect clerk().put(india_84, forty_percent).status() == 403
     wait(5m)
     expect since.log_lines().any(line => line.ends_with("POST /declarations caller carl"))
@@ -2094,7 +2081,7 @@ fn list_with_faults_from(first: Fault) -> Text {
 
 test "a list with every fault is refused for each in turn, as they're mended" {
   with_server(() => {
-    enter_india()
+    set_up_india()
     expect specialist().put("/tariffs/KR/84145190", `{"rate":35}`).status() == 201
     for fault in Fault.all {
       expect_refusal(rule_on(list_with_faults_from(fault)), fault.status, fault.code, fault.field)
@@ -2110,7 +2097,7 @@ test "a list with every fault is refused for each in turn, as they're mended" {
 
 test "only a list that can't be read, or is misshapen, is refused before its key is looked up" {
   with_server(() => {
-    enter_india()
+    set_up_india()
     expect specialist().put("/tariffs/KR/84145190", `{"rate":35}`).status() == 201
     mended = rule_with_key("fan", to_india(fan_with_faults([])))
     expect_quote(mended, "qualifies", "0.00")
@@ -2142,7 +2129,7 @@ test "a blank source comes after a destination of UK, and before a blank typed s
 
 test "a list that's refused doesn't use up its key" {
   with_server(() => {
-    enter_india()
+    set_up_india()
     body = to_india(motor_fan("841451")).replace(`"IN"`, `"KR"`)
     unpriced = rule_with_key("fan", body)
     expect unpriced.status() == 422 and unpriced.text_at("error") == "no_tariff"
@@ -2161,20 +2148,22 @@ test "a declaration is refused for its supplier, a part number and then its orig
       (declaration(-10, 30, "UK", "W", ["M-1", "M-2 "]), "part_numbers[1]"),
       (declaration(-10, 30, "UK", "W", ["M-1", "M-2"]), "origin"),
     ] {
-      expect_refusal(register_with_key(body), 400, "bad_request", field)
+      expect_refusal(send_declaration(body, key: "renewal"), 400, "bad_request", field)
     }
 
-    expect register_with_key(declaration(-10, 30, "GB", "W", ["M-1", "M-2"])).status() == 201
+    expect send_declaration(declaration(-10, 30, "GB", "W", ["M-1", "M-2"]), key: "renewal")
+        .status()
+      == 201
   })
 }
 
 test "a blocker has the same reason whether its declaration is typed or registered" {
   with_server(() => {
-    enter_india()
-    _ = enter(declaration(-10, -1, "AE", "W", ["M-1"]))
-    _ = enter(declaration(1, 30, "AE", "W", ["M-2"]))
-    chinese = enter(declaration(-10, 30, "CN", "W", ["M-3"]))
-    withdraw(enter(declaration(-10, 30, "AE", "W", ["M-4"])))
+    set_up_india()
+    _ = register(declaration(-10, -1, "AE", "W", ["M-1"]))
+    _ = register(declaration(1, 30, "AE", "W", ["M-2"]))
+    chinese = register(declaration(-10, 30, "CN", "W", ["M-3"]))
+    withdraw(register(declaration(-10, 30, "AE", "W", ["M-4"])))
 
     var items = List<Item>()
     for at, declaration in [typed("AE", last_day: -1), typed("AE", first_day: 1), typed("CN")] {
@@ -2209,7 +2198,7 @@ test "a blocker has the same reason whether its declaration is typed or register
 
 test "there's room for 100 agreements, which are listed 50 at a time" {
   with_server(() => {
-    enter_india()
+    set_up_india()
     sara = specialist()
     for number in 0..99 {
       expect sara.put("/agreements/a{number}", india).status() == 201
@@ -2229,7 +2218,7 @@ test "there's room for 100 agreements, which are listed 50 at a time" {
 
 test "every list's limit is from 1 to 200" {
   with_server(() => {
-    enter_india()
+    set_up_india()
     for path in [
       "/agreements", "/agreements/india/rules", "/tariffs/IN", "/rulings", "/declarations",
     ] {
