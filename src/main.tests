@@ -5,9 +5,9 @@ import server/access_test { Customer }
 import server/request_search
 import server/scenarios { Reply, TestClient, anonymous, as_user, kill, start, wait }
 import ./codes { Code }
-import ./parts { Item }
+import ./parts { Declaration, Item, ItemId, Part, PartNumber, Price, Source, Supplier, WorkCost }
 import ./samples { assembled, day, declared, repacked, sourced, undeclared }
-import ./trade
+import ./trade { Country, Name }
 
 with scenarios
 
@@ -144,22 +144,78 @@ fn set_up_india_and_gulf() {
   }
 }
 
-fn to_india(product: Item) -> Text {
-  encoded = json.encode_deep(product) catch _ { panic("no test's list is that deep") }
-  `{"destination":"IN","product":` + encoded + `}`
+fn typed(
+  origin: Country,
+  supplier: Name = "Gulf Motors",
+  first_day: Int = -10,
+  last_day: Int = 30,
+) -> Declaration {
+  Declaration { supplier, origin, valid_from: day(first_day), valid_until: day(last_day) }
 }
 
-fn fan(blades_from: trade.Country) -> Text {
-  to_india(assembled("fan", "841451", 15, [
-    undeclared("motor", "850110", 60),
-    declared("blades", "841490", 25, blades_from),
-  ]))
+fn source(supplier: Supplier = "Gulf Motors", part_number: PartNumber = "M-1") -> Source {
+  Source { supplier, part_number }
+}
+
+fn motor(
+  cost: Price,
+  declaration: Declaration? = none,
+  source: Source? = none,
+  id: ItemId = "motor",
+) -> Item {
+  :bought(Part { id, code: "850110", cost, declaration, source })
+}
+
+// It has the same heading as a fan, so it makes no change of code.
+fn fan_part(
+  id: ItemId,
+  cost: Price,
+  declaration: Declaration? = none,
+  source: Source? = none,
+) -> Item {
+  :bought(Part { id, code: "841490", cost, declaration, source })
+}
+
+fn bought_fan(cost: Price, declaration: Declaration? = none, source: Source? = none) -> Item {
+  :bought(Part { id: "bought fan", code: "841451", cost, declaration, source })
+}
+
+fn fan(work: WorkCost, items: List<Item>, code: Code = "841451", id: ItemId = "fan") -> Item {
+  assembled(id, code, work, items)
+}
+
+// It's worth 100, and is 15% local, or 40% if its blades count.
+fn fan_with_typed_blades(declaration: Declaration = typed("IN")) -> Item {
+  fan(15, [motor(60), fan_part("blades", 25, declaration)])
+}
+
+// It's worth 100, and is 10% local, or 50% if its motor counts.
+fn fan_with_sourced_motor(from: Source = source()) -> Item {
+  fan(10, [motor(40, source: from), fan_part("blades", 50)])
+}
+
+fn request_for(product: Item, to: Str = "IN") -> Text {
+  encoded = json.encode_deep(product) catch _ { panic("no test's list is that deep") }
+  `{"destination":` + json.quote(to) + `,"product":` + encoded + `}`
+}
+
+fn submit(product: Item, to: Str = "IN", key: Str? = none, by: TestClient = clerk()) -> Reply {
+  with_key(by, key).post("/rulings", request_for(product, to))
+}
+
+// An Item can't hold a name that the types refuse. So it has this, and `submit_named` sends the
+// name in its place.
+const stand_in = "STAND-IN"
+
+fn submit_named(product: Item, name: Str, key: Str? = none) -> Reply {
+  body = request_for(product).replace(json.quote(stand_in), json.quote(name))
+  with_key(clerk(), key).post("/rulings", body)
 }
 
 test "a ruling has a verdict under each agreement, and the lowest duty that was earned" {
   with_server(() => {
     set_up_india_and_gulf()
-    ruling = clerk().post("/rulings", fan("IN"))
+    ruling = submit(fan_with_typed_blades())
     expect ruling.status() == 201 and ruling.text_at("submitted_by") == "carl"
     expect ruling.json_at("standard_duty") == `{"rate":20.00,"amount":20.00}`
     expect ruling.json_at("duty") == `{"rate":0.00,"amount":0.00}`
@@ -170,8 +226,8 @@ test "a ruling has a verdict under each agreement, and the lowest duty that was 
     expect ruling.json_at("verdicts.0.blockers.2")
       == `{"id":"blades","reason":"declared_elsewhere","assembly":"fan","prevents":["local_share"]}`
 
-    expect clerk().post("/rulings", fan("AE")).text_at("agreement") == "india"
-    failed = clerk().post("/rulings", fan("CN"))
+    expect submit(fan_with_typed_blades(typed("AE"))).text_at("agreement") == "india"
+    failed = submit(fan_with_typed_blades(typed("CN")))
     expect failed.json_at("agreement") == "null" and failed.json_at("duty.amount") == "20.00"
 
     listed = specialist().get("/rulings")
@@ -182,12 +238,12 @@ test "a ruling has a verdict under each agreement, and the lowest duty that was 
 test "a ruling stays as it was given, through new rules and a crash" {
   with_server(() => {
     set_up_india_and_gulf()
-    ruling = clerk().post("/rulings", fan("IN"))
+    ruling = submit(fan_with_typed_blades())
     expect specialist().delete("/agreements/india").status() == 204
     kill()
     start([])
     expect clerk().get("/rulings/{ruling.text_at("id")}").body == ruling.body
-    expect clerk().post("/rulings", fan("IN")).json_at("agreement") == "null"
+    expect submit(fan_with_typed_blades()).json_at("agreement") == "null"
     expect clerk().get("/rulings/unknown").status() == 404
     expect clerk().get("/rulings/{"x".repeat(4_000)}").status() == 404
     expect clerk().get("/rulings/{"x".repeat(9_000)}").status() == 414
@@ -197,11 +253,11 @@ test "a ruling stays as it was given, through new rules and a crash" {
 test "a declaration runs out at midnight in Dubai" {
   with_server(() => {
     set_up_india_and_gulf()
-    body = fan("IN").replace("2027-12-31", "2027-03-01")
+    product = fan_with_typed_blades(typed("IN", last_day: 0))
     wait(10h + 58m)  // A scene starts just after 13:00 on that day.
-    expect clerk().post("/rulings", body).text_at("agreement") == "india"
+    expect submit(product).text_at("agreement") == "india"
     wait(2m)
-    late = clerk().post("/rulings", body)
+    late = submit(product)
     expect late.text_at("judged_on") == "2027-03-02" and late.json_at("agreement") == "null"
     expect late.text_at("verdicts.1.blockers.2.reason") == "declaration_expired"
   })
@@ -209,40 +265,41 @@ test "a declaration runs out at midnight in Dubai" {
 
 test "a list that can't be ruled on is refused with the reason, and isn't saved" {
   with_server(() => {
-    unpriced = clerk().post("/rulings", fan("AE"))
+    unpriced = submit(fan_with_typed_blades(typed("AE")))
     expect unpriced.status() == 422 and unpriced.text_at("error") == "no_tariff"
 
     set_up_india_and_gulf()
-    repeated = clerk().post("/rulings", fan("AE").replace("blades", "motor"))
+    repeated = submit(fan(15, [motor(60), fan_part("motor", 25, typed("AE"))]))
     expect repeated.status() == 400 and repeated.text_at("error") == "repeated_id"
     expect repeated.text_at("field") == "product.parts[1]"
 
-    var item = undeclared("fan", "841451", 1)
+    var item = bought_fan(1)
     for level in 2..=21 { item = repacked("box {level}", "841451", 0, [item]) }
-    expect clerk().post("/rulings", to_india(item)).text_at("error") == "too_many_levels"
+    expect submit(item).text_at("error") == "too_many_levels"
     screws = List.filled_by(1_000, number => undeclared("screw {number}", "731815", 1))
-    crowded = clerk().post("/rulings", to_india(assembled("fan", "841451", 0, screws)))
+    crowded = submit(fan(0, screws))
     expect crowded.status() == 400 and crowded.text_at("error") == "too_many_items"
     expect clerk().get("/rulings").int_at("items.size") == 0
   })
-}
-
-fn submit_with_key(number: Int) -> Reply {
-  clerk().with_header("idempotency-key", "key-{number}").post("/rulings", fan("IN"))
 }
 
 test "whatever fails, a ruling that was given is kept, and a retry doesn't make another" {
   set_time_limit(5m)
   with_server(() => {
     set_up_india_and_gulf()
-    replies = simulate(() => tasks.map_index(2, number => submit_with_key(number)))
+    replies = simulate(
+      () => tasks.map_index(2, number => submit(fan_with_typed_blades(), key: "key-{number}"))
+    )
     for reply in replies {
       if reply.end is :status(201) {
         expect clerk().get("/rulings/{reply.text_at("id")}").body == reply.body
       }
     }
 
-    for number in 0..2 { expect submit_with_key(number).status() == 201 }
+    for number in 0..2 {
+      expect submit(fan_with_typed_blades(), key: "key-{number}").status() == 201
+    }
+
     expect clerk().get("/rulings").int_at("items.size") == 2
   })
 }
@@ -250,13 +307,13 @@ test "whatever fails, a ruling that was given is kept, and a retry doesn't make 
 test "a retry gets its first ruling, even once the standard rates are gone" {
   with_server(() => {
     set_up_india_and_gulf()
-    first = submit_with_key(0)
+    first = submit(fan_with_typed_blades(), key: "key-0")
     for code in ["84", "8414"] {
       expect specialist().delete("/tariffs/IN/{code}").status() == 204
     }
 
-    expect submit_with_key(0).body == first.body
-    expect submit_with_key(1).status() == 422
+    expect submit(fan_with_typed_blades(), key: "key-0").body == first.body
+    expect submit(fan_with_typed_blades(), key: "key-1").status() == 422
   })
 }
 
@@ -264,7 +321,11 @@ test "a ruling that races with a deletion sees an agreement with its rules, or n
   with_server(() => {
     set_up_india_and_gulf()
     replies = simulate(only: [], () => tasks.map_index(3, number => {
-      if number == 1 { specialist().delete("/agreements/india") } else { submit_with_key(number) }
+      if number == 1 {
+        specialist().delete("/agreements/india")
+      } else {
+        submit(fan_with_typed_blades(), key: "key-{number}")
+      }
     }))
 
     expect replies[1].status() == 204
@@ -285,8 +346,8 @@ fn set_up_customer(name: Str) -> Customer {
   _ = specialist().put("/agreements/{name}/rules/85", tolerating("10"))
   _ = register(declaration(supplier: name))
   withdraw(register(declaration(-10, 60, supplier: name)))
-  _ = clerk().post("/rulings", fan("IN").replace("fan", name))
-  _ = clerk().post("/rulings", sourced_fan().replace("Gulf Motors", name))
+  _ = submit(fan(15, [motor(60), fan_part("blades", 25, typed("IN"))], id: name))
+  _ = submit(fan_with_sourced_motor(source(name)))
   Customer {
     people: [specialist(), clerk()],
     refused: [
@@ -337,7 +398,7 @@ test "a token that's in both settings has only a clerk's rights" {
       expect in_both.delete(path).status() == 403
     }
 
-    ruling = in_both.post("/rulings", fan("IN"))
+    ruling = submit(fan_with_typed_blades(), by: in_both)
     expect ruling.text_at("agreement") == "india" and ruling.text_at("submitted_by") == name
   })
 }
@@ -348,7 +409,7 @@ test "a ruling is sent with every field in its place" {
   with_server(() => {
     set_up_india_and_gulf()
     expect specialist().delete("/agreements/india").status() == 204
-    ruling = clerk().post("/rulings", fan("IN"))
+    ruling = submit(fan_with_typed_blades())
     expect ruling.text_at("judged_on") == "2027-03-01" and ruling.text_at("destination") == "IN"
     expect ruling.text_at("product_id") == "fan" and ruling.text_at("product_code") == "841451"
     expect ruling.json_at("customs_value") == "100.00"
@@ -474,8 +535,8 @@ fn Model.finds_code_too_short(self, market: Market) -> Bool {
     or @deals.any((pact, deal) => deal.market == market and @rules.has((pact, :longer)))
 }
 
-// This is for `fan("IN")`, with a declaration that runs out after the first day. It's worth 100, of
-// which 15 is work and 25 is from India.
+// This is for a fan that's worth 100, of which 15 is work. Another 25 is from India, by a
+// declaration that runs out after the first day.
 fn Model.quote(self, market: Market) -> Quote? {
   longest_first = [Start.whole, :heading, :chapter]
   standard = try longest_first.filter_map(each => @rates.get((market, each))?.rate).first()
@@ -508,10 +569,7 @@ test "after any edits, a clerk is quoted what a plain model quotes, and old ruli
     for step in edits {
       model.apply(step)
       for market in Market.all {
-        body = fan("IN")
-          .replace("2027-12-31", "2027-03-01")
-          .replace(`"destination":"IN"`, "\"destination\":\"{market.country}\"")
-        ruling = clerk().post("/rulings", body)
+        ruling = submit(fan_with_typed_blades(typed("IN", last_day: 0)), to: market.country)
         if model.finds_code_too_short(market) {
           expect_too_short(ruling, "product", "84145190")
           continue
@@ -571,8 +629,6 @@ fn set_up_india(rule: Str = forty_percent) {
   expect specialist().put(india_84, rule).status() == 201
 }
 
-fn submit(product: Item) -> Reply { clerk().post("/rulings", to_india(product)) }
-
 fn expect_refusal(reply: Reply, status: Int, code: Str, field: Str) {
   expect reply.status() == status
   expect reply.text_at("error") == code and reply.text_at("field") == field
@@ -583,27 +639,25 @@ fn expect_quote(reply: Reply, outcome: Str, duty: Str) {
   expect reply.text_at("verdicts.0.outcome") == outcome and reply.json_at("duty.amount") == duty
 }
 
-fn fan_from(part: Item) -> Item { assembled("fan", "841451", 40, [part]) }
-
 test "repacking that's entered as assembly is refused" {
   with_server(() => {
     set_up_india()
-    bought = undeclared("bought fan", "841451", 60)
+    bought = bought_fan(60)
     box = repacked("box", "481910", 0, [bought])
     for part in [
       bought,
       undeclared("bought fan", "84145190", 60),
       box,
       repacked("crate", "441510", 0, [box]),
-      assembled("inner fan", "841451", 1, [undeclared("motor", "850110", 59)]),
+      fan(1, [motor(59)], id: "inner fan"),
     ] {
-      refused = submit(fan_from(part))
+      refused = submit(fan(40, [part]))
       expect_refusal(refused, 400, "only_repacking", "product")
       expect refused.text_at("message").contains("enter it as repacked")
       expect refused.text_at("message").contains("add the work to the assembly inside it")
     }
 
-    cooler = assembled("cooler", "841510", 1, [undeclared("coil", "741110", 1), fan_from(bought)])
+    cooler = assembled("cooler", "841510", 1, [undeclared("coil", "741110", 1), fan(40, [bought])])
     expect_refusal(submit(cooler), 400, "only_repacking", "product.parts[1]")
     expect clerk().get("/rulings").int_at("items.size") == 0
     expect_quote(submit(repacked("fan", "841451", 40, [bought])), "not_originating", "20.00")
@@ -613,12 +667,12 @@ test "repacking that's entered as assembly is refused" {
 test "an assembly of two parts, or of one in another subheading, is ruled on" {
   with_server(() => {
     set_up_india()
-    halves: List<Item> = [undeclared("hub", "841490", 30), undeclared("vanes", "841490", 30)]
+    halves: List<Item> = [fan_part("hub", 30), fan_part("vanes", 30)]
     for product in [
       assembled("impeller", "841490", 40, halves),
       assembled("impeller", "841490", 40, [repacked("box", "841490", 0, halves)]),
-      fan_from(undeclared("blower", "841459", 60)),
-      fan_from(repacked("box", "841451", 0, [undeclared("motor", "850110", 60)])),
+      fan(40, [undeclared("blower", "841459", 60)]),
+      fan(40, [repacked("box", "841451", 0, [motor(60)])]),
     ] {
       expect_quote(submit(product), "qualifies", "0.00")
     }
@@ -626,10 +680,6 @@ test "an assembly of two parts, or of one in another subheading, is ruled on" {
 }
 
 const ninety_percent = `{"min_local_share":90,"rate":0}`
-
-fn motor_fan(code: Code) -> Item {
-  assembled("fan", code, 40, [undeclared("motor", "850110", 60)])
-}
 
 fn expect_too_short(reply: Reply, field: Str, longer: Str) {
   expect_refusal(reply, 422, "code_too_short", field)
@@ -640,17 +690,17 @@ test "a product's or an assembly's code can't stop short of a rule" {
   with_server(() => {
     set_up_india()
     expect specialist().put("/agreements/india/rules/84145190", ninety_percent).status() == 201
-    bought = undeclared("fan", "841451", 100)
-    for product in [motor_fan("841451"), bought, repacked("box", "8414519", 0, [bought])] {
+    bought = bought_fan(100)
+    for product in [fan(40, [motor(60)]), bought, repacked("box", "8414519", 0, [bought])] {
       expect_too_short(submit(product), "product", "84145190")
     }
 
-    cooler = assembled("cooler", "841510", 100, [motor_fan("841451")])
+    cooler = assembled("cooler", "841510", 100, [fan(40, [motor(60)])])
     expect_too_short(submit(cooler), "product.parts[0]", "84145190")
     expect clerk().get("/rulings").int_at("items.size") == 0
 
-    expect_quote(submit(motor_fan("84145190")), "not_originating", "20.00")
-    expect_quote(submit(motor_fan("84145110")), "qualifies", "0.00")
+    expect_quote(submit(fan(40, [motor(60)], code: "84145190")), "not_originating", "20.00")
+    expect_quote(submit(fan(40, [motor(60)], code: "84145110")), "qualifies", "0.00")
 
     // No rule is looked up for a bought part or a box.
     for part in [bought, repacked("box", "841451", 0, [bought])] {
@@ -667,14 +717,10 @@ test "no code is too short for an agreement that doesn't cover the destination" 
     korea = `{"name":"Korea","destinations":["KR"]}`
     expect specialist().put("/agreements/korea", korea).status() == 201
     expect specialist().put("/agreements/korea/rules/84145190", ninety_percent).status() == 201
-    ruling = submit(motor_fan("841451"))
+    ruling = submit(fan(40, [motor(60)]))
     expect_quote(ruling, "qualifies", "0.00")
     expect ruling.text_at("agreement") == "india"
   })
-}
-
-fn submit_to_korea(product: Item) -> Reply {
-  clerk().post("/rulings", to_india(product).replace(`"destination":"IN"`, `"destination":"KR"`))
 }
 
 test "a product's code can't stop short of its destination's standard rates" {
@@ -682,15 +728,18 @@ test "a product's code can't stop short of its destination's standard rates" {
     set_up_india()
     for code in ["84145910", "01012100"] {
       expect specialist().put("/tariffs/KR/{code}", `{"rate":35}`).status() == 201
-      expect_too_short(submit_to_korea(undeclared("goods", code[..6], 100)), "product", code)
-      expect submit_to_korea(undeclared("goods", code, 100)).json_at("duty.amount") == "35.00"
+      expect_too_short(submit(undeclared("goods", code[..6], 100), to: "KR"), "product", code)
+      expect submit(undeclared("goods", code, 100), to: "KR").json_at("duty.amount") == "35.00"
     }
 
-    unpriced = submit_to_korea(undeclared("fan", "84145990", 100))
+    unpriced = submit(undeclared("fan", "84145990", 100), to: "KR")
     expect unpriced.status() == 422 and unpriced.text_at("error") == "no_tariff"
 
     // Neither a part's code nor another country's rates matter.
-    expect submit_to_korea(assembled("unit", "84145910", 1, [motor_fan("010121")])).status() == 201
+    expect submit(
+      assembled("unit", "84145910", 1, [fan(40, [motor(60)], code: "010121")]),
+      to: "KR",
+    ).status() == 201
     expect submit(undeclared("fan", "841459", 100)).status() == 201
   })
 }
@@ -698,9 +747,9 @@ test "a product's code can't stop short of its destination's standard rates" {
 test "any 400 comes before a code that's too short" {
   with_server(() => {
     expect specialist().put("/tariffs/IN/84151010", `{"rate":35}`).status() == 201
-    cooler = assembled("cooler", "841510", 1, [fan_from(undeclared("bought fan", "841451", 60))])
+    cooler = assembled("cooler", "841510", 1, [fan(40, [bought_fan(60)])])
     expect_refusal(submit(cooler), 400, "only_repacking", "product.parts[0]")
-    twins = assembled("fan", "841510", 1, [motor_fan("841451")])
+    twins = assembled("fan", "841510", 1, [fan(40, [motor(60)])])
     expect_refusal(submit(twins), 400, "repeated_id", "product.parts[0]")
   })
 }
@@ -709,7 +758,7 @@ test "no ruling on a short code is saved after a longer rule, even if they race"
   with_server(() => {
     set_up_india()
     outcomes = simulate(only: [], () => tasks.map_index(3, number => {
-      if number != 1 { return submit(motor_fan("841451")) }
+      if number != 1 { return submit(fan(40, [motor(60)])) }
       expect specialist().put("/agreements/india/rules/84145190", ninety_percent).status() == 201
       clerk().get("/rulings")
     }))
@@ -730,10 +779,8 @@ fn set_up_thirty_agreements() {
   }
 }
 
-fn submit_pump(key: Str, motor_count: Size) -> Reply {
-  motors = List.filled_by(motor_count, number => undeclared("motor {number}", "850110", 1))
-  pump = to_india(assembled("pump", "841370", 1, motors))
-  clerk().with_header("idempotency-key", key).post("/rulings", pump)
+fn pump(motor_count: Size) -> Item {
+  assembled("pump", "841370", 1, List.filled_by(motor_count, at => motor(1, id: "motor {at}")))
 }
 
 fn expect_repeat(retry: Reply, first: Reply) {
@@ -745,18 +792,18 @@ test "a retry gets a ruling of over 1 MiB, even after a restart or a new rule" {
   set_time_limit(5m)
   with_server(() => {
     set_up_thirty_agreements()
-    first = submit_pump("pump", 400)
+    first = submit(pump(400), key: "pump")
     expect first.status() == 201 and first.body.size > 1 << 20
-    expect_repeat(submit_pump("pump", 400), first)
+    expect_repeat(submit(pump(400), key: "pump"), first)
     kill()
     start([])
-    expect_repeat(submit_pump("pump", 400), first)
+    expect_repeat(submit(pump(400), key: "pump"), first)
     expect specialist().put("/agreements/india/rules/84137010", ninety_percent).status() == 201
-    expect_repeat(submit_pump("pump", 400), first)
+    expect_repeat(submit(pump(400), key: "pump"), first)
 
-    reused = submit_pump("pump", 399)
+    reused = submit(pump(399), key: "pump")
     expect reused.status() == 409 and reused.text_at("error") == "key_reused"
-    expect_too_short(submit_pump("another", 400), "product", "84137010")
+    expect_too_short(submit(pump(400), key: "another"), "product", "84137010")
     expect clerk().get("/rulings").int_at("items.size") == 1
   })
 }
@@ -791,34 +838,29 @@ test "whatever a ruling's size, and whatever comes between, its twins and retrie
   (motor_count, interlude) = (each(1, 40, 400), each(Interlude.all))
   with_server(() => {
     set_up_thirty_agreements()
-    twins = tasks.map_index(2, _ => submit_pump("pump", motor_count))
+    twins = tasks.map_index(2, _ => submit(pump(motor_count), key: "pump"))
     expect twins[0].status() == 201 and twins[1].status() == 201
     expect twins[0].body == twins[1].body
 
     play(interlude)
-    expect_repeat(submit_pump("pump", motor_count), twins[0])
+    expect_repeat(submit(pump(motor_count), key: "pump"), twins[0])
     expect clerk().get("/rulings/{twins[0].text_at("id")}").body == twins[0].body
     expect clerk().get("/rulings").int_at("items.size") == 1
   })
 }
 
-// A fan that's only 10% local without its motor's declaration.
-fn fan_supplied_by(supplier: Str) -> Text {
-  fan = assembled("fan", "841451", 10, [declared("motor", "850110", 90, "AE")])
-  to_india(fan).replace(`"Acme"`, json.quote(supplier))
-}
-
 test "a blank supplier is refused as an empty one is, and any other is kept as it was sent" {
   with_server(() => {
     set_up_india()
+    product = fan(10, [motor(90, typed("AE", stand_in))])
     for supplier in ["", " ", "\t", "\n", " \r\n\t ", "\u{a0}"] {
-      refused = clerk().post("/rulings", fan_supplied_by(supplier))
+      refused = submit_named(product, supplier)
       expect_refusal(refused, 400, "bad_request", "product.parts[0].declaration.supplier")
     }
 
     expect clerk().get("/rulings").int_at("items.size") == 0
     for supplier in [" Gulf Motors ", "\tمحركات\n", "-"] {
-      ruling = clerk().post("/rulings", fan_supplied_by(supplier))
+      ruling = submit_named(product, supplier)
       expect_quote(ruling, "qualifies", "0.00")
       expect ruling.text_at("product.parts.0.declaration.supplier") == supplier
     }
@@ -829,10 +871,11 @@ test "a blank supplier is refused as an empty one is, and any other is kept as i
 test "a key is looked up before a list is vetted" {
   with_server(() => {
     set_up_india()
-    expect submit_with_key(0).status() == 201
-    repacking = to_india(fan_from(undeclared("bought fan", "841451", 60)))
-    for body in [repacking, fan_supplied_by(" ")] {
-      reused = clerk().with_header("idempotency-key", "key-0").post("/rulings", body)
+    expect submit(fan_with_typed_blades(), key: "key-0").status() == 201
+    repacking = fan(40, [bought_fan(60)])
+    nameless = fan(10, [motor(90, typed("AE", " "))])
+    for product in [repacking, nameless] {
+      reused = submit(product, key: "key-0")
       expect reused.status() == 409 and reused.text_at("error") == "key_reused"
     }
   })
@@ -842,15 +885,15 @@ test "a large ruling's key belongs to its sender, and can be used afresh after a
   set_time_limit(5m)
   with_server(() => {
     set_up_thirty_agreements()
-    first = submit_pump("pump", 400)
-    saras = specialist().with_header("idempotency-key", "pump").post("/rulings", fan("IN"))
+    first = submit(pump(400), key: "pump")
+    saras = submit(fan_with_typed_blades(), key: "pump", by: specialist())
     expect saras.status() == 201
-    expect_repeat(submit_pump("pump", 400), first)
+    expect_repeat(submit(pump(400), key: "pump"), first)
 
     wait(25h)
-    second = submit_pump("pump", 400)
+    second = submit(pump(400), key: "pump")
     expect second.text_at("id") != first.text_at("id")
-    expect_repeat(submit_pump("pump", 400), second)
+    expect_repeat(submit(pump(400), key: "pump"), second)
   })
 }
 
@@ -1049,18 +1092,6 @@ test "of conflicting declarations that race, one is registered" {
   })
 }
 
-// It's 10% local, or 50% if its motor's source has a local declaration.
-fn sourced_fan() -> Text {
-  to_india(assembled("fan", "841451", 10, [
-    sourced("motor", "850110", 40),
-    undeclared("blades", "841490", 50),
-  ]))
-}
-
-const gulf_m1_field = `"source":{"supplier":"Gulf Motors","part_number":"M-1"}`
-
-fn rule_on(body: Str) -> Reply { clerk().post("/rulings", body) }
-
 fn expect_motor_blocks(ruling: Reply, reason: Str) {
   expect_quote(ruling, "not_originating", "20.00")
   expect ruling.text_at("verdicts.0.blockers.1.id") == "motor"
@@ -1080,25 +1111,26 @@ fn expect_evidence(ruling: Reply, used: List<(Text, Text, Text)>, last_day: Int?
 test "a part uses the declaration that's registered for exactly its source" {
   with_server(() => {
     set_up_india()
-    unregistered = rule_on(sourced_fan())
+    unregistered = submit(fan_with_sourced_motor())
     expect_motor_blocks(unregistered, "no_declaration")
     expect_evidence(unregistered, [], none)
 
     id = register(declaration(-10, 0, part_numbers: ["M-1", "M-2"]))
-    for body in [sourced_fan(), sourced_fan().replace("M-1", "M-2")] {
-      ruling = rule_on(body)
+    for number in ["M-1", "M-2"] {
+      product = fan_with_sourced_motor(source(part_number: number))
+      ruling = submit(product)
       expect_quote(ruling, "qualifies", "0.00")
       expect ruling.json_at("verdicts.0.assemblies.0.local_share") == "50.00"
-      expect body.contains(ruling.json_at("product"))
+      expect request_for(product).contains(ruling.json_at("product"))
       expect_evidence(ruling, [("motor", id, "AE")], 0)
     }
 
-    for (sent, other) in [("Gulf Motors", "gulf motors"), ("M-1", "M-3"), ("M-1", "M-")] {
-      expect_motor_blocks(rule_on(sourced_fan().replace(sent, other)), "no_declaration")
+    for other in [source("gulf motors"), source(part_number: "M-3"), source(part_number: "M-")] {
+      expect_motor_blocks(submit(fan_with_sourced_motor(other)), "no_declaration")
     }
 
     wait(11h)  // It's then past midnight in Dubai.
-    expect_motor_blocks(rule_on(sourced_fan()), "declaration_expired")
+    expect_motor_blocks(submit(fan_with_sourced_motor()), "declaration_expired")
   })
 }
 
@@ -1106,13 +1138,13 @@ test "a source with no declaration to use is given the first reason that applies
   with_server(() => {
     set_up_india()
     withdraw(register(declaration(-30, -1)))
-    expect_motor_blocks(rule_on(sourced_fan()), "no_declaration")
+    expect_motor_blocks(submit(fan_with_sourced_motor()), "no_declaration")
     _ = register(declaration(1, 30))
-    expect_motor_blocks(rule_on(sourced_fan()), "declaration_not_yet_valid")
+    expect_motor_blocks(submit(fan_with_sourced_motor()), "declaration_not_yet_valid")
     _ = register(declaration(-29, -1))
-    expect_motor_blocks(rule_on(sourced_fan()), "declaration_expired")
+    expect_motor_blocks(submit(fan_with_sourced_motor()), "declaration_expired")
     withdraw(register(declaration(-5, 5)))
-    expect_motor_blocks(rule_on(sourced_fan()), "declaration_withdrawn")
+    expect_motor_blocks(submit(fan_with_sourced_motor()), "declaration_withdrawn")
   })
 }
 
@@ -1121,7 +1153,7 @@ test "the register doesn't affect a typed declaration" {
     set_up_india()
     withdraw(register(declaration()))
     _ = register(declaration(origin: "CN"))
-    ruling = rule_on(fan_supplied_by("Gulf Motors").replace("2027-12-31", "{day(3)}"))
+    ruling = submit(fan(10, [motor(90, typed("AE", last_day: 3))]))
     expect_quote(ruling, "qualifies", "0.00")
     expect_evidence(ruling, [], 3)
   })
@@ -1130,11 +1162,14 @@ test "the register doesn't affect a typed declaration" {
 test "a source can't be blank, or beside a declaration" {
   with_server(() => {
     set_up_india()
-    both = fan_supplied_by("Gulf Motors").replace(`"declaration"`, gulf_m1_field + `,"declaration"`)
-    expect_refusal(rule_on(both), 400, "bad_request", "product.parts[0]")
-    for (field, sent) in [("supplier", "Gulf Motors"), ("part_number", "M-1")] {
+
+    // An Item can't have both.
+    both = request_for(fan(10, [motor(90, typed("AE"))]))
+      .replace(`"declaration"`, `"source":{"supplier":"W","part_number":"M-1"},"declaration"`)
+    expect_refusal(clerk().post("/rulings", both), 400, "bad_request", "product.parts[0]")
+    for (field, sent) in [("supplier", source(stand_in)), ("part_number", source("W", stand_in))] {
       for blank in ["", " ", "\u{a0}"] {
-        refused = rule_on(sourced_fan().replace(sent, blank))
+        refused = submit_named(fan_with_sourced_motor(sent), blank)
         expect_refusal(refused, 400, "bad_request", "product.parts[0].source.{field}")
       }
     }
@@ -1149,7 +1184,7 @@ test "of several renewals, a part uses the one that ends last, and then the firs
     a = register(declaration())
     b = register(declaration(-5, 60))
     c = register(declaration(0, 60))
-    expect_evidence(rule_on(sourced_fan()), [("motor", b, "AE")], 60)
+    expect_evidence(submit(fan_with_sourced_motor()), [("motor", b, "AE")], 60)
 
     expect_clash(send_declaration(declaration(60, 90, "CN")), "conflicts", [b, c])
     later = register(declaration(61, 90, "CN"))
@@ -1157,18 +1192,13 @@ test "of several renewals, a part uses the one that ends last, and then the firs
     expect ids_at("/declarations", "supplier=Gulf%20Motors") == [later, c, b, a]
 
     withdraw(b)
-    expect_evidence(rule_on(sourced_fan()), [("motor", c, "AE")], 60)
+    expect_evidence(submit(fan_with_sourced_motor()), [("motor", c, "AE")], 60)
   })
 }
 
-// The motor is in a box, and the blades have a typed declaration that ends on day 3.
-fn boxed_fan(blades_from: trade.Country) -> Text {
-  to_india(assembled("fan", "841451", 10, [
-    repacked("box", "481910", 5, [sourced("motor", "850110", 40)]),
-    declared("blades", "841490", 50, blades_from),
-  ]))
-    .replace("2027-01-01", "{day(-10)}")
-    .replace("2027-12-31", "{day(3)}")
+fn fan_with_boxed_motor(for_blades: Declaration) -> Item {
+  box = repacked("box", "481910", 5, [motor(40, source: source())])
+  fan(10, [box, fan_part("blades", 50, for_blades)])
 }
 
 test "evidence lasts until the first declaration ends that's local under the ruling's agreement" {
@@ -1177,7 +1207,7 @@ test "evidence lasts until the first declaration ends that's local under the rul
     id = register(declaration(origin: "IN"))
     used: List<(Text, Text, Text)> = [("motor", id, "IN")]
     for (blades_from, share, last_day) in [("CN", "50.00", 30), ("AE", "100.00", 3)] {
-      ruling = rule_on(boxed_fan(blades_from))
+      ruling = submit(fan_with_boxed_motor(typed(blades_from, last_day: 3)))
       expect_quote(ruling, "qualifies", "0.00")
       expect ruling.json_at("verdicts.0.assemblies.0.local_share") == share
       expect_evidence(ruling, used, last_day)
@@ -1185,7 +1215,7 @@ test "evidence lasts until the first declaration ends that's local under the rul
 
     alone = `{"name":"India","destinations":["IN"]}`
     expect specialist().put("/agreements/india", alone).status() == 200
-    failed = rule_on(boxed_fan("CN"))
+    failed = submit(fan_with_boxed_motor(typed("CN", last_day: 3)))
     expect_quote(failed, "not_originating", "21.00")
     expect_evidence(failed, used, none)
     expect clerk().get("/declarations/{id}/rulings").json_at("items")
@@ -1202,11 +1232,11 @@ test "evidence leaves out what has run out, or is only local under another agree
         .status()
       == 200
     id = register(declaration())
-    ruling = rule_on(boxed_fan("IN"))
+    ruling = submit(fan_with_boxed_motor(typed("IN", last_day: 3)))
     expect ruling.text_at("agreement") == "gulf"
     expect_evidence(ruling, [("motor", id, "AE")], 30)
-    lapsed = boxed_fan("AE").replace("{day(3)}", "{day(-1)}")
-    expect_evidence(rule_on(lapsed), [("motor", id, "AE")], 30)
+    lapsed = fan_with_boxed_motor(typed("AE", last_day: -1))
+    expect_evidence(submit(lapsed), [("motor", id, "AE")], 30)
   })
 }
 
@@ -1215,16 +1245,16 @@ test "a declaration lists each ruling that used it, once, and no other" {
     set_up_india()
     both = register(declaration(part_numbers: ["M-1", "M-2"]))
     unused = register(declaration(-10, 29))
-    m2 = parts.Source { supplier: "Gulf Motors", part_number: "M-2" }
-    twin = to_india(assembled("fan", "841451", 10, [
-      sourced("right", "850110", 40, m2),
+    twin = fan(10, [
+      motor(40, source: source(part_number: "M-2"), id: "right"),
       assembled("left", "850110", 1, [sourced("coil", "850300", 1), sourced("core", "850300", 1)]),
-    ]))
+    ])
 
-    first = rule_on(twin)
+    first = submit(twin)
     expect_evidence(first, [("right", both, "AE"), ("coil", both, "AE"), ("core", both, "AE")], 30)
-    expect rule_on(fan("AE")).status() == 201
-    others = [sourced_fan(), to_india(sourced("fan", "841451", 1))].map(body => rule_on(body))
+    expect submit(fan_with_typed_blades(typed("AE"))).status() == 201
+    others =
+      [fan_with_sourced_motor(), bought_fan(1, source: source())].map(product => submit(product))
     expect ids_at("/declarations/{both}/rulings")
       == [others[1].text_at("id"), others[0].text_at("id"), first.text_at("id")]
     expect ids_at("/declarations/{unused}/rulings").is_empty()
@@ -1232,30 +1262,29 @@ test "a declaration lists each ruling that used it, once, and no other" {
   })
 }
 
-fn rule_with_key(key: Str, body: Str) -> Reply {
-  clerk().with_header("idempotency-key", key).post("/rulings", body)
-}
-
 test "a withdrawal stops new rulings using a declaration, and changes no earlier one" {
   with_server(() => {
     set_up_india()
     id = register(declaration())
-    first = rule_with_key("first", sourced_fan())
+    first = submit(fan_with_sourced_motor(), key: "first")
     expect_quote(first, "qualifies", "0.00")
     withdraw(id)
     for interlude in [Interlude.nothing, :crash] {
       play(interlude)
-      expect_motor_blocks(rule_with_key(interlude.name, sourced_fan()), "declaration_withdrawn")
-      expect_repeat(rule_with_key("first", sourced_fan()), first)
+      expect_motor_blocks(
+        submit(fan_with_sourced_motor(), key: interlude.name),
+        "declaration_withdrawn",
+      )
+      expect_repeat(submit(fan_with_sourced_motor(), key: "first"), first)
       expect clerk().get("/rulings/{first.text_at("id")}").body == first.body
       expect ids_at("/declarations/{id}/rulings") == [first.text_at("id")]
     }
 
     corrected = register(declaration(origin: "CN"))
-    ruling = rule_on(sourced_fan())
+    ruling = submit(fan_with_sourced_motor())
     expect_motor_blocks(ruling, "declared_elsewhere")
     expect_evidence(ruling, [("motor", corrected, "CN")], none)
-    expect_repeat(rule_with_key("first", sourced_fan()), first)
+    expect_repeat(submit(fan_with_sourced_motor(), key: "first"), first)
   })
 }
 
@@ -1267,7 +1296,7 @@ test "no ruling that's saved after a withdrawal uses its declaration, even if th
     id = register(declaration(-10, 60))
     fallback = if has_fallback { some(register(declaration())) } else { none }
     outcomes = simulate(only: [], () => tasks.map_index(3, number => {
-      if number != 1 { return rule_on(sourced_fan()) }
+      if number != 1 { return submit(fan_with_sourced_motor()) }
       withdraw(id)
       clerk().get("/declarations/{id}/rulings")
     }))
@@ -1307,12 +1336,12 @@ const before_register_list: Str = embed "../test/before_register/list.json"
 test "a ruling from before the register is read, listed and retried as it was" {
   with_old_data(before_register, () => {
     _ = register(declaration(-10, 60))
-    retry = rule_with_key("before", before_register_request)
+    retry = with_key(clerk(), "before").post("/rulings", before_register_request)
     expect retry.status() == 201 and retry.body == before_register_ruling
     expect clerk().get("/rulings/{retry.text_at("id")}").body == before_register_ruling
     expect clerk().get("/rulings").body == before_register_list
 
-    afresh = rule_with_key("after", before_register_request)
+    afresh = with_key(clerk(), "after").post("/rulings", before_register_request)
     expect afresh.json_at("verdicts") == retry.json_at("verdicts")
     expect_evidence(afresh, [], 30)
   })
@@ -1341,7 +1370,7 @@ data Filed {
   id: Text,
   filing: Filing,
   numbers: List<Text>,
-  origin: trade.Country,
+  origin: Country,
   days: List<Int>,
   is_withdrawn: Bool = false,
   rulings: List<Text> = [],
@@ -1378,7 +1407,7 @@ fn RegisterModel.file(edit self, filing: Filing) {
     :both => ["M-2", "M-1"]
   }
 
-  origin: trade.Country = match filing.land {
+  origin: Country = match filing.land {
     :ae => "AE"
     :india => "IN"
     :china => "CN"
@@ -1423,7 +1452,7 @@ fn RegisterModel.reason_for(self, number: Text) -> Str {
 }
 
 fn RegisterModel.check_ruling(edit self, number: Text) {
-  ruling = rule_on(sourced_fan().replace("M-1", number))
+  ruling = submit(fan_with_sourced_motor(source(part_number: number)))
   var best: Size? = none
   for at, one in @filed {
     if one.is_withdrawn or not one.numbers.has(number) or not one.days.has(@today) { continue }
@@ -1444,8 +1473,8 @@ fn RegisterModel.check_ruling(edit self, number: Text) {
     if used.origin == "CN" { none } else { used.last_day() },
   )
 
-  typed = json.encode(samples.entry(used.origin, used.days[0], used.last_day()).declaration)
-  as_typed = rule_on(sourced_fan().replace(gulf_m1_field, "\"declaration\":{typed}"))
+  declared = typed(used.origin, first_day: used.days[0], last_day: used.last_day())
+  as_typed = submit(fan(10, [motor(40, declared), fan_part("blades", 50)]))
   for field in ["verdicts", "duty", "agreement", "evidence_until"] {
     expect ruling.json_at(field) == as_typed.json_at(field)
   }
@@ -1476,14 +1505,15 @@ test "a key may be of any length, and one that's empty or sent twice is refused"
   with_server(() => {
     set_up_india()
     long = "k".repeat(9_000)
-    first = rule_with_key(long, fan("IN"))
-    expect_repeat(rule_with_key(long, fan("IN")), first)
+    first = submit(fan_with_typed_blades(), key: long)
+    expect_repeat(submit(fan_with_typed_blades(), key: long), first)
 
     // These are written out, since a test client sends neither.
+    body = request_for(fan_with_typed_blades())
     for keys in ["idempotency-key: ", "idempotency-key: a\r\nidempotency-key: b"] {
       request = "POST /rulings HTTP/1.1\r\nhost: 127.0.0.1\r\ncontent-type: application/json\r\n"
-        + "authorization: Bearer [REDACTED]\r\ncontent-length: {fan("IN").size}\r\n"
-        + "{keys}\r\n\r\n{fan("IN")}"
+        + "authorization: Bearer [REDACTED]\r\ncontent-length: {body.size}\r\n"
+        + "{keys}\r\n\r\n{body}"
       scenarios.connect_to("raw", scenarios.port)
       expect scenarios.write_bytes("raw", request, 5s).contains("odd_key")
       scenarios.close("raw")
@@ -1528,12 +1558,6 @@ test "a tolerance is a percentage with two places, and needs a change of code" {
   })
 }
 
-fn fan_part(id: parts.ItemId, cost: parts.Price) -> Item { undeclared(id, "841490", cost) }
-
-fn submit_fan(motor_cost: parts.Price, others: List<Item>) -> Reply {
-  submit(assembled("fan", "841451", 30, [undeclared("motor", "850110", motor_cost)] + others))
-}
-
 fn blockers_in(ruling: Reply) -> List<Text> {
   count = ruling.int_at("verdicts.0.blockers.size")
   List.filled_by(count, at => ruling.text_at("verdicts.0.blockers.{at}.id"))
@@ -1554,35 +1578,35 @@ fn tolerated_in(ruling: Reply) -> List<Text> {
 test "a part that doesn't change code is forgiven up to the tolerance, and no further" {
   with_server(() => {
     set_up_india(tolerating("10"))
-    forgiven = submit_fan(60, [fan_part("blades", 10)])
+    forgiven = submit(fan(30, [motor(60), fan_part("blades", 10)]))
     expect_quote(forgiven, "qualifies", "0.00")
     expect forgiven.json_at("verdicts.0.assemblies.0.meets_code_change") == "true"
     expect forgiven.json_at("verdicts.0.assemblies.0.local_share") == "30.00"
     expect forgiven.json_at("verdicts.0.assemblies.0.rule.tolerance") == "10.00"
     expect tolerated_in(forgiven) == ["fan 10.00"]
 
-    over = submit_fan(59.99, [fan_part("blades", 10.01)])
+    over = submit(fan(30, [motor(59.99), fan_part("blades", 10.01)]))
     expect_quote(over, "not_originating", "20.00")
     expect blockers_in(over) == ["fan", "blades"] and tolerated_in(over).is_empty()
 
     replace_rule(tolerating("0"))
-    expect_quote(submit_fan(60, [fan_part("blades", 10)]), "not_originating", "20.00")
+    expect_quote(submit(fan(30, [motor(60), fan_part("blades", 10)])), "not_originating", "20.00")
   })
 }
 
 test "foreign parts count together against a tolerance, and over it they're all blamed" {
   with_server(() => {
     set_up_india(tolerating("10"))
-    over = submit_fan(58, [fan_part("blades", 6), fan_part("guard", 6)])
+    over = submit(fan(30, [motor(58), fan_part("blades", 6), fan_part("guard", 6)]))
     expect_quote(over, "not_originating", "20.00")
     expect blockers_in(over) == ["fan", "blades", "guard"]
 
-    local_guard = declared("guard", "841490", 6, "AE")
-    forgiven = submit_fan(58, [fan_part("blades", 6), local_guard])
+    local_guard = fan_part("guard", 6, typed("AE"))
+    forgiven = submit(fan(30, [motor(58), fan_part("blades", 6), local_guard]))
     expect_quote(forgiven, "qualifies", "0.00")
     expect tolerated_in(forgiven) == ["fan 6.00"]
 
-    outright = submit_fan(58, [declared("blades", "841490", 6, "AE"), local_guard])
+    outright = submit(fan(30, [motor(58), fan_part("blades", 6, typed("AE")), local_guard]))
     expect_quote(outright, "qualifies", "0.00")
     expect tolerated_in(outright).is_empty()
   })
@@ -1593,7 +1617,7 @@ test "a tolerated part is still foreign for the share, and is blamed for that al
     set_up_india()
     both = `{"min_local_share":40,"code_change":"heading","tolerance":10,"needs":"both","rate":0}`
     replace_rule(both)
-    short = submit_fan(60, [fan_part("blades", 10)])
+    short = submit(fan(30, [motor(60), fan_part("blades", 10)]))
     expect_quote(short, "not_originating", "20.00")
     expect short.json_at("verdicts.0.assemblies.0.meets_code_change") == "true"
     expect short.json_at("verdicts.0.assemblies.0.shortfall") == "10.00"
@@ -1604,26 +1628,26 @@ test "a tolerated part is still foreign for the share, and is blamed for that al
     }
 
     replace_rule(both.replace("both", "either"))
-    expect_quote(submit_fan(60, [fan_part("blades", 10)]), "qualifies", "0.00")
+    expect_quote(submit(fan(30, [motor(60), fan_part("blades", 10)])), "qualifies", "0.00")
   })
 }
 
-fn impeller(sheet: parts.Price, hub: parts.Price) -> Item {
+fn impeller(sheet: Price, hub: Price) -> Item {
   assembled("impeller", "841490", 8, [undeclared("sheet", "760612", sheet), fan_part("hub", hub)])
 }
 
 test "a subassembly's tolerance is of its own price, and a foreign one counts whole" {
   with_server(() => {
     set_up_india(tolerating("10"))
-    inner = submit_fan(50, [impeller(10, 2)])
+    inner = submit(fan(30, [motor(50), impeller(10, 2)]))
     expect_quote(inner, "qualifies", "0.00")
     expect tolerated_in(inner) == ["impeller 2.00"]
 
-    over = submit_fan(50, [impeller(9, 3)])
+    over = submit(fan(30, [motor(50), impeller(9, 3)]))
     expect_quote(over, "not_originating", "20.00")
     expect blockers_in(over) == ["fan", "impeller", "hub"]
 
-    outer = submit_fan(150, [impeller(9, 3)])
+    outer = submit(fan(30, [motor(150), impeller(9, 3)]))
     expect_quote(outer, "qualifies", "0.00")
     expect tolerated_in(outer) == ["fan 20.00"]
     expect outer.json_at("verdicts.0.assemblies.1.origin") == "null"
@@ -1636,7 +1660,7 @@ test "a ruling keeps what it tolerated, even if the share alone would do and the
     replace_rule(
       `{"min_local_share":30,"code_change":"heading","tolerance":10,"needs":"either","rate":0}`
     )
-    ruling = submit_fan(60, [fan_part("blades", 10)])
+    ruling = submit(fan(30, [motor(60), fan_part("blades", 10)]))
     expect tolerated_in(ruling) == ["fan 10.00"]
 
     replace_rule(forty_percent)
@@ -1655,13 +1679,13 @@ test "a rule from before tolerances is as it was, until a specialist gives it on
   with_old_data(before_tolerance, () => {
     expect clerk().get("/agreements/india/rules").body == before_tolerance_rules
     old_id = clerk().get("/rulings").text_at("items.0.id")
-    afresh = submit_fan(60, [fan_part("blades", 10)])
+    afresh = submit(fan(30, [motor(60), fan_part("blades", 10)]))
     expect_quote(afresh, "not_originating", "20.00")
     expect before_tolerance_ruling.contains(afresh.json_at("verdicts"))
 
     expect clerk().put(india_84, tolerating("10")).status() == 403
     expect specialist().put(india_84, tolerating("10")).status() == 200
-    expect_quote(submit_fan(60, [fan_part("blades", 10)]), "qualifies", "0.00")
+    expect_quote(submit(fan(30, [motor(60), fan_part("blades", 10)])), "qualifies", "0.00")
     expect clerk().get("/rulings/{old_id}").body == before_tolerance_ruling
   })
 }
@@ -1712,16 +1736,9 @@ test "an older ruling with every kind of blocker is retried, read and listed as 
   with_old_data(before_tidying, () => expect_same_replies(before_tidying_exchanges))
 }
 
-// A bought fan of 100, whose declaration is in the register.
-fn fan_sourced_from(supplier: Str, number: Str = "M-1") -> Text {
-  to_india(sourced("fan", "841451", 100))
-    .replace(`"Gulf Motors"`, json.quote(supplier))
-    .replace(`"M-1"`, json.quote(number))
-}
-
 test "what a laxer release accepted can still be used, withdrawn and deleted" {
   with_old_data(before_refusals, () => {
-    expect rule_on(fan_sourced_from("W ")).json_at("duty.amount") == "0.00"
+    expect submit(bought_fan(100, source: source("W "))).json_at("duty.amount") == "0.00"
     withdraw(ids_at("/declarations", "supplier=V")[0])
     for path in ["/tariffs/UK/84", "/agreements/britain"] {
       expect specialist().delete(path).status() == 204
@@ -1729,10 +1746,10 @@ test "what a laxer release accepted can still be used, withdrawn and deleted" {
   })
 }
 
-fn nested_fans(outer_work: parts.WorkCost) -> Item {
-  inner = assembled("inner", "841451", 4, [undeclared("motor", "850110", 6)])
-  middle = assembled("middle", "841451", 0, [inner, fan_part("blades", 15)])
-  assembled("fan", "841451", outer_work, [middle, fan_part("guard", 37.50)])
+fn nested_fans(outer_work: WorkCost) -> Item {
+  inner = fan(4, [motor(6)], id: "inner")
+  middle = fan(0, [inner, fan_part("blades", 15)], id: "middle")
+  fan(outer_work, [middle, fan_part("guard", 37.50)])
 }
 
 test "a fan can't earn origin through assemblies that have no work" {
@@ -1744,25 +1761,21 @@ test "a fan can't earn origin through assemblies that have no work" {
     expect refused.text_at("message").contains("move its parts into the assembly above")
     expect_refusal(submit(nested_fans(1)), 400, "no_work", "product.parts[0]")
 
-    carton = assembled("carton", "481910", 0, [undeclared("bought fan", "841451", 100)])
-    expect_refusal(submit(assembled("fan", "841451", 0, [carton])), 400, "no_work", "product")
+    carton = assembled("carton", "481910", 0, [bought_fan(100)])
+    expect_refusal(submit(fan(0, [carton])), 400, "no_work", "product")
     expect ids_at("/rulings").is_empty()
 
-    flat = submit(assembled("fan", "841451", 4, [
-      undeclared("motor", "850110", 6),
-      fan_part("blades", 15),
-      fan_part("guard", 37.50),
-    ]))
+    flat = submit(fan(4, [motor(6), fan_part("blades", 15), fan_part("guard", 37.50)]))
 
     expect_quote(flat, "not_originating", "12.50")
     expect flat.json_at("verdicts.0.assemblies.0.local_share") == "6.40"
   })
 }
 
-fn fan_with_boxed_impeller(work: parts.WorkCost, sheet: parts.Price) -> Item {
+fn fan_with_boxed_impeller(work: WorkCost, sheet: Price) -> Item {
   pressed = assembled("impeller", "841490", work, [undeclared("sheet", "760612", sheet)])
   box = repacked("box", "481910", 0, [pressed])
-  assembled("fan", "841451", 40, [undeclared("motor", "850110", 30), box])
+  fan(40, [motor(30), box])
 }
 
 test "an assembly in a box needs work too, though a fils will do and the box needs none" {
@@ -1781,16 +1794,16 @@ test "an assembly with no work is refused after any other 400, and before any 42
   with_server(() => {
     set_up_india()
     idle = fan_with_boxed_impeller(0, 30)
-    expect_refusal(submit_to_korea(idle), 400, "no_work", "product.parts[1].parts[0]")
+    expect_refusal(submit(idle, to: "KR"), 400, "no_work", "product.parts[1].parts[0]")
     expect specialist().put("/tariffs/IN/84145190", `{"rate":35}`).status() == 201
     expect_refusal(submit(idle), 400, "no_work", "product.parts[1].parts[0]")
 
-    refitted = assembled("fan", "841451", 0, [undeclared("bought fan", "841451", 100)])
+    refitted = fan(0, [bought_fan(100)])
     expect_refusal(submit(refitted), 400, "only_repacking", "product")
     cooler = assembled("cooler", "841510", 0, [refitted])
     expect_refusal(submit(cooler), 400, "only_repacking", "product.parts[0]")
-    nameless = fan_supplied_by(" ").replace(`"work_cost":10.00`, `"work_cost":0`)
-    expect_refusal(rule_on(nameless), 400, "bad_request", "product.parts[0].declaration.supplier")
+    nameless = fan(0, [motor(90, typed("AE", " "))])
+    expect_refusal(submit(nameless), 400, "bad_request", "product.parts[0].declaration.supplier")
   })
 }
 
@@ -1835,12 +1848,12 @@ test "only a specialist can bring back a withdrawn declaration" {
       expect_repeat(send_declaration(declaration(), key: "renewal"), first)
       again = send_declaration(declaration(), key: interlude.name)
       expect_clash(again, "repeats", [first.text_at("id")])
-      expect_quote(rule_on(fan_sourced_from("Gulf Motors")), "not_originating", "20.00")
+      expect_quote(submit(bought_fan(100, source: source())), "not_originating", "20.00")
     }
 
     restored = send_declaration(declaration(), by: specialist())
     expect restored.status() == 201
-    expect_quote(rule_on(fan_sourced_from("Gulf Motors")), "qualifies", "0.00")
+    expect_quote(submit(bought_fan(100, source: source())), "qualifies", "0.00")
     for client in [clerk(), specialist()] {
       expect_clash(send_declaration(declaration(), by: client), "repeats", [restored.text_at("id")])
     }
@@ -1880,30 +1893,29 @@ test "of specialists who race to bring back a declaration, one does" {
   })
 }
 
-// A bought fan of 100, with a typed declaration of AE.
-fn fan_declared_by(supplier: Str) -> Text {
-  to_india(declared("fan", "841451", 100, "AE")).replace(`"Acme"`, json.quote(supplier))
-}
-
 test "invisible characters don't name a supplier or a part in a list" {
   with_server(() => {
     set_up_india()
     for blank in ["\u{200b}", "\u{0}", "\u{3164}", " \u{200f}", "\u{7f}"] {
-      typed = rule_on(fan_declared_by(blank))
-      expect_refusal(typed, 400, "bad_request", "product.declaration.supplier")
-      by_supplier = rule_on(fan_sourced_from(blank))
+      declared = submit_named(bought_fan(100, typed("AE", stand_in)), blank)
+      expect_refusal(declared, 400, "bad_request", "product.declaration.supplier")
+      by_supplier = submit_named(bought_fan(100, source: source(stand_in)), blank)
       expect_refusal(by_supplier, 400, "bad_request", "product.source.supplier")
-      by_number = rule_on(fan_sourced_from("W", blank))
+      by_number = submit_named(bought_fan(100, source: source("W", stand_in)), blank)
       expect_refusal(by_number, 400, "bad_request", "product.source.part_number")
     }
 
     expect ids_at("/rulings").is_empty()
-    expect_quote(rule_on(fan_declared_by(" W ")), "qualifies", "0.00")
+    expect_quote(submit(bought_fan(100, typed("AE", " W "))), "qualifies", "0.00")
 
     // A source may be padded, and then it matches no declaration that isn't.
     _ = register(declaration(supplier: "W"))
-    expect_quote(rule_on(fan_sourced_from("W ")), "not_originating", "20.00")
-    expect_quote(rule_on(fan_sourced_from("W", "\u{200b}M-1")), "not_originating", "20.00")
+    expect_quote(submit(bought_fan(100, source: source("W "))), "not_originating", "20.00")
+    expect_quote(
+      submit(bought_fan(100, source: source("W", "\u{200b}M-1"))),
+      "not_originating",
+      "20.00",
+    )
   })
 }
 
@@ -1911,10 +1923,11 @@ test "a blank source comes before a repeated id, and a blank typed supplier afte
   blank = each(" ", "\u{200b}")
   with_server(() => {
     set_up_india()
-    twins = sourced_fan().replace("blades", "fan").replace("Gulf Motors", blank)
-    expect_refusal(rule_on(twins), 400, "bad_request", "product.parts[0].source.supplier")
-    typed = fan_supplied_by(blank).replace("motor", "fan")
-    expect_refusal(rule_on(typed), 400, "repeated_id", "product.parts[0]")
+    by_source =
+      submit_named(fan(10, [motor(40, source: source(stand_in)), fan_part("fan", 50)]), blank)
+    expect_refusal(by_source, 400, "bad_request", "product.parts[0].source.supplier")
+    declared = submit_named(fan(10, [motor(90, typed("AE", stand_in), id: "fan")]), blank)
+    expect_refusal(declared, 400, "repeated_id", "product.parts[0]")
   })
 }
 
@@ -1940,8 +1953,8 @@ test "a registered name can't begin or end with an invisible character, but may 
 
 const india_with_britain = `{"name":"India","destinations":["IN"],"cumulates_with":["GB"]}`
 
-fn fan_with_motor_from(origin: trade.Country) -> Item {
-  assembled("fan", "841451", 10, [fan_part("blades", 50), declared("motor", "850110", 40, origin)])
+fn parts_with_motor_from(origin: Country) -> List<Item> {
+  [fan_part("blades", 50), motor(40, typed(origin))]
 }
 
 fn expect_told_to_use_gb(reply: Reply, field: Str) {
@@ -1953,17 +1966,15 @@ test "a list can't have UK as a country, though any other two capitals will do" 
   with_server(() => {
     set_up_india()
     expect specialist().put("/agreements/india", india_with_britain).status() == 200
-    as_uk = to_india(fan_with_motor_from("UK"))
-    idle = as_uk.replace(`"work_cost":10.00`, `"work_cost":0`)
-    for body in [as_uk, idle] {
-      expect_told_to_use_gb(rule_on(body), "product.parts[1].declaration.origin")
-      to_uk = body.replace(`"UK"`, `"GB"`).replace(`"IN"`, `"UK"`)
-      expect_told_to_use_gb(rule_on(to_uk), "destination")
+    for work in [WorkCost(10), 0] {
+      as_uk = submit(fan(work, parts_with_motor_from("UK")))
+      expect_told_to_use_gb(as_uk, "product.parts[1].declaration.origin")
+      expect_told_to_use_gb(submit(fan(work, parts_with_motor_from("GB")), to: "UK"), "destination")
     }
 
     expect ids_at("/rulings").is_empty()
-    expect_quote(submit(fan_with_motor_from("GB")), "qualifies", "0.00")
-    expect_quote(submit(fan_with_motor_from("UA")), "not_originating", "20.00")
+    expect_quote(submit(fan(10, parts_with_motor_from("GB"))), "qualifies", "0.00")
+    expect_quote(submit(fan(10, parts_with_motor_from("UA"))), "not_originating", "20.00")
   })
 }
 
@@ -1999,10 +2010,11 @@ test "what a laxer release accepted is refused under a new key" {
 }
 
 test "a specialist who has become a clerk gets 409 for a retry, and nothing is made twice" {
-  (path, body) = each(("/rulings", fan("IN")), ("/declarations", declaration()))
+  (path, body) =
+    each(("/rulings", request_for(fan_with_typed_blades())), ("/declarations", declaration()))
   with_server(() => {
     set_up_india()
-    sara = specialist().with_header("idempotency-key", "first")
+    sara = with_key(specialist(), "first")
     first = sara.post(path, body)
     kill()
     start([
@@ -2029,19 +2041,6 @@ test "the audit lines of a registration and of a clerk's refused write have just
   })
 }
 
-fn typed(
-  origin: trade.Country,
-  supplier: trade.Name = "W",
-  first_day: Int = -10,
-  last_day: Int = 30,
-) -> parts.Declaration {
-  parts.Declaration { supplier, origin, valid_from: day(first_day), valid_until: day(last_day) }
-}
-
-fn source(supplier: parts.Supplier, part_number: parts.PartNumber = "M-1") -> parts.Source {
-  parts.Source { supplier, part_number }
-}
-
 // A list has these faults, in the order that they're refused.
 table Fault      | status: Int | code: Str        | field: Str {
   blank_source   | 400         | "bad_request"    | "product.parts[4].source.part_number"
@@ -2055,28 +2054,27 @@ table Fault      | status: Int | code: Str        | field: Str {
 }
 
 fn fan_with_faults(faults: [Fault]) -> Item {
-  rotor: List<Item> = [undeclared("rotor", "841490", 5)]
-  a = typed(if faults.has(:declared_as_uk) { "UK" } else { "GB" })
+  rotor: List<Item> = [fan_part("rotor", 5)]
+  a = typed(if faults.has(:declared_as_uk) { "UK" } else { "GB" }, "W")
   b = typed("AE", if faults.has(:blank_supplier) { "\u{200b}" } else { "W" })
   d = source("W", if faults.has(:blank_source) { "\u{200b}" } else { "M-1" })
-  assembled("fan", "841451", if faults.has(:no_work) { 0 } else { 40 }, [
+  fan(if faults.has(:no_work) { 0 } else { 40 }, [
     if faults.has(:only_repacking) {
       assembled("r", "841490", 5, rotor)
     } else {
       repacked("r", "841490", 5, rotor)
     },
-    :bought(parts.Part { id: "a", code: "850110", cost: 15, declaration: a }),
-    :bought(parts.Part { id: "b", code: "850110", cost: 15, declaration: b }),
-    undeclared(if faults.has(:repeated_id) { "a" } else { "c" }, "850110", 10),
-    sourced("d", "850110", 10, d),
+    motor(15, a, id: "a"),
+    motor(15, b, id: "b"),
+    motor(10, id: if faults.has(:repeated_id) { "a" } else { "c" }),
+    motor(10, source: d, id: "d"),
   ])
 }
 
 // Every fault that comes before `first` has been mended.
-fn list_with_faults_from(first: Fault) -> Text {
+fn submit_with_faults_from(first: Fault, key: Str? = none) -> Reply {
   faults = Fault.all[Int(first)..]
-  destination = if faults.has(:sent_to_uk) { `"UK"` } else { `"KR"` }
-  to_india(fan_with_faults(faults)).replace(`"IN"`, destination)
+  submit(fan_with_faults(faults), if faults.has(:sent_to_uk) { "UK" } else { "KR" }, key)
 }
 
 test "a list with every fault is refused for each in turn, as they're mended" {
@@ -2084,11 +2082,11 @@ test "a list with every fault is refused for each in turn, as they're mended" {
     set_up_india()
     expect specialist().put("/tariffs/KR/84145190", `{"rate":35}`).status() == 201
     for fault in Fault.all {
-      expect_refusal(rule_on(list_with_faults_from(fault)), fault.status, fault.code, fault.field)
+      expect_refusal(submit_with_faults_from(fault), fault.status, fault.code, fault.field)
     }
 
     expect specialist().delete("/tariffs/KR/84145190").status() == 204
-    unpriced = submit_to_korea(fan_with_faults([]))
+    unpriced = submit(fan_with_faults([]), to: "KR")
     expect unpriced.status() == 422 and unpriced.text_at("error") == "no_tariff"
     expect not unpriced.contains(`"field"`)
     expect ids_at("/rulings").is_empty()
@@ -2099,12 +2097,12 @@ test "only a list that can't be read, or is misshapen, is refused before its key
   with_server(() => {
     set_up_india()
     expect specialist().put("/tariffs/KR/84145190", `{"rate":35}`).status() == 201
-    mended = rule_with_key("fan", to_india(fan_with_faults([])))
+    mended = submit(fan_with_faults([]), key: "fan")
     expect_quote(mended, "qualifies", "0.00")
     expect mended.json_at("verdicts.0.assemblies.0.local_share") == "57.89"
 
     for fault in Fault.all {
-      reply = rule_with_key("fan", list_with_faults_from(fault))
+      reply = submit_with_faults_from(fault, key: "fan")
       if fault is :blank_source | :repeated_id {
         expect_refusal(reply, fault.status, fault.code, fault.field)
       } else {
@@ -2112,30 +2110,31 @@ test "only a list that can't be read, or is misshapen, is refused before its key
       }
     }
 
-    unreadable = rule_with_key("fan", fan_sourced_from("W", " "))
+    product = bought_fan(100, source: source("W", stand_in))
+    unreadable = submit_named(product, " ", key: "fan")
     expect_refusal(unreadable, 400, "bad_request", "product.source.part_number")
-    invisible = rule_with_key("fan", fan_sourced_from("W", "\u{200b}"))
+    invisible = submit_named(product, "\u{200b}", key: "fan")
     expect invisible.status() == 409 and invisible.text_at("error") == "key_reused"
   })
 }
 
 test "a blank source comes after a destination of UK, and before a blank typed supplier" {
   with_server(() => {
-    body = to_india(fan_with_faults([:blank_source, :blank_supplier]))
-    expect_told_to_use_gb(rule_on(body.replace(`"IN"`, `"UK"`)), "destination")
-    expect_refusal(rule_on(body), 400, "bad_request", Fault.blank_source.field)
+    product = fan_with_faults([:blank_source, :blank_supplier])
+    expect_told_to_use_gb(submit(product, to: "UK"), "destination")
+    expect_refusal(submit(product), 400, "bad_request", Fault.blank_source.field)
   })
 }
 
 test "a list that's refused doesn't use up its key" {
   with_server(() => {
     set_up_india()
-    body = to_india(motor_fan("841451")).replace(`"IN"`, `"KR"`)
-    unpriced = rule_with_key("fan", body)
+    product = fan(40, [motor(60)])
+    unpriced = submit(product, to: "KR", key: "fan")
     expect unpriced.status() == 422 and unpriced.text_at("error") == "no_tariff"
 
     expect specialist().put("/tariffs/KR/84", `{"rate":8}`).status() == 201
-    ruling = rule_with_key("fan", body)
+    ruling = submit(product, to: "KR", key: "fan")
     expect ruling.status() == 201 and ruling.json_at("duty.amount") == "8.00"
     expect ids_at("/rulings") == [ruling.text_at("id")]
   })
@@ -2165,18 +2164,19 @@ test "a blocker has the same reason whether its declaration is typed or register
     chinese = register(declaration(-10, 30, "CN", "W", ["M-3"]))
     withdraw(register(declaration(-10, 30, "AE", "W", ["M-4"])))
 
-    var items = List<Item>()
-    for at, declaration in [typed("AE", last_day: -1), typed("AE", first_day: 1), typed("CN")] {
-      items.push(:bought(parts.Part { id: "typed {at}", code: "841490", cost: 10, declaration }))
-    }
+    var items: List<Item> = [
+      fan_part("expired", 10, typed("AE", "W", last_day: -1)),
+      fan_part("early", 10, typed("AE", "W", first_day: 1)),
+      fan_part("chinese", 10, typed("CN", "W")),
+    ]
 
     for at in 1..=5 {
-      items.push(sourced("M-{at}", "841490", 10, source("W", "M-{at}")))
+      items.push(fan_part("M-{at}", 10, source: source("W", "M-{at}")))
     }
 
     items.push(assembled("motor", "850110", 5, [undeclared("wire", "740811", 5)]))
 
-    ruling = submit(assembled("fan", "841451", 10, items))
+    ruling = submit(fan(10, items))
     expect_quote(ruling, "not_originating", "20.00")
     count = ruling.int_at("verdicts.0.blockers.size")
     expect List.filled_by(count, at => ruling.text_at("verdicts.0.blockers.{at}.reason")) == [
@@ -2235,10 +2235,7 @@ test "an older agreement with UK can be given rules, and an older origin of UK i
     expect specialist().put("/agreements/britain/rules/84", forty_percent).status() == 201
     expect specialist().put("/agreements/india", india_with_britain).status() == 200
     british = ids_at("/declarations", "supplier=V")[0]
-    ruling = submit(assembled("fan", "841451", 10, [
-      sourced("motor", "850110", 40, source("V")),
-      fan_part("blades", 50),
-    ]))
+    ruling = submit(fan(10, [motor(40, source: source("V")), fan_part("blades", 50)]))
 
     expect ruling.json_at("duty.amount") == "20.00"
     expect ruling.text_at("verdicts.1.agreement") == "india"
