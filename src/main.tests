@@ -3,11 +3,18 @@ import json
 import tasks
 import server/access_test { Customer }
 import server/request_search
-import server/scenarios { Reply, TestClient, anonymous, as_user, kill, start, wait }
-import ./codes { Code }
-import ./parts { Declaration, Item, ItemId, Part, PartNumber, Price, Source, Supplier, WorkCost }
-import ./samples { assembled, day, declared, repacked, sourced, undeclared }
-import ./trade { Country, Name }
+import server/scenarios { Reply, anonymous, kill, start, wait }
+import ./parts { Declaration, Item, Price, WorkCost }
+import ./samples { assembled, repacked, sourced, undeclared }
+import ./scenes/helpers {
+  bought_fan, clerk, crash_and_restart, declaration, expect_clash, expect_evidence,
+  expect_motor_blocks, expect_quote, expect_refusal, expect_repeat, expect_told_to_use_gb,
+  expect_too_short, fan, fan_part, fan_with_sourced_motor, fan_with_typed_blades, forty_percent,
+  ids_at, india, india_84, india_with_britain, motor, ninety_percent, register, request_for,
+  send_declaration, send_withdrawal, set_up_india, set_up_india_and_gulf, signed_in, source,
+  specialist, stand_in, submit, submit_named, tolerating, typed, with_key, withdraw,
+}
+import ./trade { Country }
 
 with scenarios
 
@@ -15,201 +22,16 @@ const usual_tokens: List<Text> = [
   "SPECIALIST_TOKENS=sara:sara-0123456789abcdef", "CLERK_TOKENS=carl:[REDACTED]",
 ]
 
-fn with_server(scene: fn()) { scenarios.run(main, settings: usual_tokens, scene) }
+pub fn with_server(scene: fn()) { scenarios.run(main, settings: usual_tokens, scene) }
 
-fn signed_in(name: Str) -> TestClient {
-  as_user(name).with_header("authorization", "Bearer {name}-0123456789abcdef")
-}
-
-fn specialist() -> TestClient { signed_in("sara") }
-fn clerk() -> TestClient { signed_in("carl") }
-
-fn with_key(client: TestClient, key: Str?) -> TestClient {
-  if key is some(sent) { client.with_header("idempotency-key", sent) } else { client }
-}
-
-const india = `{"name":"UAE-India CEPA","destinations":["IN"],"cumulates_with":["IN"]}`
-
-test "only a specialist can enter an agreement" {
-  with_server(() => {
-    expect anonymous().put("/agreements/india", india).status() == 401
-    expect signed_in("mallory").put("/agreements/india", india).status() == 401
-    expect clerk().put("/agreements/india", india).status() == 403
-    expect specialist().put("/agreements/india", india).status() == 201
-    expect specialist().put("/agreements/india", india).status() == 200
+// Runs a scene an hour after an older release wrote these files, so that its keys still hold.
+pub fn with_old_data(files: [(Str, [u8])], scene: fn()) {
+  scenarios.run(main, autostart: false, settings: usual_tokens, () => {
+    for (name, bytes) in files { scenarios.write_file("data/{name}", bytes) }
+    wait(1h)
+    start([])
+    scene()
   })
-}
-
-test "an agreement needs destinations that are country codes" {
-  with_server(() => {
-    for destinations in [`[]`, `["in"]`, `["IND"]`] {
-      body = `{"name":"India","destinations":LIST}`.replace("LIST", destinations)
-      expect specialist().put("/agreements/india", body).status() == 400
-    }
-  })
-}
-
-const forty_percent = `{"min_local_share":40,"rate":0}`
-
-test "only a specialist can enter a rule, and only under an agreement" {
-  with_server(() => {
-    path = "/agreements/india/rules/8414"
-    expect specialist().put(path, forty_percent).status() == 404
-    expect specialist().put("/agreements/india", india).status() == 201
-    expect clerk().put(path, forty_percent).status() == 403
-    expect specialist().put(path, forty_percent).status() == 201
-    expect specialist().put(path, forty_percent).status() == 200
-    expect specialist().put("/agreements/india/rules/84.14", forty_percent).status() == 404
-  })
-}
-
-test "a rule needs a test and a rate, and its threshold is never rounded" {
-  with_server(() => {
-    expect specialist().put("/agreements/india", india).status() == 201
-    for body in [
-      `{"rate":0}`,
-      `{"min_local_share":40}`,
-      `{"min_local_share":40.001,"rate":0}`,
-      `{"min_local_share":100.01,"rate":0}`,
-      `{"min_local_share":40,"rate":-1}`,
-      `{"min_local_share":40,"code_chnage":"heading","rate":0}`,
-    ] {
-      expect specialist().put("/agreements/india/rules/84", body).status() == 400
-    }
-  })
-}
-
-test "a clerk reads agreements, and their rules a page at a time" {
-  with_server(() => {
-    _ = specialist().put("/agreements/india", india)
-    for code in ["85", "8414"] {
-      _ = specialist().put("/agreements/india/rules/{code}", forty_percent)
-    }
-
-    expect clerk().get("/agreements/india").body == india
-    expect clerk().get("/agreements").text_at("items.0.id") == "india"
-    first = clerk().get("/agreements/india/rules?limit=1")
-    expect first.json_at("items")
-      == `[{"code":"8414","min_local_share":40.00,"needs":"both","rate":0.00}]`
-    second = clerk().get("/agreements/india/rules?from={first.text_at("next")}")
-    expect second.text_at("items.0.code") == "85" and second.json_at("next") == "null"
-  })
-}
-
-test "an agreement's rules are deleted with it, and no other's are" {
-  with_server(() => {
-    for id in ["india", "india-2"] {
-      _ = specialist().put("/agreements/{id}", india)
-      _ = specialist().put("/agreements/{id}/rules/84", forty_percent)
-    }
-
-    expect clerk().delete("/agreements/india").status() == 403
-    expect specialist().delete("/agreements/india").status() == 204
-    expect clerk().get("/agreements/india/rules").status() == 404
-    _ = specialist().put("/agreements/india", india)
-    expect clerk().get("/agreements/india/rules").int_at("items.size") == 0
-
-    expect clerk().delete("/agreements/india-2/rules/84").status() == 403
-    expect specialist().delete("/agreements/india-2/rules/84").status() == 204
-    expect specialist().delete("/agreements/india-2/rules/84").status() == 404
-  })
-}
-
-test "specialists keep each country's standard rates" {
-  with_server(() => {
-    expect clerk().put("/tariffs/IN/84", `{"rate":10}`).status() == 403
-    expect specialist().put("/tariffs/IN/84", `{"rate":10}`).status() == 201
-    expect specialist().put("/tariffs/IN/84", `{"rate":7.5}`).status() == 200
-    expect specialist().put("/tariffs/SA/84", `{"rate":5}`).status() == 201
-    expect clerk().get("/tariffs/IN").json_at("items") == `[{"code":"84","rate":7.50}]`
-
-    expect clerk().delete("/tariffs/IN/84").status() == 403
-    expect specialist().delete("/tariffs/IN/84").status() == 204
-    expect specialist().delete("/tariffs/IN/84").status() == 404
-    expect clerk().get("/tariffs/SA").int_at("items.size") == 1
-  })
-}
-
-// Two agreements cover India. The Gulf's has the higher rate, and doesn't count Indian parts.
-fn set_up_india_and_gulf() {
-  for (path, body) in [
-    ("/tariffs/IN/84", `{"rate":10}`),
-    ("/tariffs/IN/8414", `{"rate":20}`),
-    ("/agreements/india", india),
-    ("/agreements/india/rules/84", forty_percent),
-    ("/agreements/gulf", `{"name":"Gulf","destinations":["IN","SA"]}`),
-    ("/agreements/gulf/rules/84", `{"min_local_share":40,"rate":5}`),
-  ] {
-    expect specialist().put(path, body).status() == 201
-  }
-}
-
-fn typed(
-  origin: Country,
-  supplier: Name = "Gulf Motors",
-  first_day: Int = -10,
-  last_day: Int = 30,
-) -> Declaration {
-  Declaration { supplier, origin, valid_from: day(first_day), valid_until: day(last_day) }
-}
-
-fn source(supplier: Supplier = "Gulf Motors", part_number: PartNumber = "M-1") -> Source {
-  Source { supplier, part_number }
-}
-
-fn motor(
-  cost: Price,
-  declaration: Declaration? = none,
-  source: Source? = none,
-  id: ItemId = "motor",
-) -> Item {
-  :bought(Part { id, code: "850110", cost, declaration, source })
-}
-
-// It has the same heading as a fan, so it makes no change of code.
-fn fan_part(
-  id: ItemId,
-  cost: Price,
-  declaration: Declaration? = none,
-  source: Source? = none,
-) -> Item {
-  :bought(Part { id, code: "841490", cost, declaration, source })
-}
-
-fn bought_fan(cost: Price, declaration: Declaration? = none, source: Source? = none) -> Item {
-  :bought(Part { id: "bought fan", code: "841451", cost, declaration, source })
-}
-
-fn fan(work: WorkCost, items: List<Item>, code: Code = "841451", id: ItemId = "fan") -> Item {
-  assembled(id, code, work, items)
-}
-
-// It's worth 100, and is 15% local, or 40% if its blades count.
-fn fan_with_typed_blades(declaration: Declaration = typed("IN")) -> Item {
-  fan(15, [motor(60), fan_part("blades", 25, declaration)])
-}
-
-// It's worth 100, and is 10% local, or 50% if its motor counts.
-fn fan_with_sourced_motor(from: Source = source()) -> Item {
-  fan(10, [motor(40, source: from), fan_part("blades", 50)])
-}
-
-fn request_for(product: Item, to: Str = "IN") -> Text {
-  encoded = json.encode_deep(product) catch _ { panic("no test's list is that deep") }
-  `{"destination":` + json.quote(to) + `,"product":` + encoded + `}`
-}
-
-fn submit(product: Item, to: Str = "IN", key: Str? = none, by: TestClient = clerk()) -> Reply {
-  with_key(by, key).post("/rulings", request_for(product, to))
-}
-
-// An Item can't hold a name that the types refuse. So it has this, and `submit_named` sends the
-// name in its place.
-const stand_in = "STAND-IN"
-
-fn submit_named(product: Item, name: Str, key: Str? = none) -> Reply {
-  body = request_for(product).replace(json.quote(stand_in), json.quote(name))
-  with_key(clerk(), key).post("/rulings", body)
 }
 
 test "a ruling has a verdict under each agreement, and the lowest duty that was earned" {
@@ -240,8 +62,7 @@ test "a ruling stays as it was given, through new rules and a crash" {
     set_up_india_and_gulf()
     ruling = submit(fan_with_typed_blades())
     expect specialist().delete("/agreements/india").status() == 204
-    kill()
-    start([])
+    crash_and_restart()
     expect clerk().get("/rulings/{ruling.text_at("id")}").body == ruling.body
     expect submit(fan_with_typed_blades()).json_at("agreement") == "null"
     expect clerk().get("/rulings/unknown").status() == 404
@@ -520,10 +341,7 @@ fn Model.apply(edit self, step: Edit) {
       wait(24h)
       @days += 1
     }
-    :crash => {
-      kill()
-      start([])
-    }
+    :crash => crash_and_restart()
   }
 }
 
@@ -622,23 +440,6 @@ test "the audit log names all that a write's path does" {
   access_test.run(with_audited_server, set_up_customer, [:shared("/*")])
 }
 
-// India's standard rate for 84 is 20, and its one agreement has this rule for 84.
-fn set_up_india(rule: Str = forty_percent) {
-  expect specialist().put("/tariffs/IN/84", `{"rate":20}`).status() == 201
-  expect specialist().put("/agreements/india", india).status() == 201
-  expect specialist().put(india_84, rule).status() == 201
-}
-
-fn expect_refusal(reply: Reply, status: Int, code: Str, field: Str) {
-  expect reply.status() == status
-  expect reply.text_at("error") == code and reply.text_at("field") == field
-}
-
-fn expect_quote(reply: Reply, outcome: Str, duty: Str) {
-  expect reply.status() == 201
-  expect reply.text_at("verdicts.0.outcome") == outcome and reply.json_at("duty.amount") == duty
-}
-
 test "repacking that's entered as assembly is refused" {
   with_server(() => {
     set_up_india()
@@ -677,13 +478,6 @@ test "an assembly of two parts, or of one in another subheading, is ruled on" {
       expect_quote(submit(product), "qualifies", "0.00")
     }
   })
-}
-
-const ninety_percent = `{"min_local_share":90,"rate":0}`
-
-fn expect_too_short(reply: Reply, field: Str, longer: Str) {
-  expect_refusal(reply, 422, "code_too_short", field)
-  expect reply.text_at("message").contains(longer)
 }
 
 test "a product's or an assembly's code can't stop short of a rule" {
@@ -783,11 +577,6 @@ fn pump(motor_count: Size) -> Item {
   assembled("pump", "841370", 1, List.filled_by(motor_count, at => motor(1, id: "motor {at}")))
 }
 
-fn expect_repeat(retry: Reply, first: Reply) {
-  expect retry.status() == 201 and retry.body == first.body
-  expect retry.header("x-already-done") == "1"
-}
-
 test "a retry gets a ruling of over 1 MiB, even after a restart or a new rule" {
   set_time_limit(5m)
   with_server(() => {
@@ -795,8 +584,7 @@ test "a retry gets a ruling of over 1 MiB, even after a restart or a new rule" {
     first = submit(pump(400), key: "pump")
     expect first.status() == 201 and first.body.size > 1 << 20
     expect_repeat(submit(pump(400), key: "pump"), first)
-    kill()
-    start([])
+    crash_and_restart()
     expect_repeat(submit(pump(400), key: "pump"), first)
     expect specialist().put("/agreements/india/rules/84137010", ninety_percent).status() == 201
     expect_repeat(submit(pump(400), key: "pump"), first)
@@ -821,10 +609,7 @@ fn play(interlude: Interlude) {
   sara = specialist()
   match interlude {
     :nothing => {}
-    :crash => {
-      kill()
-      start([])
-    }
+    :crash => crash_and_restart()
     :almost_a_day => wait(23h + 50m)
     :stricter_rule => expect sara.put("/agreements/india/rules/84", ninety_percent).status() == 200
     :longer_rate => expect sara.put("/tariffs/IN/84137010", `{"rate":35}`).status() == 201
@@ -897,44 +682,6 @@ test "a large ruling's key belongs to its sender, and can be used afresh after a
   })
 }
 
-fn declaration(
-  first_day: Int = -10,
-  last_day: Int = 30,
-  origin: Str = "AE",
-  supplier: Str = "Gulf Motors",
-  part_numbers: List<Text> = ["M-1"],
-) -> Text {
-  json.object()
-    .put("supplier", supplier)
-    .put("origin", origin)
-    .put("valid_from", day(first_day))
-    .put("valid_until", day(last_day))
-    .put("part_numbers", part_numbers)
-    .finish()
-}
-
-fn send_declaration(body: Str, key: Str? = none, by: TestClient = clerk()) -> Reply {
-  with_key(by, key).post("/declarations", body)
-}
-
-// Returns the new declaration's id.
-fn register(body: Str) -> Text {
-  reply = send_declaration(body)
-  expect reply.status() == 201
-  reply.text_at("id")
-}
-
-// Follows a list to its end, two items at a time.
-fn ids_at(path: Str, filter: Str = "") -> List<Text> {
-  var ids = List<Text>(), cursor = ""
-  loop {
-    page = clerk().get("{path}?limit=2&from={cursor}&{filter}")
-    for at in 0..page.int_at("items.size") { ids.push(page.text_at("items.{at}.id")) }
-    if page.json_at("next") == "null" { return ids }
-    cursor = page.text_at("next")
-  }
-}
-
 test "a declaration is registered as it was sent, and outlasts a crash" {
   with_server(() => {
     body = declaration(-10, 0, part_numbers: ["M-2", "M 1"])
@@ -947,8 +694,7 @@ test "a declaration is registered as it was sent, and outlasts a crash" {
         + `"valid_until":"2027-03-01","part_numbers":["M-2","M 1"],"entered_by":"carl",`
         + `"entered_at":"NOW","withdrawal":null}`
 
-    kill()
-    start([])
+    crash_and_restart()
     expect specialist().get("/declarations/{id}").body == given.body
     expect clerk().get("/declarations").json_at("items") == "[{given.body}]"
     expect clerk().get("/declarations/unknown").status() == 404
@@ -1007,12 +753,6 @@ test "whatever fails, a retry gets its first declaration, and doesn't make anoth
   })
 }
 
-fn send_withdrawal(id: Str, reason: Str = "Wrong origin", by: TestClient = specialist()) -> Reply {
-  by.post("/declarations/{id}/withdrawal", json.object().put("reason", reason).finish())
-}
-
-fn withdraw(id: Str) { expect send_withdrawal(id).status() == 200 }
-
 test "only a specialist withdraws a declaration, and the first withdrawal stands" {
   with_server(() => {
     entered = send_declaration(declaration(), key: "renewal")
@@ -1032,8 +772,7 @@ test "only a specialist withdraws a declaration, and the first withdrawal stands
     expect first.text_at("withdrawal.reason") == "Wrong origin"
     expect first.body.replace(first.json_at("withdrawal"), "null") == entered.body
 
-    kill()
-    start([])
+    crash_and_restart()
     again = send_withdrawal(id, "r".repeat(200))
     expect again.status() == 200 and again.body == first.body
     expect clerk().get("/declarations/{id}").body == first.body
@@ -1090,22 +829,6 @@ test "of conflicting declarations that race, one is registered" {
     expect replies.map(reply => reply.status()).sorted() == [201, 409, 409]
     expect ids_at("/declarations").size == 1
   })
-}
-
-fn expect_motor_blocks(ruling: Reply, reason: Str) {
-  expect_quote(ruling, "not_originating", "20.00")
-  expect ruling.text_at("verdicts.0.blockers.1.id") == "motor"
-  expect ruling.text_at("verdicts.0.blockers.1.reason") == reason
-}
-
-// Each use is an item, a declaration and an origin.
-fn expect_evidence(ruling: Reply, used: List<(Text, Text, Text)>, last_day: Int?) {
-  expected = used.map(((item, id, origin)) => {
-    json.object().put("item", item).put("declaration", id).put("origin", origin).finish()
-  })
-
-  expect ruling.json_at("declarations_used") == "[{expected.join(",")}]"
-  expect ruling.json_at("evidence_until") == json.encode(last_day.map(day))
 }
 
 test "a part uses the declaration that's registered for exactly its source" {
@@ -1269,10 +992,10 @@ test "a withdrawal stops new rulings using a declaration, and changes no earlier
     first = submit(fan_with_sourced_motor(), key: "first")
     expect_quote(first, "qualifies", "0.00")
     withdraw(id)
-    for interlude in [Interlude.nothing, :crash] {
-      play(interlude)
+    for has_crashed in [false, true] {
+      if has_crashed { crash_and_restart() }
       expect_motor_blocks(
-        submit(fan_with_sourced_motor(), key: interlude.name),
+        submit(fan_with_sourced_motor(), key: "again-{has_crashed}"),
         "declaration_withdrawn",
       )
       expect_repeat(submit(fan_with_sourced_motor(), key: "first"), first)
@@ -1313,16 +1036,6 @@ test "no ruling that's saved after a withdrawal uses its declaration, even if th
         expect_evidence(ruling, [], none)
       }
     }
-  })
-}
-
-// Runs a scene an hour after an older release wrote these files, so that its keys still hold.
-fn with_old_data(files: [(Str, [u8])], scene: fn()) {
-  scenarios.run(main, autostart: false, settings: usual_tokens, () => {
-    for (name, bytes) in files { scenarios.write_file("data/{name}", bytes) }
-    wait(1h)
-    start([])
-    scene()
   })
 }
 
@@ -1396,7 +1109,7 @@ fn RegisterModel.apply(edit self, step: RegisterStep) {
       wait(24h)
       @today += 1
     }
-    :crash => play(:crash)
+    :crash => crash_and_restart()
   }
 }
 
@@ -1521,12 +1234,6 @@ test "a key may be of any length, and one that's empty or sent twice is refused"
   })
 }
 
-const india_84 = "/agreements/india/rules/84"
-
-fn tolerating(percent: Str) -> Text {
-  `{"code_change":"heading","tolerance":PERCENT,"rate":0}`.replace("PERCENT", percent)
-}
-
 fn replace_rule(body: Str) { expect specialist().put(india_84, body).status() == 200 }
 
 test "a tolerance is a percentage with two places, and needs a change of code" {
@@ -1543,8 +1250,8 @@ test "a tolerance is a percentage with two places, and needs a change of code" {
       expect refused.status() == 400 and refused.text_at("error") == "bad_request"
     }
 
-    for interlude in [Interlude.nothing, :crash] {
-      play(interlude)
+    for has_crashed in [false, true] {
+      if has_crashed { crash_and_restart() }
       expect clerk().get("/agreements/india/rules").json_at("items")
         == `[{"code":"84","code_change":"heading","tolerance":10.00,"needs":"both","rate":0.00}]`
     }
@@ -1664,7 +1371,7 @@ test "a ruling keeps what it tolerated, even if the share alone would do and the
     expect tolerated_in(ruling) == ["fan 10.00"]
 
     replace_rule(forty_percent)
-    play(:crash)
+    crash_and_restart()
     expect clerk().get("/rulings/{ruling.text_at("id")}").body == ruling.body
   })
 }
@@ -1807,12 +1514,6 @@ test "an assembly with no work is refused after any other 400, and before any 42
   })
 }
 
-// The message has to name one of these declarations.
-fn expect_clash(reply: Reply, code: Str, ids: [Text]) {
-  expect reply.status() == 409 and reply.text_at("error") == code
-  expect ids.any(id => reply.text_at("message").contains(id))
-}
-
 test "a declaration can't be registered twice, even by requests that race" {
   set_time_limit(5m)
   with_server(() => {
@@ -1843,10 +1544,10 @@ test "only a specialist can bring back a withdrawn declaration" {
     set_up_india()
     first = send_declaration(declaration(), key: "renewal")
     withdraw(first.text_at("id"))
-    for interlude in [Interlude.nothing, :crash] {
-      play(interlude)
+    for has_crashed in [false, true] {
+      if has_crashed { crash_and_restart() }
       expect_repeat(send_declaration(declaration(), key: "renewal"), first)
-      again = send_declaration(declaration(), key: interlude.name)
+      again = send_declaration(declaration(), key: "again-{has_crashed}")
       expect_clash(again, "repeats", [first.text_at("id")])
       expect_quote(submit(bought_fan(100, source: source())), "not_originating", "20.00")
     }
@@ -1951,15 +1652,8 @@ test "a registered name can't begin or end with an invisible character, but may 
   })
 }
 
-const india_with_britain = `{"name":"India","destinations":["IN"],"cumulates_with":["GB"]}`
-
 fn parts_with_motor_from(origin: Country) -> List<Item> {
   [fan_part("blades", 50), motor(40, typed(origin))]
-}
-
-fn expect_told_to_use_gb(reply: Reply, field: Str) {
-  expect_refusal(reply, 400, "bad_request", field)
-  expect reply.text_at("message").contains("use GB")
 }
 
 test "a list can't have UK as a country, though any other two capitals will do" {
@@ -2193,39 +1887,6 @@ test "a blocker has the same reason whether its declaration is typed or register
     ]
 
     expect_evidence(ruling, [("M-3", chinese, "CN")], none)
-  })
-}
-
-test "there's room for 100 agreements, which are listed 50 at a time" {
-  with_server(() => {
-    set_up_india()
-    sara = specialist()
-    for number in 0..99 {
-      expect sara.put("/agreements/a{number}", india).status() == 201
-    }
-
-    expect sara.put("/agreements/a99", india).status() == 409
-    expect sara.put("/agreements/india", india).status() == 200
-    expect sara.delete("/agreements/a0").status() == 204
-    expect sara.put("/agreements/a99", india).status() == 201
-
-    first = clerk().get("/agreements")
-    second = clerk().get("/agreements?from={first.text_at("next")}")
-    expect first.int_at("items.size") == 50 and second.int_at("items.size") == 50
-    expect second.text_at("items.49.id") == "india" and second.json_at("next") == "null"
-  })
-}
-
-test "every list's limit is from 1 to 200" {
-  with_server(() => {
-    set_up_india()
-    for path in [
-      "/agreements", "/agreements/india/rules", "/tariffs/IN", "/rulings", "/declarations",
-    ] {
-      for (limit, status) in [(0, 400), (1, 200), (200, 200), (201, 400)] {
-        expect clerk().get("{path}?limit={limit}").status() == status
-      }
-    }
   })
 }
 
