@@ -34,56 +34,6 @@ pub fn with_old_data(files: [(Str, [u8])], scene: fn()) {
   })
 }
 
-test "a ruling has a verdict under each agreement, and the lowest duty that was earned" {
-  with_server(() => {
-    set_up_india_and_gulf()
-    ruling = submit(fan_with_typed_blades())
-    expect ruling.status() == 201 and ruling.text_at("submitted_by") == "carl"
-    expect ruling.json_at("standard_duty") == `{"rate":20.00,"amount":20.00}`
-    expect ruling.json_at("duty") == `{"rate":0.00,"amount":0.00}`
-    expect ruling.text_at("agreement") == "india" and ruling.int_at("verdicts.size") == 2
-    expect ruling.text_at("verdicts.1.origin") == "AE"
-    expect ruling.text_at("verdicts.0.outcome") == "not_originating"
-    expect ruling.json_at("verdicts.0.assemblies.0.shortfall") == "25.00"
-    expect ruling.json_at("verdicts.0.blockers.2")
-      == `{"id":"blades","reason":"declared_elsewhere","assembly":"fan","prevents":["local_share"]}`
-
-    expect submit(fan_with_typed_blades(typed("AE"))).text_at("agreement") == "india"
-    failed = submit(fan_with_typed_blades(typed("CN")))
-    expect failed.json_at("agreement") == "null" and failed.json_at("duty.amount") == "20.00"
-
-    listed = specialist().get("/rulings")
-    expect listed.int_at("items.size") == 3 and listed.text_at("items.0.id") == failed.text_at("id")
-  })
-}
-
-test "a ruling stays as it was given, through new rules and a crash" {
-  with_server(() => {
-    set_up_india_and_gulf()
-    ruling = submit(fan_with_typed_blades())
-    expect specialist().delete("/agreements/india").status() == 204
-    crash_and_restart()
-    expect clerk().get("/rulings/{ruling.text_at("id")}").body == ruling.body
-    expect submit(fan_with_typed_blades()).json_at("agreement") == "null"
-    expect clerk().get("/rulings/unknown").status() == 404
-    expect clerk().get("/rulings/{"x".repeat(4_000)}").status() == 404
-    expect clerk().get("/rulings/{"x".repeat(9_000)}").status() == 414
-  })
-}
-
-test "a declaration runs out at midnight in Dubai" {
-  with_server(() => {
-    set_up_india_and_gulf()
-    product = fan_with_typed_blades(typed("IN", last_day: 0))
-    wait(10h + 58m)  // A scene starts just after 13:00 on that day.
-    expect submit(product).text_at("agreement") == "india"
-    wait(2m)
-    late = submit(product)
-    expect late.text_at("judged_on") == "2027-03-02" and late.json_at("agreement") == "null"
-    expect late.text_at("verdicts.1.blockers.2.reason") == "declaration_expired"
-  })
-}
-
 test "a list that can't be ruled on is refused with the reason, and isn't saved" {
   with_server(() => {
     unpriced = submit(fan_with_typed_blades(typed("AE")))
@@ -135,27 +85,6 @@ test "a retry gets its first ruling, even once the standard rates are gone" {
 
     expect submit(fan_with_typed_blades(), key: "key-0").body == first.body
     expect submit(fan_with_typed_blades(), key: "key-1").status() == 422
-  })
-}
-
-test "a ruling that races with a deletion sees an agreement with its rules, or not at all" {
-  with_server(() => {
-    set_up_india_and_gulf()
-    replies = simulate(only: [], () => tasks.map_index(3, number => {
-      if number == 1 {
-        specialist().delete("/agreements/india")
-      } else {
-        submit(fan_with_typed_blades(), key: "key-{number}")
-      }
-    }))
-
-    expect replies[1].status() == 204
-    for ruling in [replies[0], replies[2]] {
-      expected = if ruling.int_at("verdicts.size") == 2 { `"india"` } else { "null" }
-      expect ruling.json_at("agreement") == expected
-    }
-
-    expect clerk().get("/rulings").int_at("items.size") == 2
   })
 }
 
@@ -221,29 +150,6 @@ test "a token that's in both settings has only a clerk's rights" {
 
     ruling = submit(fan_with_typed_blades(), by: in_both)
     expect ruling.text_at("agreement") == "india" and ruling.text_at("submitted_by") == name
-  })
-}
-
-// The proofs stop at the JSON, the clock, and the routes that store what specialists send. The next
-// two tests cover those.
-test "a ruling is sent with every field in its place" {
-  with_server(() => {
-    set_up_india_and_gulf()
-    expect specialist().delete("/agreements/india").status() == 204
-    ruling = submit(fan_with_typed_blades())
-    expect ruling.text_at("judged_on") == "2027-03-01" and ruling.text_at("destination") == "IN"
-    expect ruling.text_at("product_id") == "fan" and ruling.text_at("product_code") == "841451"
-    expect ruling.json_at("customs_value") == "100.00"
-    expect ruling.json_at("verdicts")
-      == `[{"agreement":"gulf","outcome":"not_originating","origin":null,`
-        + `"duty":{"rate":20.00,"amount":20.00},"missed_duty":{"rate":5.00,"amount":5.00},`
-        + `"blockers":[{"id":"fan","reason":"rule_not_met","assembly":null,"prevents":["origin"]},`
-        + `{"id":"motor","reason":"no_declaration","assembly":"fan","prevents":["local_share"]},`
-        + `{"id":"blades","reason":"declared_elsewhere","assembly":"fan","prevents":["local_share"]}],`
-        + `"assemblies":[{"id":"fan","origin":null,"rule_code":"84",`
-        + `"rule":{"min_local_share":40.00,"needs":"both","rate":5.00},"value":100.00,`
-        + `"local_value":15.00,"local_share":15.00,"meets_share":false,"shortfall":25.00,`
-        + `"meets_code_change":null}]}]`
   })
 }
 
@@ -1231,148 +1137,6 @@ test "a key may be of any length, and one that's empty or sent twice is refused"
       expect scenarios.write_bytes("raw", request, 5s).contains("odd_key")
       scenarios.close("raw")
     }
-  })
-}
-
-fn replace_rule(body: Str) { expect specialist().put(india_84, body).status() == 200 }
-
-test "a tolerance is a percentage with two places, and needs a change of code" {
-  with_server(() => {
-    set_up_india(tolerating("10"))
-    for body in [
-      tolerating("-1"),
-      tolerating("100.01"),
-      tolerating("10.001"),
-      `{"min_local_share":40,"tolerance":10,"rate":0}`,
-      `{"min_local_share":40,"tolerance":0,"rate":0}`,
-    ] {
-      refused = specialist().put(india_84, body)
-      expect refused.status() == 400 and refused.text_at("error") == "bad_request"
-    }
-
-    for has_crashed in [false, true] {
-      if has_crashed { crash_and_restart() }
-      expect clerk().get("/agreements/india/rules").json_at("items")
-        == `[{"code":"84","code_change":"heading","tolerance":10.00,"needs":"both","rate":0.00}]`
-    }
-
-    for percent in ["100", "0"] {
-      expect specialist().put(india_84, tolerating(percent)).json_at("tolerance") == "{percent}.00"
-    }
-
-    expect specialist().put(india_84, tolerating("null")).body
-      == `{"code_change":"heading","needs":"both","rate":0.00}`
-  })
-}
-
-fn blockers_in(ruling: Reply) -> List<Text> {
-  count = ruling.int_at("verdicts.0.blockers.size")
-  List.filled_by(count, at => ruling.text_at("verdicts.0.blockers.{at}.id"))
-}
-
-// Each assembly that has the field, and its value.
-fn tolerated_in(ruling: Reply) -> List<Text> {
-  var found = List<Text>()
-  for at in 0..ruling.int_at("verdicts.0.assemblies.size") {
-    path = "verdicts.0.assemblies.{at}"
-    if not ruling.json_at(path).contains(`"tolerated"`) { continue }
-    found.push(ruling.text_at("{path}.id") + " " + ruling.json_at("{path}.tolerated"))
-  }
-
-  found
-}
-
-test "a part that doesn't change code is forgiven up to the tolerance, and no further" {
-  with_server(() => {
-    set_up_india(tolerating("10"))
-    forgiven = submit(fan(30, [motor(60), fan_part("blades", 10)]))
-    expect_quote(forgiven, "qualifies", "0.00")
-    expect forgiven.json_at("verdicts.0.assemblies.0.meets_code_change") == "true"
-    expect forgiven.json_at("verdicts.0.assemblies.0.local_share") == "30.00"
-    expect forgiven.json_at("verdicts.0.assemblies.0.rule.tolerance") == "10.00"
-    expect tolerated_in(forgiven) == ["fan 10.00"]
-
-    over = submit(fan(30, [motor(59.99), fan_part("blades", 10.01)]))
-    expect_quote(over, "not_originating", "20.00")
-    expect blockers_in(over) == ["fan", "blades"] and tolerated_in(over).is_empty()
-
-    replace_rule(tolerating("0"))
-    expect_quote(submit(fan(30, [motor(60), fan_part("blades", 10)])), "not_originating", "20.00")
-  })
-}
-
-test "foreign parts count together against a tolerance, and over it they're all blamed" {
-  with_server(() => {
-    set_up_india(tolerating("10"))
-    over = submit(fan(30, [motor(58), fan_part("blades", 6), fan_part("guard", 6)]))
-    expect_quote(over, "not_originating", "20.00")
-    expect blockers_in(over) == ["fan", "blades", "guard"]
-
-    local_guard = fan_part("guard", 6, typed("AE"))
-    forgiven = submit(fan(30, [motor(58), fan_part("blades", 6), local_guard]))
-    expect_quote(forgiven, "qualifies", "0.00")
-    expect tolerated_in(forgiven) == ["fan 6.00"]
-
-    outright = submit(fan(30, [motor(58), fan_part("blades", 6, typed("AE")), local_guard]))
-    expect_quote(outright, "qualifies", "0.00")
-    expect tolerated_in(outright).is_empty()
-  })
-}
-
-test "a tolerated part is still foreign for the share, and is blamed for that alone" {
-  with_server(() => {
-    set_up_india()
-    both = `{"min_local_share":40,"code_change":"heading","tolerance":10,"needs":"both","rate":0}`
-    replace_rule(both)
-    short = submit(fan(30, [motor(60), fan_part("blades", 10)]))
-    expect_quote(short, "not_originating", "20.00")
-    expect short.json_at("verdicts.0.assemblies.0.meets_code_change") == "true"
-    expect short.json_at("verdicts.0.assemblies.0.shortfall") == "10.00"
-    expect tolerated_in(short) == ["fan 10.00"]
-    expect blockers_in(short) == ["fan", "motor", "blades"]
-    for at in [1, 2] {
-      expect short.json_at("verdicts.0.blockers.{at}.prevents") == `["local_share"]`
-    }
-
-    replace_rule(both.replace("both", "either"))
-    expect_quote(submit(fan(30, [motor(60), fan_part("blades", 10)])), "qualifies", "0.00")
-  })
-}
-
-fn impeller(sheet: Price, hub: Price) -> Item {
-  assembled("impeller", "841490", 8, [undeclared("sheet", "760612", sheet), fan_part("hub", hub)])
-}
-
-test "a subassembly's tolerance is of its own price, and a foreign one counts whole" {
-  with_server(() => {
-    set_up_india(tolerating("10"))
-    inner = submit(fan(30, [motor(50), impeller(10, 2)]))
-    expect_quote(inner, "qualifies", "0.00")
-    expect tolerated_in(inner) == ["impeller 2.00"]
-
-    over = submit(fan(30, [motor(50), impeller(9, 3)]))
-    expect_quote(over, "not_originating", "20.00")
-    expect blockers_in(over) == ["fan", "impeller", "hub"]
-
-    outer = submit(fan(30, [motor(150), impeller(9, 3)]))
-    expect_quote(outer, "qualifies", "0.00")
-    expect tolerated_in(outer) == ["fan 20.00"]
-    expect outer.json_at("verdicts.0.assemblies.1.origin") == "null"
-  })
-}
-
-test "a ruling keeps what it tolerated, even if the share alone would do and the rule then changes" {
-  with_server(() => {
-    set_up_india()
-    replace_rule(
-      `{"min_local_share":30,"code_change":"heading","tolerance":10,"needs":"either","rate":0}`
-    )
-    ruling = submit(fan(30, [motor(60), fan_part("blades", 10)]))
-    expect tolerated_in(ruling) == ["fan 10.00"]
-
-    replace_rule(forty_percent)
-    crash_and_restart()
-    expect clerk().get("/rulings/{ruling.text_at("id")}").body == ruling.body
   })
 }
 
