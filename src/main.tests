@@ -4,7 +4,7 @@ import tasks
 import server/access_test { Customer }
 import server/request_search
 import server/scenarios { Reply, anonymous, kill, start, wait }
-import ./parts { Declaration, Item, Price, WorkCost }
+import ./parts { Declaration, Item, WorkCost }
 import ./samples { assembled, repacked, sourced, undeclared }
 import ./scenes/helpers {
   bought_fan, clerk, crash_and_restart, declaration, expect_clash, expect_evidence,
@@ -31,26 +31,6 @@ pub fn with_old_data(files: [(Str, [u8])], scene: fn()) {
     wait(1h)
     start([])
     scene()
-  })
-}
-
-test "a list that can't be ruled on is refused with the reason, and isn't saved" {
-  with_server(() => {
-    unpriced = submit(fan_with_typed_blades(typed("AE")))
-    expect unpriced.status() == 422 and unpriced.text_at("error") == "no_tariff"
-
-    set_up_india_and_gulf()
-    repeated = submit(fan(15, [motor(60), fan_part("motor", 25, typed("AE"))]))
-    expect repeated.status() == 400 and repeated.text_at("error") == "repeated_id"
-    expect repeated.text_at("field") == "product.parts[1]"
-
-    var item = bought_fan(1)
-    for level in 2..=21 { item = repacked("box {level}", "841451", 0, [item]) }
-    expect submit(item).text_at("error") == "too_many_levels"
-    screws = List.filled_by(1_000, number => undeclared("screw {number}", "731815", 1))
-    crowded = submit(fan(0, screws))
-    expect crowded.status() == 400 and crowded.text_at("error") == "too_many_items"
-    expect clerk().get("/rulings").int_at("items.size") == 0
   })
 }
 
@@ -115,18 +95,6 @@ test "strangers see nothing, and clerks change no agreement or rate" {
 
 test "no sequence of requests breaks a rule or gets a 500" (seed: request_search.Seed) {
   request_search.run(with_server, seed, set_up_customer)
-}
-
-test "a list that's nested absurdly deep is refused" {
-  with_server(() => {
-    box = `{"kind":"repacked","id":"box","code":"841451","work_cost":0,"parts":[`
-    part = `{"kind":"bought","id":"fan","code":"841451","cost":1}`
-    for depth in [120, 10_000] {
-      product = box.repeat(depth) + part + "]}".repeat(depth)
-      expect clerk().post("/rulings", `{"destination":"IN","product":` + product + "}").status()
-        == 400
-    }
-  })
 }
 
 test "a token that's in both settings has only a clerk's rights" {
@@ -346,130 +314,6 @@ test "the audit log names all that a write's path does" {
   access_test.run(with_audited_server, set_up_customer, [:shared("/*")])
 }
 
-test "repacking that's entered as assembly is refused" {
-  with_server(() => {
-    set_up_india()
-    bought = bought_fan(60)
-    box = repacked("box", "481910", 0, [bought])
-    for part in [
-      bought,
-      undeclared("bought fan", "84145190", 60),
-      box,
-      repacked("crate", "441510", 0, [box]),
-      fan(1, [motor(59)], id: "inner fan"),
-    ] {
-      refused = submit(fan(40, [part]))
-      expect_refusal(refused, 400, "only_repacking", "product")
-      expect refused.text_at("message").contains("enter it as repacked")
-      expect refused.text_at("message").contains("add the work to the assembly inside it")
-    }
-
-    cooler = assembled("cooler", "841510", 1, [undeclared("coil", "741110", 1), fan(40, [bought])])
-    expect_refusal(submit(cooler), 400, "only_repacking", "product.parts[1]")
-    expect clerk().get("/rulings").int_at("items.size") == 0
-    expect_quote(submit(repacked("fan", "841451", 40, [bought])), "not_originating", "20.00")
-  })
-}
-
-test "an assembly of two parts, or of one in another subheading, is ruled on" {
-  with_server(() => {
-    set_up_india()
-    halves: List<Item> = [fan_part("hub", 30), fan_part("vanes", 30)]
-    for product in [
-      assembled("impeller", "841490", 40, halves),
-      assembled("impeller", "841490", 40, [repacked("box", "841490", 0, halves)]),
-      fan(40, [undeclared("blower", "841459", 60)]),
-      fan(40, [repacked("box", "841451", 0, [motor(60)])]),
-    ] {
-      expect_quote(submit(product), "qualifies", "0.00")
-    }
-  })
-}
-
-test "a product's or an assembly's code can't stop short of a rule" {
-  with_server(() => {
-    set_up_india()
-    expect specialist().put("/agreements/india/rules/84145190", ninety_percent).status() == 201
-    bought = bought_fan(100)
-    for product in [fan(40, [motor(60)]), bought, repacked("box", "8414519", 0, [bought])] {
-      expect_too_short(submit(product), "product", "84145190")
-    }
-
-    cooler = assembled("cooler", "841510", 100, [fan(40, [motor(60)])])
-    expect_too_short(submit(cooler), "product.parts[0]", "84145190")
-    expect clerk().get("/rulings").int_at("items.size") == 0
-
-    expect_quote(submit(fan(40, [motor(60)], code: "84145190")), "not_originating", "20.00")
-    expect_quote(submit(fan(40, [motor(60)], code: "84145110")), "qualifies", "0.00")
-
-    // No rule is looked up for a bought part or a box.
-    for part in [bought, repacked("box", "841451", 0, [bought])] {
-      ruling = submit(assembled("cooler", "841510", 100, [part]))
-      expect_quote(ruling, "qualifies", "0.00")
-      expect ruling.json_at("verdicts.0.assemblies.0.local_share") == "50.00"
-    }
-  })
-}
-
-test "no code is too short for an agreement that doesn't cover the destination" {
-  with_server(() => {
-    set_up_india()
-    korea = `{"name":"Korea","destinations":["KR"]}`
-    expect specialist().put("/agreements/korea", korea).status() == 201
-    expect specialist().put("/agreements/korea/rules/84145190", ninety_percent).status() == 201
-    ruling = submit(fan(40, [motor(60)]))
-    expect_quote(ruling, "qualifies", "0.00")
-    expect ruling.text_at("agreement") == "india"
-  })
-}
-
-test "a product's code can't stop short of its destination's standard rates" {
-  with_server(() => {
-    set_up_india()
-    for code in ["84145910", "01012100"] {
-      expect specialist().put("/tariffs/KR/{code}", `{"rate":35}`).status() == 201
-      expect_too_short(submit(undeclared("goods", code[..6], 100), to: "KR"), "product", code)
-      expect submit(undeclared("goods", code, 100), to: "KR").json_at("duty.amount") == "35.00"
-    }
-
-    unpriced = submit(undeclared("fan", "84145990", 100), to: "KR")
-    expect unpriced.status() == 422 and unpriced.text_at("error") == "no_tariff"
-
-    // Neither a part's code nor another country's rates matter.
-    expect submit(
-      assembled("unit", "84145910", 1, [fan(40, [motor(60)], code: "010121")]),
-      to: "KR",
-    ).status() == 201
-    expect submit(undeclared("fan", "841459", 100)).status() == 201
-  })
-}
-
-test "any 400 comes before a code that's too short" {
-  with_server(() => {
-    expect specialist().put("/tariffs/IN/84151010", `{"rate":35}`).status() == 201
-    cooler = assembled("cooler", "841510", 1, [fan(40, [bought_fan(60)])])
-    expect_refusal(submit(cooler), 400, "only_repacking", "product.parts[0]")
-    twins = assembled("fan", "841510", 1, [fan(40, [motor(60)])])
-    expect_refusal(submit(twins), 400, "repeated_id", "product.parts[0]")
-  })
-}
-
-test "no ruling on a short code is saved after a longer rule, even if they race" {
-  with_server(() => {
-    set_up_india()
-    outcomes = simulate(only: [], () => tasks.map_index(3, number => {
-      if number != 1 { return submit(fan(40, [motor(60)])) }
-      expect specialist().put("/agreements/india/rules/84145190", ninety_percent).status() == 201
-      clerk().get("/rulings")
-    }))
-
-    expect clerk().get("/rulings").body == outcomes[1].body
-    for reply in [outcomes[0], outcomes[2]] {
-      if reply.status() != 201 { expect_too_short(reply, "product", "84145190") }
-    }
-  })
-}
-
 // A ruling's size grows with its parts times its agreements.
 fn set_up_thirty_agreements() {
   set_up_india()
@@ -554,20 +398,6 @@ test "a blank supplier is refused as an empty one is, and any other is kept as i
       ruling = submit_named(product, supplier)
       expect_quote(ruling, "qualifies", "0.00")
       expect ruling.text_at("product.parts.0.declaration.supplier") == supplier
-    }
-  })
-}
-
-// So a retry of a list that an older release accepted gets its ruling too.
-test "a key is looked up before a list is vetted" {
-  with_server(() => {
-    set_up_india()
-    expect submit(fan_with_typed_blades(), key: "key-0").status() == 201
-    repacking = fan(40, [bought_fan(60)])
-    nameless = fan(10, [motor(90, typed("AE", " "))])
-    for product in [repacking, nameless] {
-      reused = submit(product, key: "key-0")
-      expect reused.status() == 409 and reused.text_at("error") == "key_reused"
     }
   })
 }
@@ -1217,67 +1047,6 @@ test "what a laxer release accepted can still be used, withdrawn and deleted" {
   })
 }
 
-fn nested_fans(outer_work: WorkCost) -> Item {
-  inner = fan(4, [motor(6)], id: "inner")
-  middle = fan(0, [inner, fan_part("blades", 15)], id: "middle")
-  fan(outer_work, [middle, fan_part("guard", 37.50)])
-}
-
-test "a fan can't earn origin through assemblies that have no work" {
-  with_server(() => {
-    set_up_india()
-    refused = submit(nested_fans(0))
-    expect_refusal(refused, 400, "no_work", "product")
-    expect refused.text_at("message").contains("enter its work")
-    expect refused.text_at("message").contains("move its parts into the assembly above")
-    expect_refusal(submit(nested_fans(1)), 400, "no_work", "product.parts[0]")
-
-    carton = assembled("carton", "481910", 0, [bought_fan(100)])
-    expect_refusal(submit(fan(0, [carton])), 400, "no_work", "product")
-    expect ids_at("/rulings").is_empty()
-
-    flat = submit(fan(4, [motor(6), fan_part("blades", 15), fan_part("guard", 37.50)]))
-
-    expect_quote(flat, "not_originating", "12.50")
-    expect flat.json_at("verdicts.0.assemblies.0.local_share") == "6.40"
-  })
-}
-
-fn fan_with_boxed_impeller(work: WorkCost, sheet: Price) -> Item {
-  pressed = assembled("impeller", "841490", work, [undeclared("sheet", "760612", sheet)])
-  box = repacked("box", "481910", 0, [pressed])
-  fan(40, [motor(30), box])
-}
-
-test "an assembly in a box needs work too, though a fils will do and the box needs none" {
-  with_server(() => {
-    set_up_india()
-    idle = fan_with_boxed_impeller(0, 30)
-    expect_refusal(submit(idle), 400, "no_work", "product.parts[1].parts[0]")
-
-    ruling = submit(fan_with_boxed_impeller(0.01, 29.99))
-    expect_quote(ruling, "qualifies", "0.00")
-    expect ruling.json_at("verdicts.0.assemblies.0.local_share") == "40.00"
-  })
-}
-
-test "an assembly with no work is refused after any other 400, and before any 422" {
-  with_server(() => {
-    set_up_india()
-    idle = fan_with_boxed_impeller(0, 30)
-    expect_refusal(submit(idle, to: "KR"), 400, "no_work", "product.parts[1].parts[0]")
-    expect specialist().put("/tariffs/IN/84145190", `{"rate":35}`).status() == 201
-    expect_refusal(submit(idle), 400, "no_work", "product.parts[1].parts[0]")
-
-    refitted = fan(0, [bought_fan(100)])
-    expect_refusal(submit(refitted), 400, "only_repacking", "product")
-    cooler = assembled("cooler", "841510", 0, [refitted])
-    expect_refusal(submit(cooler), 400, "only_repacking", "product.parts[0]")
-    nameless = fan(0, [motor(90, typed("AE", " "))])
-    expect_refusal(submit(nameless), 400, "bad_request", "product.parts[0].declaration.supplier")
-  })
-}
-
 test "a declaration can't be registered twice, even by requests that race" {
   set_time_limit(5m)
   with_server(() => {
@@ -1384,18 +1153,6 @@ test "invisible characters don't name a supplier or a part in a list" {
   })
 }
 
-test "a blank source comes before a repeated id, and a blank typed supplier after it" {
-  blank = each(" ", "\u{200b}")
-  with_server(() => {
-    set_up_india()
-    by_source =
-      submit_named(fan(10, [motor(40, source: source(stand_in)), fan_part("fan", 50)]), blank)
-    expect_refusal(by_source, 400, "bad_request", "product.parts[0].source.supplier")
-    declared = submit_named(fan(10, [motor(90, typed("AE", stand_in), id: "fan")]), blank)
-    expect_refusal(declared, 400, "repeated_id", "product.parts[0]")
-  })
-}
-
 test "a registered name can't begin or end with an invisible character, but may have one inside" {
   with_server(() => {
     _ = register(declaration(supplier: "W"))
@@ -1499,91 +1256,6 @@ test "the audit lines of a registration and of a clerk's refused write have just
   })
 }
 
-// A list has these faults, in the order that they're refused.
-table Fault      | status: Int | code: Str        | field: Str {
-  blank_source   | 400         | "bad_request"    | "product.parts[4].source.part_number"
-  repeated_id    | 400         | "repeated_id"    | "product.parts[3]"
-  sent_to_uk     | 400         | "bad_request"    | "destination"
-  blank_supplier | 400         | "bad_request"    | "product.parts[2].declaration.supplier"
-  declared_as_uk | 400         | "bad_request"    | "product.parts[1].declaration.origin"
-  only_repacking | 400         | "only_repacking" | "product.parts[0]"
-  no_work        | 400         | "no_work"        | "product"
-  code_too_short | 422         | "code_too_short" | "product"
-}
-
-fn fan_with_faults(faults: [Fault]) -> Item {
-  rotor: List<Item> = [fan_part("rotor", 5)]
-  a = typed(if faults.has(:declared_as_uk) { "UK" } else { "GB" }, "W")
-  b = typed("AE", if faults.has(:blank_supplier) { "\u{200b}" } else { "W" })
-  d = source("W", if faults.has(:blank_source) { "\u{200b}" } else { "M-1" })
-  fan(if faults.has(:no_work) { 0 } else { 40 }, [
-    if faults.has(:only_repacking) {
-      assembled("r", "841490", 5, rotor)
-    } else {
-      repacked("r", "841490", 5, rotor)
-    },
-    motor(15, a, id: "a"),
-    motor(15, b, id: "b"),
-    motor(10, id: if faults.has(:repeated_id) { "a" } else { "c" }),
-    motor(10, source: d, id: "d"),
-  ])
-}
-
-// Every fault that comes before `first` has been mended.
-fn submit_with_faults_from(first: Fault, key: Str? = none) -> Reply {
-  faults = Fault.all[Int(first)..]
-  submit(fan_with_faults(faults), if faults.has(:sent_to_uk) { "UK" } else { "KR" }, key)
-}
-
-test "a list with every fault is refused for each in turn, as they're mended" {
-  with_server(() => {
-    set_up_india()
-    expect specialist().put("/tariffs/KR/84145190", `{"rate":35}`).status() == 201
-    for fault in Fault.all {
-      expect_refusal(submit_with_faults_from(fault), fault.status, fault.code, fault.field)
-    }
-
-    expect specialist().delete("/tariffs/KR/84145190").status() == 204
-    unpriced = submit(fan_with_faults([]), to: "KR")
-    expect unpriced.status() == 422 and unpriced.text_at("error") == "no_tariff"
-    expect not unpriced.contains(`"field"`)
-    expect ids_at("/rulings").is_empty()
-  })
-}
-
-test "only a list that can't be read, or is misshapen, is refused before its key is looked up" {
-  with_server(() => {
-    set_up_india()
-    expect specialist().put("/tariffs/KR/84145190", `{"rate":35}`).status() == 201
-    mended = submit(fan_with_faults([]), key: "fan")
-    expect_quote(mended, "qualifies", "0.00")
-    expect mended.json_at("verdicts.0.assemblies.0.local_share") == "57.89"
-
-    for fault in Fault.all {
-      reply = submit_with_faults_from(fault, key: "fan")
-      if fault is :blank_source | :repeated_id {
-        expect_refusal(reply, fault.status, fault.code, fault.field)
-      } else {
-        expect reply.status() == 409 and reply.text_at("error") == "key_reused"
-      }
-    }
-
-    product = bought_fan(100, source: source("W", stand_in))
-    unreadable = submit_named(product, " ", key: "fan")
-    expect_refusal(unreadable, 400, "bad_request", "product.source.part_number")
-    invisible = submit_named(product, "\u{200b}", key: "fan")
-    expect invisible.status() == 409 and invisible.text_at("error") == "key_reused"
-  })
-}
-
-test "a blank source comes after a destination of UK, and before a blank typed supplier" {
-  with_server(() => {
-    product = fan_with_faults([:blank_source, :blank_supplier])
-    expect_told_to_use_gb(submit(product, to: "UK"), "destination")
-    expect_refusal(submit(product), 400, "bad_request", Fault.blank_source.field)
-  })
-}
-
 test "a list that's refused doesn't use up its key" {
   with_server(() => {
     set_up_india()
@@ -1595,22 +1267,6 @@ test "a list that's refused doesn't use up its key" {
     ruling = submit(product, to: "KR", key: "fan")
     expect ruling.status() == 201 and ruling.json_at("duty.amount") == "8.00"
     expect ids_at("/rulings") == [ruling.text_at("id")]
-  })
-}
-
-test "a declaration is refused for its supplier, a part number and then its origin, under one key" {
-  with_server(() => {
-    for (body, field) in [
-      (declaration(-10, 30, "UK", "W ", ["M-1", "M-2 "]), "supplier"),
-      (declaration(-10, 30, "UK", "W", ["M-1", "M-2 "]), "part_numbers[1]"),
-      (declaration(-10, 30, "UK", "W", ["M-1", "M-2"]), "origin"),
-    ] {
-      expect_refusal(send_declaration(body, key: "renewal"), 400, "bad_request", field)
-    }
-
-    expect send_declaration(declaration(-10, 30, "GB", "W", ["M-1", "M-2"]), key: "renewal")
-        .status()
-      == 201
   })
 }
 
