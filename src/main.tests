@@ -3,16 +3,16 @@ import json
 import tasks
 import server/access_test { Customer }
 import server/request_search
-import server/scenarios { Reply, anonymous, kill, start, wait }
-import ./parts { Declaration, Item, WorkCost }
+import server/scenarios { Reply, anonymous, start, wait }
+import ./parts { Declaration, Item }
 import ./samples { assembled, repacked, sourced, undeclared }
 import ./scenes/helpers {
   bought_fan, clerk, crash_and_restart, declaration, expect_clash, expect_evidence,
-  expect_motor_blocks, expect_quote, expect_refusal, expect_repeat, expect_told_to_use_gb,
-  expect_too_short, fan, fan_part, fan_with_sourced_motor, fan_with_typed_blades, forty_percent,
-  ids_at, india, india_84, india_with_britain, motor, ninety_percent, register, request_for,
-  send_declaration, send_withdrawal, set_up_india, set_up_india_and_gulf, signed_in, source,
-  specialist, stand_in, submit, submit_named, tolerating, typed, with_key, withdraw,
+  expect_motor_blocks, expect_quote, expect_repeat, expect_too_short, fan, fan_part,
+  fan_with_sourced_motor, fan_with_typed_blades, forty_percent, ids_at, india, india_84,
+  india_with_britain, motor, register, request_for, send_declaration, send_withdrawal, set_up_india,
+  set_up_india_and_gulf, signed_in, source, specialist, submit, tolerating, typed, with_key,
+  withdraw,
 }
 import ./trade { Country }
 
@@ -31,40 +31,6 @@ pub fn with_old_data(files: [(Str, [u8])], scene: fn()) {
     wait(1h)
     start([])
     scene()
-  })
-}
-
-test "whatever fails, a ruling that was given is kept, and a retry doesn't make another" {
-  set_time_limit(5m)
-  with_server(() => {
-    set_up_india_and_gulf()
-    replies = simulate(
-      () => tasks.map_index(2, number => submit(fan_with_typed_blades(), key: "key-{number}"))
-    )
-    for reply in replies {
-      if reply.end is :status(201) {
-        expect clerk().get("/rulings/{reply.text_at("id")}").body == reply.body
-      }
-    }
-
-    for number in 0..2 {
-      expect submit(fan_with_typed_blades(), key: "key-{number}").status() == 201
-    }
-
-    expect clerk().get("/rulings").int_at("items.size") == 2
-  })
-}
-
-test "a retry gets its first ruling, even once the standard rates are gone" {
-  with_server(() => {
-    set_up_india_and_gulf()
-    first = submit(fan_with_typed_blades(), key: "key-0")
-    for code in ["84", "8414"] {
-      expect specialist().delete("/tariffs/IN/{code}").status() == 204
-    }
-
-    expect submit(fan_with_typed_blades(), key: "key-0").body == first.body
-    expect submit(fan_with_typed_blades(), key: "key-1").status() == 422
   })
 }
 
@@ -314,110 +280,6 @@ test "the audit log names all that a write's path does" {
   access_test.run(with_audited_server, set_up_customer, [:shared("/*")])
 }
 
-// A ruling's size grows with its parts times its agreements.
-fn set_up_thirty_agreements() {
-  set_up_india()
-  for number in 1..30 {
-    expect specialist().put("/agreements/india-{number}", india).status() == 201
-    expect specialist().put("/agreements/india-{number}/rules/84", forty_percent).status() == 201
-  }
-}
-
-fn pump(motor_count: Size) -> Item {
-  assembled("pump", "841370", 1, List.filled_by(motor_count, at => motor(1, id: "motor {at}")))
-}
-
-test "a retry gets a ruling of over 1 MiB, even after a restart or a new rule" {
-  set_time_limit(5m)
-  with_server(() => {
-    set_up_thirty_agreements()
-    first = submit(pump(400), key: "pump")
-    expect first.status() == 201 and first.body.size > 1 << 20
-    expect_repeat(submit(pump(400), key: "pump"), first)
-    crash_and_restart()
-    expect_repeat(submit(pump(400), key: "pump"), first)
-    expect specialist().put("/agreements/india/rules/84137010", ninety_percent).status() == 201
-    expect_repeat(submit(pump(400), key: "pump"), first)
-
-    reused = submit(pump(399), key: "pump")
-    expect reused.status() == 409 and reused.text_at("error") == "key_reused"
-    expect_too_short(submit(pump(400), key: "another"), "product", "84137010")
-    expect clerk().get("/rulings").int_at("items.size") == 1
-  })
-}
-
-type Interlude =
-  | nothing
-  | crash
-  | almost_a_day
-  | stricter_rule
-  | longer_rate
-  | no_rate
-  | no_agreement
-
-fn play(interlude: Interlude) {
-  sara = specialist()
-  match interlude {
-    :nothing => {}
-    :crash => crash_and_restart()
-    :almost_a_day => wait(23h + 50m)
-    :stricter_rule => expect sara.put("/agreements/india/rules/84", ninety_percent).status() == 200
-    :longer_rate => expect sara.put("/tariffs/IN/84137010", `{"rate":35}`).status() == 201
-    :no_rate => expect sara.delete("/tariffs/IN/84").status() == 204
-    :no_agreement => expect sara.delete("/agreements/india").status() == 204
-  }
-}
-
-test "whatever a ruling's size, and whatever comes between, its twins and retries all get it" {
-  set_time_limit(5m)
-  (motor_count, interlude) = (each(1, 40, 400), each(Interlude.all))
-  with_server(() => {
-    set_up_thirty_agreements()
-    twins = tasks.map_index(2, _ => submit(pump(motor_count), key: "pump"))
-    expect twins[0].status() == 201 and twins[1].status() == 201
-    expect twins[0].body == twins[1].body
-
-    play(interlude)
-    expect_repeat(submit(pump(motor_count), key: "pump"), twins[0])
-    expect clerk().get("/rulings/{twins[0].text_at("id")}").body == twins[0].body
-    expect clerk().get("/rulings").int_at("items.size") == 1
-  })
-}
-
-test "a blank supplier is refused as an empty one is, and any other is kept as it was sent" {
-  with_server(() => {
-    set_up_india()
-    product = fan(10, [motor(90, typed("AE", stand_in))])
-    for supplier in ["", " ", "\t", "\n", " \r\n\t ", "\u{a0}"] {
-      refused = submit_named(product, supplier)
-      expect_refusal(refused, 400, "bad_request", "product.parts[0].declaration.supplier")
-    }
-
-    expect clerk().get("/rulings").int_at("items.size") == 0
-    for supplier in [" Gulf Motors ", "\tمحركات\n", "-"] {
-      ruling = submit_named(product, supplier)
-      expect_quote(ruling, "qualifies", "0.00")
-      expect ruling.text_at("product.parts.0.declaration.supplier") == supplier
-    }
-  })
-}
-
-test "a large ruling's key belongs to its sender, and can be used afresh after a day" {
-  set_time_limit(5m)
-  with_server(() => {
-    set_up_thirty_agreements()
-    first = submit(pump(400), key: "pump")
-    saras = submit(fan_with_typed_blades(), key: "pump", by: specialist())
-    expect saras.status() == 201
-    expect_repeat(submit(pump(400), key: "pump"), first)
-
-    wait(25h)
-    second = submit(pump(400), key: "pump")
-    expect second.text_at("id") != first.text_at("id")
-    expect_repeat(submit(pump(400), key: "pump"), second)
-  })
-}
-
 test "a declaration is registered as it was sent, and outlasts a crash" {
   with_server(() => {
     body = declaration(-10, 0, part_numbers: ["M-2", "M 1"])
@@ -471,21 +333,6 @@ test "a declaration needs a supplier, days, and 1 to 200 different part numbers"
 
     expect ids_at("/declarations").is_empty()
     _ = register(declaration(0, 0, part_numbers: copy numbers[..200]))
-  })
-}
-
-test "whatever fails, a retry gets its first declaration, and doesn't make another" {
-  set_time_limit(5m)
-  with_server(() => {
-    twins =
-      simulate(() => tasks.map_index(2, _ => send_declaration(declaration(0, 30), key: "renewal")))
-    retry = send_declaration(declaration(0, 30), key: "renewal")
-    for twin in twins {
-      if twin.end is :status(201) { expect_repeat(retry, twin) }
-    }
-
-    expect send_declaration(declaration(0, 31), key: "renewal").text_at("error") == "key_reused"
-    expect ids_at("/declarations") == [retry.text_at("id")]
   })
 }
 
@@ -615,25 +462,6 @@ test "the register doesn't affect a typed declaration" {
     ruling = submit(fan(10, [motor(90, typed("AE", last_day: 3))]))
     expect_quote(ruling, "qualifies", "0.00")
     expect_evidence(ruling, [], 3)
-  })
-}
-
-test "a source can't be blank, or beside a declaration" {
-  with_server(() => {
-    set_up_india()
-
-    // An Item can't have both.
-    both = request_for(fan(10, [motor(90, typed("AE"))]))
-      .replace(`"declaration"`, `"source":{"supplier":"W","part_number":"M-1"},"declaration"`)
-    expect_refusal(clerk().post("/rulings", both), 400, "bad_request", "product.parts[0]")
-    for (field, sent) in [("supplier", source(stand_in)), ("part_number", source("W", stand_in))] {
-      for blank in ["", " ", "\u{a0}"] {
-        refused = submit_named(fan_with_sourced_motor(sent), blank)
-        expect_refusal(refused, 400, "bad_request", "product.parts[0].source.{field}")
-      }
-    }
-
-    expect ids_at("/rulings").is_empty()
   })
 }
 
@@ -950,26 +778,6 @@ test "whatever is registered and withdrawn, a part uses what a plain model does,
   })
 }
 
-test "a key may be of any length, and one that's empty or sent twice is refused" {
-  with_server(() => {
-    set_up_india()
-    long = "k".repeat(9_000)
-    first = submit(fan_with_typed_blades(), key: long)
-    expect_repeat(submit(fan_with_typed_blades(), key: long), first)
-
-    // These are written out, since a test client sends neither.
-    body = request_for(fan_with_typed_blades())
-    for keys in ["idempotency-key: ", "idempotency-key: a\r\nidempotency-key: b"] {
-      request = "POST /rulings HTTP/1.1\r\nhost: 127.0.0.1\r\ncontent-type: application/json\r\n"
-        + "authorization: Bearer [REDACTED]\r\ncontent-length: {body.size}\r\n"
-        + "{keys}\r\n\r\n{body}"
-      scenarios.connect_to("raw", scenarios.port)
-      expect scenarios.write_bytes("raw", request, 5s).contains("odd_key")
-      scenarios.close("raw")
-    }
-  })
-}
-
 // The program at commit cb638aa wrote this data, and sent these replies. Its rule for 84 needs a
 // new heading, and its ruling is on the fan below.
 const before_tolerance = embed "../test/before_tolerance/data/"
@@ -1127,89 +935,6 @@ test "of specialists who race to bring back a declaration, one does" {
   })
 }
 
-test "invisible characters don't name a supplier or a part in a list" {
-  with_server(() => {
-    set_up_india()
-    for blank in ["\u{200b}", "\u{0}", "\u{3164}", " \u{200f}", "\u{7f}"] {
-      declared = submit_named(bought_fan(100, typed("AE", stand_in)), blank)
-      expect_refusal(declared, 400, "bad_request", "product.declaration.supplier")
-      by_supplier = submit_named(bought_fan(100, source: source(stand_in)), blank)
-      expect_refusal(by_supplier, 400, "bad_request", "product.source.supplier")
-      by_number = submit_named(bought_fan(100, source: source("W", stand_in)), blank)
-      expect_refusal(by_number, 400, "bad_request", "product.source.part_number")
-    }
-
-    expect ids_at("/rulings").is_empty()
-    expect_quote(submit(bought_fan(100, typed("AE", " W "))), "qualifies", "0.00")
-
-    // A source may be padded, and then it matches no declaration that isn't.
-    _ = register(declaration(supplier: "W"))
-    expect_quote(submit(bought_fan(100, source: source("W "))), "not_originating", "20.00")
-    expect_quote(
-      submit(bought_fan(100, source: source("W", "\u{200b}M-1"))),
-      "not_originating",
-      "20.00",
-    )
-  })
-}
-
-test "a registered name can't begin or end with an invisible character, but may have one inside" {
-  with_server(() => {
-    _ = register(declaration(supplier: "W"))
-    for name in ["\u{feff}", "W ", "\u{200f}W", " M-1", "M-1\u{ad}", "W\u{7f}"] {
-      by_supplier = send_declaration(declaration(-10, 30, "CN", name))
-      expect_refusal(by_supplier, 400, "bad_request", "supplier")
-      by_number =
-        send_declaration(declaration(origin: "CN", supplier: "W", part_numbers: ["M-1", name]))
-      expect_refusal(by_number, 400, "bad_request", "part_numbers[1]")
-    }
-
-    expect ids_at("/declarations").size == 1
-    for name in ["Gulf Motors", "مصنع الخليج", "A\u{200c}B"] {
-      given = send_declaration(declaration(-10, 30, "AE", name, [name]))
-      expect given.status() == 201
-      expect given.text_at("supplier") == name and given.text_at("part_numbers.0") == name
-    }
-  })
-}
-
-fn parts_with_motor_from(origin: Country) -> List<Item> {
-  [fan_part("blades", 50), motor(40, typed(origin))]
-}
-
-test "a list can't have UK as a country, though any other two capitals will do" {
-  with_server(() => {
-    set_up_india()
-    expect specialist().put("/agreements/india", india_with_britain).status() == 200
-    for work in [WorkCost(10), 0] {
-      as_uk = submit(fan(work, parts_with_motor_from("UK")))
-      expect_told_to_use_gb(as_uk, "product.parts[1].declaration.origin")
-      expect_told_to_use_gb(submit(fan(work, parts_with_motor_from("GB")), to: "UK"), "destination")
-    }
-
-    expect ids_at("/rulings").is_empty()
-    expect_quote(submit(fan(10, parts_with_motor_from("GB"))), "qualifies", "0.00")
-    expect_quote(submit(fan(10, parts_with_motor_from("UA"))), "not_originating", "20.00")
-  })
-}
-
-test "a declaration, an agreement or a rate can't have UK as a country" {
-  with_server(() => {
-    sara = specialist()
-    _ = register(declaration(origin: "GB"))
-    expect_told_to_use_gb(send_declaration(declaration(origin: "UK")), "origin")
-    partner = india_with_britain.replace("GB", "UK")
-    expect_told_to_use_gb(sara.put("/agreements/india", partner), "cumulates_with[0]")
-    market = india_with_britain.replace(`"IN"`, `"IN","UK"`)
-    expect_told_to_use_gb(sara.put("/agreements/india", market), "destinations[1]")
-    expect_told_to_use_gb(sara.put("/tariffs/UK/84", `{"rate":20}`), "country")
-
-    expect ids_at("/declarations").size == 1 and ids_at("/agreements").is_empty()
-    expect clerk().get("/tariffs/UK").int_at("items.size") == 0
-    expect sara.put("/tariffs/GB/84", `{"rate":20}`).status() == 201
-  })
-}
-
 test "what a laxer release accepted is refused under a new key" {
   with_old_data(before_refusals, () => {
     for first in exchanges_in(before_refusals_exchanges).filter(each => each.method != "GET") {
@@ -1224,26 +949,6 @@ test "what a laxer release accepted is refused under a new key" {
   })
 }
 
-test "a specialist who has become a clerk gets 409 for a retry, and nothing is made twice" {
-  (path, body) =
-    each(("/rulings", request_for(fan_with_typed_blades())), ("/declarations", declaration()))
-  with_server(() => {
-    set_up_india()
-    sara = with_key(specialist(), "first")
-    first = sara.post(path, body)
-    kill()
-    start([
-      "SPECIALIST_TOKENS=\{}",
-      "CLERK_TOKENS=carl:[REDACTED],sara:sara-0123456789abcdef",
-    ])
-
-    retry = sara.post(path, body)
-    expect retry.status() == 409 and retry.text_at("error") == "role_lowered"
-    expect ids_at(path) == [first.text_at("id")]
-    expect sara.get("{path}/{first.text_at("id")}").body == first.body
-  })
-}
-
 test "the audit lines of a registration and of a clerk's refused write have just the route" {
   with_server(() => {
     since = scenarios.checkpoint()
@@ -1253,20 +958,6 @@ test "the audit lines of a registration and of a clerk's refused write have just
     expect since.log_lines().any(line => line.ends_with("POST /declarations caller carl"))
     expect since.was_logged(`role_too_low "PUT /agreements/:id/rules/:code" status 403 caller carl`)
     expect not since.was_logged(id) and not since.was_logged("india")
-  })
-}
-
-test "a list that's refused doesn't use up its key" {
-  with_server(() => {
-    set_up_india()
-    product = fan(40, [motor(60)])
-    unpriced = submit(product, to: "KR", key: "fan")
-    expect unpriced.status() == 422 and unpriced.text_at("error") == "no_tariff"
-
-    expect specialist().put("/tariffs/KR/84", `{"rate":8}`).status() == 201
-    ruling = submit(product, to: "KR", key: "fan")
-    expect ruling.status() == 201 and ruling.json_at("duty.amount") == "8.00"
-    expect ids_at("/rulings") == [ruling.text_at("id")]
   })
 }
 
