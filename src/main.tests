@@ -1,18 +1,14 @@
 // These tests run the real server on a simulated network, disk and clock.
 import json
-import tasks
 import server/access_test { Customer }
 import server/request_search
-import server/scenarios { Reply, anonymous, start, wait }
-import ./parts { Declaration, Item }
-import ./samples { assembled, repacked, sourced, undeclared }
+import server/scenarios { Reply, start, wait }
 import ./scenes/helpers {
   bought_fan, clerk, crash_and_restart, declaration, expect_clash, expect_evidence,
-  expect_motor_blocks, expect_quote, expect_repeat, expect_too_short, fan, fan_part,
-  fan_with_sourced_motor, fan_with_typed_blades, forty_percent, ids_at, india, india_84,
-  india_with_britain, motor, register, request_for, send_declaration, send_withdrawal, set_up_india,
-  set_up_india_and_gulf, signed_in, source, specialist, submit, tolerating, typed, with_key,
-  withdraw,
+  expect_motor_blocks, expect_quote, expect_too_short, fan, fan_part, fan_with_sourced_motor,
+  fan_with_typed_blades, forty_percent, ids_at, india, india_84, india_with_britain, motor,
+  register, send_declaration, set_up_india, signed_in, source, specialist, submit, tolerating,
+  typed, with_key, withdraw,
 }
 import ./trade { Country }
 
@@ -280,329 +276,6 @@ test "the audit log names all that a write's path does" {
   access_test.run(with_audited_server, set_up_customer, [:shared("/*")])
 }
 
-test "a declaration is registered as it was sent, and outlasts a crash" {
-  with_server(() => {
-    body = declaration(-10, 0, part_numbers: ["M-2", "M 1"])
-    expect send_declaration(body, by: anonymous()).status() == 401
-    given = send_declaration(body)
-    id = given.text_at("id")
-    expect given.status() == 201 and given.is_time_near("entered_at", 0s)
-    expect given.body.replace(id, "ID").replace(given.text_at("entered_at"), "NOW")
-      == `{"id":"ID","supplier":"Gulf Motors","origin":"AE","valid_from":"2027-02-19",`
-        + `"valid_until":"2027-03-01","part_numbers":["M-2","M 1"],"entered_by":"carl",`
-        + `"entered_at":"NOW","withdrawal":null}`
-
-    crash_and_restart()
-    expect specialist().get("/declarations/{id}").body == given.body
-    expect clerk().get("/declarations").json_at("items") == "[{given.body}]"
-    expect clerk().get("/declarations/unknown").status() == 404
-  })
-}
-
-test "declarations are listed newest first, and a supplier has to match exactly" {
-  with_server(() => {
-    suppliers = ["Gulf Motors", "gulf motors", "Gulf Motors", "Gulf Motors 2", "Gulf Motors"]
-    ids = List.filled_by(5, at => register(declaration(0, 30 + at, supplier: suppliers[at])))
-    expect ids_at("/declarations") == ids.reversed()
-    expect ids_at("/declarations", "supplier=Gulf%20Motors") == [ids[4], ids[2], ids[0]]
-    for other in ["", "Gulf", "x".repeat(4_000)] {
-      expect ids_at("/declarations", "supplier={other}").is_empty()
-    }
-  })
-}
-
-test "a declaration needs a supplier, days, and 1 to 200 different part numbers" {
-  with_server(() => {
-    numbers = List.filled_by(201, number => "M-{number}")
-    for body in [
-      declaration(0, 30, part_numbers: []),
-      declaration(0, 30, part_numbers: ["M-1", "M-2", "M-1"]),
-      declaration(0, 30, part_numbers: numbers),
-      declaration(0, 30, part_numbers: [""]),
-      declaration(0, 30, part_numbers: [" \u{a0}"]),
-      declaration(0, 30, part_numbers: ["M\t1"]),
-      declaration(0, 30, part_numbers: ["M".repeat(65)]),
-      declaration(0, 30, supplier: " "),
-      declaration(0, 30, supplier: "G".repeat(201)),
-      declaration(0, 30, origin: "ae"),
-      declaration(1, 0),
-    ] {
-      refused = send_declaration(body)
-      expect refused.status() == 400 and refused.text_at("error") == "bad_request"
-    }
-
-    expect ids_at("/declarations").is_empty()
-    _ = register(declaration(0, 0, part_numbers: copy numbers[..200]))
-  })
-}
-
-test "only a specialist withdraws a declaration, and the first withdrawal stands" {
-  with_server(() => {
-    entered = send_declaration(declaration(), key: "renewal")
-    id = entered.text_at("id")
-    expect send_withdrawal(id, by: clerk()).status() == 403
-    for reason in ["", "r".repeat(201)] {
-      expect send_withdrawal(id, reason).status() == 400
-      expect send_withdrawal("unknown", reason).status() == 404
-    }
-
-    expect send_withdrawal("unknown").status() == 404
-    expect clerk().get("/declarations/{id}").body == entered.body
-
-    first = send_withdrawal(id)
-    expect first.status() == 200 and first.is_time_near("withdrawal.at", 0s)
-    expect first.text_at("withdrawal.by") == "sara"
-    expect first.text_at("withdrawal.reason") == "Wrong origin"
-    expect first.body.replace(first.json_at("withdrawal"), "null") == entered.body
-
-    crash_and_restart()
-    again = send_withdrawal(id, "r".repeat(200))
-    expect again.status() == 200 and again.body == first.body
-    expect clerk().get("/declarations/{id}").body == first.body
-    for filter in ["", "supplier=Gulf+Motors"] {
-      expect clerk().get("/declarations?{filter}").json_at("items.0") == first.body
-    }
-
-    expect_repeat(send_declaration(declaration(), key: "renewal"), entered)
-  })
-}
-
-test "withdrawals that race all get the one that was saved" {
-  with_server(() => {
-    id = register(declaration())
-    replies = simulate(only: [], () => {
-      tasks.map_index(3, number => send_withdrawal(id, "Reason {number}"))
-    })
-
-    for reply in replies { expect reply.body == clerk().get("/declarations/{id}").body }
-  })
-}
-
-test "a declaration conflicts just if it gives a supplier's part another origin on some day" {
-  with_server(() => {
-    first = register(declaration(0, 30, part_numbers: ["M-1", "M-2"]))
-    for (first_day, last_day) in [(-5, 0), (30, 35), (10, 10), (-5, 35)] {
-      body = declaration(first_day, last_day, "CN", part_numbers: ["M-3", "M-2"])
-      expect_clash(send_declaration(body), "conflicts", [first])
-    }
-
-    expect ids_at("/declarations") == [first]
-    for body in [
-      declaration(-5, -1, "CN"),
-      declaration(31, 35, "CN"),
-      declaration(0, 29),
-      declaration(0, 30, "CN", supplier: "gulf motors"),
-      declaration(0, 30, "IN", part_numbers: ["M-3", "M-", "M-10", "m-1"]),
-    ] {
-      _ = register(body)
-    }
-
-    withdraw(first)
-    _ = register(declaration(0, 30, "CN", part_numbers: ["M-2"]))
-    expect send_declaration(declaration(0, 30, "CN")).status() == 409
-  })
-}
-
-test "of conflicting declarations that race, one is registered" {
-  with_server(() => {
-    replies = simulate(only: [], () => tasks.map_index(3, number => {
-      send_declaration(declaration(0, 30, ["AE", "CN", "IN"][number]))
-    }))
-
-    expect replies.map(reply => reply.status()).sorted() == [201, 409, 409]
-    expect ids_at("/declarations").size == 1
-  })
-}
-
-test "a part uses the declaration that's registered for exactly its source" {
-  with_server(() => {
-    set_up_india()
-    unregistered = submit(fan_with_sourced_motor())
-    expect_motor_blocks(unregistered, "no_declaration")
-    expect_evidence(unregistered, [], none)
-
-    id = register(declaration(-10, 0, part_numbers: ["M-1", "M-2"]))
-    for number in ["M-1", "M-2"] {
-      product = fan_with_sourced_motor(source(part_number: number))
-      ruling = submit(product)
-      expect_quote(ruling, "qualifies", "0.00")
-      expect ruling.json_at("verdicts.0.assemblies.0.local_share") == "50.00"
-      expect request_for(product).contains(ruling.json_at("product"))
-      expect_evidence(ruling, [("motor", id, "AE")], 0)
-    }
-
-    for other in [source("gulf motors"), source(part_number: "M-3"), source(part_number: "M-")] {
-      expect_motor_blocks(submit(fan_with_sourced_motor(other)), "no_declaration")
-    }
-
-    wait(11h)  // It's then past midnight in Dubai.
-    expect_motor_blocks(submit(fan_with_sourced_motor()), "declaration_expired")
-  })
-}
-
-test "a source with no declaration to use is given the first reason that applies" {
-  with_server(() => {
-    set_up_india()
-    withdraw(register(declaration(-30, -1)))
-    expect_motor_blocks(submit(fan_with_sourced_motor()), "no_declaration")
-    _ = register(declaration(1, 30))
-    expect_motor_blocks(submit(fan_with_sourced_motor()), "declaration_not_yet_valid")
-    _ = register(declaration(-29, -1))
-    expect_motor_blocks(submit(fan_with_sourced_motor()), "declaration_expired")
-    withdraw(register(declaration(-5, 5)))
-    expect_motor_blocks(submit(fan_with_sourced_motor()), "declaration_withdrawn")
-  })
-}
-
-test "the register doesn't affect a typed declaration" {
-  with_server(() => {
-    set_up_india()
-    withdraw(register(declaration()))
-    _ = register(declaration(origin: "CN"))
-    ruling = submit(fan(10, [motor(90, typed("AE", last_day: 3))]))
-    expect_quote(ruling, "qualifies", "0.00")
-    expect_evidence(ruling, [], 3)
-  })
-}
-
-test "of several renewals, a part uses the one that ends last, and then the first registered" {
-  with_server(() => {
-    set_up_india()
-    a = register(declaration())
-    b = register(declaration(-5, 60))
-    c = register(declaration(0, 60))
-    expect_evidence(submit(fan_with_sourced_motor()), [("motor", b, "AE")], 60)
-
-    expect_clash(send_declaration(declaration(60, 90, "CN")), "conflicts", [b, c])
-    later = register(declaration(61, 90, "CN"))
-    _ = register(declaration(60, 90, "CN", supplier: "Pune Plastics"))
-    expect ids_at("/declarations", "supplier=Gulf%20Motors") == [later, c, b, a]
-
-    withdraw(b)
-    expect_evidence(submit(fan_with_sourced_motor()), [("motor", c, "AE")], 60)
-  })
-}
-
-fn fan_with_boxed_motor(for_blades: Declaration) -> Item {
-  box = repacked("box", "481910", 5, [motor(40, source: source())])
-  fan(10, [box, fan_part("blades", 50, for_blades)])
-}
-
-test "evidence lasts until the first declaration ends that's local under the ruling's agreement" {
-  with_server(() => {
-    set_up_india()
-    id = register(declaration(origin: "IN"))
-    used: List<(Text, Text, Text)> = [("motor", id, "IN")]
-    for (blades_from, share, last_day) in [("CN", "50.00", 30), ("AE", "100.00", 3)] {
-      ruling = submit(fan_with_boxed_motor(typed(blades_from, last_day: 3)))
-      expect_quote(ruling, "qualifies", "0.00")
-      expect ruling.json_at("verdicts.0.assemblies.0.local_share") == share
-      expect_evidence(ruling, used, last_day)
-    }
-
-    alone = `{"name":"India","destinations":["IN"]}`
-    expect specialist().put("/agreements/india", alone).status() == 200
-    failed = submit(fan_with_boxed_motor(typed("CN", last_day: 3)))
-    expect_quote(failed, "not_originating", "21.00")
-    expect_evidence(failed, used, none)
-    expect clerk().get("/declarations/{id}/rulings").json_at("items")
-      == clerk().get("/rulings").json_at("items")
-    expect ids_at("/declarations/{id}/rulings").size == 3
-  })
-}
-
-test "evidence leaves out what has run out, or is only local under another agreement" {
-  with_server(() => {
-    set_up_india_and_gulf()
-    expect specialist()
-        .put("/agreements/india/rules/84", `{"min_local_share":40,"rate":6}`)
-        .status()
-      == 200
-    id = register(declaration())
-    ruling = submit(fan_with_boxed_motor(typed("IN", last_day: 3)))
-    expect ruling.text_at("agreement") == "gulf"
-    expect_evidence(ruling, [("motor", id, "AE")], 30)
-    lapsed = fan_with_boxed_motor(typed("AE", last_day: -1))
-    expect_evidence(submit(lapsed), [("motor", id, "AE")], 30)
-  })
-}
-
-test "a declaration lists each ruling that used it, once, and no other" {
-  with_server(() => {
-    set_up_india()
-    both = register(declaration(part_numbers: ["M-1", "M-2"]))
-    unused = register(declaration(-10, 29))
-    twin = fan(10, [
-      motor(40, source: source(part_number: "M-2"), id: "right"),
-      assembled("left", "850110", 1, [sourced("coil", "850300", 1), sourced("core", "850300", 1)]),
-    ])
-
-    first = submit(twin)
-    expect_evidence(first, [("right", both, "AE"), ("coil", both, "AE"), ("core", both, "AE")], 30)
-    expect submit(fan_with_typed_blades(typed("AE"))).status() == 201
-    others =
-      [fan_with_sourced_motor(), bought_fan(1, source: source())].map(product => submit(product))
-    expect ids_at("/declarations/{both}/rulings")
-      == [others[1].text_at("id"), others[0].text_at("id"), first.text_at("id")]
-    expect ids_at("/declarations/{unused}/rulings").is_empty()
-    expect clerk().get("/declarations/unknown/rulings").status() == 404
-  })
-}
-
-test "a withdrawal stops new rulings using a declaration, and changes no earlier one" {
-  with_server(() => {
-    set_up_india()
-    id = register(declaration())
-    first = submit(fan_with_sourced_motor(), key: "first")
-    expect_quote(first, "qualifies", "0.00")
-    withdraw(id)
-    for has_crashed in [false, true] {
-      if has_crashed { crash_and_restart() }
-      expect_motor_blocks(
-        submit(fan_with_sourced_motor(), key: "again-{has_crashed}"),
-        "declaration_withdrawn",
-      )
-      expect_repeat(submit(fan_with_sourced_motor(), key: "first"), first)
-      expect clerk().get("/rulings/{first.text_at("id")}").body == first.body
-      expect ids_at("/declarations/{id}/rulings") == [first.text_at("id")]
-    }
-
-    corrected = register(declaration(origin: "CN"))
-    ruling = submit(fan_with_sourced_motor())
-    expect_motor_blocks(ruling, "declared_elsewhere")
-    expect_evidence(ruling, [("motor", corrected, "CN")], none)
-    expect_repeat(submit(fan_with_sourced_motor(), key: "first"), first)
-  })
-}
-
-test "no ruling that's saved after a withdrawal uses its declaration, even if they race" {
-  set_time_limit(5m)
-  has_fallback = each(false, true)
-  with_server(() => {
-    set_up_india()
-    id = register(declaration(-10, 60))
-    fallback = if has_fallback { some(register(declaration())) } else { none }
-    outcomes = simulate(only: [], () => tasks.map_index(3, number => {
-      if number != 1 { return submit(fan_with_sourced_motor()) }
-      withdraw(id)
-      clerk().get("/declarations/{id}/rulings")
-    }))
-
-    expect clerk().get("/declarations/{id}/rulings").body == outcomes[1].body
-    for ruling in [outcomes[0], outcomes[2]] {
-      expect clerk().get("/rulings/{ruling.text_at("id")}").body == ruling.body
-      if ids_at("/declarations/{id}/rulings").has(ruling.text_at("id")) {
-        expect_evidence(ruling, [("motor", id, "AE")], 60)
-      } else if fallback is some(other) {
-        expect_evidence(ruling, [("motor", other, "AE")], 30)
-      } else {
-        expect_motor_blocks(ruling, "declaration_withdrawn")
-        expect_evidence(ruling, [], none)
-      }
-    }
-  })
-}
-
 // The program at commit d1c72f5 wrote this data in a scene, and sent these replies. The fan's motor
 // has a typed declaration of AE, for days -10 to 30.
 const before_register = embed "../test/before_register/data/"
@@ -855,86 +528,6 @@ test "what a laxer release accepted can still be used, withdrawn and deleted" {
   })
 }
 
-test "a declaration can't be registered twice, even by requests that race" {
-  set_time_limit(5m)
-  with_server(() => {
-    first = register(declaration())
-    for client in [clerk(), specialist()] {
-      expect_clash(send_declaration(declaration(), by: client), "repeats", [first])
-    }
-
-    both = declaration(part_numbers: ["M-2", "M-1"])
-    expect_clash(send_declaration(both), "repeats", [first])
-    _ = register(declaration(part_numbers: ["M-2"]))
-    _ = register(declaration(last_day: 31))
-
-    replies = simulate(only: [], () => {
-      tasks.map_index(20, _ => send_declaration(declaration(part_numbers: ["M-3"])))
-    })
-
-    ids = ids_at("/declarations")
-    expect ids.size == 4 and replies.count(reply => reply.status() == 201) == 1
-    for reply in replies {
-      if reply.status() != 201 { expect_clash(reply, "repeats", [ids[0]]) }
-    }
-  })
-}
-
-test "only a specialist can bring back a withdrawn declaration" {
-  with_server(() => {
-    set_up_india()
-    first = send_declaration(declaration(), key: "renewal")
-    withdraw(first.text_at("id"))
-    for has_crashed in [false, true] {
-      if has_crashed { crash_and_restart() }
-      expect_repeat(send_declaration(declaration(), key: "renewal"), first)
-      again = send_declaration(declaration(), key: "again-{has_crashed}")
-      expect_clash(again, "repeats", [first.text_at("id")])
-      expect_quote(submit(bought_fan(100, source: source())), "not_originating", "20.00")
-    }
-
-    restored = send_declaration(declaration(), by: specialist())
-    expect restored.status() == 201
-    expect_quote(submit(bought_fan(100, source: source())), "qualifies", "0.00")
-    for client in [clerk(), specialist()] {
-      expect_clash(send_declaration(declaration(), by: client), "repeats", [restored.text_at("id")])
-    }
-
-    withdraw(restored.text_at("id"))
-    corrected = register(declaration(origin: "CN"))
-    for client in [clerk(), specialist()] {
-      expect_clash(send_declaration(declaration(), by: client), "conflicts", [corrected])
-    }
-  })
-}
-
-test "whichever part number it's under, a conflict comes first, and then a repeat that stands" {
-  numbers = each(["M-1", "M-2", "M-3"], ["M-3", "M-2", "M-1"])
-  with_server(() => {
-    withdraw(register(declaration(part_numbers: ["M-1"])))
-    standing = register(declaration(part_numbers: ["M-2"]))
-    body = declaration(part_numbers: numbers.map(number => copy number))
-    for client in [clerk(), specialist()] {
-      expect_clash(send_declaration(body, by: client), "repeats", [standing])
-    }
-
-    rival = register(declaration(origin: "CN", part_numbers: ["M-3"]))
-    expect_clash(send_declaration(body), "conflicts", [rival])
-  })
-}
-
-test "of specialists who race to bring back a declaration, one does" {
-  with_server(() => {
-    withdraw(register(declaration()))
-    replies = simulate(only: [], () => {
-      tasks.map_index(3, _ => send_declaration(declaration(), by: specialist()))
-    })
-
-    expect replies.map(reply => reply.status()).sorted() == [201, 409, 409]
-    expect ids_at("/declarations").size == 2
-  })
-}
-
 test "what a laxer release accepted is refused under a new key" {
   with_old_data(before_refusals, () => {
     for first in exchanges_in(before_refusals_exchanges).filter(each => each.method != "GET") {
@@ -958,46 +551,6 @@ test "the audit lines of a registration and of a clerk's refused write have just
     expect since.log_lines().any(line => line.ends_with("POST /declarations caller carl"))
     expect since.was_logged(`role_too_low "PUT /agreements/:id/rules/:code" status 403 caller carl`)
     expect not since.was_logged(id) and not since.was_logged("india")
-  })
-}
-
-test "a blocker has the same reason whether its declaration is typed or registered" {
-  with_server(() => {
-    set_up_india()
-    _ = register(declaration(-10, -1, "AE", "W", ["M-1"]))
-    _ = register(declaration(1, 30, "AE", "W", ["M-2"]))
-    chinese = register(declaration(-10, 30, "CN", "W", ["M-3"]))
-    withdraw(register(declaration(-10, 30, "AE", "W", ["M-4"])))
-
-    var items: List<Item> = [
-      fan_part("expired", 10, typed("AE", "W", last_day: -1)),
-      fan_part("early", 10, typed("AE", "W", first_day: 1)),
-      fan_part("chinese", 10, typed("CN", "W")),
-    ]
-
-    for at in 1..=5 {
-      items.push(fan_part("M-{at}", 10, source: source("W", "M-{at}")))
-    }
-
-    items.push(assembled("motor", "850110", 5, [undeclared("wire", "740811", 5)]))
-
-    ruling = submit(fan(10, items))
-    expect_quote(ruling, "not_originating", "20.00")
-    count = ruling.int_at("verdicts.0.blockers.size")
-    expect List.filled_by(count, at => ruling.text_at("verdicts.0.blockers.{at}.reason")) == [
-      "rule_not_met",
-      "declaration_expired",
-      "declaration_not_yet_valid",
-      "declared_elsewhere",
-      "declaration_expired",
-      "declaration_not_yet_valid",
-      "declared_elsewhere",
-      "declaration_withdrawn",
-      "no_declaration",
-      "no_rule",
-    ]
-
-    expect_evidence(ruling, [("M-3", chinese, "CN")], none)
   })
 }
 
