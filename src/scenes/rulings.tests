@@ -31,8 +31,7 @@ test "a ruling has a verdict under each agreement, and the lowest duty that was 
   })
 }
 
-// The proofs stop at the JSON, the clock, and the routes that store what specialists send. The next
-// two tests cover those.
+// The proofs stop at the JSON, so this covers it.
 test "a ruling is sent with every field in its place" {
   with_server(() => {
     set_up_india_and_gulf()
