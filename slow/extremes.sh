@@ -5,5 +5,4 @@ top=$(cd "$(dirname "$0")/.." && pwd)
 scratch=$(mktemp -d)
 trap 'rm -rf "$scratch"' EXIT
 cd "$scratch"
-port=${PORT:-8080}
-PROGRAM=$top/tmp/main PORT=$port URL=http://127.0.0.1:$port "$top/test/largest.py" --all
+PROGRAM=$top/tmp/main PORT=${PORT:-8080} "$top/test/largest.py" --all

@@ -1,27 +1,13 @@
 #!/usr/bin/env python3
 """Has the built server rule on lists whose every part has a source, in a register of 5,000."""
 import concurrent.futures
-import http.client
 import json
-import os
-import subprocess
 import time
 
-TOKEN = "sara-0123456789abcdef"
+from server import call, running
+
 AGREEMENTS, DECLARATIONS, USED = 100, 5_000, 499
 TERMS = {"supplier": "Gulf Motors", "origin": "AE", "valid_from": "2000-01-01", "valid_until": "9999-12-31"}
-
-
-def call(method, path, body=None):
-    data = body if body is None or isinstance(body, str) else json.dumps(body)
-    headers = {"Authorization": f"Bearer {TOKEN}", "Content-Type": "application/json"}
-    connection = http.client.HTTPConnection("127.0.0.1", int(os.environ["PORT"]), timeout=60)
-    connection.request(method, path, data, headers)
-    reply = connection.getresponse()
-    text = reply.read()
-    connection.close()
-    assert reply.status < 300, f"{method} {path}: {reply.status} {text}"
-    return json.loads(text)
 
 
 def register(number):
@@ -84,10 +70,7 @@ def check_largest_declaration():
     assert page["items"] and all(item["part_numbers"] == numbers for item in page["items"])
 
 
-settings = {"SPECIALIST_TOKENS": f"sara:{TOKEN}", "CLERK_TOKENS": "{}"}
-server = subprocess.Popen([os.environ["PROGRAM"]], env=os.environ | settings, stdout=subprocess.PIPE)
-try:
-    assert server.stdout.readline(), "the server didn't start"
+with running():
     call("PUT", "/tariffs/IN/84", {"rate": 20})
     for number in range(AGREEMENTS):
         path = f"/agreements/india-{number}"
@@ -99,6 +82,3 @@ try:
         check_pump(pool, ids)
         check_races(pool, ids)
     check_largest_declaration()
-finally:
-    server.kill()
-    server.wait()

@@ -3,14 +3,11 @@
 import hashlib
 import itertools
 import json
-import os
-import subprocess
 import sys
 import time
-import urllib.error
-import urllib.request
 
-TOKEN = "sara-0123456789abcdef"
+from server import call, call_for_bytes, running
+
 AGREEMENTS, ITEMS, LEVELS, COST = 100, 1000, 20, 1_000_000_000
 COUNTRIES = [a + b for a in "BDEFGHIJKLMN" for b in "ABCDEFGHIJKLMNOPQRSTUVWXY"]
 RULE = {"min_local_share": 99.99, "code_change": "heading", "rate": 9_999}
@@ -22,28 +19,8 @@ LONGEST_SUPPLIER = '"' + "\x01" * 198 + '"'
 WHOLE_CODES = ["841451999999", "841459999999"]
 
 
-def start():
-    tokens = {"SPECIALIST_TOKENS": f"sara:{TOKEN}", "CLERK_TOKENS": "carl:carl-0123456789abcdef"}
-    server = subprocess.Popen([os.environ["PROGRAM"]], env=os.environ | tokens, stdout=subprocess.PIPE)
-    assert server.stdout.readline(), "the server didn't start"
-    return server
-
-
-def call(method, path, body=None, key=None):
-    data = None if body is None else json.dumps(body).encode()
-    headers = {"Authorization": f"Bearer {TOKEN}", "Content-Type": "application/json"}
-    if key is not None:
-        headers["Idempotency-Key"] = key
-    request = urllib.request.Request(os.environ["URL"] + path, data, headers, method=method)
-    try:
-        with urllib.request.urlopen(request, timeout=60) as reply:
-            return reply.read()
-    except urllib.error.HTTPError as refusal:
-        raise AssertionError(f"{method} {path}: {refusal.code} {refusal.read()}") from None
-
-
 def count(path, cursor=""):
-    page = json.loads(call("GET", f"{path}?limit=200&from={cursor}"))
+    page = call("GET", f"{path}?limit=200&from={cursor}")
     return len(page["items"]) + (count(path, page["next"]) if page["next"] else 0)
 
 
@@ -80,7 +57,7 @@ def largest_list(levels, has_whole_code, supplier, has_sources=False):
 
 
 def submit(number, product):
-    return call("POST", "/rulings", {"destination": "IN", "product": product}, key=f"list-{number}")
+    return call_for_bytes("POST", "/rulings", {"destination": "IN", "product": product}, key=f"list-{number}")
 
 
 def put_rules(rule):
@@ -106,8 +83,7 @@ if "--all" not in sys.argv:
 CASES = [(None, product) for product in PRODUCTS]
 CASES += [(tolerance, PRODUCTS[-1]) for tolerance in TOLERANCES]
 
-server = start()
-try:
+with running():
     call("PUT", "/tariffs/IN/8", {"rate": 10_000})
     for number in range(AGREEMENTS):
         path = f"/agreements/{number:064}"
@@ -135,16 +111,12 @@ try:
         assert all(("tolerated" in entry) == (tolerance == 100) for entry in entries)
         given[ruling["id"]] = digest(body)
 
-    server.kill()
-    server.wait()
-    server = start()
+with running() as server:
     for number, (ruling_id, sent) in enumerate(given.items()):
-        assert digest(call("GET", f"/rulings/{ruling_id}")) == sent, "a ruling has changed"
+        assert digest(call_for_bytes("GET", f"/rulings/{ruling_id}")) == sent, "a ruling has changed"
         assert digest(submit(number, CASES[number][1])) == sent, "a retry got another ruling"
     assert count("/rulings") == len(given)
     assert count("/agreements") == AGREEMENTS
 
     server.terminate()
     assert server.wait(30) == 0, "the server didn't stop cleanly"
-finally:
-    server.kill()
