@@ -14,7 +14,7 @@
 //   duty. fair_tolerance.stet and ruling_law.stet have proofs against that.
 // - A rule governs though a longer one matches. `codes.longest_match` has claims against that.
 // - A lower duty is quoted that wasn't earned, or an amount is wrong. `duty.verdict` is proved to
-//   agree with duty_law.stet, and `rulings.decide` with ruling_law.stet.
+//   agree with duty_law.stet, and `deciding.decide` with ruling_law.stet.
 // - A part is blamed that isn't in the way, or for the wrong reason. explain.stet is proved to
 //   agree with explain_law.stet, and fair_blame.stet proves that law fair.
 // - A part uses the wrong registered declaration, or isn't judged as if it were typed.

@@ -1,11 +1,16 @@
-// A ruling's summary. Its verdicts and its parts list are stored apart, since they can be large.
+// What a clerk submits, and the ruling on it.
 import json { Json }
 import time { Date }
 import ./codes { Code }
 import ./duty { Duty, Verdict }
+import ./evidence { Evidence }
 import ./parts { Item, Money }
 import ./trade { Country }
 
+pub data Submission { destination: Country, product: Item }
+pub Submission is Json
+
+// A ruling's verdicts and its parts list are stored apart from this, since they can be large.
 pub data Summary {
   submitted_by: Text,
   submitted_at: Moment,
@@ -20,6 +25,9 @@ pub data Summary {
 }
 
 pub Summary is Json { writes_null = true }
+
+// All that a new ruling says. It has no id until it's saved.
+pub data Decision { summary: Summary, verdicts: List<Verdict>, evidence: Evidence }
 
 // The UAE is four hours ahead of UTC all year.
 pub fn date_in_dubai(now: Moment) -> Date {

@@ -1,4 +1,4 @@
-// What a ruling has to say, given what's stored. It's never run: `rulings.decide` is proved to
+// What a ruling has to say, given what's stored. It's never run: `deciding.decide` is proved to
 // agree with it. Keep the two apart, so that one slip can't change both.
 import time { Date }
 import ./codes { Code }
@@ -112,7 +112,7 @@ pub proof fn more_tolerance_never_costs_more(
     law.is_as_tolerant(after.origin_rules.row(key), before.origin_rules.row(key))
   }
 
-  // `rulings.decide` claims these of every ruling.
+  // `deciding.decide` claims these of every ruling.
   require duty_law.charges(earlier.standard_duty, shipment.standard_rate, shipment.product)
   require duty_law.charges(later.standard_duty, shipment.standard_rate, shipment.product)
   require quote_is_earned(earlier, shipment, before, answers)

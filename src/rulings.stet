@@ -5,20 +5,14 @@ import json { Json }
 import time { Date }
 import server/http { Request, Response, SignedIn }
 import server/verbs { Verbs }
-import ./duty { Shipment, Verdict }
-import ./duty_law
+import ./deciding
+import ./duty { Verdict }
 import ./evidence { Evidence, Use }
-import ./list_law
-import ./origin { Terms }
 import ./paging { Page, Wanted }
 import ./parts { Item }
-import ./register_law
 import ./retries
-import ./ruling { Summary }
-import ./ruling_law
-import ./sourcing { Answers }
+import ./ruling { Decision, Submission, Summary }
 import ./state { State, database }
-import ./trade { Country, Rate }
 import ./vetting
 
 pub fn add_routes(edit router: http.Router<Text>) {
@@ -36,8 +30,6 @@ pub fn add_routes(edit router: http.Router<Text>) {
   })
 }
 
-data Submission is Json { destination: Country, product: Item }
-
 // A ruling that's older than the register has no evidence.
 data Ruling {
   id: Text,
@@ -47,213 +39,88 @@ data Ruling {
   product: Item,
 }
 
+// A refusal has to wait until the idempotency key has been looked up.
+type Attempt = decided(Decision) | refused(error.Error)
+
 fn submit(caller: SignedIn<Text>, request: Request, submission: Submission) -> Response {
-  claim before decide(_, judged, _, _, clerk, _) {
+  claim before deciding.decide(_, judged, _, _, clerk, _) {
     judged == submission
       and clerk == caller.id
       and vetting.check_before_key(judged.product) returned _
   }
 
   // What's saved and sent is what was decided.
-  claim before save(_, _, summary, verdicts, grounds, saved) {
-    decide returned (summary, verdicts, grounds) and saved == submission.product
+  claim before save(_, _, decision, saved) {
+    deciding.decide returned decision and saved == submission.product
   }
 
   // A new ruling is sent with the id under which it was saved. Only a retry's is read back.
   claim before respond(_, given) {
-    (given.evidence is some(grounds)
-        and save(_, given.id, given.summary, given.verdicts, grounds, given.product) returned _)
-      or load(_, given.id) returned given
+    save(_, given.id, _, _) returned given or load(_, given.id) returned given
   }
 
-  product = submission.product
-  vetting.check_before_key(product)
+  vetting.check_before_key(submission.product)
 
   // The list is judged by the rules as they stand now, outside the write so that nobody waits.
   now = Clock.now()
-  decision = database.read(request, state => consider(state, submission, caller.id, now))
+  attempt = database.read(request, state => attempt_on(state, submission, caller.id, now))
   retries.create_once(
     request,
     caller,
     (state, _, id) => {
-      vetting.check_after_key(submission.destination, product)
+      vetting.check_after_key(submission.destination, submission.product)
+      match attempt {
+        :refused(refusal) => fail refusal
 
-      // A declaration may have been withdrawn while the list was being judged. None can be now.
-      if decision is :ruled(_, _, grounds) and grounds.has_withdrawn(state.register) {
-        afresh = consider(state, submission, caller.id, now)
-        return conclude(edit state, id, afresh, submission)
+        // A declaration may have been withdrawn while the list was being judged. None can be now.
+        :decided(stale) if stale.evidence.has_withdrawn(state.register) => {
+          afresh = deciding.consider(state, submission, caller.id, now)
+          give(edit state, id, afresh, submission)
+        }
+
+        :decided(decision) => give(edit state, id, decision, submission)
       }
-
-      conclude(edit state, id, decision, submission)
     },
     (state, id) => respond(201, load(state, id)),
   )
 }
 
-// Saves a ruling and returns its reply, or fails with the refusal.
-fn conclude(edit state: State, id: Str, decision: Decision, submission: Submission) -> Response {
-  // The destination that's saved is the one that was checked.
-  require if decision is :ruled(summary, _, _) { summary.destination == submission.destination }
-
-  product = submission.product
-  match decision {
-    :refused(refusal) => fail refusal
-    :ruled(summary, verdicts, grounds) => {
-      // A longer code may have been stored while the list was being judged.
-      vetting.check_codes(state, summary.destination, product)
-      save(edit state, id, summary, verdicts, grounds, product)
-      respond(201, Ruling { id, summary, verdicts, evidence: grounds, product })
-    }
-  }
-}
-
-fn save(
-  edit state: State,
-  id: Str,
-  summary: Summary,
-  verdicts: [Verdict],
-  grounds: Evidence,
-  product: Item,
-) {
-  claim state.summaries.row(id) == summary and state.products.row(id) == product
-  claim state.evidence.row(id) == grounds
-  claim every verdict in verdicts { state.verdicts.row((id, verdict.agreement)) == verdict }
-
-  state.summaries.insert(id, summary)
-  state.products.insert(id, product)
-  state.evidence.insert(id, grounds)
-  for verdict in verdicts { state.verdicts.insert((id, verdict.agreement), verdict) }
-}
-
-type Decision = ruled(Summary, List<Verdict>, Evidence) | refused(error.Error)
-
-fn consider(state: State, submission: Submission, clerk: Str, now: Moment) -> Decision {
-  claim (result is :ruled(_, _, _))
-    == (not list_law.has_short_code(state, submission.destination, submission.product)
-      and ruling_law.has_standard_rate(state, submission.destination, submission.product.code()))
-  claim if result is :ruled(_, _, grounds) {
-    every used in grounds.declarations_used {
-      state.register.withdrawals.row(used.declaration) is none
-    }
-  }
-
-  standard_rate = vetting.check_against_stored(
-    state, submission.destination, submission.product,
-  ) catch refusal {
+fn attempt_on(state: State, submission: Submission, clerk: Str, now: Moment) -> Attempt {
+  :decided(deciding.consider(state, submission, clerk, now) catch refusal {
     return :refused(refusal)
-  }
-
-  today = ruling.date_in_dubai(now)
-  answers = Frozen.of(sourcing.look_up_all(state.register, submission.product, today))
-  (summary, verdicts, grounds) = decide(state, submission, standard_rate, answers, clerk, now)
-  :ruled(summary, verdicts, grounds)
-}
-
-fn decide(
-  state: State,
-  submission: Submission,
-  standard_rate: Rate,
-  answers: Frozen<Answers>,
-  clerk: Str,
-  now: Moment,
-) -> (Summary, List<Verdict>, Evidence) {
-  proved require ruling_law.is_standard_rate(
-    standard_rate,
-    state,
-    submission.destination,
-    submission.product.code(),
-  )
-  proved require register_law.are_the_answers(
-    answers.value,
-    state.register,
-    submission.product,
-    ruling.date_in_dubai(now),
-  )
-
-  claim if result is (given, _, _) {
-    given.submitted_by == clerk
-      and given.submitted_at == now
-      and given.judged_on == ruling.date_in_dubai(now)
-      and given.product_id == submission.product.id()
-      and given.product_code == submission.product.code()
-      and given.destination == submission.destination
-      and given.customs_value.units == duty_law.value_in_fils(submission.product)
-  }
-
-  claim if result is (given, _, _) {
-    rate = given.standard_duty.rate
-    ruling_law.is_standard_rate(rate, state, submission.destination, submission.product.code())
-      and duty_law.charges(given.standard_duty, rate, submission.product)
-  }
-
-  claim if result is (given, its_verdicts, _) {
-    ruling_law.are_the_verdicts(
-      its_verdicts,
-      shipment_of(submission, given),
-      state,
-      answers,
-      given.judged_on,
-    )
-  }
-
-  claim if result is (given, _, _) {
-    ruling_law.quote_is_earned(given, shipment_of(submission, given), state, answers)
-  }
-
-  claim if result is (given, _, _) {
-    ruling_law.quote_is_lowest(given, shipment_of(submission, given), state, answers)
-  }
-
-  claim if result is (given, _, its_evidence) {
-    ruling_law.is_its_evidence(its_evidence, given, submission.product, state, answers)
-  }
-
-  // Whatever specialists have entered, we never pay more than the standard duty, or less than none.
-  claim if result is (given, _, _) { 0 <= given.duty.amount <= given.standard_duty.amount }
-
-  Submission { destination, product } = submission
-  today = ruling.date_in_dubai(now)
-  shipment = Shipment { product, destination, standard_rate }
-  verdicts = verdicts_on(shipment, state, answers, today)
-  customs_value = product.customs_value()
-  standard_duty = duty.at_rate(standard_rate, customs_value)
-  best = duty.best(verdicts)
-  summary = Summary {
-    submitted_by: clerk,
-    submitted_at: now,
-    judged_on: today,
-    product_id: product.id(),
-    product_code: product.code(),
-    destination,
-    customs_value,
-    standard_duty,
-    duty: best?.duty else standard_duty,
-    agreement: best?.agreement,
-  }
-
-  agreement = if summary.agreement is some(named) { state.agreements.get(named) } else { none }
-  (summary, verdicts, evidence.gather(product, answers.value, agreement, today))
-}
-
-fn verdicts_on(
-  shipment: Shipment,
-  state: State,
-  answers: Frozen<Answers>,
-  today: Date,
-) -> List<Verdict> {
-  claim ruling_law.are_the_verdicts(result, shipment, state, answers, today)
-
-  state.agreements.all().to_list().map(((id, agreement)) => {
-    duty.verdict(shipment, Terms { id, agreement, rules: copy state.origin_rules, answers, today })
   })
 }
 
-spec fn shipment_of(submission: Submission, given: Summary) -> Shipment {
-  Shipment {
-    product: submission.product,
-    destination: submission.destination,
-    standard_rate: given.standard_duty.rate,
+// Saves a new ruling and returns its reply.
+fn give(edit state: State, id: Str, decision: Decision, submission: Submission) -> Response {
+  // The destination that's saved is the one that was checked.
+  require decision.summary.destination == submission.destination
+
+  // A longer code may have been stored while the list was being judged.
+  vetting.check_codes(state, submission.destination, submission.product)
+  respond(201, save(edit state, id, decision, submission.product))
+}
+
+fn save(edit state: State, id: Str, decision: Decision, product: Item) -> Ruling {
+  claim state.summaries.row(id) == decision.summary and state.products.row(id) == product
+  claim state.evidence.row(id) == decision.evidence
+  claim every verdict in decision.verdicts {
+    state.verdicts.row((id, verdict.agreement)) == verdict
   }
+
+  claim result.id == id
+    and result.summary == decision.summary
+    and result.verdicts == decision.verdicts
+    and result.evidence == decision.evidence
+    and result.product == product
+
+  Decision { summary, verdicts, evidence } = decision
+  state.summaries.insert(id, summary)
+  state.products.insert(id, product)
+  state.evidence.insert(id, evidence)
+  for verdict in verdicts { state.verdicts.insert((id, verdict.agreement), verdict) }
+
+  Ruling { id, summary, verdicts, evidence, product }
 }
 
 fn show(_: SignedIn<Text>, request: Request, id: Str) -> Response {
@@ -291,12 +158,12 @@ fn respond(status: u16, take given: Ruling) -> Response {
       }
   }
 
-  Ruling { id, summary, verdicts, evidence: grounds, product } = take given
+  Ruling { id, summary, verdicts, evidence, product } = take given
   sent = SentRuling {
     id,
     summary: Flat(summary),
-    declarations_used: grounds?.declarations_used,
-    evidence_until: if grounds is some(found) { some(found.evidence_until) } else { none },
+    declarations_used: evidence?.declarations_used,
+    evidence_until: if evidence is some(found) { some(found.evidence_until) } else { none },
     verdicts,
     product,
   }

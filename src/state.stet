@@ -128,7 +128,7 @@ pub State is saved_state.Stored {
     kept_evidence = tx.keeps_rule(
       "no new ruling uses a withdrawn declaration",
       evidence.all_changes(before.evidence, (_, _, new) => {
-        not (new is some(grounds) and grounds.has_withdrawn(register))
+        not (new is some(cited) and cited.has_withdrawn(register))
       }),
     )
     proved require kept_evidence
