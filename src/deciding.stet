@@ -51,49 +51,27 @@ pub fn decide(
     ruling.date_in_dubai(now),
   )
 
-  claim result.summary.submitted_by == clerk
-    and result.summary.submitted_at == now
-    and result.summary.judged_on == ruling.date_in_dubai(now)
-    and result.summary.product_id == submission.product.id()
-    and result.summary.product_code == submission.product.code()
-    and result.summary.destination == submission.destination
-    and result.summary.customs_value.units == duty_law.value_in_fils(submission.product)
+  spec given = result.summary
+  spec shipped = shipment_of(submission, given)
+  claim given.submitted_by == clerk
+    and given.submitted_at == now
+    and given.judged_on == ruling.date_in_dubai(now)
+    and given.product_id == submission.product.id()
+    and given.product_code == submission.product.code()
+    and given.destination == submission.destination
+    and given.customs_value.units == duty_law.value_in_fils(submission.product)
 
-  claim ruling_law.is_standard_rate(
-    result.summary.standard_duty.rate,
-    state,
-    submission.destination,
-    submission.product.code(),
-  )
-  claim duty_law.charges(
-    result.summary.standard_duty, result.summary.standard_duty.rate, submission.product,
-  )
+  spec rate = given.standard_duty.rate
+  claim ruling_law.is_standard_rate(rate, state, submission.destination, submission.product.code())
+  claim duty_law.charges(given.standard_duty, rate, submission.product)
 
-  claim ruling_law.are_the_verdicts(
-    result.verdicts,
-    shipment_of(submission, result.summary),
-    state,
-    answers,
-    result.summary.judged_on,
-  )
-  claim ruling_law.quote_is_earned(
-    result.summary,
-    shipment_of(submission, result.summary),
-    state,
-    answers,
-  )
-  claim ruling_law.quote_is_lowest(
-    result.summary,
-    shipment_of(submission, result.summary),
-    state,
-    answers,
-  )
-  claim ruling_law.is_its_evidence(
-    result.evidence, result.summary, submission.product, state, answers,
-  )
+  claim ruling_law.are_the_verdicts(result.verdicts, shipped, state, answers, given.judged_on)
+  claim ruling_law.quote_is_earned(given, shipped, state, answers)
+  claim ruling_law.quote_is_lowest(given, shipped, state, answers)
+  claim ruling_law.is_its_evidence(result.evidence, given, submission.product, state, answers)
 
   // Whatever specialists have entered, we never pay more than the standard duty, or less than none.
-  claim 0 <= result.summary.duty.amount <= result.summary.standard_duty.amount
+  claim 0 <= given.duty.amount <= given.standard_duty.amount
 
   Submission { destination, product } = submission
   today = ruling.date_in_dubai(now)

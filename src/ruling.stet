@@ -29,6 +29,15 @@ pub Summary is Json { writes_null = true }
 // All that a new ruling says. It has no id until it's saved.
 pub data Decision { summary: Summary, verdicts: List<Verdict>, evidence: Evidence }
 
+// A ruling that has been saved. One that's older than the register has no evidence.
+pub data Ruling {
+  id: Text,
+  summary: Summary,
+  verdicts: List<Verdict>,
+  evidence: Evidence?,
+  product: Item,
+}
+
 // The UAE is four hours ahead of UTC all year.
 pub fn date_in_dubai(now: Moment) -> Date {
   // A day there begins at 20:00 UTC. The claims about rulings call this too.

@@ -1,17 +1,14 @@
 // The routes by which clerks submit a parts list and read its ruling.
 import error
 import format { Flat }
-import json { Json }
-import time { Date }
 import server/http { Request, Response, SignedIn }
 import server/verbs { Verbs }
+import ./archive
 import ./deciding
-import ./duty { Verdict }
-import ./evidence { Evidence, Use }
 import ./paging { Page, Wanted }
-import ./parts { Item }
 import ./retries
-import ./ruling { Decision, Submission, Summary }
+import ./ruling { Decision, Submission }
+import ./ruling_json { ListedRuling }
 import ./state { State, database }
 import ./vetting
 
@@ -30,15 +27,6 @@ pub fn add_routes(edit router: http.Router<Text>) {
   })
 }
 
-// A ruling that's older than the register has no evidence.
-data Ruling {
-  id: Text,
-  summary: Summary,
-  verdicts: List<Verdict>,
-  evidence: Evidence?,
-  product: Item,
-}
-
 // A refusal has to wait until the idempotency key has been looked up.
 type Attempt = decided(Decision) | refused(error.Error)
 
@@ -50,13 +38,13 @@ fn submit(caller: SignedIn<Text>, request: Request, submission: Submission) -> R
   }
 
   // What's saved and sent is what was decided.
-  claim before save(_, _, decision, saved) {
+  claim before archive.save(_, _, decision, saved) {
     deciding.decide returned decision and saved == submission.product
   }
 
   // A new ruling is sent with the id under which it was saved. Only a retry's is read back.
-  claim before respond(_, given) {
-    save(_, given.id, _, _) returned given or load(_, given.id) returned given
+  claim before ruling_json.respond(_, given) {
+    archive.save(_, given.id, _, _) returned given or archive.load(_, given.id) returned given
   }
 
   vetting.check_before_key(submission.product)
@@ -81,14 +69,13 @@ fn submit(caller: SignedIn<Text>, request: Request, submission: Submission) -> R
         :decided(decision) => give(edit state, id, decision, submission)
       }
     },
-    (state, id) => respond(201, load(state, id)),
+    (state, id) => ruling_json.respond(201, archive.load(state, id)),
   )
 }
 
 fn attempt_on(state: State, submission: Submission, clerk: Str, now: Moment) -> Attempt {
-  :decided(deciding.consider(state, submission, clerk, now) catch refusal {
-    return :refused(refusal)
-  })
+  decision = deciding.consider(state, submission, clerk, now) catch e { return :refused(e) }
+  :decided(decision)
 }
 
 // Saves a new ruling and returns its reply.
@@ -98,81 +85,12 @@ fn give(edit state: State, id: Str, decision: Decision, submission: Submission) 
 
   // A longer code may have been stored while the list was being judged.
   vetting.check_codes(state, submission.destination, submission.product)
-  respond(201, save(edit state, id, decision, submission.product))
-}
-
-fn save(edit state: State, id: Str, decision: Decision, product: Item) -> Ruling {
-  claim state.summaries.row(id) == decision.summary and state.products.row(id) == product
-  claim state.evidence.row(id) == decision.evidence
-  claim every verdict in decision.verdicts {
-    state.verdicts.row((id, verdict.agreement)) == verdict
-  }
-
-  claim result.id == id
-    and result.summary == decision.summary
-    and result.verdicts == decision.verdicts
-    and result.evidence == decision.evidence
-    and result.product == product
-
-  Decision { summary, verdicts, evidence } = decision
-  state.summaries.insert(id, summary)
-  state.products.insert(id, product)
-  state.evidence.insert(id, evidence)
-  for verdict in verdicts { state.verdicts.insert((id, verdict.agreement), verdict) }
-
-  Ruling { id, summary, verdicts, evidence, product }
+  ruling_json.respond(201, archive.save(edit state, id, decision, submission.product))
 }
 
 fn show(_: SignedIn<Text>, request: Request, id: Str) -> Response {
-  database.read(request, state => respond(200, load(state, id)))
+  database.read(request, state => ruling_json.respond(200, archive.load(state, id)))
 }
-
-fn load(state: State, id: Str) -> Ruling {
-  summary = error.found(state.summaries.get(id))
-  product = state.products.get(id) else panic("a ruling is saved in one change")
-  verdicts = state.verdicts.all().under(id).values()
-  Ruling { id, summary, verdicts, evidence: state.evidence.get(id), product }
-}
-
-// A field that's none is left out, and one that's `some(none)` is null.
-data SentRuling is Json {
-  id: Text,
-  summary: Flat<Summary>,
-  declarations_used: List<Use>?,
-  evidence_until: Date??,
-  verdicts: List<Verdict>,
-  product: Item,
-}
-
-fn respond(status: u16, take given: Ruling) -> Response {
-  claim before json.encode_deep<SentRuling>(written) {
-    written.id == given.id
-      and written.summary.value == given.summary
-      and written.verdicts == given.verdicts
-      and written.product == given.product
-      and if given.evidence is some(its) {
-        written.declarations_used == its.declarations_used
-          and written.evidence_until == some(its.evidence_until)
-      } else {
-        written.declarations_used is none and written.evidence_until is none
-      }
-  }
-
-  Ruling { id, summary, verdicts, evidence, product } = take given
-  sent = SentRuling {
-    id,
-    summary: Flat(summary),
-    declarations_used: evidence?.declarations_used,
-    evidence_until: if evidence is some(found) { some(found.evidence_until) } else { none },
-    verdicts,
-    product,
-  }
-
-  body = json.encode_deep(sent) catch _ { panic("a valid parts list isn't too deep to write") }
-  http.json(status, body)
-}
-
-data ListedRuling is Json { id: Text, summary: Flat<Summary> }
 
 // The newest comes first.
 fn list(_: SignedIn<Text>, request: Request, wanted: Wanted) -> Page<ListedRuling> {
