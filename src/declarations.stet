@@ -9,7 +9,7 @@ import ./access
 import ./names
 import ./paging { Page, Wanted }
 import ./parts { Declaration, Supplier }
-import ./register { Entry, PartNumbers, Reason, Register, Repeat, Withdrawal }
+import ./register { Clash, Entry, PartNumbers, Reason, Register, Withdrawal }
 import ./register_law
 import ./retries
 import ./state { database }
@@ -72,13 +72,9 @@ fn add(caller: SignedIn<Text>, request: Request, new: NewDeclaration) -> Respons
       check_names(declaration, part_numbers)
       trade.check_country("origin", origin)
 
-      if state.register.find_conflict(declaration, part_numbers) is some(other) {
-        fail conflict_with(other)
-      }
-
-      if state.register.find_repeat(declaration, part_numbers) is some(other) {
-        is_restoring = other.is_withdrawn and access.is_by_specialist(tx)
-        if not is_restoring { fail repeat_of(other) }
+      if state.register.find_clash(declaration, part_numbers) is some(clash) {
+        is_restoring = clash is :withdrawn_repeat(_) and access.is_by_specialist(tx)
+        if not is_restoring { fail refusal_for(clash) }
       }
 
       entry = Entry { declaration, part_numbers, entered_by: tx.user_id, entered_at: tx.now }
@@ -110,24 +106,17 @@ fn check_name(field: Str, name: Str) {
   }
 }
 
-fn conflict_with(id: Str) -> error.Error {
+fn refusal_for(clash: Clash) -> error.Error {
   // A stored id has only hex digits, so it's safe in a reply or a log.
-  reason = error.any_text(
-    "Declaration {id} gives one of these parts another origin on some of these days."
-  )
-  error.new(409, reason, code: "conflicts")
-}
+  reason = error.any_text(match clash {
+    :conflict(id) =>
+      "Declaration {id} gives one of these parts another origin on some of these days."
+    :repeat(id) => "This repeats declaration {id} for one of these parts."
+    :withdrawn_repeat(id) =>
+      "This repeats declaration {id}, which was withdrawn. Only a specialist can restore it."
+  })
 
-fn repeat_of(other: Repeat) -> error.Error {
-  reason = error.any_text(
-    if other.is_withdrawn {
-      "This repeats declaration {other.id}, which was withdrawn. Only a specialist can restore it."
-    } else {
-      "This repeats declaration {other.id} for one of these parts."
-    }
-  )
-
-  error.new(409, reason, code: "repeats")
+  error.new(409, reason, code: if clash is :conflict(_) { "conflicts" } else { "repeats" })
 }
 
 fn show(_: SignedIn<Text>, request: Request, id: Str) -> ShownDeclaration {
@@ -148,7 +137,7 @@ fn withdraw(
   entry = database.read(request, state => error.found(state.register.entries.get(id)))
   reason = body.read().reason
   database.write(request, caller, (state, tx) => {
-    if not state.register.withdrawals.has(id) {
+    if not state.register.is_withdrawn(id) {
       state.register.withdrawals.insert(id, Withdrawal { by: tx.user_id, at: tx.now, reason })
     }
 

@@ -18,7 +18,7 @@ pub fn Evidence.has_withdrawn(self, register: Register) -> Bool {
   claim result
     == any used in @declarations_used { register.withdrawals.row(used.declaration) is not none }
 
-  @declarations_used.any(used => register.withdrawals.has(used.declaration))
+  @declarations_used.any(used => register.is_withdrawn(used.declaration))
 }
 
 pub data EvidenceIndexes { declaration: store.Index<Text> }

@@ -3,8 +3,8 @@
 part fair_tolerance
 
 import ./codes { Code, Level, Match }
-import ./origin { Standing, Terms }
-import ./parts { Item, Part, Work }
+import ./origin { Terms }
+import ./parts { Item, Part, Standing, Work }
 import ./register_law
 import ./trade { Country, Rule }
 

@@ -2,9 +2,9 @@
 import time { Date }
 import ./codes { Code, Level, Match, Schedules }
 import ./law
-import ./parts { Declaration, Item, Money, Part, Work }
+import ./parts { Item, Money, Part, Standing, Work }
 import ./register_law
-import ./sourcing { Answers, Lapse }
+import ./sourcing { Answers }
 import ./trade { Agreement, Country, Needs, Rule, Share, home }
 
 // Everything that a judgment depends on, apart from the parts list.
@@ -41,7 +41,6 @@ pub data Material {
 }
 
 pub type Basis = declaration(Standing) | assembly(Assembly)
-pub type Standing = current | missing | not_yet_valid | expired | withdrawn
 
 pub data Assembly {
   materials: List<Material>,
@@ -118,9 +117,9 @@ fn judge_part(part: Part, terms: Terms) -> Material {
 
   declaration = sourcing.declaration_for(part, terms.answers.value)
   standing = if declaration is some(declared) {
-    standing_on(terms.today, declared)
+    declared.standing_on(terms.today)
   } else if sourcing.answer_for(part, terms.answers.value) is some(:lacking(lapse)) {
-    standing_for(lapse)
+    lapse
   } else {
     :missing
   }
@@ -135,18 +134,6 @@ fn judge_part(part: Part, terms: Terms) -> Material {
     is_local,
     basis: :declaration(standing),
   }
-}
-
-fn standing_on(today: Date, declared: Declaration) -> Standing {
-  if today < declared.valid_from { return :not_yet_valid }
-  if today > declared.valid_until { :expired } else { :current }
-}
-
-table standing_for(lapse: Lapse) -> Standing {
-  :withdrawn     => :withdrawn
-  :expired       => :expired
-  :not_yet_valid => :not_yet_valid
-  :missing       => :missing
 }
 
 fn judge_assembly(work: Work, take materials: List<Material>, terms: Terms) -> Material {

@@ -30,6 +30,14 @@ pub data Declaration { supplier: Name, origin: Country, valid_from: Date, valid_
 
 pub fn Declaration.covers(self, day: Date) -> Bool { @valid_from <= day <= @valid_until }
 
+// How a part's declaration stands on some day.
+pub type Standing = current | missing | not_yet_valid | expired | withdrawn
+
+// This goes by its dates alone.
+pub fn Declaration.standing_on(self, day: Date) -> Standing {
+  if @covers(day) { :current } else if day < @valid_from { :not_yet_valid } else { :expired }
+}
+
 // What a part's declaration is found by in the register.
 pub data Source { supplier: Supplier, part_number: PartNumber }
 

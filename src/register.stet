@@ -49,6 +49,12 @@ pub fn Register.add(edit self, id: Str, entry: Entry) {
       }
   }
 
+  claim if register_law.is_consistent(old self) and every other: Text {
+    not register_law.conflicts_with(old self, other, entry.declaration, entry.part_numbers)
+  } {
+    register_law.is_consistent(self)
+  }
+
   @entries.insert(id, entry)
   for done, number in entry.part_numbers {
     invariant every supplier: Text, other: Text, filed_id: Text {
@@ -65,72 +71,87 @@ pub fn Register.add(edit self, id: Str, entry: Entry) {
   }
 }
 
-// Returns the id of a declaration that would give one of these parts a second origin on some day.
-pub fn Register.find_conflict(self, new: Declaration, numbers: [Text]) -> Text? {
-  claim if result is some(id) { register_law.conflicts_with(self, id, new, numbers) }
-  claim every id: Text {
-    if register_law.conflicts_with(self, id, new, numbers) { result is not none }
-  }
+pub fn Register.is_withdrawn(self, id: Str) -> Bool {
+  claim result == (@withdrawals.row(id) is not none)
 
-  for number in numbers {
-    for ((_, _, id), other) in @by_source.all().under((new.supplier, number)).to_list() {
-      overlaps = other.valid_from <= new.valid_until and new.valid_from <= other.valid_until
-      if overlaps and other.origin != new.origin and not @withdrawals.has(id) { return id }
-    }
-  }
-
-  none
+  @withdrawals.has(id)
 }
 
-pub data Repeat { id: Text, is_withdrawn: Bool }
+// This doesn't say whether it's withdrawn. That's another read, which few of them need.
+pub data Filed { id: Text, declaration: Declaration }
 
-// Finds a declaration that this one repeats. It's a withdrawn one only if they all are.
-pub fn Register.find_repeat(self, new: Declaration, numbers: [Text]) -> Repeat? {
-  claim if result is some(found) {
-    register_law.repeats(self, found.id, new, numbers)
-      and found.is_withdrawn == (@withdrawals.row(found.id) is not none)
-  }
-
-  claim every id: Text {
-    if register_law.repeats(self, id, new, numbers) {
-      result is some(found) and if found.is_withdrawn { @withdrawals.row(id) is not none }
-    }
-  }
-
-  repeats = numbers.flat_map(number => @repeats_under(number, new))
-  prove every id: Text {
-    if register_law.repeats(self, id, new, numbers) {
-      any each in repeats { each.id == id }
-    }
-  }
-
-  prove every each in repeats { each.is_withdrawn == (@withdrawals.row(each.id) is not none) }
-  repeats.first_where(each => not each.is_withdrawn) else repeats.first()
-}
-
-fn Register.repeats_under(self, number: Text, new: Declaration) -> List<Repeat> {
+// Returns all of one part's declarations, in the order that they were registered.
+pub fn Register.filed_under(self, supplier: Text, number: Text) -> List<Filed> {
   claim every each in result {
-    @by_source.row((new.supplier, number, each.id)) == new
-      and each.is_withdrawn == (@withdrawals.row(each.id) is not none)
+    @by_source.row((supplier, number, each.id)) == each.declaration
   }
 
   claim every id: Text {
-    if @by_source.row((new.supplier, number, id)) == new {
+    if @by_source.row((supplier, number, id)) is not none {
       any each in result { each.id == id }
     }
   }
 
-  filed = @by_source.all().under((new.supplier, number)).to_list()
-  prove every ((supplier, filed_number, _), _) in filed {
-    supplier == new.supplier and filed_number == number
+  claim every later in 0..result.size, earlier in 0..later { result[earlier].id < result[later].id }
+
+  rows = @by_source.all().under((supplier, number)).to_list()
+  prove every ((its_supplier, its_number, _), _) in rows {
+    its_supplier == supplier and its_number == number
   }
 
-  var repeats = List<Repeat>()
-  for ((_, _, id), other) in filed {
-    if other == new {
-      repeats.push(Repeat { id, is_withdrawn: @withdrawals.has(id) })
+  prove every later in 0..rows.size, earlier in 0..later { rows[earlier].0 < rows[later].0 }
+  prove every later in 0..rows.size, earlier in 0..later { rows[earlier].0.2 < rows[later].0.2 }
+  rows.map((((_, _, id), declaration)) => Filed { id, declaration })
+}
+
+// How a new declaration clashes with the stored one that has this id. The worst comes first.
+pub type Clash = conflict(id: Text) | repeat(id: Text) | withdrawn_repeat(id: Text)
+
+// Finds the worst clash under any of these part numbers.
+pub fn Register.find_clash(self, new: Declaration, numbers: [Text]) -> Clash? {
+  claim if result is some(:conflict(id)) { register_law.conflicts_with(self, id, new, numbers) }
+  claim every id: Text {
+    if register_law.conflicts_with(self, id, new, numbers) { result is some(:conflict(_)) }
+  }
+
+  claim if result is some(:repeat(id)) {
+    register_law.repeats(self, id, new, numbers) and @withdrawals.row(id) is none
+  }
+
+  claim if result is some(:withdrawn_repeat(id)) { register_law.repeats(self, id, new, numbers) }
+  claim every id: Text {
+    if register_law.repeats(self, id, new, numbers) {
+      result is some(clash)
+        and if clash is :withdrawn_repeat(_) { @withdrawals.row(id) is not none }
     }
   }
 
-  repeats
+  var repeated = List<Text>()
+  for done, number in numbers {
+    invariant every id: Text {
+      not register_law.conflicts_with(self, id, new, numbers[..done])
+        and repeated.has(id) == register_law.repeats(self, id, new, numbers[..done])
+    }
+
+    filed = @filed_under(new.supplier, number)
+    for other in filed {
+      if disagree(new, other.declaration) and not @is_withdrawn(other.id) {
+        return :conflict(other.id)
+      }
+    }
+
+    repeated.append(filed.filter(other => other.declaration == new).map(other => other.id))
+  }
+
+  for id in repeated {
+    if not @is_withdrawn(id) { return :repeat(id) }
+  }
+
+  :withdrawn_repeat(try repeated.first())
+}
+
+// They would give one part two origins on some day.
+fn disagree(one: Declaration, other: Declaration) -> Bool {
+  overlap = other.valid_from <= one.valid_until and one.valid_from <= other.valid_until
+  overlap and other.origin != one.origin
 }

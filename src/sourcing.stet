@@ -1,11 +1,11 @@
 // Finds the registered declaration that each part with a source uses.
 import time { Date }
-import ./parts { Declaration, Item, Part, Source }
-import ./register { Register }
+import ./parts { Declaration, Item, Part, Source, Standing }
+import ./register { Filed, Register }
 import ./register_law
 
 // Why a source has no declaration that can be used.
-pub type Lapse = withdrawn | expired | not_yet_valid | missing
+pub type Lapse = Standing where it is not :current
 
 pub type Answer = found(id: Text, declaration: Declaration) | lacking(Lapse)
 
@@ -24,58 +24,40 @@ pub fn look_up_all(register: Register, product: Item, today: Date) -> Answers {
   answers
 }
 
-data Candidate { id: Text, declaration: Declaration, is_withdrawn: Bool }
-
 fn look_up(register: Register, source: Source, today: Date) -> Answer {
   claim register_law.is_the_answer(result, register, source, today)
 
-  candidates = candidates_for(register, source)
+  filed = register.filed_under(source.supplier, source.part_number)
 
   // They're in the order that they were registered, and the first of several that tie is taken.
-  usable = candidates.filter(each => not each.is_withdrawn and each.declaration.covers(today))
+  var usable = List<Filed>()
+  for done, each in filed {
+    invariant usable == filed[..done].filter(
+      one => one.declaration.covers(today) and register.withdrawals.row(one.id) is none
+    )
+
+    if each.declaration.covers(today) and not register.is_withdrawn(each.id) { usable.push(each) }
+  }
+
   if usable.max_by(each => each.declaration.valid_until.day_number()) is some(chosen) {
     return :found(chosen.id, chosen.declaration)
   }
 
-  :lacking(lapse_of(candidates, today))
+  // None can be used, so any that covers today has been withdrawn.
+  if filed.any(each => each.declaration.covers(today)) { return :lacking(:withdrawn) }
+  if has_in_force(register, filed, :expired, today) { return :lacking(:expired) }
+  if has_in_force(register, filed, :not_yet_valid, today) { return :lacking(:not_yet_valid) }
+  :lacking(:missing)
 }
 
-fn candidates_for(register: Register, source: Source) -> List<Candidate> {
-  claim every each in result {
-    register.by_source.row((source.supplier, source.part_number, each.id)) == each.declaration
-      and each.is_withdrawn == (register.withdrawals.row(each.id) is not none)
+fn has_in_force(register: Register, filed: [Filed], standing: Standing, today: Date) -> Bool {
+  claim result == any each in filed {
+    each.declaration.standing_on(today) == standing and register.withdrawals.row(each.id) is none
   }
 
-  claim every id: Text {
-    if register.by_source.row((source.supplier, source.part_number, id)) is not none {
-      any each in result { each.id == id }
-    }
-  }
-
-  claim every later in 0..result.size, earlier in 0..later { result[earlier].id < result[later].id }
-
-  filed = register.by_source.all().under((source.supplier, source.part_number)).to_list()
-  prove every ((supplier, number, _), _) in filed {
-    supplier == source.supplier and number == source.part_number
-  }
-
-  prove every later in 0..filed.size, earlier in 0..later { filed[earlier].0 < filed[later].0 }
-  prove every later in 0..filed.size, earlier in 0..later { filed[earlier].0.2 < filed[later].0.2 }
-  filed.map((((_, _, id), declaration)) => {
-    Candidate { id, declaration, is_withdrawn: register.withdrawals.has(id) }
-  })
-}
-
-fn lapse_of(candidates: [Candidate], today: Date) -> Lapse {
-  if candidates.any(each => each.is_withdrawn and each.declaration.covers(today)) {
-    :withdrawn
-  } else if candidates.any(each => not each.is_withdrawn and each.declaration.valid_until < today) {
-    :expired
-  } else if candidates.any(each => not each.is_withdrawn and each.declaration.valid_from > today) {
-    :not_yet_valid
-  } else {
-    :missing
-  }
+  filed.any(
+    each => each.declaration.standing_on(today) == standing and not register.is_withdrawn(each.id)
+  )
 }
 
 // Returns none if the part has no source.
