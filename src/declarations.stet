@@ -4,12 +4,13 @@ import format { Flat }
 import json { Json }
 import time { Date }
 import server/http { Request, Response, SignedIn, Staff }
+import server/store
 import server/verbs { Verbs }
 import ./access
 import ./names
 import ./paging { Page, Wanted }
 import ./parts { Declaration, Supplier }
-import ./register { Clash, Entry, PartNumbers, Reason, Register, Withdrawal }
+import ./register { Clash, Entry, PartNumbers, WithdrawalReason, Register, Withdrawal }
 import ./register_law
 import ./retries
 import ./state { database }
@@ -125,7 +126,7 @@ fn show(_: SignedIn<Text>, request: Request, id: Str) -> ShownDeclaration {
   })
 }
 
-data NewWithdrawal is Json { reason: Reason }
+data NewWithdrawal is Json { reason: WithdrawalReason }
 
 fn withdraw(
   caller: Staff<Text>,
@@ -148,7 +149,6 @@ fn withdraw(
 data Filter { supplier: Text? }
 Filter is http.Query { null_is_none = false }
 
-// The newest comes first.
 fn list(
   _: SignedIn<Text>,
   request: Request,
@@ -157,16 +157,17 @@ fn list(
 ) -> Page<ShownDeclaration> {
   database.read(request, state => {
     register = state.register
-    page = if filter.supplier is some(supplier) {
-      rows = register.entries.all_with_key(it => it.supplier, supplier)
-      rows.reversed()
-        .page(wanted.from, wanted.limit, (id, entry) => as_it_stands(register, id, entry))
-    } else {
-      rows = register.entries.all()
-      rows.reversed()
-        .page(wanted.from, wanted.limit, (id, entry) => as_it_stands(register, id, entry))
-    }
-
-    Page { items: page.items, next: page.next }
+    supplier = filter.supplier else return newest_first(register, register.entries.all(), wanted)
+    newest_first(register, register.entries.all_with_key(it => it.supplier, supplier), wanted)
   })
+}
+
+fn newest_first<O: store.Order<Text, Entry, store.OnDisk>>(
+  register: Register,
+  take rows: store.Iter<Text, Entry, store.OnDisk, O>,
+  wanted: Wanted,
+) -> Page<ShownDeclaration> {
+  page = rows.reversed()
+    .page(wanted.from, wanted.limit, (id, entry) => as_it_stands(register, id, entry))
+  Page { items: page.items, next: page.next }
 }

@@ -14,9 +14,9 @@ pub data Entry {
   entered_at: Moment,
 }
 
-pub type Reason = Text where 1 <= it.size <= 200
+pub type WithdrawalReason = Text where 1 <= it.size <= 200
 
-pub data Withdrawal { by: Text, at: Moment, reason: Reason }
+pub data Withdrawal { by: Text, at: Moment, reason: WithdrawalReason }
 pub Withdrawal is Json
 
 pub data EntryIndexes { supplier: store.Index<Text> }

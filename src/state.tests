@@ -114,7 +114,7 @@ test "anyone can add a declaration, and nobody can change or remove one" {
   })
 }
 
-fn withdraw(edit state: State, id: Str, reason: register.Reason) {
+fn withdraw(edit state: State, id: Str, reason: register.WithdrawalReason) {
   state.register.withdrawals.put(id, register.Withdrawal { by: "ann", at: Moment.epoch(), reason })
 }
 
