@@ -7,12 +7,16 @@ pub type Country = Text
   where it.size == 2 and it.bytes.all(c => c is 'A'..='Z'),
     "must be two capital letters, such as IN"
 
-// Stored rows may have UK, so Country can't refuse it. Call this inside a write, so that a retry of
-// one that had it still gets its first answer.
+// Britain is GB. Stored rows may have UK, so Country can't refuse it.
+pub fn is_uk(country: Country) -> Bool { country == "UK" }
+
+pub fn use_gb(field: Str) -> error.Error {
+  error.with_field(error.bad_request("can't be UK, so use GB", code: "bad_request"), field)
+}
+
+// Call this inside a write, so that a retry of one that had UK still gets its first answer.
 pub fn check_country(field: Str, country: Country) {
-  if country == "UK" {
-    fail error.with_field(error.bad_request("can't be UK, so use GB", code: "bad_request"), field)
-  }
+  if is_uk(country) { fail use_gb(field) }
 }
 
 // Where the warehouse is, and so where all assembly and repacking happens.

@@ -146,7 +146,7 @@ fn check_typed_origins(items: [Placed]) {
   for placed in items {
     :bought(part) = placed.item else continue
     declared = part.declaration else continue
-    trade.check_country("{placed.path}.declaration.origin", declared.origin)
+    if trade.is_uk(declared.origin) { fail trade.use_gb("{placed.path}.declaration.origin") }
   }
 }
 
