@@ -11,6 +11,17 @@ pub fn save(edit state: State, id: Str, decision: Decision, product: Item) -> Ru
     state.verdicts.row((id, verdict.agreement)) == verdict
   }
 
+  // No other ruling is touched.
+  claim old state.summaries.row(id) is none and old state.products.row(id) is none
+  claim state.summaries.differs_only_at(old state.summaries, id)
+    and state.products.differs_only_at(old state.products, id)
+    and state.evidence.differs_only_at(old state.evidence, id)
+  claim every other: Text, agreement: Text {
+    if other != id {
+      state.verdicts.row((other, agreement)) == (old state.verdicts).row((other, agreement))
+    }
+  }
+
   claim result.id == id
     and result.summary == decision.summary
     and result.verdicts == decision.verdicts
