@@ -81,23 +81,11 @@ pub proof fn a_missed_rule_has_a_cause(work: Work, terms: Terms) {
 
   // Local parts alone meet any share and any change of code, so some input is foreign.
   inputs = work.parts.flat_map(part => law.judge(part, terms))
-  no_value_is_negative(:repacked(work), terms)
+  law.nothing_is_free(:repacked(work), terms)
   assembly = law.judge_assembly(work, inputs, terms)
   if assembly.grounds is :assembled(trial) and assembly.origin is none and trial.rule is not none {
     prove any input in inputs { tests_prevented(input, assembly, trial).size > 0 }
     prove any input in inputs { blame_input(input, assembly, trial).size > 0 }
     prove blockers_inside(assembly).size > 0
-  }
-}
-
-proof fn no_value_is_negative(item: Item, terms: Terms) {
-  claim every facts in law.judge(item, terms) { facts.fils >= 0 }
-
-  if item is :assembled(work) | :repacked(work) {
-    prove every part in work.parts {
-      every facts in law.judge(part, terms) { facts.fils >= 0 }
-    } by {
-      no_value_is_negative(part, terms)
-    }
   }
 }

@@ -36,7 +36,7 @@ pub proof fn the_total_decides(work: Work, terms: Terms) {
   nothing_is_free(:repacked(work), terms)
 }
 
-proof fn nothing_is_free(item: Item, terms: Terms) {
+pub proof fn nothing_is_free(item: Item, terms: Terms) {
   claim judge(item, terms).size > 0 and every facts in judge(item, terms) { facts.fils > 0 }
 
   if item is :assembled(work) | :repacked(work) {
