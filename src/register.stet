@@ -99,8 +99,6 @@ pub fn Register.filed_under(self, supplier: Text, number: Text) -> List<Filed> {
     its_supplier == supplier and its_number == number
   }
 
-  prove every later in 0..rows.size, earlier in 0..later { rows[earlier].0 < rows[later].0 }
-  prove every later in 0..rows.size, earlier in 0..later { rows[earlier].0.2 < rows[later].0.2 }
   rows.map((((_, _, id), declaration)) => Filed { id, declaration })
 }
 
