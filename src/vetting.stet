@@ -1,6 +1,6 @@
-// Why a parts list is refused. `rulings.submit` calls the first three functions in turn, so their
-// lines are in the order of the refusals. Each check names the first item that fails it, taking an
-// item before its parts.
+// Why a parts list is refused. The first three functions, read from the top, are the order of the
+// refusals, and `rulings.submit` keeps to it. Each check names the first item that fails it, taking
+// an item before its parts.
 import error
 import ./codes { Code }
 import ./list_law
@@ -41,8 +41,8 @@ pub fn check_after_key(destination: Country, product: Item) {
   check_work(items)
 }
 
-// The rules and rates may have changed since a retry's first ruling, so these come after the key
-// too. Returns the product's standard rate.
+// The rules and rates may have changed since a retry's first ruling. So these run as the list is
+// judged, but their refusal waits until after those above. Returns the product's standard rate.
 pub fn check_against_stored(state: State, destination: Country, product: Item) -> Rate {
   claim succeeds
     == (not list_law.has_short_code(state, destination, product)
